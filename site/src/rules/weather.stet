@@ -1,0 +1,44 @@
+// The wind and the current, which are taken to be the same all over the bay.
+import json { Json }
+import ./compass { Bearing }
+import ./geometry { Vector, along }
+import ./knots { Knots, to_float }
+
+pub type WindSpeed = Int where 0 <= it <= 40, "Enter a wind of 0 to 40 knots."
+pub type CurrentSpeed = Knots where 0.0 <= it <= 6.0, "Enter a current of 0 to 6 knots."
+
+// As sailors do, this names a wind for where it comes from and a current for where it goes. The
+// wind is as it's measured from the shore or at anchor.
+pub data Weather {
+  wind_from: Bearing,
+  wind_knots: WindSpeed,
+  current_toward: Bearing = 0,
+  current_knots: CurrentSpeed = 0.0,
+}
+
+pub Weather is Json
+
+pub data Breeze { from: Bearing, knots: F64 }
+
+// The current's velocity, in knots.
+pub fn Weather.current(self) -> Vector { along(@current_toward, to_float(@current_knots)) }
+
+// The wind over the moving water, which is what drives a boat. Being carried along by the current
+// feels like an extra wind from the direction that it flows toward.
+pub fn Weather.breeze(self) -> Breeze {
+  upwind = along(@wind_from, F64(@wind_knots)).plus(@current())
+  knots = upwind.length()
+  if knots < 0.05 { return Breeze { from: @wind_from, knots: 0.0 } }
+  Breeze { from: upwind.bearing(), knots }
+}
+
+test "a current across the wind shifts the breeze toward where it flows" {
+  breeze = Weather { wind_from: 0, wind_knots: 4, current_toward: 90, current_knots: 3.0 }.breeze()
+  expect breeze.from == 37 and breeze.knots.is_near(5.0, 1e-9)
+}
+
+test "a boat that drifts as fast as the wind feels none" {
+  breeze =
+    Weather { wind_from: 20, wind_knots: 2, current_toward: 200, current_knots: 2.0 }.breeze()
+  expect breeze == Breeze { from: 20, knots: 0.0 }
+}
