@@ -5,7 +5,7 @@ import ./knots { Knots, to_float }
 
 pub type BoatSpeed = Knots where 0.1 <= it <= 20.0, "Enter a speed of 0.1 to 20 knots."
 pub type ClosestAngle = Int where 25 <= it <= 85, "Enter an angle of 25 to 85 degrees."
-pub type TackSeconds = Int where 0 <= it <= 120, "Enter 0 to 120 seconds."
+pub type TurnSeconds = Int where 0 <= it <= 120, "Enter 0 to 120 seconds."
 pub type TimeLimit = Int where 1 <= it <= 480, "Enter a limit of 1 to 480 minutes."
 
 // The wind that a boat's speeds are given for.
@@ -30,7 +30,8 @@ pub data Boat {
   sailor: Text,
   model: Text,
   polar: Polar,
-  tack_seconds: TackSeconds,
+  // The time that is lost in each tack, gybe or rounding of a buoy.
+  turn_seconds: TurnSeconds,
   limit_minutes: TimeLimit,
   is_racing: Bool = true,
 }

@@ -1,0 +1,66 @@
+// The headings that one boat can hold in one weather, and where each of them takes it.
+import ./boat { Boat, ClosestAngle, TurnSeconds, wind_factor }
+import ./compass { Bearing, angle_between, turned }
+import ./geometry { Vector, along }
+import ./knots { meters_a_second_per_knot }
+import ./weather { Weather }
+
+pub type Helm {
+  pub readonly closest_angle: ClosestAngle,
+  pub readonly turn_seconds: TurnSeconds,
+  pub readonly wind_from: Bearing,
+  pub readonly breeze_from: Bearing,
+  // The velocity through the water on each heading, and the water's own, in meters a second.
+  velocities: List<Vector>,
+  current: Vector,
+}
+
+// A heading on each tack. On starboard tack, the wind comes from the boat's right.
+pub data Tacks { starboard: Bearing, port: Bearing }
+
+// The rule for a heading. A current makes the wind that a boat feels differ from the one that the
+// coach measured, and a heading has to be far enough from both.
+pub spec fn is_sailable(heading: Bearing, boat: Boat, weather: Weather) -> Bool {
+  angle_between(heading, weather.wind_from) >= boat.polar.closest_angle
+    and angle_between(heading, weather.breeze().from) >= boat.polar.closest_angle
+}
+
+pub fn Helm.new(boat: Boat, weather: Weather) -> Helm {
+  claim every heading: Bearing {
+    result.can_hold(heading) == is_sailable(heading, boat, weather)
+  }
+
+  breeze = weather.breeze()
+  factor = wind_factor(breeze.knots) * meters_a_second_per_knot
+  Helm {
+    closest_angle: boat.polar.closest_angle,
+    turn_seconds: boat.turn_seconds,
+    wind_from: weather.wind_from,
+    breeze_from: breeze.from,
+    velocities: List.filled_by(360, heading => {
+      along(heading, boat.polar.knots_at(angle_between(heading, breeze.from)) * factor)
+    }),
+    current: weather.current().times(meters_a_second_per_knot),
+  }
+}
+
+pub fn Helm.can_hold(self, heading: Bearing) -> Bool {
+  min(angle_between(heading, @wind_from), angle_between(heading, @breeze_from)) >= @closest_angle
+}
+
+// The velocity over the ground, in meters a second.
+pub fn Helm.made_good(self, heading: Bearing) -> Vector { @velocities[heading].plus(@current) }
+
+// The headings on which the boat gains the most toward `goal`, which is straight up or down the
+// breeze. The current adds the same to every heading, so it has no say in which are best.
+pub fn Helm.best_tacks(self, goal: Bearing) -> Tacks? {
+  Tacks { starboard: try @best_heading(goal, -1), port: try @best_heading(goal, 1) }
+}
+
+fn Helm.best_heading(self, goal: Bearing, side: Int) -> Bearing? {
+  direction = along(goal, 1.0)
+  headings = List.filled_by(181, angle => turned(@breeze_from, side * angle))
+  headings
+    .filter(heading => @can_hold(heading))
+    .max_by(heading => @velocities[heading].dot(direction))
+}

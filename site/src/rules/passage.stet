@@ -1,0 +1,140 @@
+// How one boat gets from one buoy to the next.
+import ./compass { Bearing, turned }
+import ./geometry { Point, Vector }
+import ./helm { Helm }
+
+// A leg that would take more than a day counts as one that can't be sailed.
+const longest_passage = 86_400
+pub type PassageSeconds = Int where 1 <= it <= longest_passage
+
+// A zigzag turns about this often, in meters, unless it would then have too many turns to draw.
+const longest_board = 150.0
+const most_zigzags = 12
+
+pub type Style = straight | beat | gybe
+
+// All of a passage that's sailed on one heading. `run` is the ground that it covers.
+pub data Board { heading: Bearing, seconds: F64, run: Vector }
+
+// A passage is a mix of two headings. In a zigzag, the first is on starboard tack and the second is
+// on port. In a straight passage they're a degree apart, and the boat steers between them.
+pub data Passage {
+  style: Style,
+  first: Board,
+  second: Board,
+  // How many times the boat goes onto the second heading and back.
+  zigzags: Int,
+  // Where a boat would turn if it made just one turn, to either side. Every zigzag on these two
+  // headings stays between those places and the two buoys.
+  corners: List<Point>,
+  seconds: PassageSeconds,
+}
+
+pub spec fn keeps_to(passage: Passage, helm: Helm) -> Bool {
+  helm.can_hold(passage.first.heading) and helm.can_hold(passage.second.heading)
+}
+
+// The quickest of sailing straight, tacking up the wind and gybing down it. It's none if the boat
+// can't get there, as when the current is too strong for it.
+pub fn sail(helm: Helm, from: Point, to: Point) -> Passage? {
+  claim if result is some(passage) { keeps_to(passage, helm) }
+
+  var best: Passage? = none
+  for heading in 0..360 {
+    best = quicker(best, mix(helm, :straight, heading, turned(heading, 1), from, to))
+  }
+
+  if helm.best_tacks(helm.breeze_from) is some(tacks) {
+    best = quicker(best, mix(helm, :beat, tacks.starboard, tacks.port, from, to))
+  }
+
+  if helm.best_tacks(turned(helm.breeze_from, 180)) is some(tacks) {
+    best = quicker(best, mix(helm, :gybe, tacks.starboard, tacks.port, from, to))
+  }
+
+  best
+}
+
+fn quicker(take best: Passage?, take other: Passage?) -> Passage? {
+  if best is some(old_way) and other is some(new_way) and old_way.seconds <= new_way.seconds {
+    return best
+  }
+
+  if other is none { best } else { other }
+}
+
+// The passage that uses just these two headings, if they can be held and can reach the buoy.
+fn mix(helm: Helm, style: Style, one: Bearing, other: Bearing, from: Point, to: Point) -> Passage? {
+  claim if result is some(passage) { keeps_to(passage, helm) }
+
+  if not (helm.can_hold(one) and helm.can_hold(other)) { return none }
+  (one_time, other_time) = try share_out(from.to(to), helm.made_good(one), helm.made_good(other))
+  (first, second) = (board(helm, one, one_time), board(helm, other, other_time))
+
+  var zigzags = 0, corners = List<Point>()
+  if style != :straight {
+    shorter_run = min(first.run.length(), second.run.length())
+    zigzags = (shorter_run / longest_board).ceil().to_int_clamped(1, most_zigzags)
+    corners = [
+      try from.vector().plus(first.run).point(),
+      try from.vector().plus(second.run).point(),
+    ]
+  }
+
+  // Rounding the buoy at the end is one more turn.
+  sailing = try (one_time + other_time).ceil().to_int(0, longest_passage)
+  seconds = try PassageSeconds.of(max(sailing + (2 * zigzags + 1) * helm.turn_seconds, 1))
+  Passage { style, first, second, zigzags, corners, seconds }
+}
+
+fn board(helm: Helm, heading: Bearing, seconds: F64) -> Board {
+  Board { heading, seconds, run: helm.made_good(heading).times(seconds) }
+}
+
+// How long to spend at each of two velocities, so that together they cover `journey`.
+fn share_out(journey: Vector, one: Vector, other: Vector) -> (F64, F64)? {
+  spread = one.cross(other)
+  if spread.abs() < 1e-9 { return none }
+  (one_time, other_time) = (journey.cross(other) / spread, one.cross(journey) / spread)
+
+  // When one heading leads right to the buoy, rounding can leave the other's time just below zero.
+  if min(one_time, other_time) < -1e-6 { return none }
+  (max(one_time, 0.0), max(other_time, 0.0))
+}
+
+// The heading on which the boat spends longer.
+pub fn Passage.main_heading(self) -> Bearing {
+  if @first.seconds >= @second.seconds { @first.heading } else { @second.heading }
+}
+
+// The boards in the order that they're sailed. A zigzag begins and ends with half a board on
+// starboard tack, which keeps it to the middle of the leg.
+pub fn Passage.boards(self) -> List<Board> {
+  if @style == :straight {
+    run = @first.run.plus(@second.run)
+    return [Board { heading: @main_heading(), seconds: @first.seconds + @second.seconds, run }]
+  }
+
+  share = 1.0 / F64(@zigzags)
+  List.filled_by(2 * @zigzags + 1, i => {
+    is_at_an_end = i == 0 or i == 2 * @zigzags
+    whole = if i % 2 == 0 { @first } else { @second }
+    whole.part(if is_at_an_end { share / 2.0 } else { share })
+  })
+}
+
+fn Board.part(self, share: F64) -> Board {
+  Board { heading: @heading, seconds: @seconds * share, run: @run.times(share) }
+}
+
+// The places where the boat starts, turns and arrives.
+pub fn Passage.track(self, from: Point) -> List<Vector> {
+  var here = from.vector()
+  var places: List<Vector> = [here]
+  for next in @boards() {
+    here = here.plus(next.run)
+    places.push(here)
+  }
+
+  places
+}
