@@ -1,0 +1,33 @@
+// Convex outlines. Their corners go clockwise on the screen.
+import ./geometry { Point }
+
+// The smallest convex outline round some points, by Andrew's monotone chain.
+pub fn hull(points: [Point]) -> List<Point> {
+  sorted = Set.of(points).keys().sorted_by(place => (place.x, place.y))
+  if sorted.size <= 2 { return sorted }
+  half_hull(sorted) + half_hull(sorted.reversed())
+}
+
+// The outline's corners from the first point up to the last, which is left for the other half.
+fn half_hull(sorted: [Point]) -> List<Point> {
+  var chain = List<Point>()
+  for next in sorted {
+    while chain.size >= 2 and not turns_right(chain[chain.size - 2], chain[chain.size - 1], next) {
+      _ = chain.pop()
+    }
+
+    chain.push(next)
+  }
+
+  _ = chain.pop()
+  chain
+}
+
+fn turns_right(from: Point, by_way_of: Point, to: Point) -> Bool {
+  from.to(by_way_of).cross(from.to(to)) > 0.0
+}
+
+// Each item with the one after it, and the last with the first.
+pub fn sides<T: Copy + Owned>(ring: [T]) -> List<(T, T)> {
+  List.filled_by(ring.size, i => (ring[i], ring[(i + 1) % ring.size]))
+}
