@@ -1,18 +1,13 @@
 import ./boat { Boat, Polar }
 import ./geometry { along, point }
 import ./knots
-import ./samples { northerly, plain_boat }
+import ./samples { northerly, plain_boat, pointing_boat }
 import ./weather { Weather }
 
 const start = point(0, 0)
 
 fn passage_to(to: Point, weather: Weather = northerly, boat: Boat = plain_boat) -> Passage {
   sail(Helm(boat, weather), start, to) else panic("the boat can't get there")
-}
-
-const pointing_boat = Boat {
-  ..plain_boat,
-  polar: Polar { ..plain_boat.polar, closest_angle: 45, close_hauled: 3.0 },
 }
 
 test "a beam reach is sailed straight, and rounding the buoy costs one turn" {

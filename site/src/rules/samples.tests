@@ -1,5 +1,9 @@
-// Boats and weather whose figures are easy to work with by hand.
+// Boats, weather and a course whose figures are easy to work with by hand.
+import ./bay { Bay, Place, Shoal }
 import ./boat { Boat, Polar }
+import ./geometry { point }
+import ./laps { Allowance }
+import ./setup { Buoy, Setup }
 import ./weather { Weather }
 
 pub const northerly = Weather { wind_from: 0, wind_knots: 10 }
@@ -19,4 +23,30 @@ pub const plain_boat = Boat {
   },
   turn_seconds: 10,
   limit_minutes: 60,
+}
+
+// This one is closest to the wind at 45°, where it makes 3 knots, so its zigzags are square.
+pub const pointing_boat = Boat {
+  ..plain_boat,
+  polar: Polar { ..plain_boat.polar, closest_angle: 45, close_hauled: 3.0 },
+}
+
+pub const open_water = Bay {
+  shore: [point(0, 0), point(1000, 0), point(1000, 700), point(0, 700)],
+  shoals: [],
+  jetty: point(100, 550),
+}
+
+// A beat of 400 m and the run back, which take `pointing_boat` 417 s and 322 s.
+pub const there_and_back = Setup {
+  weather: northerly,
+  buoys: [Buoy { id: 0, at: point(500, 550) }, Buoy { id: 1, at: point(500, 150) }],
+  boats: [pointing_boat],
+  allowance: Allowance { waiting_minutes: 10, margin_percent: 20 },
+  bay: open_water,
+}
+
+pub fn with_rock(setup: Setup, at: Place) -> Setup {
+  rock = Shoal { id: 1, name: "The Rock", corners: [at], reach: 10 }
+  Setup { ..setup, bay: Bay { ..setup.bay, shoals: [rock] } }
 }

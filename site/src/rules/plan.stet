@@ -1,0 +1,136 @@
+// What follows from a setup: each boat's way round, the water that each leg covers, and the laps.
+// The claims on `plan` are the page's three rules.
+import ./bay { Bay, Shoal, foreshore_patches, is_afloat, is_on_chart }
+import ./boat { Boat }
+import ./geometry { Point }
+import ./helm { Helm, is_sailable }
+import ./laps { Pace, fits, suggest }
+import ./passage { Passage, sail }
+import ./patch { Patch, touches }
+import ./patch_proof { share_water }
+import ./setup { Buoy, Setup }
+import ./weather { Weather }
+
+// The meters that a leg's area allows on every side, since nobody sails an exact line.
+pub const sea_room = 15
+
+// One boat's race. It has a passage for each leg, which is none if the boat can't sail that leg.
+pub data Entry { boat: Boat, passages: List<Passage?> }
+
+// `shoals` are the marked shallows that the leg's area includes.
+pub data Leg { from: Buoy, to: Buoy, area: Patch, shoals: List<Shoal>, meets_shore: Bool }
+
+pub data Plan { entries: List<Entry>, legs: List<Leg>, laps: Int? }
+
+pub fn plan(setup: Setup) -> Plan {
+  // Every boat that's racing has an estimate for every leg.
+  claim result.entries.map(entry => entry.boat) == setup.boats.filter(boat => boat.is_racing)
+  claim result.legs.size == setup.buoys.size
+  claim every entry in result.entries { entry.passages.size == result.legs.size }
+
+  // No estimate has a boat sailing closer to the wind than it can.
+  claim every entry in result.entries { points_no_higher_than_it_can(entry, setup.weather) }
+
+  // The suggested laps fit every sailor's limit, and there's no suggestion only if none would.
+  claim if result.laps is some(count) {
+    count >= 1 and every entry in result.entries { fits(count, entry.pace(), setup.allowance) }
+  }
+
+  claim if result.laps is none and not result.entries.is_empty() {
+    any entry in result.entries {
+      every count: Int { count < 1 or not fits(count, entry.pace(), setup.allowance) }
+    }
+  }
+
+  // A leg's area spans every boat's zigzag, and any marked shallows in it are flagged.
+  claim every index, leg in result.legs {
+    spans(leg, index, result.entries) and flags_its_shallows(leg, setup.bay)
+  }
+
+  entries = setup.boats.filter(boat => boat.is_racing).map(boat => enter(boat, setup))
+  coastline = setup.bay.coastline()
+  Plan {
+    entries,
+    legs: List.filled_by(setup.buoys.size, index => survey(index, entries, setup, coastline)),
+    laps: suggest(entries.map(entry => entry.pace()), setup.allowance),
+  }
+}
+
+spec fn points_no_higher_than_it_can(entry: Entry, weather: Weather) -> Bool {
+  every found in entry.passages {
+    if found is some(passage) {
+      is_sailable(passage.first.heading, entry.boat, weather)
+        and is_sailable(passage.second.heading, entry.boat, weather)
+    }
+  }
+}
+
+spec fn spans(leg: Leg, index: Int, entries: [Entry]) -> Bool {
+  leg.area.corners.has(leg.from.at) and leg.area.corners.has(leg.to.at) and every entry in entries {
+    if entry.passages.get(index) is some(some(passage)) {
+      every corner in passage.corners { leg.area.corners.has(corner) }
+    }
+  }
+}
+
+spec fn flags_its_shallows(leg: Leg, bay: Bay) -> Bool {
+  every shoal in bay.shoals {
+    if share_water(leg.area, Patch { corners: shoal.corners, reach: shoal.reach }) {
+      leg.shoals.has(shoal)
+    }
+  }
+}
+
+fn enter(boat: Boat, setup: Setup) -> Entry {
+  claim result.boat == boat and result.passages.size == setup.buoys.size
+  claim points_no_higher_than_it_can(result, setup.weather)
+
+  helm = Helm(boat, setup.weather)
+  passages = List.filled_by(setup.buoys.size, index => {
+    sail(helm, setup.buoys[index].at, next_buoy(setup.buoys, index).at)
+  })
+
+  Entry { boat, passages }
+}
+
+fn next_buoy(buoys: [Buoy], index: Int) -> Buoy { buoys[(index + 1) % buoys.size] }
+
+fn survey(index: Int, entries: [Entry], setup: Setup, coastline: [Point]) -> Leg {
+  claim spans(result, index, entries) and flags_its_shallows(result, setup.bay)
+
+  (from, to) = (setup.buoys[index], next_buoy(setup.buoys, index))
+  ends: List<Point> = [from.at, to.at]
+  area = Patch { corners: ends + entries.flat_map(entry => entry.corners(index)), reach: sea_room }
+  Leg {
+    from,
+    to,
+    area,
+    shoals: setup.bay.shoals.filter(shoal => touches(area, shoal.patch())),
+    meets_shore: meets_shore(area, coastline),
+  }
+}
+
+// An area that doesn't touch the coast is either all afloat or all ashore.
+pub fn meets_shore(area: Patch, coastline: [Point]) -> Bool {
+  foreshore_patches(coastline).any(strip => touches(area, strip))
+    or not is_afloat(area.corners[0], coastline)
+}
+
+pub fn Entry.corners(self, leg_index: Int) -> List<Point> {
+  if @passages[leg_index] is some(passage) { passage.corners } else { [] }
+}
+
+// This is none if there's a leg that the boat can't sail.
+pub fn Entry.lap_seconds(self) -> Int? {
+  if @passages.any(passage => passage is none) { return none }
+  @passages.sum(passage => Int(passage?.seconds else 0))
+}
+
+pub fn Entry.pace(self) -> Pace {
+  Pace { lap_seconds: @lap_seconds(), limit_minutes: @boat.limit_minutes }
+}
+
+pub fn Leg.name(self) -> Text { "{@from.letter()} → {@to.letter()}" }
+pub fn Leg.meters(self) -> Int { @from.at.meters_to(@to.at) }
+pub fn Leg.leaves_chart(self) -> Bool { not @area.corners.all(is_on_chart) }
+pub fn Leg.is_flagged(self) -> Bool { not @shoals.is_empty() or @meets_shore or @leaves_chart() }

@@ -1,0 +1,68 @@
+import ./geometry { point }
+import ./samples { northerly, open_water, plain_boat, pointing_boat, there_and_back, with_rock }
+
+fn flags(setup: Setup) -> List<Bool> { plan(setup).legs.map(leg => leg.is_flagged()) }
+
+test "a lap is the sum of its legs, and the laps fit the limit" {
+  made = plan(there_and_back)
+  expect made.legs.map(leg => leg.name()) == ["A → B", "B → A"]
+  expect made.entries[0].lap_seconds() == 417 + 322
+
+  // With the margin a lap takes 886.8 s, and there are 3,000 to spare after the wait.
+  expect made.laps == 3
+}
+
+test "a boat that's sitting out has no say" {
+  resting = Boat { ..plain_boat, id: 2, limit_minutes: 5, is_racing: false }
+  expect plan(Setup { ..there_and_back, boats: [pointing_boat, resting] }).laps == 3
+}
+
+test "a boat that can't sail a leg leaves no lap count" {
+  ebb = Weather { ..northerly, current_toward: 180, current_knots: 2.5 }
+  made = plan(Setup { ..there_and_back, weather: ebb })
+  expect made.entries[0].lap_seconds() is none and made.laps is none
+}
+
+test "shallows far from the straight line are flagged if the zigzag can reach them" {
+  // The beat's western corner is at 300, and the sea room and the rock's own reach add 25 m.
+  expect flags(with_rock(there_and_back, point(275, 350))) == [true, false]
+  expect flags(with_rock(there_and_back, point(274, 350))) == [false, false]
+  expect flags(with_rock(there_and_back, point(500, 350))) == [true, true]
+}
+
+test "the boat that points lowest sets the width of the area" {
+  mixed = Setup { ..there_and_back, boats: [pointing_boat, Boat { ..plain_boat, id: 2 }] }
+  expect flags(with_rock(mixed, point(150, 350))) == [true, false]
+}
+
+test "with nobody racing, the straight line is still checked" {
+  empty = Setup { ..there_and_back, boats: [] }
+  expect flags(with_rock(empty, point(500, 350))) == [true, true] and plan(empty).laps is none
+}
+
+test "a leg is flagged if it meets the shore, lies ashore or leaves the chart" {
+  narrows: List<bay.Place> = [point(400, 50), point(600, 50), point(600, 650), point(400, 650)]
+  pond: List<bay.Place> = [point(20, 20), point(60, 20), point(40, 60)]
+  expect flags(Setup { ..there_and_back, bay: Bay { ..open_water, shore: narrows } })
+    == [true, false]
+  expect flags(Setup { ..there_and_back, bay: Bay { ..open_water, shore: pond } }) == [true, true]
+
+  buoys = [Buoy { id: 0, at: point(150, 550) }, Buoy { id: 1, at: point(150, 150) }]
+  expect plan(Setup { ..there_and_back, buoys }).legs.map(leg => leg.leaves_chart())
+    == [true, false]
+}
+
+test "a rock anywhere on a boat's drawn track is flagged" (
+  boat: Boat,
+  weather: Weather,
+  from: bay.Place,
+  to: bay.Place,
+) {
+  buoys = [Buoy { id: 0, at: from }, Buoy { id: 1, at: to }]
+  racing = Boat { ..boat, is_racing: true }
+  race = Setup { ..there_and_back, weather, buoys, boats: [racing] }
+  passage = plan(race).entries[0].passages[0] else return
+  for place in passage.track(from).filter_map(turn => turn.point()).filter(is_on_chart) {
+    expect plan(with_rock(race, place)).legs[0].shoals.size == 1
+  }
+}

@@ -1,0 +1,26 @@
+// All that the coach enters. It's saved and undone as one value.
+import json { Json }
+import ./bay { Bay, Place }
+import ./boat { Boat }
+import ./laps { Allowance }
+import ./weather { Weather }
+
+pub const fewest_buoys = 2
+pub const most_buoys = 8
+
+pub type BuoyId = Int where 0 <= it < most_buoys
+
+pub data Buoy { key id: BuoyId, at: Place }
+pub Buoy is Json
+
+// A lap starts at the first buoy, goes round the others in order, and ends where it began.
+pub type Course = List<Buoy>
+  where fewest_buoys <= it.size <= most_buoys and Set.of(it.map(buoy => buoy.id)).size == it.size
+
+pub type Fleet = List<Boat> where Set.of(it.map(boat => boat.id)).size == it.size
+
+pub data Setup { weather: Weather, buoys: Course, boats: Fleet, allowance: Allowance, bay: Bay }
+pub Setup is Json
+
+// A buoy keeps its letter when the order changes.
+pub fn Buoy.letter(self) -> Text { "ABCDEFGH"[@id..@id + 1] }
