@@ -38,6 +38,9 @@ pub data Boat {
 
 pub Boat is Json
 
+// Which of the page's eight colors stands for this boat.
+pub fn Boat.color(self) -> Int { @id.floor_mod(8) }
+
 // The speed in the reference wind, which changes evenly between the angles that were entered.
 pub fn Polar.knots_at(self, angle: Angle) -> F64 {
   if angle < @closest_angle { return 0.0 }

@@ -1,0 +1,33 @@
+.chart { display: block; width: 100%; user-select: none }
+.chart text { fill: var(--ink); font-size: 14px; text-anchor: middle; dominant-baseline: central }
+
+.chart .caption, .chart .place-name {
+  paint-order: stroke;
+  stroke: var(--water);
+  stroke-width: 3px;
+  stroke-linejoin: round;
+}
+
+.chart .caption { font-weight: 600 }
+.chart .place-name { font-family: var(--font-heading); font-size: 15px; font-style: italic }
+
+.water { fill: var(--water) }
+.inshore { fill: none; stroke: var(--inshore); stroke-linejoin: round }
+.foreshore { fill: none; stroke: var(--shallow); stroke-linejoin: round }
+.land { fill: var(--land); fill-rule: evenodd; stroke: var(--coast); stroke-width: 1.5 }
+.chart .grid { stroke: var(--ink); stroke-opacity: 0.08 }
+.scale path { fill: none; stroke: var(--ink); stroke-width: 1.5 }
+
+.bank { fill: var(--shallow); stroke: var(--ink); stroke-dasharray: 1 4; stroke-linecap: round; stroke-width: 1.5 }
+.sand { fill: var(--ink); opacity: 0.3 }
+.shoal.flagged .bank { fill-opacity: 0.7; stroke: var(--hazard); stroke-dasharray: none; stroke-width: 3 }
+
+.area { fill: var(--sailing); fill-opacity: 0.13; stroke: var(--sailing); stroke-opacity: 0.55 }
+.area.flagged { fill: var(--hazard); stroke: var(--hazard); stroke-dasharray: 8 5; stroke-opacity: 1; stroke-width: 2 }
+.leg line { stroke: var(--ink); stroke-opacity: 0.6; stroke-width: 1.5 }
+.leg path { fill: var(--ink) }
+.tracks { fill: none; stroke: var(--boat); stroke-linejoin: round; stroke-opacity: 0.8; stroke-width: 2 }
+
+.buoy circle { fill: var(--buoy); stroke: white; stroke-width: 3; filter: drop-shadow(0 1px 2px #0006) }
+.buoy.start circle { fill: #ffd43b }
+.chart .letter { fill: #1c1608; font-size: 17px; font-weight: 700 }

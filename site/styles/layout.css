@@ -1,0 +1,36 @@
+body { background: var(--paper) }
+
+.masthead {
+  display: flex;
+  align-items: center;
+  gap: 0.25rem;
+  padding: 0.5rem 1.25rem;
+  background: var(--navy);
+  color: white;
+}
+
+.masthead h1 {
+  display: flex;
+  align-items: center;
+  gap: 0.6rem;
+  margin: 0 auto 0 0;
+  color: inherit;
+  font-size: 1.25rem;
+}
+
+.app > main {
+  display: grid;
+  grid-template-columns: minmax(0, 1fr) 25rem;
+  gap: 1rem;
+  align-items: start;
+  max-width: 98rem;
+  margin: 0 auto;
+  padding: 1rem 1.25rem 3rem;
+}
+
+.chart-room {
+  overflow: hidden;
+  border: 1px solid var(--border);
+  border-radius: var(--radius);
+  background: var(--card);
+}
