@@ -1,13 +1,58 @@
 import icons { Icon }
+import widgets/shortcuts { Command }
+import widgets/tooltips { Tooltips }
 import ./chart/chart { Chart }
+import ./chart/dragging
+import ./state
+
+type Shortcut = undo | redo
+
+const commands = [
+  Command { id: Shortcut.undo, label: "Undo", keys: "mod+z" },
+  Command { id: Shortcut.redo, label: "Redo", keys: "mod+shift+z" },
+]
 
 view Page() {
-  <div class="app">
-    <header class="masthead">
-      <h1><Icon name={icons.sailboat}/>"Dinghy Race Course Setter"</h1>
-    </header>
+  var listener = shortcuts.Listener()
+
+  fn press_key(event: KeyEvent) {
+    if event.key == "Escape" { dragging.cancel() }
+    match @listener.press(event, commands) {
+      some(:undo) => state.undo()
+      some(:redo) => state.redo()
+      none => {}
+    }
+  }
+
+  <div class="app" on.keydown={press_key(event)}>
+    <Masthead/>
     <main>
       <section class="chart-room" aria-label="Chart"><Chart/></section>
     </main>
+    <Tooltips/>
   </div>
+}
+
+view Masthead() {
+  <header class="masthead">
+    <h1><Icon name={icons.sailboat}/>"Dinghy Race Course Setter"</h1>
+    <button
+      class="ghost icon"
+      aria-label="Undo"
+      data-tip="Undo"
+      disabled={not state.can_undo}
+      on.click={state.undo()}
+    >
+      <Icon name={icons.undo_2}/>
+    </button>
+    <button
+      class="ghost icon"
+      aria-label="Redo"
+      data-tip="Redo"
+      disabled={not state.can_redo}
+      on.click={state.redo()}
+    >
+      <Icon name={icons.redo_2}/>
+    </button>
+  </header>
 }

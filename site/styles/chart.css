@@ -28,6 +28,13 @@
 .leg path { fill: var(--ink) }
 .tracks { fill: none; stroke: var(--boat); stroke-linejoin: round; stroke-opacity: 0.8; stroke-width: 2 }
 
-.buoy circle { fill: var(--buoy); stroke: white; stroke-width: 3; filter: drop-shadow(0 1px 2px #0006) }
-.buoy.start circle { fill: #ffd43b }
+.buoy .float { fill: var(--buoy); stroke: white; stroke-width: 3; filter: drop-shadow(0 1px 2px #0006) }
+.buoy.start .float { fill: #ffd43b }
 .chart .letter { fill: #1c1608; font-size: 17px; font-weight: 700 }
+
+.handle { cursor: grab; outline: none; touch-action: none }
+.handle.held { cursor: grabbing }
+.handle:focus-visible .marker { outline: 2px solid var(--ink); outline-offset: 3px; border-radius: 4px }
+
+/* This is an unseen disc that makes a small piece easier to pick up. */
+.chart .grip { fill: transparent; stroke: none; filter: none }

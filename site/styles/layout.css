@@ -1,4 +1,4 @@
-body { background: var(--paper) }
+:root { background: var(--paper) }
 
 .masthead {
   display: flex;
@@ -34,3 +34,6 @@ body { background: var(--paper) }
   border-radius: var(--radius);
   background: var(--card);
 }
+
+.masthead button { color: inherit }
+.masthead button:hover { background: #ffffff22 }

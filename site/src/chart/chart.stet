@@ -1,20 +1,33 @@
 // The chart, with its layers from the seabed up.
+import extra/zoomable { Zoomable }
 import ../rules/bay { chart_height, chart_width }
 import ../state
 import ./course { BuoyMark, LegLine, SailingArea, Tracks }
+import ./dragging { Handle }
 import ./seabed { ScaleBar, ShoalShape, Stipple, Water }
 
 pub view Chart() {
+  <Zoomable label="Zoomable chart" most={4.0}><Drawing/></Zoomable>
+  <p id="chart-help" class="sr-only">
+    "Drag it, or use the arrow keys. Hold Shift for larger steps."
+  </p>
+}
+
+view Drawing() {
   <svg
     class="chart"
     viewBox="0 0 {chart_width} {chart_height}"
     role="group"
     aria-label="Chart of the bay"
+    on.pointerdown={dragging.begin(event)}
+    on.pointermove={dragging.follow(event)}
+    on.pointerup={dragging.finish(event)}
+    on.pointercancel={dragging.cancel()}
   >
     <defs><Stipple/></defs>
-    <Water bay={state.setup.bay}/>
+    <Water bay={state.current.bay}/>
     for index, leg in state.race.legs key index { <SailingArea leg={leg}/> }
-    for shoal in state.setup.bay.shoals {
+    for shoal in state.current.bay.shoals {
       <ShoalShape shoal={shoal} is_flagged={state.race.legs.any(leg => leg.shoals.has(shoal))}/>
     }
     for entry in state.race.entries key entry.boat.id {
@@ -22,10 +35,10 @@ pub view Chart() {
     }
     for index, leg in state.race.legs key index { <LegLine leg={leg}/> }
     <ScaleBar/>
-    for index, buoy in state.setup.buoys {
-      <g transform="translate({buoy.at.x} {buoy.at.y})">
+    for index, buoy in state.current.buoys {
+      <Handle piece={:buoy(buoy.id)} label="Buoy {buoy.letter()}" at={buoy.at.vector()}>
         <BuoyMark buoy={buoy} is_start={index == 0}/>
-      </g>
+      </Handle>
     }
   </svg>
 }

@@ -33,7 +33,8 @@ pub view Tracks(entry: Entry, legs: [Leg]) {
 
 pub view BuoyMark(buoy: Buoy, is_start: Bool) {
   <g class="buoy" class.start={is_start}>
-    <circle r="15"/>
+    <circle class="grip" r="26"/>
+    <circle class="float" r="15"/>
     <text class="letter">{buoy.letter()}</text>
     if is_start { <text class="caption" y="33">"Start and finish"</text> }
   </g>
