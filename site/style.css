@@ -2,5 +2,6 @@
 @import "./styles/colors.css";
 @import "./styles/layout.css";
 @import "./styles/chart.css";
+@import "./styles/report.css";
 
 @palette { color: #14607f }

@@ -3,6 +3,8 @@ import widgets/shortcuts { Command }
 import widgets/tooltips { Tooltips }
 import ./chart/chart { Chart }
 import ./chart/dragging
+import ./report/checks { Checks }
+import ./report/verdict { Verdict }
 import ./state
 
 type Shortcut = undo | redo
@@ -28,6 +30,7 @@ view Page() {
     <Masthead/>
     <main>
       <section class="chart-room" aria-label="Chart"><Chart/></section>
+      <div class="side"><div class="summary"><Verdict/><Checks/></div></div>
     </main>
     <Tooltips/>
   </div>

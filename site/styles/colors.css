@@ -13,6 +13,7 @@
   --coast: light-dark(#8c7a48, #9b9164);
   --sailing: light-dark(#12917f, #45cdb8);
   --hazard: light-dark(#c62828, #ff7b72);
+  --caution: light-dark(#b36200, #ffc04d);
   --buoy: #ff8a1f;
 }
 

@@ -28,7 +28,7 @@
   padding: 1rem 1.25rem 3rem;
 }
 
-.chart-room {
+.chart-room, .summary {
   overflow: hidden;
   border: 1px solid var(--border);
   border-radius: var(--radius);
@@ -37,3 +37,5 @@
 
 .masthead button { color: inherit }
 .masthead button:hover { background: #ffffff22 }
+
+.side { display: grid; grid-template-columns: minmax(0, 1fr); gap: 1rem }

@@ -116,6 +116,9 @@ pub fn meets_shore(area: Patch, coastline: [Point]) -> Bool {
     or not is_afloat(area.corners[0], coastline)
 }
 
+// The laps that times are given for. If no count fits, the page shows what one lap would take.
+pub fn Plan.laps_shown(self) -> Int { @laps else 1 }
+
 pub fn Entry.corners(self, leg_index: Int) -> List<Point> {
   if @passages[leg_index] is some(passage) { passage.corners } else { [] }
 }

@@ -1,0 +1,64 @@
+// The answer to the coach's first question: how many laps, and how close that comes to each limit.
+import ../rules/laps { Allowance, most_laps, seconds_afloat }
+import ../rules/plan { Entry, Plan }
+import ../state
+import ./wording { and_list, whole_minutes }
+
+pub view Verdict() {
+  live is_refused = state.race.laps is none and not state.race.entries.is_empty()
+
+  <section class="verdict" class.refused={@is_refused} aria-label="Suggested laps">
+    <div role="status">
+      <h2>{headline(state.race)}</h2>
+      <p>{reason(state.race, state.current.allowance)}</p>
+    </div>
+    <ul class="limits" aria-label="Time afloat">
+      for entry in state.race.entries key entry.boat.id {
+        <LimitBar entry={entry} laps={state.race.laps_shown()} allowance={state.current.allowance}/>
+      }
+    </ul>
+  </section>
+}
+
+view LimitBar(entry: Entry, laps: Int, allowance: Allowance) {
+  live limit = entry.boat.limit_minutes
+  live afloat = entry.lap_seconds().map(lap => whole_minutes(seconds_afloat(laps, lap, allowance)))
+  live percent = min(100 * (@afloat else @limit) / @limit, 100)
+
+  <li class="boat-{entry.boat.color()}" class.over={(@afloat else @limit + 1) > @limit}>
+    <span class="who">{entry.boat.sailor}</span>
+    <span class="bar"><span style.width="{@percent}%"></span></span>
+    <span class="figure">
+      if @afloat is some(minutes) { "{minutes} of {@limit} min" } else { "can't finish" }
+    </span>
+  </li>
+}
+
+fn headline(race: Plan) -> Text {
+  if race.entries.is_empty() { return "Nobody is racing" }
+  if race.laps is some(count) {
+    "Sail {count.with_noun("lap", "laps")}"
+  } else {
+    "No lap count fits"
+  }
+}
+
+fn reason(race: Plan, allowance: Allowance) -> Text {
+  if race.entries.is_empty() {
+    return "Add a boat under Fleet, or tick one that's sitting out."
+  }
+
+  for index, leg in race.legs {
+    stuck = race.entries.filter(entry => entry.passages[index] is none)
+    if not stuck.is_empty() {
+      return "{sailors(stuck)} can't sail {leg.name()} in this wind and current."
+    }
+  }
+
+  count = race.laps else 0
+  at_limit = race.entries.filter(entry => most_laps(entry.pace(), allowance) == count)
+  lap = if count == 0 { "Even one lap" } else { "One more" }
+  "{lap} would keep {sailors(at_limit)} out too long."
+}
+
+fn sailors(entries: [Entry]) -> Text { and_list(entries.map(entry => entry.boat.sailor)) }

@@ -1,0 +1,31 @@
+.verdict { padding: 0.9rem 1.1rem }
+.verdict h2 { margin: 0; color: var(--ink); font-size: 2rem; line-height: 1.15 }
+.verdict p { margin: 0.1rem 0 0; color: var(--muted-foreground) }
+.verdict.refused { background: color-mix(in srgb, var(--hazard) 8%, transparent) }
+.verdict.refused h2, .limits .over { color: var(--hazard) }
+
+.limits {
+  display: grid;
+  grid-template-columns: fit-content(8rem) 1fr auto;
+  gap: 0.15rem 0.7rem;
+  margin: 0.6rem 0 0;
+  padding: 0;
+  font-size: 0.875rem;
+}
+
+.limits li { display: grid; grid-column: 1 / -1; grid-template-columns: subgrid; align-items: center; margin: 0 }
+.limits .who { overflow: hidden; font-weight: 600; text-overflow: ellipsis; white-space: nowrap }
+.limits .figure { font-variant-numeric: tabular-nums; text-align: end }
+.bar { height: 0.5rem; border-radius: 1rem; background: color-mix(in srgb, var(--ink) 12%, transparent) }
+.bar span { display: block; height: 100%; border-radius: inherit; background: var(--boat) }
+.over .bar span { background: repeating-linear-gradient(135deg, var(--hazard) 0 5px, transparent 5px 8px) }
+
+.checks { margin: 0; padding: 0; list-style: none; font-size: 0.875rem }
+.checks li { display: flex; gap: 0.65rem; margin: 0; padding: 0.45rem 1.1rem; border-top: 1px solid var(--border) }
+.checks svg { flex: none; margin-top: 0.15rem; color: var(--tone) }
+.checks h3 { margin: 0; font: inherit; font-weight: 600 }
+.checks p { margin: 0; color: var(--muted-foreground) }
+.tone-success { --tone: var(--sailing) }
+.tone-warning { --tone: var(--caution) }
+.tone-danger { --tone: var(--hazard); background: color-mix(in srgb, var(--hazard) 8%, transparent) }
+.tone-danger h3 { color: var(--hazard) }
