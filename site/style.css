@@ -3,5 +3,6 @@
 @import "./styles/layout.css";
 @import "./styles/chart.css";
 @import "./styles/report.css";
+@import "./styles/panels.css";
 
 @palette { color: #14607f }

@@ -3,6 +3,7 @@ import widgets/shortcuts { Command }
 import widgets/tooltips { Tooltips }
 import ./chart/chart { Chart }
 import ./chart/dragging
+import ./panels/panels { Panels }
 import ./report/checks { Checks }
 import ./report/verdict { Verdict }
 import ./state
@@ -30,7 +31,10 @@ view Page() {
     <Masthead/>
     <main>
       <section class="chart-room" aria-label="Chart"><Chart/></section>
-      <div class="side"><div class="summary"><Verdict/><Checks/></div></div>
+      <div class="side">
+        <div class="summary"><Verdict/><Checks/></div>
+        <Panels/>
+      </div>
     </main>
     <Tooltips/>
   </div>

@@ -28,3 +28,8 @@ pub fn place_of(tab: BrowserTab, label: Str) -> Text {
   transform = tab.attribute(label, "transform") else panic("{label} isn't a piece")
   transform.replace("translate(", "").replace(")", "")
 }
+
+pub fn enter(tab: BrowserTab, label: Str, text: Str) {
+  tab.type(label, text)
+  tab.press("enter")
+}

@@ -14,6 +14,7 @@
   --sailing: light-dark(#12917f, #45cdb8);
   --hazard: light-dark(#c62828, #ff7b72);
   --caution: light-dark(#b36200, #ffc04d);
+  --current: light-dark(#1b7fc2, #6fc1f7);
   --buoy: #ff8a1f;
 }
 

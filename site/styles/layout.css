@@ -28,7 +28,7 @@
   padding: 1rem 1.25rem 3rem;
 }
 
-.chart-room, .summary {
+.chart-room, .summary, .panels {
   overflow: hidden;
   border: 1px solid var(--border);
   border-radius: var(--radius);

@@ -22,10 +22,10 @@
 
 .checks { margin: 0; padding: 0; list-style: none; font-size: 0.875rem }
 .checks li { display: flex; gap: 0.65rem; margin: 0; padding: 0.45rem 1.1rem; border-top: 1px solid var(--border) }
-.checks svg { flex: none; margin-top: 0.15rem; color: var(--tone) }
+.checks svg { flex: none; margin-top: 0.15rem; color: var(--check-color) }
 .checks h3 { margin: 0; font: inherit; font-weight: 600 }
 .checks p { margin: 0; color: var(--muted-foreground) }
-.tone-success { --tone: var(--sailing) }
-.tone-warning { --tone: var(--caution) }
-.tone-danger { --tone: var(--hazard); background: color-mix(in srgb, var(--hazard) 8%, transparent) }
+.tone-success { --check-color: var(--sailing) }
+.tone-warning { --check-color: var(--caution) }
+.tone-danger { --check-color: var(--hazard); background: color-mix(in srgb, var(--hazard) 8%, transparent) }
 .tone-danger h3 { color: var(--hazard) }

@@ -4,6 +4,7 @@ import ../rules/bay { chart_height, chart_width }
 import ../state
 import ./course { BuoyMark, LegLine, SailingArea, Tracks }
 import ./dragging { Handle }
+import ./rose { Rose, WindStreaks }
 import ./seabed { ScaleBar, ShoalShape, Stipple, Water }
 
 pub view Chart() {
@@ -25,7 +26,11 @@ view Drawing() {
     on.pointercancel={dragging.cancel()}
   >
     <defs><Stipple/></defs>
-    <Water bay={state.current.bay}/>
+    <Water bay={state.current.bay}>
+      if state.current.weather.wind_knots > 0 {
+        <WindStreaks from={state.current.weather.wind_from}/>
+      }
+    </Water>
     for index, leg in state.race.legs key index { <SailingArea leg={leg}/> }
     for shoal in state.current.bay.shoals {
       <ShoalShape shoal={shoal} is_flagged={state.race.legs.any(leg => leg.shoals.has(shoal))}/>
@@ -35,6 +40,7 @@ view Drawing() {
     }
     for index, leg in state.race.legs key index { <LegLine leg={leg}/> }
     <ScaleBar/>
+    <Rose weather={state.current.weather}/>
     for index, buoy in state.current.buoys {
       <Handle piece={:buoy(buoy.id)} label="Buoy {buoy.letter()}" at={buoy.at.vector()}>
         <BuoyMark buoy={buoy} is_start={index == 0}/>

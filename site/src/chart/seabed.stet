@@ -2,7 +2,8 @@
 import ../rules/bay { Bay, Shoal, chart_height, chart_width, foreshore }
 import ./shapes { middle, outline, ring }
 
-pub view Water(bay: Bay) {
+// Its children are drawn on the water, and under the land.
+pub view Water(bay: Bay, children: view()) {
   live coast = ring(bay.coastline())
 
   <rect class="water" width={chart_width} height={chart_height}/>
@@ -13,6 +14,7 @@ pub view Water(bay: Bay) {
   for y in 100..chart_height by 100 {
     <line class="grid" x1="0" x2={chart_width} y1={y} y2={y}/>
   }
+  children()
   <path class="foreshore" d={@coast} stroke-width={2 * foreshore}/>
   <path class="land" d="M-500,-500H1500V1200H-500Z{@coast}"/>
 }

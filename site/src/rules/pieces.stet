@@ -1,14 +1,27 @@
 // The things that can be moved on the chart.
 import ./bay { nearest_place }
-import ./geometry { Vector }
+import ./compass { turned }
+import ./geometry { Vector, along }
 import ./setup { Buoy, BuoyId, Setup }
+import ./weather { Weather }
 
-pub type Piece = buoy(BuoyId)
+pub type Piece = buoy(BuoyId) | wind | current
+
+pub const rose_center = Vector { x: 905.0, y: 92.0 }
+
+// The two handles are on different circles, so that neither can hide the other.
+pub fn wind_handle(weather: Weather) -> Vector { rose_center.plus(along(weather.wind_from, 72.0)) }
+
+pub fn current_handle(weather: Weather) -> Vector {
+  rose_center.plus(along(weather.current_toward, 27.0))
+}
 
 // This is none if the piece is no longer there.
 pub fn position(setup: Setup, piece: Piece) -> Vector? {
   match piece {
     :buoy(id) => setup.buoys.first_where(buoy => buoy.id == id)?.at.vector()
+    :wind => wind_handle(setup.weather)
+    :current => current_handle(setup.weather)
   }
 }
 
@@ -18,9 +31,18 @@ pub fn move(edit setup: Setup, piece: Piece, to: Vector) {
   match piece {
     :buoy(id) => setup.buoys =
       setup.buoys.map(buoy => if buoy.id == id { Buoy { id, at: place } } else { buoy })
+    :wind => setup.weather.wind_from = to.minus(rose_center).bearing()
+    :current => setup.weather.current_toward = to.minus(rose_center).bearing()
   }
 }
 
+// What an arrow key does. An arrow on the rose turns by a degree for each meter of the step, and
+// goes clockwise for a step up or to the right.
 pub fn nudge(edit setup: Setup, piece: Piece, step: Vector) {
-  if position(setup, piece) is some(from) { move(edit setup, piece, from.plus(step)) }
+  degrees = (step.x - step.y).round().to_int_clamped()
+  match piece {
+    :wind => setup.weather.wind_from = turned(setup.weather.wind_from, degrees)
+    :current => setup.weather.current_toward = turned(setup.weather.current_toward, degrees)
+    else => if position(setup, piece) is some(from) { move(edit setup, piece, from.plus(step)) }
+  }
 }

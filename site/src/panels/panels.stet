@@ -1,0 +1,28 @@
+// The tabs in which the coach enters everything that isn't dragged.
+import widgets/tabs
+import ./weather_panel { WeatherPanel }
+
+pub table Panel | title: Str {
+  weather       | "Weather"
+}
+
+pub var open = Panel.weather
+
+pub view Panels() {
+  <section class="panels" aria-label="Settings">
+    <tabs.Tabs
+      id="panels"
+      aria-label="Settings"
+      items={Panel.all}
+      selected={@open}
+      on.select={@open = value}
+    >
+      view label(panel) { {panel.title} }
+    </tabs.Tabs>
+    <tabs.Panel id="panels" class="panel">
+      match @open {
+        :weather => <WeatherPanel/>
+      }
+    </tabs.Panel>
+  </section>
+}

@@ -1,0 +1,51 @@
+import test_tabs { css }
+import ../helpers { drag, enter, open_with }
+import ../rules/samples { there_and_back }
+
+with test_tabs
+
+test "a wind across the course takes the zigzag away" {
+  tab = open_with(there_and_back)
+  expect tab.attribute(css(".tracks polyline"), "points")
+    == "500,550 450,500 550,400 450,300 550,200 500,150"
+
+  // Each leg is now 400 m at 4 knots, which takes 205 s with its buoy.
+  enter(tab, "Wind from degrees", "090")
+  expect tab.count(css(".tracks polyline")) == 0
+  expect tab.texts(css(".verdict h2")) == ["Sail 6 laps"]
+  expect tab.texts(css(".wind-label")) == ["Wind E, 10 kn"]
+}
+
+test "a lighter wind leaves time for fewer laps, and a calm for none" {
+  tab = open_with(there_and_back)
+  enter(tab, "Wind speed knots", "4")
+  expect tab.texts(css(".verdict h2")) == ["Sail 2 laps"]
+  enter(tab, "Wind speed knots", "0")
+  expect tab.texts(css(".verdict h2")) == ["No lap count fits"]
+  expect tab.is_visible("The boats have no wind to sail by.")
+}
+
+test "the page says what wind the boats feel in a current" {
+  tab = open_with(there_and_back)
+  enter(tab, "Current toward degrees", "270")
+  enter(tab, "Current speed knots", "1.5")
+  expect tab.has_text(css(".breeze"), "feel 10.1 kn from 351°")
+}
+
+test "360 is north, and an entry that's out of range changes nothing" {
+  tab = open_with(there_and_back)
+  enter(tab, "Wind from degrees", "360")
+  enter(tab, "Wind from degrees", "361")
+  enter(tab, "Wind speed knots", "-3")
+  enter(tab, "Current speed knots", "fast")
+  expect tab.texts(css(".wind-label")) == ["Wind N, 10 kn"] and tab.is_disabled("Undo")
+}
+
+test "the rose's arrows turn by dragging and by the keys" {
+  tab = open_with(there_and_back)
+  drag(tab, (905, 20), (700, 92))
+  expect tab.value("Wind from degrees") == "270"
+  tab.press_in("Wind arrow", "right")
+  tab.press_in("Current arrow", "shift+left")
+  expect tab.value("Wind from degrees") == "275" and tab.value("Current toward degrees") == "335"
+}
