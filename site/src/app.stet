@@ -3,6 +3,7 @@ import widgets/shortcuts { Command }
 import widgets/tooltips { Tooltips }
 import ./chart/chart { Chart }
 import ./chart/dragging
+import ./controls { IconButton }
 import ./panels/panels { Panels }
 import ./report/checks { Checks }
 import ./report/verdict { Verdict }
@@ -43,23 +44,11 @@ view Page() {
 view Masthead() {
   <header class="masthead">
     <h1><Icon name={icons.sailboat}/>"Dinghy Race Course Setter"</h1>
-    <button
-      class="ghost icon"
-      aria-label="Undo"
-      data-tip="Undo"
-      disabled={not state.can_undo}
-      on.click={state.undo()}
-    >
+    <IconButton label="Undo" disabled={not state.can_undo} on.click={state.undo()}>
       <Icon name={icons.undo_2}/>
-    </button>
-    <button
-      class="ghost icon"
-      aria-label="Redo"
-      data-tip="Redo"
-      disabled={not state.can_redo}
-      on.click={state.redo()}
-    >
+    </IconButton>
+    <IconButton label="Redo" disabled={not state.can_redo} on.click={state.redo()}>
       <Icon name={icons.redo_2}/>
-    </button>
+    </IconButton>
   </header>
 }

@@ -43,11 +43,11 @@
 .tick { stroke: var(--ink); stroke-opacity: 0.6 }
 .chart .cardinal { font-family: var(--font-heading); font-weight: 700; opacity: 0.75 }
 .chart .wind-label { stroke: var(--land) }
-.wind-arrow, .current-arrow, .glyph, .streaks { fill: none; stroke-linecap: round; stroke-linejoin: round }
+.wind-arrow, .current-arrow, .knob-art, .streaks { fill: none; stroke-linecap: round; stroke-linejoin: round }
 .wind-arrow { stroke: var(--ink); stroke-width: 4 }
 .current-arrow { stroke: var(--current); stroke-width: 2.5 }
 .knob { stroke: var(--water); stroke-width: 2 }
 .knob.wind { fill: var(--ink) }
 .knob.current { fill: var(--current) }
-.glyph { stroke: var(--water); stroke-width: 1.8 }
+.knob-art { stroke: var(--water); stroke-width: 1.8 }
 .streaks { stroke: var(--ink); stroke-opacity: 0.17; stroke-width: 1.5 }

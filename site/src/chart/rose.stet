@@ -34,12 +34,12 @@ pub view Rose(weather: Weather) {
   <Handle piece={:current} label="Current arrow" at={current_handle(weather)}>
     <circle class="grip" r="18"/>
     <circle class="knob current" r="10"/>
-    <path class="glyph" d="M-6,1q3,-6 6,-1t6,-1"/>
+    <path class="knob-art" d="M-6,1q3,-6 6,-1t6,-1"/>
   </Handle>
   <Handle piece={:wind} label="Wind arrow" at={wind_handle(weather)}>
     <circle class="grip" r="20"/>
     <circle class="knob wind" r="13"/>
-    <path class="glyph" d="M-7,-1H4a3,3 0 1 0 -3,-3M-7,3H1a2.5,2.5 0 1 1 -2.5,2.5"/>
+    <path class="knob-art" d="M-7,-1H4a3,3 0 1 0 -3,-3M-7,3H1a2.5,2.5 0 1 1 -2.5,2.5"/>
   </Handle>
 }
 

@@ -4,8 +4,10 @@ import ../rules/hull { hull, sides }
 import ../rules/patch { Patch }
 
 pub fn polyline(places: [Vector]) -> Text {
-  places.map(place => "{place.x.to_fixed(0)},{place.y.to_fixed(0)}").join(" ")
+  places.map(place => "{number(place.x)},{number(place.y)}").join(" ")
 }
+
+fn number(value: F64) -> Text { value.to_fixed(1).replace(".0", "") }
 
 pub fn ring(corners: [Point]) -> Text {
   "M{corners.map(corner => "{corner.x},{corner.y}").join(" ")}Z"

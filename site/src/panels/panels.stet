@@ -1,9 +1,11 @@
 // The tabs in which the coach enters everything that isn't dragged.
 import widgets/tabs
+import ./fleet_panel { FleetPanel }
 import ./weather_panel { WeatherPanel }
 
 pub table Panel | title: Str {
   weather       | "Weather"
+  fleet         | "Fleet"
 }
 
 pub var open = Panel.weather
@@ -22,6 +24,7 @@ pub view Panels() {
     <tabs.Panel id="panels" class="panel">
       match @open {
         :weather => <WeatherPanel/>
+        :fleet => <FleetPanel/>
       }
     </tabs.Panel>
   </section>

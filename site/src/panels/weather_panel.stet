@@ -1,7 +1,7 @@
 import ../rules/compass { Bearing, angle_between, bearing_text }
 import ../rules/weather { Weather }
 import ../state
-import ./field { Field }
+import ../controls { Field }
 
 // Sailors write north as 360 as often as 000.
 type Degrees = Int where 0 <= it <= 360, "Enter a direction of 0 to 360 degrees."

@@ -5,3 +5,8 @@ pub view Field(label: Str, unit: Str, children: view()) {
     <span class="input">children() <span>{unit}</span></span>
   </label>
 }
+
+// A button whose only child is an icon.
+pub view IconButton(label: Str, children: view(), ...button) {
+  <button class="ghost icon" aria-label={label} data-tip={label} ...>children()</button>
+}

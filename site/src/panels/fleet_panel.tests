@@ -1,0 +1,69 @@
+import test_tabs { BrowserTab, css }
+import ../helpers { open_with }
+import ../rules/samples { there_and_back }
+
+with test_tabs
+
+fn open_fleet() -> BrowserTab {
+  tab = open_with(there_and_back)
+  tab.click("Fleet")
+  tab
+}
+
+test "a new boat's own figures decide its time" {
+  tab = open_fleet()
+  tab.click("Add a boat")
+  tab.type("Sailor", " Ben ")
+  tab.type("Boat", "Skiff")
+  tab.type("Time limit afloat minutes", "30")
+  tab.type("Lost in each turn seconds", "0")
+  tab.type("Closest to the wind degrees", "60")
+  for speed in ["At that angle", "Beam reach, 90°", "Broad reach, 135°", "Run, 180°"] {
+    tab.type("{speed} knots", "4")
+  }
+
+  tab.click("Save")
+
+  // Ben sails 800 m up and 400 m back at 4 knots, in 584 s. The margin makes that 11.7 minutes.
+  expect tab.texts(css(".boat-row"))[1] == "Ben Skiff Up to 30 min, 60° to the wind"
+  expect tab.texts(css(".limits li")) == ["Ann 25 of 60 min", "Ben 22 of 30 min"]
+}
+
+test "a boat's figures are still there when it's opened again" {
+  tab = open_fleet()
+  tab.click("Edit Ann")
+  tab.click("Challenger")
+  tab.click("Save")
+  tab.click("Edit Ann")
+  speeds = ["At that angle", "Beam reach, 90°", "Broad reach, 135°", "Run, 180°"]
+  expect speeds.map(speed => tab.value("{speed} knots")) == ["3.6", "6.0", "5.8", "3.6"]
+  expect tab.value("Boat") == "Challenger" and tab.value("Time limit afloat minutes") == "60"
+  expect tab.count(css(".boat-row")) == 1
+}
+
+test "a form with a mistake isn't saved, and Cancel leaves nothing behind" {
+  tab = open_fleet()
+  for (label, mistake) in [
+    ("Sailor", " "),
+    ("Closest to the wind degrees", "10"),
+    ("Run, 180° knots", ""),
+  ] {
+    tab.click("Edit Ann")
+    expect tab.value(label) != mistake
+    tab.type(label, mistake)
+    tab.click("Save")
+    tab.click("Cancel")
+  }
+
+  expect tab.is_disabled("Undo")
+}
+
+test "a sailor can sit out, or be removed and brought back" {
+  tab = open_fleet()
+  tab.click("Ann is racing")
+  expect tab.texts(css(".verdict h2")) == ["Nobody is racing"]
+  tab.click("Remove Ann")
+  expect tab.is_visible("There are no boats yet.")
+  tab.click("Undo")
+  expect tab.texts(css(".boat-row")) == ["Ann Test Sitting out"]
+}
