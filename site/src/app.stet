@@ -1,11 +1,13 @@
 import icons { Icon }
 import widgets/shortcuts { Command }
+import widgets/toasts { ToastList }
 import widgets/tooltips { Tooltips }
 import ./chart/chart { Chart }
 import ./chart/dragging
 import ./controls { IconButton }
 import ./panels/panels { Panels }
 import ./report/checks { Checks }
+import ./report/times_table { TimesTable }
 import ./report/verdict { Verdict }
 import ./state
 
@@ -36,8 +38,10 @@ view Page() {
         <div class="summary"><Verdict/><Checks/></div>
         <Panels/>
       </div>
+      <div class="sheets"><TimesTable/></div>
     </main>
     <Tooltips/>
+    <ToastList/>
   </div>
 }
 

@@ -4,6 +4,7 @@ import storage
 import extra/undo { History }
 import ./rules/example { example }
 import ./rules/plan
+import ./rules/safety
 import ./rules/setup { Setup }
 
 pub const storage_key = "dinghy-course"
@@ -16,6 +17,7 @@ var draft: Setup? = none
 
 pub live current = @draft else @saved.value
 pub live race = plan.plan(@current)
+pub live most_remote = safety.most_remote(@race, @current.safety_boat.station)
 pub live can_undo = @history.can_undo()
 pub live can_redo = @history.can_redo()
 

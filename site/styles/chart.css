@@ -51,3 +51,11 @@
 .knob.current { fill: var(--current) }
 .knob-art { stroke: var(--water); stroke-width: 1.8 }
 .streaks { stroke: var(--ink); stroke-opacity: 0.17; stroke-width: 1.5 }
+
+.cover { fill: none; stroke: var(--ink); stroke-dasharray: 3 7; stroke-linecap: round; stroke-opacity: 0.45; stroke-width: 1.5 }
+.tether line { stroke: var(--ink); stroke-dasharray: 3 5; stroke-opacity: 0.55; stroke-width: 1.5 }
+.chart .tether text { font-weight: 400 }
+.tether.stretched line { stroke: var(--hazard); stroke-opacity: 1 }
+.chart .tether.stretched text { fill: var(--hazard); font-weight: 700 }
+.rescue { fill: #d32f2f; stroke: white; stroke-width: 2; filter: drop-shadow(0 1px 2px #0006) }
+.cross { stroke: white; stroke-width: 3 }

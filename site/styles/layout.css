@@ -4,6 +4,7 @@
   display: flex;
   align-items: center;
   gap: 0.25rem;
+  grid-template-rows: auto 1fr;
   padding: 0.5rem 1.25rem;
   background: var(--navy);
   color: white;
@@ -28,7 +29,7 @@
   padding: 1rem 1.25rem 3rem;
 }
 
-.chart-room, .summary, .panels {
+.chart-room, .summary, .panels, .sheet {
   overflow: hidden;
   border: 1px solid var(--border);
   border-radius: var(--radius);
@@ -38,4 +39,5 @@
 .masthead button { color: inherit }
 .masthead button:hover { background: #ffffff22 }
 
-.side { display: grid; grid-template-columns: minmax(0, 1fr); gap: 1rem }
+.side { grid-area: 1 / 2 / span 2 }
+.side, .sheets { display: grid; grid-template-columns: minmax(0, 1fr); gap: 1rem }

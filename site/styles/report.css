@@ -29,3 +29,10 @@
 .tone-warning { --check-color: var(--caution) }
 .tone-danger { --check-color: var(--hazard); background: color-mix(in srgb, var(--hazard) 8%, transparent) }
 .tone-danger h3 { color: var(--hazard) }
+
+.sheet { padding: 0.9rem 1.1rem 0.6rem }
+.sheet h2 { margin: 0; font-size: 1.1rem }
+.sheet > .hint { margin: 0.15rem 0 0.5rem }
+.sheet td { font-variant-numeric: tabular-nums }
+.sheet td strong { color: var(--boat, inherit) }
+.sheet .over { color: var(--hazard); font-weight: 700 }

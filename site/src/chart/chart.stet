@@ -5,6 +5,7 @@ import ../state
 import ./course { BuoyMark, LegLine, SailingArea, Tracks }
 import ./dragging { Handle }
 import ./rose { Rose, WindStreaks }
+import ./safety_boat { Cover, SafetyBoatMark }
 import ./seabed { ScaleBar, ShoalShape, Stipple, Water }
 
 pub view Chart() {
@@ -39,8 +40,16 @@ view Drawing() {
       <Tracks entry={entry} legs={state.race.legs}/>
     }
     for index, leg in state.race.legs key index { <LegLine leg={leg}/> }
+    <Cover boat={state.current.safety_boat} farthest={state.most_remote?.1}/>
     <ScaleBar/>
     <Rose weather={state.current.weather}/>
+    <Handle
+      piece={:safety_boat}
+      label="Safety boat's station"
+      at={state.current.safety_boat.station.vector()}
+    >
+      <SafetyBoatMark/>
+    </Handle>
     for index, buoy in state.current.buoys {
       <Handle piece={:buoy(buoy.id)} label="Buoy {buoy.letter()}" at={buoy.at.vector()}>
         <BuoyMark buoy={buoy} is_start={index == 0}/>

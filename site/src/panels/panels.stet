@@ -1,11 +1,13 @@
 // The tabs in which the coach enters everything that isn't dragged.
 import widgets/tabs
 import ./fleet_panel { FleetPanel }
+import ./safety_panel { SafetyPanel }
 import ./weather_panel { WeatherPanel }
 
 pub table Panel | title: Str {
   weather       | "Weather"
   fleet         | "Fleet"
+  safety        | "Safety"
 }
 
 pub var open = Panel.weather
@@ -25,6 +27,7 @@ pub view Panels() {
       match @open {
         :weather => <WeatherPanel/>
         :fleet => <FleetPanel/>
+        :safety => <SafetyPanel/>
       }
     </tabs.Panel>
   </section>

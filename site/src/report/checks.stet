@@ -1,14 +1,18 @@
 // The safety checks, which stay in sight while a buoy is dragged.
 import icons { Icon }
+import ../rules/bay { Bay }
 import ../rules/plan { Leg }
+import ../rules/safety { is_deep, seconds_to_cover }
+import ../rules/setup { SafetyBoat }
 import ../state
-import ./wording { and_list }
+import ./wording { and_list, clock, meters }
 
 type Tone = success | warning | danger
 
 pub view Checks() {
   <ul class="checks" aria-label="Checks">
     <ShallowsCheck legs={state.race.legs}/>
+    <CoverCheck boat={state.current.safety_boat} bay={state.current.bay}/>
   </ul>
 }
 
@@ -28,6 +32,25 @@ view ShallowsCheck(legs: [Leg]) {
       for leg in @flagged key leg.from.id {
         <p>"{leg.name()} takes in {and_list(hazards(leg))}."</p>
       }
+    </Check>
+  }
+}
+
+view CoverCheck(boat: SafetyBoat, bay: Bay) {
+  if not is_deep(boat.station, bay, bay.coastline()) {
+    <Check topic="cover" tone={:danger} title="The safety boat is aground">
+      <p>"Drag it into deep water."</p>
+    </Check>
+  } else if state.most_remote is some((sailor, far)) {
+    is_covered = far.meters <= boat.range
+    <Check
+      topic="cover"
+      tone={if is_covered { :success } else { :warning }}
+      title="{if is_covered { "Within" } else { "Beyond" }} the safety boat's {meters(boat.range)}"
+    >
+      <p>
+        "{sailor} may be {meters(far.meters)} off, reached in {clock(seconds_to_cover(far.meters, boat))}."
+      </p>
     </Check>
   }
 }

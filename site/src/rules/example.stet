@@ -3,7 +3,7 @@ import ./bay { Bay, Shoal }
 import ./boat { Boat, Polar, TimeLimit, TurnSeconds }
 import ./geometry { point }
 import ./laps { Allowance }
-import ./setup { Buoy, Setup }
+import ./setup { Buoy, SafetyBoat, Setup }
 import ./weather { Weather }
 
 // Rough figures for boats that adaptive programs often sail, for a coach to start from.
@@ -73,5 +73,6 @@ pub const example = Setup {
     Model.challenger.boat(3, "Tom", 75),
   ],
   allowance: Allowance { waiting_minutes: 10, margin_percent: 15 },
+  safety_boat: SafetyBoat { station: point(610, 300), range: 400, knots: 12 },
   bay: example_bay,
 }

@@ -5,7 +5,7 @@ import ./geometry { Vector, along }
 import ./setup { Buoy, BuoyId, Setup }
 import ./weather { Weather }
 
-pub type Piece = buoy(BuoyId) | wind | current
+pub type Piece = buoy(BuoyId) | safety_boat | wind | current
 
 pub const rose_center = Vector { x: 905.0, y: 92.0 }
 
@@ -20,6 +20,7 @@ pub fn current_handle(weather: Weather) -> Vector {
 pub fn position(setup: Setup, piece: Piece) -> Vector? {
   match piece {
     :buoy(id) => setup.buoys.first_where(buoy => buoy.id == id)?.at.vector()
+    :safety_boat => setup.safety_boat.station.vector()
     :wind => wind_handle(setup.weather)
     :current => current_handle(setup.weather)
   }
@@ -31,6 +32,7 @@ pub fn move(edit setup: Setup, piece: Piece, to: Vector) {
   match piece {
     :buoy(id) => setup.buoys =
       setup.buoys.map(buoy => if buoy.id == id { Buoy { id, at: place } } else { buoy })
+    :safety_boat => setup.safety_boat.station = place
     :wind => setup.weather.wind_from = to.minus(rose_center).bearing()
     :current => setup.weather.current_toward = to.minus(rose_center).bearing()
   }

@@ -3,7 +3,7 @@ import ./bay { Bay, Place, Shoal }
 import ./boat { Boat, Polar }
 import ./geometry { point }
 import ./laps { Allowance }
-import ./setup { Buoy, Setup }
+import ./setup { Buoy, SafetyBoat, Setup }
 import ./weather { Weather }
 
 pub const northerly = Weather { wind_from: 0, wind_knots: 10 }
@@ -43,6 +43,7 @@ pub const there_and_back = Setup {
   buoys: [Buoy { id: 0, at: point(500, 550) }, Buoy { id: 1, at: point(500, 150) }],
   boats: [pointing_boat],
   allowance: Allowance { waiting_minutes: 10, margin_percent: 20 },
+  safety_boat: SafetyBoat { station: point(600, 350), range: 400, knots: 10 },
   bay: open_water,
 }
 

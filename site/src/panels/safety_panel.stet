@@ -1,0 +1,56 @@
+import icons { Icon }
+import widgets/toasts
+import ../controls { Field }
+import ../rules/safety { best_station }
+import ../state
+
+pub view SafetyPanel() {
+  live (allowance, boat) = (state.current.allowance, state.current.safety_boat)
+
+  <div class="pairs">
+    <Field label="Afloat outside the race" unit="minutes">
+      <input
+        inputmode="numeric"
+        value={@allowance.waiting_minutes}
+        on.change={state.change(it => it.allowance.waiting_minutes = value)}
+      />
+    </Field>
+    <Field label="Margin on estimates" unit="percent">
+      <input
+        inputmode="numeric"
+        value={@allowance.margin_percent}
+        on.change={state.change(it => it.allowance.margin_percent = value)}
+      />
+    </Field>
+    <Field label="Safety boat's range" unit="meters">
+      <input
+        inputmode="numeric"
+        value={@boat.range}
+        on.change={state.change(it => it.safety_boat.range = value)}
+      />
+    </Field>
+    <Field label="Safety boat's speed" unit="knots">
+      <input
+        inputmode="numeric"
+        value={@boat.knots}
+        on.change={state.change(it => it.safety_boat.knots = value)}
+      />
+    </Field>
+  </div>
+  <p class="hint">
+    "Sailing out, waiting and sailing home count toward each limit, and so does the margin."
+  </p>
+  <div class="row">
+    <button on.click={move_to_best_station()}>
+      <Icon name={icons.life_buoy}/>"Find the best station"
+    </button>
+  </div>
+}
+
+fn move_to_best_station() {
+  if best_station(state.race, state.current.bay) is some(station) {
+    state.change(it => it.safety_boat.station = station)
+  } else {
+    toasts.show("There's no deep water for the safety boat.", kind: :warning)
+  }
+}

@@ -1,0 +1,49 @@
+import test_tabs { css }
+import ../helpers { drag, enter, open_with, place_of }
+import ../rules/geometry { point }
+import ../rules/samples { there_and_back, with_rock }
+
+with test_tabs
+
+test "the table has each boat's times, and its distance from the safety boat" {
+  tab = open_with(there_and_back)
+
+  // Three laps of 739 s and a fifth more take 2,661 s. 300 m at 10 knots takes 59 s.
+  expect tab.texts(css(".times tbody td"))
+    == ["Ann Test", "12:19", "36:57", "54:21", "1:00:00", "300 m", "0:59"]
+  expect tab.has_text(css(".times thead"), "Race of 3 laps")
+}
+
+test "the wait and the margin count toward the limit" {
+  tab = open_with(there_and_back)
+  tab.click("Safety")
+  enter(tab, "Margin on estimates percent", "0")
+  expect tab.texts(css(".verdict h2")) == ["Sail 4 laps"]
+  enter(tab, "Afloat outside the race minutes", "50")
+  expect tab.texts(css(".verdict h2")) == ["No lap count fits"]
+  expect tab.texts(css(".times .over")) == ["1:02:19"]
+}
+
+test "the page warns when a boat may be out of the safety boat's range" {
+  tab = open_with(there_and_back)
+  drag(tab, (600, 350), (700, 350))
+  expect tab.texts(css(".check-cover"))
+    == ["Within the safety boat's 400 m Ann may be 400 m off, reached in 1:18."]
+
+  tab.click("Safety")
+  enter(tab, "Safety boat's range meters", "399")
+  enter(tab, "Safety boat's speed knots", "20")
+  expect tab.texts(css(".check-cover"))
+    == ["Beyond the safety boat's 399 m Ann may be 400 m off, reached in 0:39."]
+  expect tab.attribute(css(".cover"), "r") == "399"
+  expect tab.attribute(css(".tether.stretched line"), "x2") == "300"
+
+  tab.click("Find the best station")
+  expect place_of(tab, "Safety boat's station") == "500 350"
+  expect tab.texts(css(".tether text")) == ["200 m"]
+}
+
+test "the page says when the safety boat is on the shallows" {
+  tab = open_with(with_rock(there_and_back, point(600, 350)))
+  expect tab.texts(css(".check-cover h3")) == ["The safety boat is aground"]
+}

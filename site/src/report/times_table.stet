@@ -1,0 +1,86 @@
+// Each boat's times, and how far it may get from the safety boat.
+import fields
+import extra/data_table { column }
+import ../rules/laps { seconds_afloat }
+import ../rules/plan { Entry, Plan }
+import ../rules/safety { farthest, seconds_to_cover }
+import ../rules/setup { Setup }
+import ../state
+import ./wording { clock, meters }
+
+// Times are in seconds. The figures are none for a boat that can't get round.
+data Times {
+  id: Int,
+  color: Int,
+  sailor: Text,
+  model: Text,
+  lap: Int?,
+  race: Int?,
+  afloat: Int?,
+  limit: Int,
+  farthest: Int?,
+  rescue: Int?,
+}
+
+Times is fields.Fields
+
+fn times(entry: Entry, race: Plan, setup: Setup) -> Times {
+  lap = entry.lap_seconds()
+  distance = farthest(entry, race, setup.safety_boat.station)?.meters
+  Times {
+    id: entry.boat.id,
+    color: entry.boat.color(),
+    sailor: entry.boat.sailor,
+    model: entry.boat.model,
+    lap,
+    race: lap.map(seconds => seconds * race.laps_shown()),
+    afloat: lap.map(seconds => seconds_afloat(race.laps_shown(), seconds, setup.allowance)),
+    limit: entry.boat.limit_minutes * 60,
+    farthest: distance,
+    rescue: distance.map(far => seconds_to_cover(far, setup.safety_boat)),
+  }
+}
+
+pub view TimesTable() {
+  live rows = state.race.entries.map(entry => times(entry, state.race, state.current))
+  live allowance = state.current.allowance
+  live columns = [
+    column("sailor", "Sailor"),
+    column("lap", "Each lap"),
+    column("race", "Race of {state.race.laps_shown().with_noun("lap", "laps")}"),
+    column("afloat", "Afloat"),
+    column("limit", "Limit"),
+    column("farthest", "From safety boat"),
+    column("rescue", "Reached in"),
+  ]
+  live table = data_table.table(@rows, row => "{row.id}", @columns, is_paged: false)
+
+  <section class="sheet times">
+    <h2>"Estimated times"</h2>
+    <p class="hint">
+      "Time afloat adds a margin of {@allowance.margin_percent}% and {@allowance.waiting_minutes} min "
+      "outside the race. The distance is the farthest that a boat's zigzags could take it."
+    </p>
+    <data_table.Table table={@table} label="Estimated times" empty="Nobody is racing.">
+      view cell(row, field) { <Cell row={row} field={field}/> }
+    </data_table.Table>
+  </section>
+}
+
+view Cell(row: Times, field: Str) {
+  match field {
+    "sailor" => <span class="boat-{row.color}"><strong>{row.sailor}</strong>" {row.model}"</span>
+    "lap" => <Time seconds={row.lap}/>
+    "race" => <Time seconds={row.race}/>
+    "afloat" => <span class.over={(row.afloat else 0) > row.limit}>
+      <Time seconds={row.afloat}/>
+    </span>
+    "limit" => <Time seconds={row.limit}/>
+    "farthest" => <span class.over={(row.farthest else 0) > state.current.safety_boat.range}>
+      {row.farthest.map(meters) else "–"}
+    </span>
+    else => <Time seconds={row.rescue}/>
+  }
+}
+
+view Time(seconds: Int?) { {seconds.map(clock) else "–"} }

@@ -1,0 +1,58 @@
+// How far the boats get from the safety boat, which waits at one station.
+import ./bay { Bay, Place, chart_height, chart_width }
+import ./geometry { Point, point }
+import ./hull { hull }
+import ./knots { meters_a_second_per_knot }
+import ./patch { Patch, touches }
+import ./plan { Entry, Plan, meets_shore }
+import ./setup { SafetyBoat }
+
+// The place on a boat's way round that's farthest from the station, and how far that is.
+pub data Farthest { at: Point, meters: Int }
+
+// A boat may tack anywhere between its corners, so this is the worst case. It's none if the boat
+// can't get round.
+pub fn farthest(entry: Entry, race: Plan, station: Point) -> Farthest? {
+  if entry.lap_seconds() is none { return none }
+  buoys = race.legs.map(leg => Point { ..leg.from.at })
+  corners = entry.passages.flat_map(passage => passage?.corners else [])
+  farthest_of(buoys + corners, station)
+}
+
+// The sailor who may get the farthest away, if anyone can get round.
+pub fn most_remote(race: Plan, station: Point) -> (Text, Farthest)? {
+  race.entries
+    .filter_map(entry => some((entry.boat.sailor, try farthest(entry, race, station))))
+    .max_by(((_, reached)) => reached.meters)
+}
+
+fn farthest_of(places: [Point], station: Point) -> Farthest? {
+  at = try places.max_by(place => station.to(place).length())
+  Farthest { at, meters: station.to(at).length().ceil().to_int_clamped() }
+}
+
+// This is in a straight line, and leaves out the time to get going.
+pub fn seconds_to_cover(meters: Int, boat: SafetyBoat) -> Int {
+  (F64(meters) / (F64(boat.knots) * meters_a_second_per_knot)).ceil().to_int_clamped()
+}
+
+pub fn is_deep(place: Point, bay: Bay, coastline: [Point]) -> Bool {
+  spot = Patch { corners: [place], reach: 10 }
+  not bay.shoals.any(shoal => touches(spot, shoal.patch())) and not meets_shore(spot, coastline)
+}
+
+// The place in deep water, to the nearest 10 m, from which the farthest boat is nearest. It keeps
+// away from the buoys, where it would be in the way.
+pub fn best_station(race: Plan, bay: Bay) -> Place? {
+  outline = hull(race.legs.flat_map(leg => leg.area.corners))
+  var places = List<Place>()
+  for x in 10..chart_width by 10 {
+    for y in 10..chart_height by 10 {
+      if race.legs.all(leg => leg.from.at.meters_to(point(x, y)) >= 40) { places.push(point(x, y)) }
+    }
+  }
+
+  coastline = bay.coastline()
+  ranked = places.map(place => (farthest_of(outline, place)?.meters else 0, place))
+  ranked.sorted_by(it => it.0).first_where(it => is_deep(it.1, bay, coastline))?.1
+}

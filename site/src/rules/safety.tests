@@ -1,0 +1,16 @@
+import ./samples { there_and_back, with_rock }
+
+test "the farthest place may be a zigzag's corner and not a buoy" {
+  race = plan.plan(there_and_back)
+  expect farthest(race.entries[0], race, point(600, 350))
+    == Farthest { at: point(300, 350), meters: 300 }
+  expect farthest(race.entries[0], race, point(500, 600))
+    == Farthest { at: point(500, 150), meters: 450 }
+}
+
+test "the best station is in the middle, unless that's shallow" {
+  race = plan.plan(there_and_back)
+  expect best_station(race, there_and_back.bay) == point(500, 350)
+  beside_rock = best_station(race, with_rock(there_and_back, point(500, 350)).bay)
+  expect 20 < (beside_rock?.meters_to(point(500, 350)) else 0) < 30
+}
