@@ -4,6 +4,7 @@ import widgets/toasts { ToastList }
 import widgets/tooltips { Tooltips }
 import ./chart/chart { Chart }
 import ./chart/dragging
+import ./chart/legend { Legend }
 import ./controls { IconButton }
 import ./panels/panels { Panels }
 import ./report/checks { Checks }
@@ -33,7 +34,7 @@ view Page() {
   <div class="app" on.keydown={press_key(event)}>
     <Masthead/>
     <main>
-      <section class="chart-room" aria-label="Chart"><Chart/></section>
+      <section class="chart-room" aria-label="Chart"><Chart/><Legend/></section>
       <div class="side">
         <div class="summary"><Verdict/><Checks/></div>
         <Panels/>

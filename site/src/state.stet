@@ -6,6 +6,7 @@ import ./rules/example { example }
 import ./rules/plan
 import ./rules/safety
 import ./rules/setup { Setup }
+import ./rules/streams
 
 pub const storage_key = "dinghy-course"
 
@@ -17,6 +18,7 @@ var draft: Setup? = none
 
 pub live current = @draft else @saved.value
 pub live race = plan.plan(@current)
+pub live meetings = streams.meetings(@race)
 pub live most_remote = safety.most_remote(@race, @current.safety_boat.station)
 pub live can_undo = @history.can_undo()
 pub live can_redo = @history.can_redo()

@@ -59,3 +59,25 @@
 .chart .tether.stretched text { fill: var(--hazard); font-weight: 700 }
 .rescue { fill: #d32f2f; stroke: white; stroke-width: 2; filter: drop-shadow(0 1px 2px #0006) }
 .cross { stroke: white; stroke-width: 3 }
+
+.meeting-zone { stroke: var(--meeting); stroke-linejoin: round; stroke-width: 1.5 }
+.hatch { fill: var(--meeting); opacity: 0.75 }
+
+.legend {
+  display: flex;
+  flex-wrap: wrap;
+  gap: 0.2rem 1.1rem;
+  margin: 0;
+  padding: 0.5rem 1.1rem;
+  border-top: 1px solid var(--border);
+  color: var(--muted-foreground);
+  font-size: 0.8125rem;
+}
+
+.legend li { display: flex; align-items: center; gap: 0.4rem; margin: 0 }
+.swatch { width: 1.2rem; height: 0.8rem; border: 1px solid; border-radius: 3px; background: color-mix(in srgb, currentColor 18%, transparent) }
+.swatch.sailing { color: var(--sailing) }
+.swatch.meeting { color: var(--meeting); background: repeating-linear-gradient(110deg, currentColor 0 2px, transparent 2px 5px) }
+.swatch.shallows { border-style: dotted; background: var(--shallow) }
+.swatch.risk { border-style: dashed; color: var(--hazard) }
+.swatch.range { width: 0.9rem; height: 0.9rem; border-style: dashed; border-radius: 50%; background: none }

@@ -15,6 +15,7 @@
   --hazard: light-dark(#c62828, #ff7b72);
   --caution: light-dark(#b36200, #ffc04d);
   --current: light-dark(#1b7fc2, #6fc1f7);
+  --meeting: light-dark(#d98b00, #ffc04d);
   --buoy: #ff8a1f;
 }
 

@@ -2,7 +2,7 @@
 import extra/zoomable { Zoomable }
 import ../rules/bay { chart_height, chart_width }
 import ../state
-import ./course { BuoyMark, LegLine, SailingArea, Tracks }
+import ./course { BuoyMark, Hatching, LegLine, MeetingZone, SailingArea, Tracks }
 import ./dragging { Handle }
 import ./rose { Rose, WindStreaks }
 import ./safety_boat { Cover, SafetyBoatMark }
@@ -26,13 +26,14 @@ view Drawing() {
     on.pointerup={dragging.finish(event)}
     on.pointercancel={dragging.cancel()}
   >
-    <defs><Stipple/></defs>
+    <defs><Stipple/><Hatching/></defs>
     <Water bay={state.current.bay}>
       if state.current.weather.wind_knots > 0 {
         <WindStreaks from={state.current.weather.wind_from}/>
       }
     </Water>
     for index, leg in state.race.legs key index { <SailingArea leg={leg}/> }
+    for index, meeting in state.meetings key index { <MeetingZone meeting={meeting}/> }
     for shoal in state.current.bay.shoals {
       <ShoalShape shoal={shoal} is_flagged={state.race.legs.any(leg => leg.shoals.has(shoal))}/>
     }

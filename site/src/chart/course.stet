@@ -1,10 +1,27 @@
 // The race on the chart: each leg's sailing area, and each boat's track.
 import ../rules/plan { Entry, Leg }
 import ../rules/setup { Buoy }
+import ../rules/streams { Meeting }
 import ./shapes { outline, polyline }
 
 pub view SailingArea(leg: Leg) {
   <path class="area" class.flagged={leg.is_flagged()} d={outline(leg.area)}/>
+}
+
+pub view MeetingZone(meeting: Meeting) {
+  <polygon class="meeting-zone" fill="url(#hatching)" points={polyline(meeting.zone)}/>
+}
+
+pub view Hatching() {
+  <pattern
+    id="hatching"
+    width="7"
+    height="7"
+    patternUnits="userSpaceOnUse"
+    patternTransform="rotate(20)"
+  >
+    <rect class="hatch" width="2.5" height="7"/>
+  </pattern>
 }
 
 // The straight line between two buoys, with an arrow for the way that it's sailed.
@@ -16,7 +33,7 @@ pub view LegLine(leg: Leg) {
     <line x1={@from.x} y1={@from.y} x2={@to.x} y2={@to.y}/>
     <path
       d="M0,-10L7,7L0,3L-7,7Z"
-      transform="translate({@arrow.x} {@arrow.y}) rotate({@from.bearing_to(@to)})"
+      transform="translate({@arrow.x} {@arrow.y}) rotate({leg.bearing()})"
     />
   </g>
 }

@@ -4,6 +4,7 @@ import ../rules/bay { Bay }
 import ../rules/plan { Leg }
 import ../rules/safety { is_deep, seconds_to_cover }
 import ../rules/setup { SafetyBoat }
+import ../rules/streams { Meeting }
 import ../state
 import ./wording { and_list, clock, meters }
 
@@ -12,6 +13,7 @@ type Tone = success | warning | danger
 pub view Checks() {
   <ul class="checks" aria-label="Checks">
     <ShallowsCheck legs={state.race.legs}/>
+    <StreamsCheck meetings={state.meetings} legs={state.race.legs}/>
     <CoverCheck boat={state.current.safety_boat} bay={state.current.bay}/>
   </ul>
 }
@@ -31,6 +33,25 @@ view ShallowsCheck(legs: [Leg]) {
     >
       for leg in @flagged key leg.from.id {
         <p>"{leg.name()} takes in {and_list(hazards(leg))}."</p>
+      }
+    </Check>
+  }
+}
+
+view StreamsCheck(meetings: [Meeting], legs: [Leg]) {
+  if meetings.is_empty() {
+    <Check topic="streams" tone={:success} title="No opposing streams">
+      <p>"The legs keep out of each other's way."</p>
+    </Check>
+  } else {
+    <Check
+      topic="streams"
+      tone={:warning}
+      title="Opposing streams meet in {meetings.size.with_noun("place", "places")}"
+    >
+      for leg in legs key leg.from.id {
+        others = meetings.filter(met => met.first == leg).map(met => met.second.name())
+        if not others.is_empty() { <p>"{leg.name()} meets {and_list(others)}."</p> }
       }
     </Check>
   }

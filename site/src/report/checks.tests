@@ -1,7 +1,8 @@
 import test_tabs { css }
-import ../helpers { hold, open_with }
+import ../helpers { enter, hold, open_with }
 import ../rules/geometry { point }
 import ../rules/samples { there_and_back, with_rock }
+import ../rules/setup { Buoy, Setup }
 
 with test_tabs
 
@@ -20,4 +21,16 @@ test "every flagged leg is listed" {
   tab = open_with(with_rock(there_and_back, point(500, 350)))
   expect tab.texts(css(".check-shallows p"))
     == ["A → B takes in The Rock.", "B → A takes in The Rock."]
+}
+
+test "opposing streams are named and hatched, until the wind takes the zigzag away" {
+  places = [point(500, 550), point(500, 150), point(350, 150), point(350, 550)]
+  buoys = List.filled_by(4, id => Buoy { id, at: places[id] })
+  tab = open_with(Setup { ..there_and_back, buoys })
+  expect tab.texts(css(".check-streams")) == ["Opposing streams meet in 1 place A → B meets C → D."]
+  expect tab.count(css(".meeting-zone")) == 1
+
+  enter(tab, "Wind from degrees", "45")
+  expect tab.texts(css(".check-streams h3")) == ["No opposing streams"]
+  expect tab.count(css(".meeting-zone")) == 0
 }

@@ -1,5 +1,5 @@
 // Convex outlines. Their corners go clockwise on the screen.
-import ./geometry { Point }
+import ./geometry { Point, Vector }
 
 // The smallest convex outline round some points, by Andrew's monotone chain.
 pub fn hull(points: [Point]) -> List<Point> {
@@ -30,4 +30,26 @@ fn turns_right(from: Point, by_way_of: Point, to: Point) -> Bool {
 // Each item with the one after it, and the last with the first.
 pub fn sides<T: Copy + Owned>(ring: [T]) -> List<(T, T)> {
   List.filled_by(ring.size, i => (ring[i], ring[(i + 1) % ring.size]))
+}
+
+// What two convex outlines have in common, which is found by cutting one with each side of the
+// other.
+pub fn overlap(one: [Vector], other: [Vector]) -> List<Vector> {
+  var remaining: List<Vector> = one
+  for (from, to) in sides(other) { remaining = part_to_the_right(remaining, from, to) }
+  remaining
+}
+
+fn part_to_the_right(outline: [Vector], from: Vector, to: Vector) -> List<Vector> {
+  line = to.minus(from)
+  var kept = List<Vector>()
+  for (start, end) in sides(outline) {
+    (start_side, end_side) = (line.cross(start.minus(from)), line.cross(end.minus(from)))
+    if start_side >= 0.0 { kept.push(start) }
+    if start_side * end_side < 0.0 {
+      kept.push(start.toward(end, start_side / (start_side - end_side)))
+    }
+  }
+
+  kept
 }

@@ -2,6 +2,7 @@
 // The claims on `plan` are the page's three rules.
 import ./bay { Bay, Shoal, foreshore_patches, is_afloat, is_on_chart }
 import ./boat { Boat }
+import ./compass { Bearing }
 import ./geometry { Point }
 import ./helm { Helm, is_sailable }
 import ./laps { Pace, fits, suggest }
@@ -134,6 +135,7 @@ pub fn Entry.pace(self) -> Pace {
 }
 
 pub fn Leg.name(self) -> Text { "{@from.letter()} → {@to.letter()}" }
+pub fn Leg.bearing(self) -> Bearing { @from.at.bearing_to(@to.at) }
 pub fn Leg.meters(self) -> Int { @from.at.meters_to(@to.at) }
 pub fn Leg.leaves_chart(self) -> Bool { not @area.corners.all(is_on_chart) }
 pub fn Leg.is_flagged(self) -> Bool { not @shoals.is_empty() or @meets_shore or @leaves_chart() }

@@ -1,0 +1,9 @@
+pub view Legend() {
+  <ul class="legend" aria-label="Key to the chart">
+    <li><span class="swatch sailing"></span>"Water that zigzags may cover"</li>
+    <li><span class="swatch meeting"></span>"Opposing streams"</li>
+    <li><span class="swatch shallows"></span>"Shallows"</li>
+    <li><span class="swatch risk"></span>"Leg takes in shallows"</li>
+    <li><span class="swatch range"></span>"Safety boat's range"</li>
+  </ul>
+}
