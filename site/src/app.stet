@@ -8,6 +8,8 @@ import ./chart/legend { Legend }
 import ./controls { IconButton }
 import ./panels/panels { Panels }
 import ./report/checks { Checks }
+import ./report/laying_table { LayingTable }
+import ./report/legs_table { LegsTable }
 import ./report/times_table { TimesTable }
 import ./report/verdict { Verdict }
 import ./state
@@ -39,7 +41,7 @@ view Page() {
         <div class="summary"><Verdict/><Checks/></div>
         <Panels/>
       </div>
-      <div class="sheets"><TimesTable/></div>
+      <div class="sheets"><TimesTable/><LayingTable/><LegsTable/></div>
     </main>
     <Tooltips/>
     <ToastList/>

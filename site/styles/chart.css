@@ -16,6 +16,7 @@
 .foreshore { fill: none; stroke: var(--shallow); stroke-linejoin: round }
 .land { fill: var(--land); fill-rule: evenodd; stroke: var(--coast); stroke-width: 1.5 }
 .chart .grid { stroke: var(--ink); stroke-opacity: 0.08 }
+.jetty { fill: var(--coast); stroke: var(--ink) }
 .scale path { fill: none; stroke: var(--ink); stroke-width: 1.5 }
 
 .bank { fill: var(--shallow); stroke: var(--ink); stroke-dasharray: 1 4; stroke-linecap: round; stroke-width: 1.5 }

@@ -36,3 +36,5 @@
 .sheet td { font-variant-numeric: tabular-nums }
 .sheet td strong { color: var(--boat, inherit) }
 .sheet .over { color: var(--hazard); font-weight: 700 }
+.sheet-legs { position: relative }
+.sheet-legs > select { position: absolute; inset: 0.8rem 1.1rem auto auto; width: auto; max-width: 45% }

@@ -6,7 +6,7 @@ import ./course { BuoyMark, Hatching, LegLine, MeetingZone, SailingArea, Tracks 
 import ./dragging { Handle }
 import ./rose { Rose, WindStreaks }
 import ./safety_boat { Cover, SafetyBoatMark }
-import ./seabed { ScaleBar, ShoalShape, Stipple, Water }
+import ./seabed { JettyMark, ScaleBar, ShoalShape, Stipple, Water }
 
 pub view Chart() {
   <Zoomable label="Zoomable chart" most={4.0}><Drawing/></Zoomable>
@@ -43,6 +43,9 @@ view Drawing() {
     for index, leg in state.race.legs key index { <LegLine leg={leg}/> }
     <Cover boat={state.current.safety_boat} farthest={state.most_remote?.1}/>
     <ScaleBar/>
+    <g transform="translate({state.current.bay.jetty.x} {state.current.bay.jetty.y})">
+      <JettyMark/>
+    </g>
     <Rose weather={state.current.weather}/>
     <Handle
       piece={:safety_boat}

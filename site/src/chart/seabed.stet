@@ -37,6 +37,11 @@ pub view Stipple() {
   </pattern>
 }
 
+pub view JettyMark() {
+  <path class="jetty" d="M-14,-4H12V-11H19V11H12V4H-14Z"/>
+  <text class="caption" y="24">"Jetty"</text>
+}
+
 pub view ScaleBar() {
   <g class="scale" transform="translate(18 680)">
     <path d="M0,-6V0H100V-6M50,0V-4"/>

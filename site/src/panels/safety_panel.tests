@@ -9,9 +9,9 @@ test "the table has each boat's times, and its distance from the safety boat" {
   tab = open_with(there_and_back)
 
   // Three laps of 739 s and a fifth more take 2,661 s. 300 m at 10 knots takes 59 s.
-  expect tab.texts(css(".times tbody td"))
+  expect tab.texts(css(".sheet-times tbody td"))
     == ["Ann Test", "12:19", "36:57", "54:21", "1:00:00", "300 m", "0:59"]
-  expect tab.has_text(css(".times thead"), "Race of 3 laps")
+  expect tab.has_text(css(".sheet-times thead"), "Race of 3 laps")
 }
 
 test "the wait and the margin count toward the limit" {
@@ -21,7 +21,7 @@ test "the wait and the margin count toward the limit" {
   expect tab.texts(css(".verdict h2")) == ["Sail 4 laps"]
   enter(tab, "Afloat outside the race minutes", "50")
   expect tab.texts(css(".verdict h2")) == ["No lap count fits"]
-  expect tab.texts(css(".times .over")) == ["1:02:19"]
+  expect tab.texts(css(".sheet-times .over")) == ["1:02:19"]
 }
 
 test "the page warns when a boat may be out of the safety boat's range" {

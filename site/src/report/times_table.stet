@@ -6,6 +6,7 @@ import ../rules/plan { Entry, Plan }
 import ../rules/safety { farthest, seconds_to_cover }
 import ../rules/setup { Setup }
 import ../state
+import ./sheet { Sheet }
 import ./wording { clock, meters }
 
 // Times are in seconds. The figures are none for a boat that can't get round.
@@ -53,18 +54,15 @@ pub view TimesTable() {
     column("farthest", "From safety boat"),
     column("rescue", "Reached in"),
   ]
-  live table = data_table.table(@rows, row => "{row.id}", @columns, is_paged: false)
+  live table = data_table.table(@rows, row => "{row.id}", @columns)
 
-  <section class="sheet times">
-    <h2>"Estimated times"</h2>
+  <Sheet name="times" title="Estimated times" table={@table}>
     <p class="hint">
       "Time afloat adds a margin of {@allowance.margin_percent}% and {@allowance.waiting_minutes} min "
       "outside the race. The distance is the farthest that a boat's zigzags could take it."
     </p>
-    <data_table.Table table={@table} label="Estimated times" empty="Nobody is racing.">
-      view cell(row, field) { <Cell row={row} field={field}/> }
-    </data_table.Table>
-  </section>
+    view cell(row, field) { <Cell row={row} field={field}/> }
+  </Sheet>
 }
 
 view Cell(row: Times, field: Str) {

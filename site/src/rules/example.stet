@@ -56,7 +56,7 @@ const example_bay = Bay {
       reach: 22,
     },
   ],
-  jetty: point(72, 480),
+  jetty: point(66, 480),
 }
 
 pub const example = Setup {
@@ -73,6 +73,6 @@ pub const example = Setup {
     Model.challenger.boat(3, "Tom", 75),
   ],
   allowance: Allowance { waiting_minutes: 10, margin_percent: 15 },
-  safety_boat: SafetyBoat { station: point(610, 300), range: 400, knots: 12 },
+  safety_boat: SafetyBoat { station: point(400, 400), range: 400, knots: 12 },
   bay: example_bay,
 }

@@ -1,0 +1,45 @@
+import test_tabs { css }
+import ../helpers { enter, open_with }
+import ../rules/boat { Boat }
+import ../rules/geometry { point }
+import ../rules/samples { plain_boat, pointing_boat, there_and_back, with_rock }
+import ../rules/setup { Setup }
+
+with test_tabs
+
+test "the buoys are laid from the jetty, and follow a move" {
+  tab = open_with(there_and_back)
+  expect tab.texts(css(".sheet-laying tbody tr"))
+    == ["Buoy A The jetty 090° 400 m 090°, 400 m", "Buoy B Buoy A 000° 400 m 045°, 566 m"]
+  for _ in 0..12 { tab.press_in("Buoy B", "shift+left") }
+  expect tab.texts(css(".sheet-laying tbody tr"))[1] == "Buoy B Buoy A 323° 500 m 014°, 412 m"
+}
+
+test "each sailor has their own headings, and a flagged leg is marked" {
+  ben = Boat { ..plain_boat, id: 2, sailor: "Ben" }
+  tab = open_with(Setup {
+    ..with_rock(there_and_back, point(300, 350)),
+    boats: [pointing_boat, ben],
+  })
+
+  expect tab.texts(css(".sheet-legs tbody tr")) == [
+    "A → B Shallows 4 tacks 400 m 315° and 045° 45° 6:57",
+    "B → A Straight 400 m 180° 180° 5:22",
+  ]
+
+  // Ben makes 1.002 knots to windward, so he takes 777 s, and 70 more for his turns.
+  tab.type("Sailor to show the legs for", "Ben")
+  expect tab.texts(css(".sheet-legs tbody tr"))[0]
+    == "A → B Shallows 6 tacks 400 m 299° and 061° 61° 14:07"
+
+  tab.click("Fleet")
+  tab.click("Remove Ben")
+  expect tab.is_visible("Ann can sail no closer to the wind than 45°.")
+}
+
+test "a leg that can't be sailed has no figures" {
+  tab = open_with(there_and_back)
+  enter(tab, "Wind speed knots", "0")
+  expect tab.texts(css(".sheet-legs tbody tr"))[0] == "A → B Can't be sailed 400 m – – –"
+  expect tab.texts(css(".sheet-times tbody tr")) == ["Ann Test – – – 1:00:00 – –"]
+}
