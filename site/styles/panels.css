@@ -23,3 +23,5 @@
 .polar .ring { fill: none; stroke: var(--border) }
 .polar .no-go { fill: var(--hazard); opacity: 0.12 }
 .polar .speeds { fill: var(--sailing); fill-opacity: 0.2; stroke: var(--sailing); stroke-linejoin: round; stroke-width: 2 }
+.buoy-row { flex: 1; font-variant-numeric: tabular-nums }
+.buoy-row strong { margin-inline-end: 0.4rem }

@@ -1,11 +1,13 @@
 // The tabs in which the coach enters everything that isn't dragged.
 import widgets/tabs
+import ./course_panel { CoursePanel }
 import ./fleet_panel { FleetPanel }
 import ./safety_panel { SafetyPanel }
 import ./weather_panel { WeatherPanel }
 
 pub table Panel | title: Str {
   weather       | "Weather"
+  course        | "Course"
   fleet         | "Fleet"
   safety        | "Safety"
 }
@@ -26,6 +28,7 @@ pub view Panels() {
     <tabs.Panel id="panels" class="panel">
       match @open {
         :weather => <WeatherPanel/>
+        :course => <CoursePanel/>
         :fleet => <FleetPanel/>
         :safety => <SafetyPanel/>
       }

@@ -1,6 +1,10 @@
 // Adding things to a setup, and taking them out.
+import ./bay { nearest_place }
 import ./boat { Boat }
-import ./setup { Setup }
+import ./compass { turned }
+import ./geometry { along }
+import ./hull { sides }
+import ./setup { Buoy, BuoyId, Setup, fewest_buoys, most_buoys }
 
 // Taking the lowest free id keeps the boats' colors and the buoys' letters apart.
 fn free_id(taken: [Int]) -> Int {
@@ -21,6 +25,28 @@ pub fn replace_boat(edit setup: Setup, boat: Boat) {
 
 pub fn remove_boat(edit setup: Setup, id: Int) {
   setup.boats = setup.boats.filter(boat => boat.id != id)
+}
+
+// The new buoy splits the longest leg, and stands a little to one side of it.
+pub fn add_buoy(edit setup: Setup) {
+  if setup.buoys.size == most_buoys { return }
+  legs = sides(setup.buoys.map(buoy => buoy.at))
+  lengths = legs.map(((from, to)) => from.meters_to(to))
+  index = lengths.find(lengths.max() else 0) else panic("a course has legs")
+  (from, to) = legs[index]
+  aside = along(turned(from.bearing_to(to), 90), 80.0)
+  at = nearest_place(from.vector().toward(to.vector(), 0.5).plus(aside))
+  added = Buoy { id: free_id(setup.buoys.map(buoy => Int(buoy.id))), at }
+  setup.buoys = setup.buoys[..index + 1] + [added] + setup.buoys[index + 1..]
+}
+
+pub fn remove_buoy(edit setup: Setup, id: BuoyId) {
+  if setup.buoys.size > fewest_buoys { setup.buoys = setup.buoys.filter(buoy => buoy.id != id) }
+}
+
+// The start stays where it is.
+pub fn reverse_course(edit setup: Setup) {
+  setup.buoys = setup.buoys[..1] + setup.buoys[1..].reversed()
 }
 
 expect free_id([0, 3, 1]) == 2 and free_id([]) == 0

@@ -1,0 +1,42 @@
+import test_tabs { BrowserTab, css }
+import ../helpers { open_with, place_of }
+import ../rules/samples { there_and_back }
+
+with test_tabs
+
+fn open_course() -> BrowserTab {
+  tab = open_with(there_and_back)
+  tab.click("Course")
+  tab
+}
+
+fn legs(tab: BrowserTab) -> List<Text> { tab.texts(css(".buoy-row strong")) }
+
+test "a new buoy splits the longest leg, and the course can be reversed" {
+  tab = open_course()
+  tab.click("Add a buoy")
+  expect place_of(tab, "Buoy C") == "580 350"
+  expect tab.texts(css(".buoy-row"))
+    == ["A → C 022°, 215 m", "C → B 338°, 215 m", "B → A 180°, 400 m"]
+  tab.click("Go the other way")
+  expect legs(tab) == ["A → B", "B → C", "C → A"]
+}
+
+test "a course has two to eight buoys, and a letter is used again once it's free" {
+  tab = open_course()
+  expect tab.is_disabled("Remove buoy A")
+  for _ in 0..6 { tab.click("Add a buoy") }
+  expect tab.is_disabled("Add a buoy")
+  tab.click("Remove buoy D")
+  tab.click("Add a buoy")
+  expect tab.texts(css(".buoy .letter")).sorted().join("") == "ABCDEFGH"
+}
+
+test "the first buoy in the order is the start" {
+  tab = open_course()
+  tab.press_in("Move buoy A", "space")
+  tab.press("down")
+  tab.press("space")
+  expect legs(tab) == ["B → A", "A → B"]
+  expect tab.texts(css(".buoy.start .letter")) == ["B"]
+}
