@@ -25,3 +25,10 @@
 .polar .speeds { fill: var(--sailing); fill-opacity: 0.2; stroke: var(--sailing); stroke-linejoin: round; stroke-width: 2 }
 .buoy-row { flex: 1; font-variant-numeric: tabular-nums }
 .buoy-row strong { margin-inline-end: 0.4rem }
+
+.layouts { display: grid; grid-template-columns: repeat(4, minmax(0, 1fr)); gap: 0.4rem }
+.layouts .hint { grid-column: 1 / -1 }
+.layouts button { flex-direction: column; gap: 0.1rem; height: auto; padding: 0.4rem 0; font-size: 0.75rem }
+.layouts svg { width: 2.5rem; height: 2rem }
+.layouts polygon { fill: none; stroke: currentColor; stroke-width: 1.2 }
+.layouts circle { fill: var(--buoy) }

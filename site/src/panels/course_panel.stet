@@ -1,9 +1,13 @@
 import icons { Icon }
 import extra/sortable { Move, Sortable }
+import widgets/toasts
+import ../chart/shapes { polyline }
 import ../controls { IconButton }
 import ../report/wording { meters }
 import ../rules/compass { bearing_text }
 import ../rules/edits
+import ../rules/geometry { Vector }
+import ../rules/layouts { Layout, lay_out }
 import ../rules/plan { Leg }
 import ../rules/setup { Buoy, BuoyId, fewest_buoys, most_buoys }
 import ../state
@@ -11,6 +15,10 @@ import ../state
 pub view CoursePanel() {
   live count = state.current.buoys.size
 
+  <div class="layouts" role="group" aria-labelledby="layouts-hint">
+    <p class="hint" id="layouts-hint">"Lay a course that suits this wind and fleet:"</p>
+    for layout in Layout.all { <LayoutButton layout={layout}/> }
+  </div>
   <Sortable
     items={state.race.legs}
     id={leg => leg.from.id}
@@ -32,6 +40,29 @@ pub view CoursePanel() {
       <Icon name={icons.repeat}/>"Go the other way"
     </button>
   </div>
+}
+
+view LayoutButton(layout: Layout) {
+  live marks = layout.marks.map(((across, up)) => Vector { x: across * 24.0, y: -up * 24.0 })
+
+  <button on.click={lay(layout)}>
+    <svg viewBox="-20 -16 40 32" aria-hidden="true">
+      <polygon points={polyline(@marks)}/>
+      for index, mark in @marks key index { <circle cx={mark.x} cy={mark.y} r="3"/> }
+    </svg>
+    {layout.title}
+  </button>
+}
+
+fn lay(layout: Layout) {
+  if lay_out(state.current, layout) is some(laid) {
+    state.change(it => it = laid)
+  } else {
+    toasts.show(
+      "No course of that shape was found that clears the shallows and fits every limit.",
+      kind: :warning,
+    )
+  }
 }
 
 view BuoyRow(leg: Leg, can_remove: Bool) {

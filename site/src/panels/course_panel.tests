@@ -1,5 +1,5 @@
 import test_tabs { BrowserTab, css }
-import ../helpers { open_with, place_of }
+import ../helpers { enter, open_with, place_of }
 import ../rules/samples { there_and_back }
 
 with test_tabs
@@ -39,4 +39,25 @@ test "the first buoy in the order is the start" {
   tab.press("space")
   expect legs(tab) == ["B → A", "A → B"]
   expect tab.texts(css(".buoy.start .letter")) == ["B"]
+}
+
+test "a standard course is laid square to the wind, in one step that can be undone" {
+  tab = open_with(there_and_back)
+  enter(tab, "Wind from degrees", "90")
+  tab.click("Course")
+  tab.click("Up and down")
+  expect tab.texts(css(".buoy-row")) == ["A → B 090°, 450 m", "B → A 270°, 450 m"]
+  expect place_of(tab, "Safety boat's station") == "500 350"
+  tab.click("Undo")
+  expect place_of(tab, "Buoy A") == "500 550"
+    and place_of(tab, "Safety boat's station") == "600 350"
+}
+
+test "the course is left alone if no standard one fits" {
+  tab = open_with(there_and_back)
+  enter(tab, "Wind speed knots", "0")
+  tab.click("Course")
+  tab.click("Triangle")
+  expect tab.has_text(css(".toast"), "No course of that shape was found")
+  expect legs(tab) == ["A → B", "B → A"]
 }

@@ -1,0 +1,93 @@
+// Standard courses, and a search for a place and a size at which one suits the day.
+import ./bay { chart_height, chart_width, is_afloat, is_on_chart }
+import ./compass { turned }
+import ./geometry { Point, Vector, along, point }
+import ./hull { hull }
+import ./patch { Patch, touches }
+import ./plan { meets_shore, plan }
+import ./safety { best_station }
+import ./setup { Buoy, Setup }
+
+// Each buoy is given as (across the wind, up the wind), for a course whose first leg is 1 long.
+pub table Layout | title: Str    | marks: List<(F64, F64)> {
+  up_and_down    | "Up and down" | [(0.0, -0.5), (0.0, 0.5)]
+  triangle       | "Triangle"    | [(0.3, -0.5), (0.3, 0.5), (-0.6, 0.0)]
+  box            | "Box"         | [(0.45, -0.5), (0.45, 0.5), (-0.45, 0.45), (-0.45, -0.45)]
+  reaches        | "Two reaches" | [(0.5, 0.0), (-0.5, 0.0)]
+}
+
+const chart_center = point(chart_width / 2, chart_height / 2)
+
+// The largest course of this layout that's square to the wind, clear of the shallows and short
+// enough for two laps, or else for one. The safety boat is moved to suit it.
+pub fn lay_out(setup: Setup, layout: Layout) -> Setup? {
+  claim if result is some(laid) { is_sound(laid, 1) }
+
+  for laps in [2, 1] {
+    for steps in reverse 3..=18 {
+      if try_size(setup, layout, F64(steps * 25), laps) is some(laid) { return laid }
+    }
+  }
+
+  none
+}
+
+// With nobody racing, there's no limit to fit.
+fn is_sound(setup: Setup, laps: Int) -> Bool {
+  race = plan(setup)
+  not race.legs.any(leg => leg.is_flagged())
+    and (race.entries.is_empty() or (race.laps else 0) >= laps)
+}
+
+fn try_size(setup: Setup, layout: Layout, first_leg: F64, laps: Int) -> Setup? {
+  claim if result is some(laid) { is_sound(laid, laps) }
+
+  // Times and areas are the same anywhere in the bay, so one plan serves for every place.
+  centered = try placed(setup, layout, first_leg, chart_center)
+  race = plan(centered)
+  if not race.entries.is_empty() and (race.laps else 0) < laps { return none }
+  center = try clear_center(race.legs.map(leg => leg.area), setup)
+
+  var laid = try placed(setup, layout, first_leg, center)
+  if best_station(plan(laid), laid.bay) is some(station) { laid.safety_boat.station = station }
+  if is_sound(laid, laps) { laid } else { none }
+}
+
+fn placed(setup: Setup, layout: Layout, first_leg: F64, center: Point) -> Setup? {
+  wind = setup.weather.breeze().from
+  var buoys = List<Buoy>()
+  for id, (across, up) in layout.marks {
+    offset =
+      try along(turned(wind, 90), across * first_leg).plus(along(wind, up * first_leg)).point()
+    at = point(center.x + offset.x, center.y + offset.y)
+    if not is_on_chart(at) { return none }
+    buoys.push(Buoy { id, at })
+  }
+
+  Setup { ..setup, buoys }
+}
+
+// The nearest place that the middle of the chart could move to, with these areas, for them to be
+// in deep water.
+fn clear_center(areas: [Patch], setup: Setup) -> Point? {
+  var centers = List<Point>()
+  for x in 20..chart_width by 40 {
+    for y in 30..chart_height by 40 { centers.push(point(x, y)) }
+  }
+
+  outlines = areas.map(area => Patch { corners: hull(area.corners), reach: area.reach })
+  coastline = setup.bay.coastline()
+  centers.sorted_by(center => chart_center.meters_to(center)).first_where(center => {
+    outlines.all(area => is_clear(area, chart_center.to(center), setup, coastline))
+  })
+}
+
+// The quickest tests come first.
+fn is_clear(area: Patch, shift: Vector, setup: Setup, coastline: [Point]) -> Bool {
+  corners = area.corners.filter_map(corner => corner.vector().plus(shift).point())
+  if corners.size < area.corners.size or not corners.all(is_on_chart) { return false }
+  moved = Patch { corners, reach: area.reach }
+  not setup.bay.shoals.any(shoal => touches(moved, shoal.patch()))
+    and corners.all(corner => is_afloat(corner, coastline))
+    and not meets_shore(moved, coastline)
+}
