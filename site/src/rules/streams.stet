@@ -13,7 +13,7 @@ const crossing = 45
 
 // Boats are bound to be close while they round a buoy, so a zone within this many meters of one
 // doesn't count.
-const rounding_zone = 40.0
+const rounding_zone = 60.0
 
 // `zone` is the water that the two legs share.
 pub data Meeting { first: Leg, second: Leg, zone: List<Vector> }

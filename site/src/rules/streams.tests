@@ -1,3 +1,4 @@
+import ./example
 import ./geometry { Point, point }
 import ./samples { northerly, there_and_back }
 import ./setup { Buoy, Setup }
@@ -38,4 +39,9 @@ test "a reach down the edge of the beat meets the boats that are still coming up
 test "the legs of a figure of eight cross" {
   eight = [point(200, 350), point(800, 350), point(500, 50), point(500, 650)]
   expect names(course(eight, 90)).has("A → B meets C → D")
+}
+
+test "a reach straight across the wind meets the beat only where boats round the buoy" {
+  square = [point(600, 500), point(600, 200), point(300, 200), point(300, 500)]
+  expect names(Setup { ..course(square, 0), boats: example.example.boats }).is_empty()
 }
