@@ -1,4 +1,5 @@
 import icons { Icon }
+import widgets/dialog { ConfirmDialog }
 import widgets/shortcuts { Command }
 import widgets/toasts { ToastList }
 import widgets/tooltips { Tooltips }
@@ -36,7 +37,9 @@ view Page() {
   <div class="app" on.keydown={press_key(event)}>
     <Masthead/>
     <main>
-      <section class="chart-room" aria-label="Chart"><Chart/><Legend/></section>
+      <section class="chart-room" aria-label="Chart">
+        <Chart is_surveying={panels.open == :bay}/><Legend/>
+      </section>
       <div class="side">
         <div class="summary"><Verdict/><Checks/></div>
         <Panels/>
@@ -45,6 +48,7 @@ view Page() {
     </main>
     <Tooltips/>
     <ToastList/>
+    <ConfirmDialog/>
   </div>
 }
 

@@ -47,8 +47,8 @@
 .wind-arrow, .current-arrow, .knob-art, .streaks { fill: none; stroke-linecap: round; stroke-linejoin: round }
 .wind-arrow { stroke: var(--ink); stroke-width: 4 }
 .current-arrow { stroke: var(--current); stroke-width: 2.5 }
-.knob { stroke: var(--water); stroke-width: 2 }
-.knob.wind { fill: var(--ink) }
+.node { fill: var(--water); stroke: var(--ink); stroke-width: 2 }
+.knob { fill: var(--ink); stroke: var(--water); stroke-width: 2 }
 .knob.current { fill: var(--current) }
 .knob-art { stroke: var(--water); stroke-width: 1.8 }
 .streaks { stroke: var(--ink); stroke-opacity: 0.17; stroke-width: 1.5 }
@@ -82,3 +82,5 @@
 .swatch.shallows { border-style: dotted; background: var(--shallow) }
 .swatch.risk { border-style: dashed; color: var(--hazard) }
 .swatch.range { width: 0.9rem; height: 0.9rem; border-style: dashed; border-radius: 50%; background: none }
+
+.surveying .bank { stroke-dasharray: none }

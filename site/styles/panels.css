@@ -32,3 +32,7 @@
 .layouts svg { width: 2.5rem; height: 2rem }
 .layouts polygon { fill: none; stroke: currentColor; stroke-width: 1.2 }
 .layouts circle { fill: var(--buoy) }
+
+.rows > .shoal-row { display: grid; grid-template-columns: minmax(0, 1fr) 8rem auto; gap: 0.4rem }
+.shoal-row input { width: 100%; min-width: 0 }
+.shoal-row span { white-space: nowrap }

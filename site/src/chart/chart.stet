@@ -2,22 +2,25 @@
 import extra/zoomable { Zoomable }
 import ../rules/bay { chart_height, chart_width }
 import ../state
+import ./bay_handles { BayHandles }
 import ./course { BuoyMark, Hatching, LegLine, MeetingZone, SailingArea, Tracks }
 import ./dragging { Handle }
 import ./rose { Rose, WindStreaks }
 import ./safety_boat { Cover, SafetyBoatMark }
 import ./seabed { JettyMark, ScaleBar, ShoalShape, Stipple, Water }
 
-pub view Chart() {
-  <Zoomable label="Zoomable chart" most={4.0}><Drawing/></Zoomable>
+// The bay itself can be changed only while `is_surveying`, so that a slip can't move the shallows.
+pub view Chart(is_surveying: Bool) {
+  <Zoomable label="Zoomable chart" most={4.0}><Drawing is_surveying={is_surveying}/></Zoomable>
   <p id="chart-help" class="sr-only">
     "Drag it, or use the arrow keys. Hold Shift for larger steps."
   </p>
 }
 
-view Drawing() {
+view Drawing(is_surveying: Bool) {
   <svg
     class="chart"
+    class.surveying={is_surveying}
     viewBox="0 0 {chart_width} {chart_height}"
     role="group"
     aria-label="Chart of the bay"
@@ -59,5 +62,6 @@ view Drawing() {
         <BuoyMark buoy={buoy} is_start={index == 0}/>
       </Handle>
     }
+    if is_surveying { <BayHandles bay={state.current.bay}/> }
   </svg>
 }

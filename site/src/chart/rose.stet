@@ -38,7 +38,7 @@ pub view Rose(weather: Weather) {
   </Handle>
   <Handle piece={:wind} label="Wind arrow" at={wind_handle(weather)}>
     <circle class="grip" r="20"/>
-    <circle class="knob wind" r="13"/>
+    <circle class="knob" r="13"/>
     <path class="knob-art" d="M-7,-1H4a3,3 0 1 0 -3,-3M-7,3H1a2.5,2.5 0 1 1 -2.5,2.5"/>
   </Handle>
 }

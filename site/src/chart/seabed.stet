@@ -1,6 +1,6 @@
 // The printed part of the chart: the water, the shallows and the land.
 import ../rules/bay { Bay, Shoal, chart_height, chart_width, foreshore }
-import ./shapes { middle, outline, ring }
+import ./shapes { outline, ring }
 
 // Its children are drawn on the water, and under the land.
 pub view Water(bay: Bay, children: view()) {
@@ -21,7 +21,7 @@ pub view Water(bay: Bay, children: view()) {
 
 pub view ShoalShape(shoal: Shoal, is_flagged: Bool) {
   live edge = outline(shoal.patch())
-  live center = middle(shoal.corners)
+  live center = shoal.middle()
 
   <g class="shoal" class.flagged={is_flagged}>
     <path class="bank" d={@edge}/>

@@ -33,14 +33,6 @@ fn moved_out(from: Point, to: Point, distance: F64) -> (Text, Text) {
   (polyline([from.vector().plus(shift)]), polyline([to.vector().plus(shift)]))
 }
 
-pub fn middle(corners: [Point]) -> Vector {
-  count = F64(corners.size)
-  Vector {
-    x: F64(corners.sum(it => Int(it.x))) / count,
-    y: F64(corners.sum(it => Int(it.y))) / count,
-  }
-}
-
 expect outline(Patch { corners: [Point { x: 20, y: 20 }, Point { x: 90, y: 20 }], reach: 5 })
   == "M20,15L90,15A5,5 0 0 1 90,25L20,25A5,5 0 0 1 20,15Z"
 

@@ -1,5 +1,6 @@
 // The tabs in which the coach enters everything that isn't dragged.
 import widgets/tabs
+import ./bay_panel { BayPanel }
 import ./course_panel { CoursePanel }
 import ./fleet_panel { FleetPanel }
 import ./safety_panel { SafetyPanel }
@@ -10,6 +11,7 @@ pub table Panel | title: Str {
   course        | "Course"
   fleet         | "Fleet"
   safety        | "Safety"
+  bay           | "Bay"
 }
 
 pub var open = Panel.weather
@@ -31,6 +33,7 @@ pub view Panels() {
         :course => <CoursePanel/>
         :fleet => <FleetPanel/>
         :safety => <SafetyPanel/>
+        :bay => <BayPanel/>
       }
     </tabs.Panel>
   </section>

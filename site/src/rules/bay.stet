@@ -36,7 +36,33 @@ pub fn nearest_place(position: Vector) -> Place {
   )
 }
 
+pub fn Bay.shoal(self, id: Int) -> Shoal? { @shoals.first_where(shoal => shoal.id == id) }
+
+// Does nothing if there's no such shoal.
+pub fn Bay.change_shoal(edit self, id: Int, make_change: fn(edit Shoal)) {
+  var shoals = copy @shoals
+  if edit shoals.first_where(shoal => shoal.id == id) is some(shoal) { make_change(edit shoal) }
+  @shoals = shoals
+}
+
 pub fn Shoal.patch(self) -> Patch { Patch { corners: @corners, reach: @reach } }
+
+pub fn Shoal.middle(self) -> Vector {
+  total = Vector { x: F64(@corners.sum(it => Int(it.x))), y: F64(@corners.sum(it => Int(it.y))) }
+  total.times(1.0 / F64(@corners.size))
+}
+
+// A shoal keeps its shape, so it stops when any of its corners reaches the chart's edge.
+pub fn Shoal.move_to(edit self, middle: Vector) {
+  wanted = middle.minus(@middle())
+  var east = wanted.x.round().to_int_clamped(), south = wanted.y.round().to_int_clamped()
+  for corner in @corners {
+    east = east.clamp(-corner.x, chart_width - corner.x)
+    south = south.clamp(-corner.y, chart_height - corner.y)
+  }
+
+  @corners = @corners.map(corner => point(corner.x + east, corner.y + south))
+}
 
 pub fn Shoal.title(self) -> Text {
   if @name.is_blank() { "Unnamed shallows" } else { @name.trim() }

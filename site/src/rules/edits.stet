@@ -1,8 +1,8 @@
 // Adding things to a setup, and taking them out.
-import ./bay { nearest_place }
+import ./bay { Shoal, nearest_place }
 import ./boat { Boat }
 import ./compass { turned }
-import ./geometry { along }
+import ./geometry { along, point }
 import ./hull { sides }
 import ./setup { Buoy, BuoyId, Setup, fewest_buoys, most_buoys }
 
@@ -47,6 +47,19 @@ pub fn remove_buoy(edit setup: Setup, id: BuoyId) {
 // The start stays where it is.
 pub fn reverse_course(edit setup: Setup) {
   setup.buoys = setup.buoys[..1] + setup.buoys[1..].reversed()
+}
+
+// New shallows appear near the middle of the chart, each a little way from the last.
+pub fn add_shoal(edit setup: Setup) {
+  id = free_id(setup.bay.shoals.map(shoal => shoal.id))
+  (x, y) = (420 + id % 5 * 50, 240 + id % 5 * 40)
+  corners: List<bay.Place> = [point(x - 45, y + 25), point(x, y - 45), point(x + 45, y + 25)]
+  setup.bay.shoals =
+    setup.bay.shoals + [Shoal { id, name: "Shallows {id + 1}", corners, reach: 20 }]
+}
+
+pub fn remove_shoal(edit setup: Setup, id: Int) {
+  setup.bay.shoals = setup.bay.shoals.filter(shoal => shoal.id != id)
 }
 
 expect free_id([0, 3, 1]) == 2 and free_id([]) == 0

@@ -5,7 +5,15 @@ import ./geometry { Vector, along }
 import ./setup { Buoy, BuoyId, Setup }
 import ./weather { Weather }
 
-pub type Piece = buoy(BuoyId) | safety_boat | wind | current
+pub type Piece =
+  | buoy(BuoyId)
+  | safety_boat
+  | wind
+  | current
+  | jetty
+  | shore(index: Int)
+  | shoal(id: Int)
+  | shoal_corner(id: Int, index: Int)
 
 pub const rose_center = Vector { x: 905.0, y: 92.0 }
 
@@ -23,11 +31,16 @@ pub fn position(setup: Setup, piece: Piece) -> Vector? {
     :safety_boat => setup.safety_boat.station.vector()
     :wind => wind_handle(setup.weather)
     :current => current_handle(setup.weather)
+    :jetty => setup.bay.jetty.vector()
+    :shore(index) => setup.bay.shore.get(index)?.vector()
+    :shoal(id) => setup.bay.shoal(id)?.middle()
+    :shoal_corner(id, index) => (try setup.bay.shoal(id)).corners.get(index)?.vector()
   }
 }
 
 // A piece stops at the chart's edge.
 pub fn move(edit setup: Setup, piece: Piece, to: Vector) {
+  if position(setup, piece) is none { return }
   place = nearest_place(to)
   match piece {
     :buoy(id) => setup.buoys =
@@ -35,6 +48,10 @@ pub fn move(edit setup: Setup, piece: Piece, to: Vector) {
     :safety_boat => setup.safety_boat.station = place
     :wind => setup.weather.wind_from = to.minus(rose_center).bearing()
     :current => setup.weather.current_toward = to.minus(rose_center).bearing()
+    :jetty => setup.bay.jetty = place
+    :shore(index) => setup.bay.shore[index] = place
+    :shoal(id) => setup.bay.change_shoal(id, shoal => shoal.move_to(to))
+    :shoal_corner(id, index) => setup.bay.change_shoal(id, shoal => shoal.corners[index] = place)
   }
 }
 
