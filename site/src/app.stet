@@ -6,6 +6,7 @@ import widgets/tooltips { Tooltips }
 import ./chart/chart { Chart }
 import ./chart/dragging
 import ./chart/legend { Legend }
+import ./chart/playback { PlaybackBar }
 import ./controls { IconButton }
 import ./panels/panels { Panels }
 import ./report/checks { Checks }
@@ -38,7 +39,7 @@ view Page() {
     <Masthead/>
     <main>
       <section class="chart-room" aria-label="Chart">
-        <Chart is_surveying={panels.open == :bay}/><Legend/>
+        <Chart is_surveying={panels.open == :bay}/><PlaybackBar/><Legend/>
       </section>
       <div class="side">
         <div class="summary"><Verdict/><Checks/></div>

@@ -84,3 +84,14 @@
 .swatch.range { width: 0.9rem; height: 0.9rem; border-style: dashed; border-radius: 50%; background: none }
 
 .surveying .bank { stroke-dasharray: none }
+
+.dinghy { pointer-events: none }
+.hull { fill: var(--boat); stroke: var(--water); stroke-width: 1.5 }
+.boom { stroke: var(--ink); stroke-linecap: round; stroke-width: 2.5 }
+.chart .dinghy text { fill: var(--boat); font-size: 13px }
+.dinghy tspan { font-weight: 400 }
+
+.playback { display: flex; align-items: center; gap: 0.9rem; padding: 0.5rem 1.1rem; border-top: 1px solid var(--border) }
+.playback button { flex: none; min-width: 9rem }
+.playback input { flex: 1; min-width: 0 }
+.race-clock { font-size: 0.875rem; font-variant-numeric: tabular-nums; white-space: nowrap }

@@ -5,6 +5,7 @@ import ../state
 import ./bay_handles { BayHandles }
 import ./course { BuoyMark, Hatching, LegLine, MeetingZone, SailingArea, Tracks }
 import ./dragging { Handle }
+import ./playback { SailingBoats }
 import ./rose { Rose, WindStreaks }
 import ./safety_boat { Cover, SafetyBoatMark }
 import ./seabed { JettyMark, ScaleBar, ShoalShape, Stipple, Water }
@@ -62,6 +63,7 @@ view Drawing(is_surveying: Bool) {
         <BuoyMark buoy={buoy} is_start={index == 0}/>
       </Handle>
     }
+    <SailingBoats/>
     if is_surveying { <BayHandles bay={state.current.bay}/> }
   </svg>
 }

@@ -1,0 +1,92 @@
+// Plays the race on the chart, at a minute a second.
+import icons { Icon }
+import ../report/wording { clock, meters }
+import ../rules/compass { turned }
+import ../rules/plan { Entry }
+import ../rules/replay { Fix }
+import ../state
+
+const speed_up = 60.0
+
+var is_playing = false
+var clock_seconds = 0.0
+
+live duration = replay.duration(state.race)
+
+// A change to the course can end the race earlier than the clock says.
+live seconds = min(@clock_seconds, F64(@duration))
+
+task play {
+  run while @is_playing
+
+  var last_frame = await Window.next_frame()
+  while @seconds < F64(@duration) {
+    now = await Window.next_frame()
+
+    // A hidden tab gets no frames, and the race waits for it.
+    @clock_seconds = @seconds + min(now - last_frame, 250.0) / 1000.0 * speed_up
+    last_frame = now
+  }
+
+  @is_playing = false
+}
+
+fn toggle() {
+  if not @is_playing and @seconds >= F64(@duration) { @clock_seconds = 0.0 }
+  @is_playing = not @is_playing
+}
+
+pub view PlaybackBar() {
+  live whole_seconds = @seconds.floor().to_int_clamped()
+
+  <div class="playback">
+    <button class="primary" disabled={@duration == 0} on.click={toggle()}>
+      if @is_playing {
+        <Icon name={icons.pause}/>"Pause"
+      } else {
+        <Icon name={icons.play}/>"Play the race"
+      }
+    </button>
+    <input
+      type="range"
+      aria-label="Time into the race"
+      aria-valuetext={clock(@whole_seconds)}
+      min="0"
+      max={@duration}
+      value={@whole_seconds}
+      on.input={(@is_playing, @clock_seconds) = (false, F64(value))}
+    />
+    <span class="race-clock">"{clock(@whole_seconds)} of {clock(@duration)}"</span>
+  </div>
+}
+
+// Before the start they would all be on top of the first buoy, so they aren't drawn.
+pub view SailingBoats() {
+  if @seconds > 0.0 {
+    for entry in state.race.entries key entry.boat.id {
+      if replay.fix(entry, state.race, @seconds) is some(fix) {
+        <SailingBoat entry={entry} fix={fix}/>
+      }
+    }
+  }
+}
+
+view SailingBoat(entry: Entry, fix: Fix) {
+  live distance = fix.at.minus(state.current.safety_boat.station.vector()).length()
+
+  // The boom swings to leeward, by half the boat's angle to the wind.
+  live wind_on_bow = turned(state.current.weather.breeze().from, -fix.heading)
+  live boom = (if @wind_on_bow <= 180 { @wind_on_bow } else { @wind_on_bow - 360 }) / 2
+
+  <g class="dinghy boat-{entry.boat.color()}" transform="translate({fix.at.x} {fix.at.y})">
+    <g class="marker">
+      <g transform="rotate({fix.heading})">
+        <path class="hull" d="M0,-15Q9,-3 6,12H-6Q-9,-3 0,-15Z"/>
+        <path class="boom" d="M0,0V17" transform="translate(0 -5) rotate({@boom})"/>
+      </g>
+      <text class="caption" y="-25">
+        "{entry.boat.sailor} "<tspan>{meters(@distance.round().to_int_clamped())}</tspan>
+      </text>
+    </g>
+  </g>
+}

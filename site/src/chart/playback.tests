@@ -1,0 +1,39 @@
+import test_tabs { css, wait }
+import ../helpers { enter, open_with }
+import ../rules/samples { there_and_back }
+
+with test_tabs
+
+test "the slider puts each boat on its track, with its distance from the safety boat" {
+  tab = open_with(there_and_back)
+  expect tab.count(css(".dinghy")) == 0
+  tab.type("Time into the race", "578")
+  expect tab.texts(css(".race-clock")) == ["9:38 of 36:57"]
+  expect tab.texts(css(".dinghy text")) == ["Ann 100 m"]
+  expect tab.attribute(css(".dinghy .marker > g"), "transform") == "rotate(180)"
+}
+
+test "the race plays to its end, stops, and can be played again" {
+  tab = open_with(there_and_back)
+  tab.set_frame_rate(5)
+  tab.click("Play the race")
+  wait(36s)
+  expect tab.count(css(".dinghy")) == 1
+  wait(2s)
+  expect tab.texts(css(".race-clock")) == ["36:57 of 36:57"] and tab.count(css(".dinghy")) == 0
+
+  tab.click("Play the race")
+  wait(2s)
+  tab.click("Pause")
+  wait(5s)
+  expect tab.texts(css(".race-clock")) == ["2:00 of 36:57"]
+}
+
+test "the race stops if the wind dies while it's playing" {
+  tab = open_with(there_and_back)
+  tab.click("Play the race")
+  wait(1s)
+  enter(tab, "Wind speed knots", "0")
+  wait(1s)
+  expect tab.is_disabled("Play the race") and tab.texts(css(".race-clock")) == ["0:00 of 0:00"]
+}

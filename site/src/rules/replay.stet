@@ -1,0 +1,46 @@
+// Where each boat is at a moment of the race, by the bare estimates.
+import ./compass { Bearing }
+import ./geometry { Point, Vector }
+import ./passage { Passage }
+import ./plan { Entry, Plan }
+
+pub data Fix { at: Vector, heading: Bearing }
+
+// When the last boat finishes, in seconds from the start.
+pub fn duration(race: Plan) -> Int {
+  (race.entries.filter_map(entry => entry.lap_seconds()).max() else 0) * race.laps_shown()
+}
+
+// This is none for a boat that has finished, or that can't get round.
+pub fn fix(entry: Entry, race: Plan, seconds: F64) -> Fix? {
+  lap = F64(try entry.lap_seconds())
+  if seconds >= lap * F64(race.laps_shown()) { return none }
+
+  var elapsed = seconds.floor_mod(lap)
+  for index, leg in race.legs {
+    passage = try entry.passages[index]
+    if elapsed < F64(passage.seconds) { return fix_on(passage, leg.from.at, elapsed) }
+    elapsed -= F64(passage.seconds)
+  }
+
+  none
+}
+
+// The time that's lost in turns is spread over the passage, so that the boat keeps moving.
+fn fix_on(passage: Passage, from: Point, elapsed: F64) -> Fix {
+  var remaining = (passage.first.seconds + passage.second.seconds) * elapsed / F64(passage.seconds)
+  var here = Fix { at: from.vector(), heading: passage.main_heading() }
+  for board in passage.boards() {
+    if remaining < board.seconds {
+      return Fix {
+        at: here.at.plus(board.run.times(remaining / board.seconds)),
+        heading: board.heading,
+      }
+    }
+
+    remaining -= board.seconds
+    here.at = here.at.plus(board.run)
+  }
+
+  here
+}
