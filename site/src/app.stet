@@ -37,6 +37,11 @@ view Page() {
 
   <div class="app" on.keydown={press_key(event)}>
     <Masthead/>
+    if state.is_unreadable {
+      <p class="alert warning" role="alert">
+        "Your saved setup couldn't be read, so this is the example."
+      </p>
+    }
     <main>
       <section class="chart-room" aria-label="Chart">
         <Chart is_surveying={panels.open == :bay}/><PlaybackBar/><Legend/>
@@ -47,6 +52,10 @@ view Page() {
       </div>
       <div class="sheets"><TimesTable/><LayingTable/><LegsTable/></div>
     </main>
+    <footer class="hint">
+      "These are estimates for a steady wind and an even current. They don't replace a real chart, or "
+      "a look at the water."
+    </footer>
     <Tooltips/>
     <ToastList/>
     <ConfirmDialog/>
@@ -56,11 +65,15 @@ view Page() {
 view Masthead() {
   <header class="masthead">
     <h1><Icon name={icons.sailboat}/>"Dinghy Race Course Setter"</h1>
+    <p>"Drag the buoys and the wind arrow until the race suits everyone."</p>
     <IconButton label="Undo" disabled={not state.can_undo} on.click={state.undo()}>
       <Icon name={icons.undo_2}/>
     </IconButton>
     <IconButton label="Redo" disabled={not state.can_redo} on.click={state.redo()}>
       <Icon name={icons.redo_2}/>
+    </IconButton>
+    <IconButton label="Print the briefing" on.click={Window.print()}>
+      <Icon name={icons.printer}/>
     </IconButton>
   </header>
 }

@@ -1,8 +1,36 @@
-import test_tabs { css, open_tab }
+import test_tabs { css, open_blank_tab, open_tab }
+import ./state { storage_key }
 
-test "a first visit shows an example course that's clear of the shallows" with test_tabs {
+with test_tabs
+
+test "a first visit shows an example course that's clear of the shallows" {
   tab = open_tab("/")
   expect tab.texts(css(".buoy .letter")) == ["A", "B", "C"]
   expect tab.texts(css(".shoal text")) == ["Heron Bank", "The Knuckle", "Mussel Bar"]
   expect tab.count(css(".area")) == 3 and tab.count(css(".flagged")) == 0
+}
+
+test "the page says so when what was saved can't be read" {
+  tab = open_blank_tab()
+  tab.store(:local, storage_key, `{"buoys": []}`)
+  tab.visit("/")
+  expect tab.is_visible("Your saved setup couldn't be read, so this is the example.")
+  expect tab.count(css(".buoy")) == 3
+}
+
+test "every panel fits a phone" {
+  tab = open_tab("/")
+  tab.resize(360, 740)
+  for panel in ["Weather", "Course", "Fleet", "Safety", "Bay"] {
+    tab.click(panel)
+    expect not tab.overflows_horizontally(css("html"))
+    expect not tab.overflows_horizontally(css(".panels"))
+  }
+}
+
+test "clicking and typing at random breaks nothing" {
+  set_time_limit(120s)
+  tab = open_tab("/")
+  tab.set_frame_rate(2)
+  tab.run_random_steps(120)
 }

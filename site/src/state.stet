@@ -20,6 +20,7 @@ pub live current = @draft else @saved.value
 pub live race = plan.plan(@current)
 pub live meetings = streams.meetings(@race)
 pub live most_remote = safety.most_remote(@race, @current.safety_boat.station)
+pub live is_unreadable = @saved.is_unreadable
 pub live can_undo = @history.can_undo()
 pub live can_redo = @history.can_redo()
 

@@ -14,7 +14,7 @@
   display: flex;
   align-items: center;
   gap: 0.6rem;
-  margin: 0 auto 0 0;
+  margin: 0;
   color: inherit;
   font-size: 1.25rem;
 }
@@ -26,7 +26,7 @@
   align-items: start;
   max-width: 98rem;
   margin: 0 auto;
-  padding: 1rem 1.25rem 3rem;
+  padding: 1rem 1.25rem;
 }
 
 .chart-room, .summary, .panels, .sheet {
@@ -41,3 +41,7 @@
 
 .side { grid-area: 1 / 2 / span 2 }
 .side, .sheets { display: grid; grid-template-columns: minmax(0, 1fr); gap: 1rem }
+.masthead button:focus-visible { outline-color: white }
+.masthead p { margin: 0 auto 0 1rem; opacity: 0.85 }
+.app > footer { padding: 0 1.25rem 2rem; text-align: center }
+.app > .alert { margin: 1rem 1.25rem 0 }

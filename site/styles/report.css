@@ -37,4 +37,5 @@
 .sheet td strong { color: var(--boat, inherit) }
 .sheet .over { color: var(--hazard); font-weight: 700 }
 .sheet-legs { position: relative }
+.sheet-legs > h2 { min-height: 2rem }
 .sheet-legs > select { position: absolute; inset: 0.8rem 1.1rem auto auto; width: auto; max-width: 45% }

@@ -4,6 +4,6 @@ pub view Legend() {
     <li><span class="swatch meeting"></span>"Opposing streams"</li>
     <li><span class="swatch shallows"></span>"Shallows"</li>
     <li><span class="swatch risk"></span>"Leg takes in shallows"</li>
-    <li><span class="swatch range"></span>"Safety boat's range"</li>
+    <li><span class="swatch range"></span>"Range and distances from the safety boat"</li>
   </ul>
 }

@@ -2,6 +2,7 @@ import fields
 import extra/data_table
 import ../rules/compass { bearing_text }
 import ../rules/laying { Drop, drops }
+import ../rules/weather { Weather }
 import ../state
 import ./sheet { Sheet, fixed_column }
 import ./wording { meters }
@@ -19,6 +20,14 @@ fn describe(drop: Drop) -> DropRow {
   }
 }
 
+// A printed sheet has no other record of the weather that it was made for.
+fn conditions(weather: Weather) -> Text {
+  wind =
+    "The course is set for {weather.wind_knots} kn of wind from {bearing_text(weather.wind_from)}"
+  if weather.current_knots == 0.0 { return "{wind} and no current." }
+  "{wind} and {weather.current_knots} kn of current toward {bearing_text(weather.current_toward)}."
+}
+
 pub view LayingTable() {
   live columns = [
     fixed_column("buoy", "To lay"),
@@ -31,7 +40,8 @@ pub view LayingTable() {
 
   <Sheet name="laying" title="Laying the buoys" table={@table}>
     <p class="hint">
-      "These are straight lines over the ground, so allow for the current and keep off the shallows."
+      "These are straight lines over the ground, so allow for the current and keep off the shallows. "
+      {conditions(state.current.weather)}
     </p>
     view cell(row, field) { {@table.cell_text(row, field)} }
   </Sheet>

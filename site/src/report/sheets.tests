@@ -11,6 +11,7 @@ test "the buoys are laid from the jetty, and follow a move" {
   tab = open_with(there_and_back)
   expect tab.texts(css(".sheet-laying tbody tr"))
     == ["Buoy A The jetty 090° 400 m 090°, 400 m", "Buoy B Buoy A 000° 400 m 045°, 566 m"]
+  expect tab.has_text(css(".sheet-laying"), "set for 10 kn of wind from 000° and no current.")
   for _ in 0..12 { tab.press_in("Buoy B", "shift+left") }
   expect tab.texts(css(".sheet-laying tbody tr"))[1] == "Buoy B Buoy A 323° 500 m 014°, 412 m"
 }

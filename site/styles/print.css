@@ -1,0 +1,11 @@
+/* A briefing sheet to take afloat: the chart, the verdict and the tables. */
+@media print {
+  :root { background: none; print-color-adjust: exact }
+  .masthead { padding: 0; background: none; color: inherit }
+  .masthead p, .masthead button, .panels, .playback, .chart-room button, .sheet select { display: none }
+  .app > main { grid-template: none / minmax(0, 1fr); padding-inline: 0 }
+  .side { grid-area: auto }
+  .summary { display: grid; grid-template-columns: 1fr 1fr }
+  .checks li:first-child { border-top: none }
+  .chart-room, .summary, .sheet { break-inside: avoid }
+}
