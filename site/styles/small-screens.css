@@ -19,6 +19,6 @@
 
   /* The chart is small here, so its words and its handles grow to stay usable. */
   .marker:not(:has(.to-scale)) { scale: 1.75 }
-  .chart .place-name, .chart .tether text, .chart .scale text, .chart .wind-label { font-size: 24px }
+  .chart .landmark text, .chart .place-name, .chart .tether text, .chart .scale text, .chart .wind-label { font-size: 24px }
   .chart .wind-label { translate: -18px 14px }
 }

@@ -47,7 +47,10 @@ view Drawing(is_surveying: Bool) {
     for index, leg in state.race.legs key index { <LegLine leg={leg}/> }
     <Cover boat={state.current.safety_boat} farthest={state.most_remote?.1}/>
     <ScaleBar/>
-    <g transform="translate({state.current.bay.jetty.x} {state.current.bay.jetty.y})">
+    <g
+      class="landmark"
+      transform="translate({state.current.bay.jetty.x} {state.current.bay.jetty.y})"
+    >
       <JettyMark/>
     </g>
     <Rose weather={state.current.weather}/>

@@ -1,6 +1,6 @@
 pub view Legend() {
   <ul class="legend" aria-label="Key to the chart">
-    <li><span class="swatch sailing"></span>"Water that zigzags may cover"</li>
+    <li><span class="swatch sailing"></span>"Sailing area"</li>
     <li><span class="swatch meeting"></span>"Opposing streams"</li>
     <li><span class="swatch shallows"></span>"Shallows"</li>
     <li><span class="swatch risk"></span>"Leg takes in shallows"</li>

@@ -12,13 +12,7 @@ pub view Sheet<T: fields.Fields + Owned + Copy>(
   <section class="sheet sheet-{name}">
     <h2>{title}</h2>
     children()
-    <data_table.Table
-      table={table}
-      label={title}
-      empty="Nobody is racing."
-      class="in-pane"
-      cell={cell}
-    />
+    <data_table.Table table={table} label={title} empty="Nobody is racing." cell={cell}/>
     if table.page_count > 1 { <data_table.Footer table={table}/> }
   </section>
 }
