@@ -27,6 +27,10 @@ pub fn plan(setup: Setup) -> Plan {
   // Every boat that's racing has an estimate for every leg.
   claim result.entries.map(entry => entry.boat) == setup.boats.filter(boat => boat.is_racing)
   claim result.legs.size == setup.buoys.size
+  claim every index, leg in result.legs {
+    leg.from == setup.buoys[index] and leg.to == setup.buoys[(index + 1) % setup.buoys.size]
+  }
+
   claim every entry in result.entries { entry.passages.size == result.legs.size }
 
   // No estimate has a boat sailing closer to the wind than it can.
@@ -49,10 +53,9 @@ pub fn plan(setup: Setup) -> Plan {
   }
 
   entries = setup.boats.filter(boat => boat.is_racing).map(boat => enter(boat, setup))
-  coastline = setup.bay.coastline()
   Plan {
     entries,
-    legs: List.filled_by(setup.buoys.size, index => survey(index, entries, setup, coastline)),
+    legs: List.filled_by(setup.buoys.size, index => survey(index, entries, setup)),
     laps: suggest(entries.map(entry => entry.pace()), setup.allowance),
   }
 }
@@ -75,11 +78,17 @@ spec fn spans(leg: Leg, index: Int, entries: [Entry]) -> Bool {
 }
 
 spec fn flags_its_shallows(leg: Leg, bay: Bay) -> Bool {
-  every shoal in bay.shoals {
+  flags_shoals = every shoal in bay.shoals {
     if share_water(leg.area, Patch { corners: shoal.corners, reach: shoal.reach }) {
-      leg.shoals.has(shoal)
+      leg.is_flagged() and leg.shoals.has(shoal)
     }
   }
+
+  flags_shore = every strip in foreshore_patches(bay.coastline()) {
+    if share_water(leg.area, strip) { leg.is_flagged() and leg.meets_shore }
+  }
+
+  flags_shoals and flags_shore
 }
 
 fn enter(boat: Boat, setup: Setup) -> Entry {
@@ -96,7 +105,8 @@ fn enter(boat: Boat, setup: Setup) -> Entry {
 
 fn next_buoy(buoys: [Buoy], index: Int) -> Buoy { buoys[(index + 1) % buoys.size] }
 
-fn survey(index: Int, entries: [Entry], setup: Setup, coastline: [Point]) -> Leg {
+fn survey(index: Int, entries: [Entry], setup: Setup) -> Leg {
+  claim result.from == setup.buoys[index] and result.to == next_buoy(setup.buoys, index)
   claim spans(result, index, entries) and flags_its_shallows(result, setup.bay)
 
   (from, to) = (setup.buoys[index], next_buoy(setup.buoys, index))
@@ -107,12 +117,16 @@ fn survey(index: Int, entries: [Entry], setup: Setup, coastline: [Point]) -> Leg
     to,
     area,
     shoals: setup.bay.shoals.filter(shoal => touches(area, shoal.patch())),
-    meets_shore: meets_shore(area, coastline),
+    meets_shore: meets_shore(area, setup.bay.coastline()),
   }
 }
 
 // An area that doesn't touch the coast is either all afloat or all ashore.
 pub fn meets_shore(area: Patch, coastline: [Point]) -> Bool {
+  claim every strip in foreshore_patches(coastline) {
+    if share_water(area, strip) { result }
+  }
+
   foreshore_patches(coastline).any(strip => touches(area, strip))
     or not is_afloat(area.corners[0], coastline)
 }
@@ -126,11 +140,18 @@ pub fn Entry.corners(self, leg_index: Int) -> List<Point> {
 
 // This is none if there's a leg that the boat can't sail.
 pub fn Entry.lap_seconds(self) -> Int? {
+  claim (result is none) == (any passage in @passages { passage is none })
+  claim if result is some(total) {
+    total == @passages.filter_map(passage => passage?.seconds).sum(seconds => Int(seconds))
+  }
+
   if @passages.any(passage => passage is none) { return none }
   @passages.sum(passage => Int(passage?.seconds else 0))
 }
 
 pub fn Entry.pace(self) -> Pace {
+  claim result.lap_seconds == @lap_seconds() and result.limit_minutes == @boat.limit_minutes
+
   Pace { lap_seconds: @lap_seconds(), limit_minutes: @boat.limit_minutes }
 }
 

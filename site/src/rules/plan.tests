@@ -1,4 +1,8 @@
 import ./geometry { point }
+import ./laying
+import ./replay
+import ./safety
+import ./streams
 import ./samples { northerly, open_water, plain_boat, pointing_boat, there_and_back, with_rock }
 
 fn flags(setup: Setup) -> List<Bool> { plan(setup).legs.map(leg => leg.is_flagged()) }
@@ -64,5 +68,30 @@ test "a rock anywhere on a boat's drawn track is flagged" (
   passage = plan(race).entries[0].passages[0] else return
   for place in passage.track(from).filter_map(turn => turn.point()).filter(is_on_chart) {
     expect plan(with_rock(race, place)).legs[0].shoals.size == 1
+  }
+}
+
+test "any setup can be planned, and a replayed boat stays in a leg's area" (
+  weather: Weather,
+  boats: List<Boat>,
+  places: [bay.Place; 3],
+  shore: [bay.Place; 4],
+  moment: u16,
+) {
+  setup = Setup {
+    ..there_and_back,
+    weather,
+    boats: List.filled_by(min(boats.size, 4), id => Boat { ..boats[id], id }),
+    buoys: List.filled_by(3, id => Buoy { id, at: places[id] }),
+    bay: Bay { ..open_water, shore },
+  }
+
+  race = plan(setup)
+  expect laying.drops(setup).size == 3 and streams.meetings(race).size <= 3
+  for entry in race.entries {
+    at = replay.fix(entry, race, F64(moment))?.at.point() else continue
+    expect race.legs.any(leg => touches(leg.area, Patch { corners: [at], reach: 0 }))
+    station = setup.safety_boat.station
+    expect station.meters_to(at) <= (safety.farthest(entry, race, station)?.meters else 0) + 2
   }
 }
