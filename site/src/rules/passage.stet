@@ -110,7 +110,9 @@ pub fn Passage.main_heading(self) -> Bearing {
 // The boards in the order that they're sailed. A zigzag begins and ends with half a board on
 // starboard tack, which keeps it to the middle of the leg.
 pub fn Passage.boards(self) -> List<Board> {
-  claim every sailed in result { sailed.heading == @first.heading or sailed.heading == @second.heading }
+  claim every sailed in result {
+    sailed.heading == @first.heading or sailed.heading == @second.heading
+  }
 
   if @style == :straight {
     run = @first.run.plus(@second.run)

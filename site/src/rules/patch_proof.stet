@@ -99,6 +99,8 @@ proof fn cauchy_schwarz(a_x: Int, a_y: Int, a_length: Int, b_x: Int, b_y: Int, b
 
   spec dot = a_x * b_x + a_y * b_y
   spec cross = a_x * b_y - a_y * b_x
+
+  // This is Lagrange's identity. The prover finds it unaided, but it's why the claim is true.
   prove dot * dot + cross * cross == (a_x * a_x + a_y * a_y) * (b_x * b_x + b_y * b_y)
   product_grows(
     a_x * a_x + a_y * a_y,
