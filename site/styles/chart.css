@@ -19,23 +19,62 @@
 .jetty { fill: var(--coast); stroke: var(--ink) }
 .scale path { fill: none; stroke: var(--ink); stroke-width: 1.5 }
 
-.bank { fill: var(--shallow); stroke: var(--ink); stroke-dasharray: 1 4; stroke-linecap: round; stroke-width: 1.5 }
+.bank {
+  fill: var(--shallow);
+  stroke: var(--ink);
+  stroke-dasharray: 1 4;
+  stroke-linecap: round;
+  stroke-width: 1.5;
+}
+
 .sand { fill: var(--ink); opacity: 0.3 }
-.shoal.flagged .bank { fill-opacity: 0.7; stroke: var(--hazard); stroke-dasharray: none; stroke-width: 3 }
+
+.shoal.flagged .bank {
+  fill-opacity: 0.7;
+  stroke: var(--hazard);
+  stroke-dasharray: none;
+  stroke-width: 3;
+}
 
 .area { fill: var(--sailing); fill-opacity: 0.13; stroke: var(--sailing); stroke-opacity: 0.55 }
-.area.flagged { fill: var(--hazard); stroke: var(--hazard); stroke-dasharray: 8 5; stroke-opacity: 1; stroke-width: 2 }
+
+.area.flagged {
+  fill: var(--hazard);
+  stroke: var(--hazard);
+  stroke-dasharray: 8 5;
+  stroke-opacity: 1;
+  stroke-width: 2;
+}
+
 .leg line { stroke: var(--ink); stroke-opacity: 0.6; stroke-width: 1.5 }
 .leg path { fill: var(--ink) }
-.tracks { fill: none; stroke: var(--boat); stroke-linejoin: round; stroke-opacity: 0.8; stroke-width: 2 }
 
-.buoy .float { fill: var(--buoy); stroke: white; stroke-width: 3; filter: drop-shadow(0 1px 2px #0006) }
+.tracks {
+  fill: none;
+  stroke: var(--boat);
+  stroke-linejoin: round;
+  stroke-opacity: 0.8;
+  stroke-width: 2;
+}
+
+.buoy .float {
+  fill: var(--buoy);
+  stroke: white;
+  stroke-width: 3;
+  filter: drop-shadow(0 1px 2px #0006);
+}
+
 .buoy.start .float { fill: #ffd43b }
 .chart .letter { fill: #1c1608; font-size: 17px; font-weight: 700 }
 
 .handle { cursor: grab; outline: none; touch-action: none }
 .handle.held { cursor: grabbing }
-.handle:focus-visible .marker { outline: 2px solid var(--ink); outline-offset: 3px; border-radius: 4px }
+
+.handle:focus-visible .marker {
+  outline: 2px solid var(--ink);
+  outline-offset: 3px;
+  border-radius: 4px;
+}
 
 /* This is an unseen disc that makes a small piece easier to pick up. */
 .chart .grip { fill: transparent; stroke: none; filter: none }
@@ -44,7 +83,13 @@
 .tick { stroke: var(--ink); stroke-opacity: 0.6 }
 .chart .cardinal { font-family: var(--font-heading); font-weight: 700; opacity: 0.75 }
 .chart .wind-label { stroke: var(--land) }
-.wind-arrow, .current-arrow, .knob-art, .streaks { fill: none; stroke-linecap: round; stroke-linejoin: round }
+
+.wind-arrow, .current-arrow, .knob-art, .streaks {
+  fill: none;
+  stroke-linecap: round;
+  stroke-linejoin: round;
+}
+
 .wind-arrow { stroke: var(--ink); stroke-width: 4 }
 .current-arrow { stroke: var(--current); stroke-width: 2.5 }
 .node { fill: var(--water); stroke: var(--ink); stroke-width: 2 }
@@ -53,7 +98,15 @@
 .knob-art { stroke: var(--water); stroke-width: 1.8 }
 .streaks { stroke: var(--ink); stroke-opacity: 0.17; stroke-width: 1.5 }
 
-.cover { fill: none; stroke: var(--ink); stroke-dasharray: 3 7; stroke-linecap: round; stroke-opacity: 0.45; stroke-width: 1.5 }
+.cover {
+  fill: none;
+  stroke: var(--ink);
+  stroke-dasharray: 3 7;
+  stroke-linecap: round;
+  stroke-opacity: 0.45;
+  stroke-width: 1.5;
+}
+
 .tether line { stroke: var(--ink); stroke-dasharray: 3 5; stroke-opacity: 0.55; stroke-width: 1.5 }
 .chart .tether text { font-weight: 400 }
 .tether.stretched line { stroke: var(--hazard); stroke-opacity: 1 }
@@ -76,12 +129,32 @@
 }
 
 .legend li { display: flex; align-items: center; gap: 0.4rem; margin: 0 }
-.swatch { width: 1.2rem; height: 0.8rem; border: 1px solid; border-radius: 3px; background: color-mix(in srgb, currentColor 18%, transparent) }
+
+.swatch {
+  width: 1.2rem;
+  height: 0.8rem;
+  border: 1px solid;
+  border-radius: 3px;
+  background: color-mix(in srgb, currentColor 18%, transparent);
+}
+
 .swatch.sailing { color: var(--sailing) }
-.swatch.meeting { color: var(--meeting); background: repeating-linear-gradient(110deg, currentColor 0 2px, transparent 2px 5px) }
+
+.swatch.meeting {
+  color: var(--meeting);
+  background: repeating-linear-gradient(110deg, currentColor 0 2px, transparent 2px 5px);
+}
+
 .swatch.shallows { border-style: dotted; background: var(--shallow) }
 .swatch.risk { border-style: dashed; color: var(--hazard) }
-.swatch.range { width: 0.9rem; height: 0.9rem; border-style: dashed; border-radius: 50%; background: none }
+
+.swatch.range {
+  width: 0.9rem;
+  height: 0.9rem;
+  border-style: dashed;
+  border-radius: 50%;
+  background: none;
+}
 
 .surveying .bank { stroke-dasharray: none }
 
@@ -91,7 +164,14 @@
 .chart .dinghy text { fill: var(--boat); font-size: 13px }
 .dinghy tspan { font-weight: 400 }
 
-.playback { display: flex; align-items: center; gap: 0.9rem; padding: 0.5rem 1.1rem; border-top: 1px solid var(--border) }
+.playback {
+  display: flex;
+  align-items: center;
+  gap: 0.9rem;
+  padding: 0.5rem 1.1rem;
+  border-top: 1px solid var(--border);
+}
+
 .playback button { flex: none; min-width: 9rem }
 .playback input { flex: 1; min-width: 0 }
 .race-clock { font-size: 0.875rem; font-variant-numeric: tabular-nums; white-space: nowrap }

@@ -2,7 +2,11 @@
 @media print {
   :root { background: none; print-color-adjust: exact }
   .masthead { padding: 0; background: none; color: inherit }
-  .masthead p, .masthead button, .panels, .playback, .chart-room button, .sheet select { display: none }
+
+  .masthead p, .masthead button, .panels, .playback, .chart-room button, .sheet select {
+    display: none;
+  }
+
   .app > main { grid-template: none / minmax(0, 1fr); padding-inline: 0 }
   .side { grid-area: auto }
   .summary { display: grid; grid-template-columns: 1fr 1fr }

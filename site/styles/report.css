@@ -13,21 +13,50 @@
   font-size: 0.875rem;
 }
 
-.limits li { display: grid; grid-column: 1 / -1; grid-template-columns: subgrid; align-items: center; margin: 0 }
+.limits li {
+  display: grid;
+  grid-column: 1 / -1;
+  grid-template-columns: subgrid;
+  align-items: center;
+  margin: 0;
+}
+
 .limits .who { overflow: hidden; font-weight: 600; text-overflow: ellipsis; white-space: nowrap }
 .limits .figure { font-variant-numeric: tabular-nums; text-align: end }
-.bar { height: 0.5rem; border-radius: 1rem; background: color-mix(in srgb, var(--ink) 12%, transparent) }
+
+.bar {
+  height: 0.5rem;
+  border-radius: 1rem;
+  background: color-mix(in srgb, var(--ink) 12%, transparent);
+}
+
 .bar span { display: block; height: 100%; border-radius: inherit; background: var(--boat) }
-.over .bar span { background: repeating-linear-gradient(135deg, var(--hazard) 0 5px, transparent 5px 8px) }
+
+.over .bar span {
+  background: repeating-linear-gradient(135deg, var(--hazard) 0 5px, transparent 5px 8px);
+}
 
 .checks { margin: 0; padding: 0; list-style: none; font-size: 0.875rem }
-.checks li { display: flex; gap: 0.65rem; margin: 0; padding: 0.45rem 1.1rem; border-top: 1px solid var(--border) }
+
+.checks li {
+  display: flex;
+  gap: 0.65rem;
+  margin: 0;
+  padding: 0.45rem 1.1rem;
+  border-top: 1px solid var(--border);
+}
+
 .checks svg { flex: none; margin-top: 0.15rem; color: var(--check-color) }
 .checks h3 { margin: 0; font: inherit; font-weight: 600 }
 .checks p { margin: 0; color: var(--muted-foreground) }
 .tone-success { --check-color: var(--sailing) }
 .tone-warning { --check-color: var(--caution) }
-.tone-danger { --check-color: var(--hazard); background: color-mix(in srgb, var(--hazard) 8%, transparent) }
+
+.tone-danger {
+  --check-color: var(--hazard);
+  background: color-mix(in srgb, var(--hazard) 8%, transparent);
+}
+
 .tone-danger h3 { color: var(--hazard) }
 
 .sheet { padding: 0.9rem 1.1rem 0.6rem }
@@ -38,4 +67,10 @@
 .sheet .over { color: var(--hazard); font-weight: 700 }
 .sheet-legs { position: relative }
 .sheet-legs > h2 { min-height: 2rem }
-.sheet-legs > select { position: absolute; inset: 0.8rem 1.1rem auto auto; width: auto; max-width: 45% }
+
+.sheet-legs > select {
+  position: absolute;
+  inset: 0.8rem 1.1rem auto auto;
+  width: auto;
+  max-width: 45%;
+}

@@ -1,6 +1,8 @@
 // The chart, with its layers from the seabed up.
 import extra/zoomable { Zoomable }
-import ../rules/bay { chart_height, chart_width }
+import ../rules/bay { Shoal, chart_height, chart_width }
+import ../rules/plan { Plan }
+import ../rules/setup { Setup }
 import ../state
 import ./bay_handles { BayHandles }
 import ./course { BuoyMark, Hatching, LegLine, MeetingZone, SailingArea, Tracks }
@@ -8,7 +10,7 @@ import ./dragging { Handle }
 import ./playback { SailingBoats }
 import ./rose { Rose, WindStreaks }
 import ./safety_boat { Cover, SafetyBoatMark }
-import ./seabed { JettyMark, ScaleBar, ShoalShape, Stipple, Water }
+import ./seabed { Jetty, ScaleBar, ShoalShape, Stipple, Water }
 
 // The bay itself can be changed only while `is_surveying`, so that a slip can't move the shallows.
 pub view Chart(is_surveying: Bool) {
@@ -36,37 +38,44 @@ view Drawing(is_surveying: Bool) {
         <WindStreaks from={state.current.weather.wind_from}/>
       }
     </Water>
-    for index, leg in state.race.legs key index { <SailingArea leg={leg}/> }
-    for index, meeting in state.meetings key index { <MeetingZone meeting={meeting}/> }
-    for shoal in state.current.bay.shoals {
-      <ShoalShape shoal={shoal} is_flagged={state.race.legs.any(leg => leg.shoals.has(shoal))}/>
-    }
-    for entry in state.race.entries key entry.boat.id {
-      <Tracks entry={entry} legs={state.race.legs}/>
-    }
-    for index, leg in state.race.legs key index { <LegLine leg={leg}/> }
+    <Race race={state.race} shoals={state.current.bay.shoals}/>
     <Cover boat={state.current.safety_boat} farthest={state.most_remote?.1}/>
     <ScaleBar/>
-    <g
-      class="landmark"
-      transform="translate({state.current.bay.jetty.x} {state.current.bay.jetty.y})"
-    >
-      <JettyMark/>
-    </g>
-    <Rose weather={state.current.weather}/>
-    <Handle
-      piece={:safety_boat}
-      label="Safety boat's station"
-      at={state.current.safety_boat.station.vector()}
-    >
-      <SafetyBoatMark/>
-    </Handle>
-    for index, buoy in state.current.buoys {
-      <Handle piece={:buoy(buoy.id)} label="Buoy {buoy.letter()}" at={buoy.at.vector()}>
-        <BuoyMark buoy={buoy} is_start={index == 0}/>
-      </Handle>
-    }
+    <Jetty at={state.current.bay.jetty}/>
+    <Pieces setup={state.current}/>
     <SailingBoats/>
     if is_surveying { <BayHandles bay={state.current.bay}/> }
   </svg>
+}
+
+// The shallows go over the shading, so that it can never hide them.
+view Race(race: Plan, shoals: [Shoal]) {
+  <g class="areas">
+    for index, leg in race.legs key index { <SailingArea leg={leg}/> }
+  </g>
+  for index, meeting in state.meetings key index { <MeetingZone meeting={meeting}/> }
+  for shoal in shoals {
+    <ShoalShape shoal={shoal} is_flagged={race.legs.any(leg => leg.shoals.has(shoal))}/>
+  }
+  for entry in race.entries key entry.boat.id { <Tracks entry={entry} legs={race.legs}/> }
+  <g class="legs">
+    for index, leg in race.legs key index { <LegLine leg={leg}/> }
+  </g>
+}
+
+// What can be dragged at any time.
+view Pieces(setup: Setup) {
+  <Rose weather={setup.weather}/>
+  <Handle
+    piece={:safety_boat}
+    label="Safety boat's station"
+    at={setup.safety_boat.station.vector()}
+  >
+    <SafetyBoatMark/>
+  </Handle>
+  for index, buoy in setup.buoys {
+    <Handle piece={:buoy(buoy.id)} label="Buoy {buoy.letter()}" at={buoy.at.vector()}>
+      <BuoyMark buoy={buoy} is_start={index == 0}/>
+    </Handle>
+  }
 }

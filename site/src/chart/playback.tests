@@ -11,6 +11,10 @@ test "the slider puts each boat on its track, with its distance from the safety 
   expect tab.texts(css(".race-clock")) == ["9:38 of 36:57"]
   expect tab.texts(css(".dinghy text")) == ["Ann 100 m"]
   expect tab.attribute(css(".dinghy .marker > g"), "transform") == "rotate(180)"
+
+  // On starboard tack, the boom is out to port.
+  tab.type("Time into the race", "20")
+  expect tab.attribute(css(".boom"), "transform") == "translate(0 -5) rotate(22)"
 }
 
 test "the race plays to its end, stops, and can be played again" {

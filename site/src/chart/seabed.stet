@@ -1,5 +1,5 @@
 // The printed part of the chart: the water, the shallows and the land.
-import ../rules/bay { Bay, Shoal, chart_height, chart_width, foreshore }
+import ../rules/bay { Bay, Place, Shoal, chart_height, chart_width, foreshore }
 import ./shapes { outline, ring }
 
 // Its children are drawn on the water, and under the land.
@@ -37,9 +37,11 @@ pub view Stipple() {
   </pattern>
 }
 
-pub view JettyMark() {
-  <path class="jetty" d="M-14,-4H12V-11H19V11H12V4H-14Z"/>
-  <text class="caption" y="24">"Jetty"</text>
+pub view Jetty(at: Place) {
+  <g class="landmark" transform="translate({at.x} {at.y})">
+    <path class="jetty" d="M-14,-4H12V-11H19V11H12V4H-14Z"/>
+    <text class="caption" y="24">"Jetty"</text>
+  </g>
 }
 
 pub view ScaleBar() {

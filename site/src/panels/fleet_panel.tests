@@ -33,6 +33,10 @@ test "a boat's figures are still there when it's opened again" {
   tab = open_fleet()
   tab.click("Edit Ann")
   tab.click("Challenger")
+
+  // The plot's edge is 6 knots, which this boat makes on a beam reach. On a run it makes 3.6.
+  curve = tab.attribute(css(".polar .speeds"), "points") else ""
+  expect curve.contains(" 88,") and curve.contains(" 0,52.8 ")
   tab.click("Save")
   tab.click("Edit Ann")
   speeds = ["At that angle", "Beam reach, 90°", "Broad reach, 135°", "Run, 180°"]

@@ -34,3 +34,13 @@ test "opposing streams are named and hatched, until the wind takes the zigzag aw
   expect tab.texts(css(".check-streams h3")) == ["No opposing streams"]
   expect tab.count(css(".meeting-zone")) == 0
 }
+
+test "a zigzag that leaves the chart is flagged" {
+  tab = open_with(there_and_back)
+  for _ in 0..14 {
+    tab.press_in("Buoy A", "shift+left")
+    tab.press_in("Buoy B", "shift+left")
+  }
+
+  expect tab.texts(css(".check-shallows p")) == ["A → B takes in water off the chart."]
+}

@@ -18,6 +18,7 @@ test "the laps are set by the tightest limit, and the page says whose it is" {
   expect tab.texts(css(".verdict [role=status]"))
     == ["Sail 2 laps One more would keep Ben out too long."]
   expect tab.texts(css(".limits li")) == ["Ann 40 of 60 min", "Ben 40 of 40 min"]
+  expect tab.attribute(css(".limits li:first-child .bar span"), "style")?.contains("66%") == true
   expect tab.count(css(".limits .over")) == 0
 }
 
