@@ -44,3 +44,25 @@ test "a leg that can't be sailed has no figures" {
   expect tab.texts(css(".sheet-legs tbody tr"))[0] == "A → B Can't be sailed 400 m – – –"
   expect tab.texts(css(".sheet-times tbody tr")) == ["Ann Test – – – 1:00:00 – –"]
 }
+
+test "in a current, the headings keep clear of the measured wind and the one that's felt" {
+  tab = open_with(there_and_back)
+  enter(tab, "Current toward degrees", "270")
+  enter(tab, "Current speed knots", "1")
+
+  // The boats feel the wind from 354°.
+  expect tab.texts(css(".sheet-legs tbody td"))[3..5] == ["309° and 045°", "45° and 51°"]
+}
+
+test "in a mixed fleet, the widest zigzag is the farthest away and the slowest boat ends the race" {
+  ben = Boat { ..plain_boat, id: 2, sailor: "Ben" }
+  tab = open_with(Setup { ..there_and_back, boats: [pointing_boat, ben] })
+
+  // Ben's western corner is 361 m off the line, and his lap takes 847 s and 322 s.
+  expect tab.texts(css(".sheet-times tbody tr")) == [
+    "Ann Test 12:19 24:38 39:34 1:00:00 300 m 0:59",
+    "Ben Test 19:29 38:58 56:46 1:00:00 461 m 1:30",
+  ]
+  expect tab.texts(css(".check-cover p")) == ["Ben may be 461 m off, reached in 1:30."]
+  expect tab.texts(css(".race-clock")) == ["0:00 of 38:58"]
+}

@@ -109,3 +109,10 @@ test "no pair of headings is much quicker than the chosen passage" (
     }
   }
 }
+
+test "a current that runs with the wind takes some of its strength" {
+  // The boat feels 8.1 knots, so it makes 0.9 of its 4 on a beam reach.
+  helm = Helm(plain_boat, Weather { ..northerly, current_toward: 180, current_knots: 1.9 })
+  made_good = helm.made_good(90).times(3600.0 / 1852.0)
+  expect made_good.x.is_near(3.6, 1e-9) and made_good.y.is_near(1.9, 1e-9)
+}

@@ -38,7 +38,7 @@ test "a reach down the edge of the beat meets the boats that are still coming up
 
 test "the legs of a figure of eight cross" {
   eight = [point(200, 350), point(800, 350), point(500, 50), point(500, 650)]
-  expect names(course(eight, 90)).has("A → B meets C → D")
+  expect names(course(eight, 30)).has("A → B meets C → D")
 }
 
 test "a reach straight across the wind meets the beat only where boats round the buoy" {
