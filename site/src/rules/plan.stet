@@ -41,6 +41,10 @@ pub fn plan(setup: Setup) -> Plan {
     count >= 1 and every entry in result.entries { fits(count, entry.pace(), setup.allowance) }
   }
 
+  claim if result.laps is some(count) {
+    any entry in result.entries { not fits(count + 1, entry.pace(), setup.allowance) }
+  }
+
   claim if result.laps is none and not result.entries.is_empty() {
     any entry in result.entries {
       every count: Int { count < 1 or not fits(count, entry.pace(), setup.allowance) }
