@@ -1,6 +1,9 @@
-import test_tabs { css }
+import test_tabs { BrowserTab, css }
 import ../helpers { enter, open_with }
-import ../rules/samples { there_and_back }
+import ../rules/bay { Bay, Place, Shoal }
+import ../rules/geometry { point }
+import ../rules/samples { open_water, there_and_back, with_west_coast }
+import ../rules/setup { Setup }
 
 with test_tabs
 
@@ -9,6 +12,45 @@ test "the beat's shading is the diamond of its zigzags, with 15 m of sea room" {
   expect tab.attribute(css(".areas > :first-child"), "d")
     == "M289.4,339.4L489.4,139.4A15,15 0 0 1 510.6,139.4L710.6,339.4A15,15 0 0 1 710.6,360.6"
       + "L510.6,560.6A15,15 0 0 1 489.4,560.6L289.4,360.6A15,15 0 0 1 289.4,339.4Z"
+}
+
+fn drawn(tab: BrowserTab, selector: Str, name: Str) -> Text {
+  tab.attribute(css(selector), name) else panic("{selector} has no {name}")
+}
+
+test "the shore's shallows are drawn just as far out as they're flagged" {
+  width = drawn(open_with(there_and_back), ".foreshore", "stroke-width").to_int() else 0
+  expect width == 40
+
+  // Half of the stroke is over the water, and the beat's area reaches west to 285.
+  for gap in [0, 1] {
+    x = 285 - gap - width / 2
+    tab = open_with(with_west_coast(there_and_back, x))
+    expect drawn(tab, ".foreshore", "d").contains(" {x},500 ")
+    expect tab.count(css(".area.flagged")) == 1 - gap
+  }
+}
+
+test "the land and its shallows are drawn along all of the coast that's checked" {
+  bay = Bay { ..open_water, shore: [point(90, 80), point(900, 130), point(500, 700)] }
+  tab = open_with(Setup { ..there_and_back, bay })
+  coast = "M{bay.coastline().map(place => "{place.x},{place.y}").join(" ")}Z"
+  expect drawn(tab, ".foreshore", "d") == coast
+  expect drawn(tab, ".land", "d") == "M-500,-500H1500V1200H-500Z{coast}"
+}
+
+test "each shoal is drawn where it's checked, and only the one that's taken in is marked" {
+  bar: List<Place> = [point(200, 350), point(265, 350)]
+  shoals = [
+    Shoal { id: 0, name: " ", corners: [point(900, 300)], reach: 30 },
+    Shoal { id: 1, name: "The Bar", corners: bar, reach: 20 },
+  ]
+  tab = open_with(Setup { ..there_and_back, bay: Bay { ..open_water, shoals } })
+  expect tab.texts(css(".shoal text")) == ["Unnamed shallows", "The Bar"]
+  expect drawn(tab, ".shoal.flagged .bank", "d")
+    == "M200,330L265,330A20,20 0 0 1 265,370L200,370A20,20 0 0 1 200,330Z"
+  expect drawn(tab, ".shoal:not(.flagged) .bank", "d")
+    == "M870,300A30,30 0 0 1 930,300A30,30 0 0 1 870,300Z"
 }
 
 test "each leg's arrow points the way that it's sailed" {

@@ -78,7 +78,8 @@ pub view LegsTable() {
       </p>
     }
     view cell(row, field) {
-      {@table.cell_text(row, field)}
+      // A badge that's the first element in a cell is pulled back over any bare text before it.
+      <span>{@table.cell_text(row, field)}</span>
       if field == "leg" and row.is_flagged { " " <span class="badge danger">"Shallows"</span> }
     }
   </Sheet>

@@ -51,3 +51,19 @@ pub fn with_rock(setup: Setup, at: Place) -> Setup {
   rock = Shoal { id: 1, name: "The Rock", corners: [at], reach: 10 }
   Setup { ..setup, bay: Bay { ..setup.bay, shoals: [rock] } }
 }
+
+// A straight coast down the west of the chart, with open water everywhere else. The points above
+// and below keep the curve straight from 200 to 500 m south.
+pub fn with_west_coast(setup: Setup, x: Int) -> Setup {
+  coast: List<Place> = [700, 600, 500, 200, 100, 0].map(y => point(x, y))
+  shore = coast + [point(1000, 0), point(1000, 700)]
+  Setup { ..setup, bay: Bay { ..setup.bay, shore } }
+}
+
+// The beat of `there_and_back`, moved to this many meters from the chart's western edge.
+pub fn beat_at(x: Int) -> Setup {
+  Setup {
+    ..there_and_back,
+    buoys: [Buoy { id: 0, at: point(x, 550) }, Buoy { id: 1, at: point(x, 150) }],
+  }
+}
