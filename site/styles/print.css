@@ -7,6 +7,9 @@
     display: none;
   }
 
+  /* Paper can't be panned, so a zoom would lose any shallows that were out of the frame. */
+  .chart-room .zoomable-picture { scale: none !important; translate: none !important }
+
   .app > main { grid-template: none / minmax(0, 1fr); padding-inline: 0 }
   .side { grid-area: auto }
   .summary { display: grid; grid-template-columns: 1fr 1fr }

@@ -1,0 +1,93 @@
+// The printed page is what goes afloat, so it has to keep all that the rules are about.
+import test_tabs { BoundingBox, BrowserTab, css, wait }
+import ../helpers { open_with }
+import ../rules/boat { Boat }
+import ../rules/geometry { point }
+import ../rules/samples { pointing_boat, there_and_back, with_rock, with_west_coast }
+import ../rules/setup { Setup }
+
+with test_tabs
+
+// A4 and Letter are both about this many pixels wide, inside their margins.
+const paper_width = 718
+
+const hazardous = with_rock(with_west_coast(there_and_back, 265), point(500, 500))
+
+fn print(tab: BrowserTab) {
+  tab.resize(paper_width, 1000)
+  tab.set_printing(true)
+  wait(1s)
+}
+
+fn holds(outer: BoundingBox, inner: BoundingBox) -> Bool {
+  outer.x <= inner.x
+    and inner.x + inner.width <= outer.x + outer.width
+    and outer.y <= inner.y
+    and inner.y + inner.height <= outer.y + outer.height
+}
+
+// The boxes on the page cut off whatever spills out of them.
+fn is_all_inside(tab: BrowserTab, box: Str, parts: Str) -> Bool {
+  frame = tab.bounding_box(css(box))
+  tab.bounding_boxes(css(parts)).all(part => holds(frame, part))
+}
+
+test "the printout keeps the lap count, the times, the bearings and the headings" {
+  tab = open_with(there_and_back)
+  expect tab.is_visible("Play the race") and tab.is_visible("Weather")
+  print(tab)
+  expect not tab.is_visible("Play the race") and not tab.is_visible("Weather")
+
+  expect tab.texts(css(".verdict [role=status]"))
+    == ["Sail 3 laps One more would keep Ann out too long."]
+  expect tab.texts(css(".limits li")) == ["Ann 55 of 60 min"]
+  expect tab.texts(css(".sheet tbody tr")) == [
+    "Ann Test 12:19 36:57 54:21 1:00:00 300 m 0:59",
+    "Buoy A The jetty 090° 400 m 090°, 400 m",
+    "Buoy B Buoy A 000° 400 m 045°, 566 m",
+    "A → B 4 tacks 400 m 315° and 045° 45° 6:57",
+    "B → A Straight 400 m 180° 180° 5:22",
+  ]
+
+  // The menu of sailors isn't printed, so this is what says whose headings they are.
+  expect tab.is_visible("Ann can sail no closer to the wind than 45°.")
+  expect tab.has_text(css(".sheet-laying"), "set for 10 kn of wind from 000° and no current.")
+}
+
+test "the printout says so when no lap count fits" {
+  tab = open_with(Setup { ..there_and_back, boats: [Boat { ..pointing_boat, limit_minutes: 24 }] })
+  print(tab)
+  expect tab.texts(css(".verdict [role=status]"))
+    == ["No lap count fits Even one lap would keep Ann out too long."]
+  expect tab.texts(css(".limits .over")) == ["Ann 25 of 24 min"]
+}
+
+test "the printout keeps each flag, in words, in the table and on the chart" {
+  tab = open_with(hazardous)
+  print(tab)
+  expect tab.texts(css(".check-shallows h3")) == ["2 legs risk running aground"]
+  expect tab.texts(css(".check-shallows p"))
+    == ["A → B takes in The Rock and the shore.", "B → A takes in The Rock."]
+  expect tab.texts(css(".sheet-legs td:has(.badge)")) == ["A → B Shallows", "B → A Shallows"]
+  expect tab.bounding_boxes(css(".area.flagged")).size == 2
+  expect tab.is_visible(css(".shoal.flagged .bank")) and tab.is_visible(css(".foreshore"))
+  expect tab.is_visible("Leg takes in shallows")
+}
+
+test "nothing that matters is cut off at the paper's edge, or by its box" {
+  tab = open_with(hazardous)
+  print(tab)
+  expect not tab.overflows_horizontally(css("html, .summary, .sheet, .sheet :has(> table)"))
+  expect is_all_inside(tab, ".summary", ".verdict h2, .limits li, .checks h3, .checks p")
+  expect is_all_inside(tab, ".sheet-legs", ".sheet-legs .badge")
+}
+
+test "the whole chart is printed, however it was zoomed" {
+  tab = open_with(with_rock(there_and_back, point(500, 560)))
+  tab.click("Zoom in")
+  tab.press_in("Zoomable chart", "up")
+  wait(1s)
+  expect not is_all_inside(tab, ".zoomable-frame", ".shoal.flagged")
+  print(tab)
+  expect is_all_inside(tab, ".zoomable-frame", ".shoal.flagged, .area.flagged, .buoy")
+}
