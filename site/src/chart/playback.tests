@@ -17,6 +17,17 @@ test "the slider puts each boat on its track, with its distance from the safety 
   expect tab.attribute(css(".boom"), "transform") == "translate(0 -5) rotate(22)"
 }
 
+test "in a current, a boat is drawn on the heading that the table gives" {
+  tab = open_with(there_and_back)
+  enter(tab, "Current toward degrees", "90")
+  enter(tab, "Current speed knots", "1")
+  expect tab.texts(css(".sheet-legs tbody td"))[3] == "315° and 051°"
+
+  // Over the ground it goes toward 331°, which is closer to the wind than it can point.
+  tab.type("Time into the race", "20")
+  expect tab.attribute(css(".dinghy .marker > g"), "transform") == "rotate(315)"
+}
+
 test "the race plays to its end, stops, and can be played again" {
   tab = open_with(there_and_back)
   tab.set_frame_rate(5)

@@ -34,6 +34,10 @@ pub spec fn keeps_to(passage: Passage, helm: Helm) -> Bool {
   helm.can_hold(passage.first.heading) and helm.can_hold(passage.second.heading)
 }
 
+pub spec fn Passage.steers(self, heading: Bearing) -> Bool {
+  heading == @first.heading or heading == @second.heading
+}
+
 // The quickest of sailing straight, tacking up the wind and gybing down it. It's none if the boat
 // can't get there, as when the current is too strong for it.
 pub fn sail(helm: Helm, from: Point, to: Point) -> Passage? {
@@ -110,9 +114,7 @@ pub fn Passage.main_heading(self) -> Bearing {
 // The boards in the order that they're sailed. A zigzag begins and ends with half a board on
 // starboard tack, which keeps it to the middle of the leg.
 pub fn Passage.boards(self) -> List<Board> {
-  claim every sailed in result {
-    sailed.heading == @first.heading or sailed.heading == @second.heading
-  }
+  claim every sailed in result { @steers(sailed.heading) }
 
   if @style == :straight {
     run = @first.run.plus(@second.run)

@@ -1,8 +1,10 @@
 // Where each boat is at a moment of the race, by the bare estimates.
 import ./compass { Bearing }
 import ./geometry { Point, Vector }
+import ./helm { is_sailable }
 import ./passage { Passage }
-import ./plan { Entry, Plan }
+import ./plan { Entry, Plan, plan }
+import ./setup { Setup }
 
 pub data Fix { at: Vector, heading: Bearing }
 
@@ -13,6 +15,10 @@ pub fn duration(race: Plan) -> Int {
 
 // This is none for a boat that has finished, or that can't get round.
 pub fn fix(entry: Entry, race: Plan, seconds: F64) -> Fix? {
+  claim if result is some(found) {
+    any way in entry.passages { way is some(passage) and passage.steers(found.heading) }
+  }
+
   lap = F64(try entry.lap_seconds())
   if seconds >= lap * F64(race.laps_shown()) { return none }
 
@@ -28,6 +34,8 @@ pub fn fix(entry: Entry, race: Plan, seconds: F64) -> Fix? {
 
 // The time that's lost in turns is spread over the passage, so that the boat keeps moving.
 fn fix_on(passage: Passage, from: Point, elapsed: F64) -> Fix {
+  claim passage.steers(result.heading)
+
   var remaining = (passage.first.seconds + passage.second.seconds) * elapsed / F64(passage.seconds)
   var here = Fix { at: from.vector(), heading: passage.main_heading() }
   for board in passage.boards() {
@@ -43,4 +51,15 @@ fn fix_on(passage: Passage, from: Point, elapsed: F64) -> Fix {
   }
 
   here
+}
+
+// The first rule holds for the replay too, at every moment.
+pub proof fn never_shown_too_close_to_the_wind(setup: Setup, seconds: F64) {
+  claim if plan(setup) returns race {
+    every entry in race.entries {
+      if fix(entry, race, seconds) returns some(found) {
+        is_sailable(found.heading, entry.boat, setup.weather)
+      }
+    }
+  }
 }
