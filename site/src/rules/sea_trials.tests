@@ -1,0 +1,196 @@
+// Sails each estimate with a plain model of a boat. The model follows README.md, and does its own
+// arithmetic.
+import ./boat { Boat, Polar }
+import ./example { Model }
+import ./geometry { Point, point }
+import ./helm { Helm }
+import ./knots { Knots }
+import ./passage { Passage, sail }
+import ./samples { northerly, plain_boat, pointing_boat }
+import ./weather { Weather }
+
+// In meters, or in meters a second.
+data Motion { east: F64, north: F64 }
+
+fn toward(degrees: Int, size: F64) -> Motion {
+  radians = F64(degrees) * 3.141592653589793 / 180.0
+  Motion { east: size * radians.sin(), north: size * radians.cos() }
+}
+
+fn Motion.then(self, velocity: Motion, seconds: F64) -> Motion {
+  Motion { east: @east + velocity.east * seconds, north: @north + velocity.north * seconds }
+}
+
+fn Motion.speed(self) -> F64 { @east.hypot(@north) }
+fn Motion.miss(self, place: Point) -> F64 { (@east - F64(place.x)).hypot(@north + F64(place.y)) }
+
+fn knots_of(speed: Knots) -> F64 { F64(speed.units) / 10.0 }
+
+// The direction that the wind comes from on the moving water, to the nearest degree, and its knots.
+fn felt_wind(weather: Weather) -> (Int, F64) {
+  water = toward(weather.current_toward, knots_of(weather.current_knots))
+  air = toward(weather.wind_from + 180, F64(weather.wind_knots)).then(water, -1.0)
+  strength = air.speed()
+  if strength < 0.05 { return (weather.wind_from, 0.0) }
+  exact = air.east.atan2(air.north).to_degrees() + 180.0
+
+  // Halfway between two degrees either is the nearest, so the model goes along with the page there.
+  nearest = [-1e-9, 1e-9].map(nudge => (exact + nudge).round().to_int_clamped() % 360)
+  (if nearest[0] == weather.breeze().from { nearest[0] } else { nearest[1] }, strength)
+}
+
+fn degrees_off(heading: Int, wind_from: Int) -> Int {
+  ((heading - wind_from + 540) % 360 - 180).abs()
+}
+
+fn polar_knots(polar: Polar, angle: Int) -> F64 {
+  angles = [Int(polar.closest_angle), 90, 135, 180]
+  speeds = [polar.close_hauled, polar.beam_reach, polar.broad_reach, polar.run].map(knots_of)
+  above = max(angles.count(entered => entered < angle), 1)
+  (before, after) = (F64(angle - angles[above - 1]), F64(angles[above] - angle))
+  (speeds[above - 1] * after + speeds[above] * before) / (before + after)
+}
+
+// The velocity over the ground, which is none on a heading that's too close to either wind.
+fn velocity(boat: Boat, weather: Weather, heading: Int) -> Motion? {
+  (felt_from, felt_knots) = felt_wind(weather)
+  angle = degrees_off(heading, felt_from)
+  if min(angle, degrees_off(heading, weather.wind_from)) < boat.polar.closest_angle { return none }
+  speed = polar_knots(boat.polar, angle) * min((felt_knots / 10.0).sqrt(), 1.2)
+  drift = toward(weather.current_toward, knots_of(weather.current_knots) * 1852.0 / 3600.0)
+  drift.then(toward(heading, speed), 1852.0 / 3600.0)
+}
+
+// The time on each of two velocities, if what one loses to the side of the line the other wins
+// back.
+fn split(one: Motion, other: Motion, to: Point) -> (F64, F64)? {
+  (east, north) = (F64(to.x), F64(-to.y))
+  [aside, back] = [one, other].map(it => it.east * north - it.north * east) else never
+  [ahead, onward] = [one, other].map(it => it.east * east + it.north * north) else never
+  if (aside - back).abs() < 1e-12 { return none }
+  share = back / (back - aside)
+  gain = ahead * share + onward * (1.0 - share)
+  if gain <= 0.0 or not (-1e-12 <= share <= 1.0 + 1e-12) { return none }
+  total = (east * east + north * north) / gain
+  (total * share, total * (1.0 - share))
+}
+
+// The quickest of holding a line, tacking and gybing. What's rounded up gets `slack` first, since
+// it may be a whole number.
+fn model_seconds(boat: Boat, weather: Weather, to: Point, slack: F64) -> F64 {
+  velocities = List.filled_by(360, heading => velocity(boat, weather, heading))
+  wind = felt_wind(weather).0
+  var pairs = List.filled_by(360, heading => (velocities[heading], velocities[(heading + 1) % 360]))
+  for goal in [toward(wind, 1.0), toward(wind + 180, 1.0)] {
+    best = [-1, 1].map(side => {
+      List
+        .filled_by(181, angle => velocities[(wind + 360 + side * angle) % 360])
+        .filter_map(it => it)
+        .max_by(it => it.east * goal.east + it.north * goal.north)
+    })
+
+    pairs.push((best[0], best[1]))
+  }
+
+  var quickest = F64.infinity()
+  for index, pair in pairs {
+    (some(one), some(other)) = pair else continue
+    (one_time, other_time) = split(one, other, to) else continue
+    shorter_run = min(one.speed() * one_time, other.speed() * other_time)
+    tacks = if index < 360 {
+      0.0
+    } else {
+      2.0 * (shorter_run / 150.0 + slack).ceil().clamp(1.0, 12.0)
+    }
+
+    quickest =
+      min(quickest, (one_time + other_time + slack).ceil() + (tacks + 1.0) * F64(boat.turn_seconds))
+  }
+
+  quickest
+}
+
+const start = point(0, 0)
+
+// No limit is longer than this, so a slower passage is as good as none.
+const eight_hours = 8.0 * 3600.0
+
+fn trial(boat: Boat, weather: Weather, to: Point) {
+  found = sail(Helm(boat, weather), start, to)
+  if found is some(passage) { sail_it(passage, boat, weather, to) }
+
+  // The model has no line to hold on a leg of no length, which passage.tests tries.
+  if to == start { return }
+  seconds = min(found.map(passage => F64(passage.seconds)) else eight_hours, eight_hours)
+  expect seconds >= min(model_seconds(boat, weather, to, -1e-6), eight_hours)
+  expect seconds <= model_seconds(boat, weather, to, 1e-6)
+}
+
+fn sail_it(passage: Passage, boat: Boat, weather: Weather, to: Point) {
+  origin = Motion { east: 0.0, north: 0.0 }
+  var here = origin, under_sail = 0.0
+  for index, board in [passage.first, passage.second] {
+    moving = velocity(boat, weather, board.heading) else panic("it points too high")
+    here = here.then(moving, board.seconds)
+    under_sail += board.seconds
+
+    // A corner is rounded to a whole meter each way.
+    if passage.style != :straight {
+      expect origin.then(moving, board.seconds).miss(passage.corners[index]) < 0.71
+    }
+  }
+
+  expect here.miss(to) < 0.01
+
+  // Each board ends with a turn.
+  boards = passage.boards()
+  expect boards.sum(board => board.seconds).is_near(under_sail, 1e-6)
+  expect passage.seconds
+    == max(under_sail.ceil().to_int_clamped() + boards.size * boat.turn_seconds, 1)
+}
+
+type Offset = Int where -1000 <= it <= 1000
+
+test "any boat in any weather reaches the buoy when the model does" (
+  boat: Boat,
+  weather: Weather,
+  x: Offset,
+  y: Offset,
+) {
+  trial(boat, weather, point(x, y))
+}
+
+// Generated boats are mostly freaks, so this makes sure of each kind of passage on ordinary days.
+test "ordinary boats beat, reach and gybe as the model does" {
+  skiff = Boat { ..plain_boat, polar: Polar { ..plain_boat.polar, broad_reach: 6.0, run: 2.0 } }
+  boat = each(plain_boat, skiff, Model.challenger.boat(0, "Tom", 60))
+  wind_knots = each(4, 10, 25)
+  var styles = Set<passage.Style>()
+  for wind_from in 0..360 by 17 {
+    current_knots = Knots.units(wind_from % 3 * 4)
+    weather = Weather { wind_from, wind_knots, current_toward: wind_from * 7 % 360, current_knots }
+    trial(boat, weather, point(310, -420))
+    if sail(Helm(boat, weather), start, point(310, -420)) is some(way) { styles.add(way.style) }
+  }
+
+  expect styles.has(:straight) and styles.has(:beat) and (boat != skiff or styles.has(:gybe))
+}
+
+test "a long beat turns no more than 24 times" {
+  ebb = Weather { ..northerly, current_toward: 180, current_knots: 1.6 }
+  trial(pointing_boat, ebb, point(0, -700))
+  expect sail(Helm(pointing_boat, ebb), start, point(0, -700))?.zigzags == 12
+}
+
+test "a boat isn't sent on a leg that only some stranger zigzag would reach" {
+  // In a calm, the stream makes a faint breeze from 027°. The buoy is inside the angle that's
+  // barred round the entered wind, and no zigzag is tried across that.
+  calm = Weather { wind_from: 134, wind_knots: 0, current_toward: 27, current_knots: 0.3 }
+  expect sail(Helm(pointing_boat, calm), start, point(132, 83)) is none
+  trial(pointing_boat, calm, point(132, 83))
+}
+
+test "the wind that's felt is the model's" (weather: Weather) {
+  (from, strength) = felt_wind(weather)
+  expect weather.breeze().from == from and weather.breeze().knots.is_near(strength, 1e-9)
+}
