@@ -1,6 +1,6 @@
 import test_tabs { css }
 import ../helpers { enter, open_with }
-import ../rules/boat { Boat }
+import ../rules/boat { Boat, Polar }
 import ../rules/geometry { point }
 import ../rules/samples { plain_boat, pointing_boat, there_and_back, with_rock }
 import ../rules/setup { Setup }
@@ -36,6 +36,17 @@ test "each sailor has their own headings, and a flagged leg is marked" {
   tab.click("Fleet")
   tab.click("Remove Ben")
   expect tab.is_visible("Ann can sail no closer to the wind than 45°.")
+}
+
+test "a run that's gybed counts in full toward the lap" {
+  polar = Polar { ..pointing_boat.polar, broad_reach: 6.0, run: 2.0 }
+  tab = open_with(Setup { ..there_and_back, boats: [Boat { ..pointing_boat, polar }] })
+  expect tab.texts(css(".sheet-legs tbody tr"))[1] == "B → A 4 gybes 400 m 222° and 138° 138° 3:53"
+  expect tab.attribute(css(".tracks polyline:last-child"), "points")
+    == "500,150 455,200 545,300 455,400 545,500 500,550"
+
+  // A lap takes 417 s and 233 s, or 13 minutes with its margin, so a fourth is 2 minutes too many.
+  expect tab.texts(css(".sheet-times tbody td"))[1..4] == ["10:50", "32:30", "49:00"]
 }
 
 test "a leg that can't be sailed has no figures" {

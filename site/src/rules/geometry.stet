@@ -45,8 +45,14 @@ pub fn Vector.bearing(self) -> Bearing {
   @x.atan2(-@y).to_degrees().round().to_int_clamped(-180, 180).floor_mod(360)
 }
 
+pub spec fn Point.is_nearest_to(self, place: Vector) -> Bool {
+  (F64(@x) - place.x).abs() <= 0.51 and (F64(@y) - place.y).abs() <= 0.51
+}
+
 // The nearest Point, or none if this is over the horizon.
 pub fn Vector.point(self) -> Point? {
+  claim if result is some(place) { place.is_nearest_to(self) }
+
   Point { x: try @x.round().to_int(-horizon, horizon), y: try @y.round().to_int(-horizon, horizon) }
 }
 

@@ -14,6 +14,7 @@ pub type Helm {
   velocities: List<Vector>,
   current: Vector,
 }
+  claim @velocities.size == 360
 
 // A heading on each tack. On starboard tack, the wind comes from the boat's right.
 pub data Tacks { starboard: Bearing, port: Bearing }
@@ -25,10 +26,21 @@ pub spec fn is_sailable(heading: Bearing, boat: Boat, weather: Weather) -> Bool 
     and angle_between(heading, weather.breeze().from) >= boat.polar.closest_angle
 }
 
+// A boat's velocity over the ground is its own, in the wind that it feels, and the current's.
+pub spec fn ground_velocity(heading: Bearing, boat: Boat, weather: Weather) -> Vector {
+  breeze = weather.breeze()
+  knots = boat.polar.knots_at(angle_between(heading, breeze.from))
+  along(heading, knots * (wind_factor(breeze.knots) * meters_a_second_per_knot))
+    .plus(weather.current().times(meters_a_second_per_knot))
+}
+
 pub fn Helm.new(boat: Boat, weather: Weather) -> Helm {
   claim every heading: Bearing {
     result.can_hold(heading) == is_sailable(heading, boat, weather)
+      and identical(result.made_good(heading), ground_velocity(heading, boat, weather))
   }
+
+  claim result.turn_seconds == boat.turn_seconds
 
   breeze = weather.breeze()
   factor = wind_factor(breeze.knots) * meters_a_second_per_knot

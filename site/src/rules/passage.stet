@@ -1,7 +1,9 @@
 // How one boat gets from one buoy to the next.
-import ./compass { Bearing, turned }
+import ./boat { TurnSeconds }
+import ./compass { Bearing, angle_between, turned }
 import ./geometry { Point, Vector }
 import ./helm { Helm }
+import ./passage_rules { adds_up, is_rounded_up }
 
 // A leg that would take more than a day counts as one that can't be sailed.
 const longest_passage = 86_400
@@ -18,17 +20,22 @@ pub data Board { heading: Bearing, seconds: F64, run: Vector }
 
 // A passage is a mix of two headings. In a zigzag, the first is on starboard tack and the second is
 // on port. In a straight passage they're a degree apart, and the boat steers between them.
-pub data Passage {
-  style: Style,
-  first: Board,
-  second: Board,
+pub type Passage {
+  pub readonly style: Style,
+  pub readonly first: Board,
+  pub readonly second: Board,
   // How many times the boat goes onto the second heading and back.
-  zigzags: Int,
+  pub readonly zigzags: Int,
   // Where a boat would turn if it made just one turn, to either side. Every zigzag on these two
   // headings stays between those places and the two buoys.
-  corners: List<Point>,
-  seconds: PassageSeconds,
+  pub readonly corners: List<Point>,
+  pub readonly seconds: PassageSeconds,
 }
+  claim if @style == :straight {
+    @zigzags == 0 and @corners.is_empty()
+  } else {
+    1 <= @zigzags <= most_zigzags and @corners.size == 2
+  }
 
 pub spec fn keeps_to(passage: Passage, helm: Helm) -> Bool {
   helm.can_hold(passage.first.heading) and helm.can_hold(passage.second.heading)
@@ -41,7 +48,7 @@ pub spec fn Passage.steers(self, heading: Bearing) -> Bool {
 // The quickest of sailing straight, tacking up the wind and gybing down it. It's none if the boat
 // can't get there, as when the current is too strong for it.
 pub fn sail(helm: Helm, from: Point, to: Point) -> Passage? {
-  claim if result is some(passage) { keeps_to(passage, helm) }
+  claim if result is some(passage) { keeps_to(passage, helm) and adds_up(passage, helm, from, to) }
 
   var best: Passage? = none
   for heading in 0..360 {
@@ -69,11 +76,15 @@ fn quicker(take best: Passage?, take other: Passage?) -> Passage? {
 
 // The passage that uses just these two headings, if they can be held and can reach the buoy.
 fn mix(helm: Helm, style: Style, one: Bearing, other: Bearing, from: Point, to: Point) -> Passage? {
-  claim if result is some(passage) { keeps_to(passage, helm) }
+  proved require style != :straight or angle_between(one, other) <= 1
+  claim if result is some(passage) { keeps_to(passage, helm) and adds_up(passage, helm, from, to) }
 
   if not (helm.can_hold(one) and helm.can_hold(other)) { return none }
   (one_time, other_time) = try share_out(from.to(to), helm.made_good(one), helm.made_good(other))
   (first, second) = (board(helm, one, one_time), board(helm, other, other_time))
+
+  // Checking where the boards end is what lets a proof rely on them, whatever rounding has done.
+  if from.vector().plus(first.run.plus(second.run)).point() != to { return none }
 
   var zigzags = 0, corners = List<Point>()
   if style != :straight {
@@ -86,9 +97,17 @@ fn mix(helm: Helm, style: Style, one: Bearing, other: Bearing, from: Point, to: 
   }
 
   // Rounding the buoy at the end is one more turn.
-  sailing = try (one_time + other_time).ceil().to_int(0, longest_passage)
-  seconds = try PassageSeconds.of(max(sailing + (2 * zigzags + 1) * helm.turn_seconds, 1))
+  seconds = try total_seconds(one_time + other_time, 2 * zigzags + 1, helm.turn_seconds)
   Passage { style, first, second, zigzags, corners, seconds }
+}
+
+fn total_seconds(under_sail: F64, turns: Size, turn_seconds: TurnSeconds) -> PassageSeconds? {
+  claim if result is some(total) and under_sail >= 0.0 {
+    is_rounded_up(under_sail, total - turns * turn_seconds)
+  }
+
+  sailing = try under_sail.ceil().to_int(0, longest_passage)
+  PassageSeconds.of(max(sailing + turns * turn_seconds, 1))
 }
 
 fn board(helm: Helm, heading: Bearing, seconds: F64) -> Board {

@@ -41,6 +41,10 @@ test "a boat that's slow on a run gybes downwind" {
 
   // At 138° it makes 4.261 knots down the wind, against 4.243 at 135° and 2 on a run.
   expect passage.style == :gybe and (passage.first.heading, passage.second.heading) == (222, 138)
+  expect passage.corners == [point(-180, 200), point(180, 200)]
+
+  // 400 m at 4.261 knots takes 182.5 s, and there are four gybes and a buoy.
+  expect passage.seconds == 183 + 5 * 10
 }
 
 test "a boat aims upstream to hold a straight line across a current" {

@@ -7,6 +7,7 @@ import ./geometry { Point }
 import ./helm { Helm, is_sailable }
 import ./laps { Pace, fits, suggest }
 import ./passage { Passage, sail }
+import ./passage_rules { adds_up }
 import ./patch { Patch, touches }
 import ./patch_proof { share_water }
 import ./setup { Buoy, Setup }
@@ -35,6 +36,9 @@ pub fn plan(setup: Setup) -> Plan {
 
   // No estimate has a boat sailing closer to the wind than it can.
   claim every entry in result.entries { points_no_higher_than_it_can(entry, setup.weather) }
+
+  // Each estimate takes its boat to the next buoy, at that boat's speeds and in the time it gives.
+  claim every entry in result.entries { is_estimated_fairly(entry, setup) }
 
   // The suggested laps fit every sailor's limit, and there's no suggestion only if none would.
   claim if result.laps is some(count) {
@@ -73,6 +77,14 @@ spec fn points_no_higher_than_it_can(entry: Entry, weather: Weather) -> Bool {
   }
 }
 
+spec fn is_estimated_fairly(entry: Entry, setup: Setup) -> Bool {
+  helm = Helm(entry.boat, setup.weather)
+  every index, buoy in setup.buoys {
+    next = setup.buoys[(index + 1) % setup.buoys.size]
+    if entry.passages.get(index) is some(some(passage)) { adds_up(passage, helm, buoy.at, next.at) }
+  }
+}
+
 spec fn spans(leg: Leg, index: Int, entries: [Entry]) -> Bool {
   leg.area.corners.has(leg.from.at) and leg.area.corners.has(leg.to.at) and every entry in entries {
     if entry.passages.get(index) is some(some(passage)) {
@@ -97,7 +109,7 @@ spec fn flags_its_shallows(leg: Leg, bay: Bay) -> Bool {
 
 fn enter(boat: Boat, setup: Setup) -> Entry {
   claim result.boat == boat and result.passages.size == setup.buoys.size
-  claim points_no_higher_than_it_can(result, setup.weather)
+  claim points_no_higher_than_it_can(result, setup.weather) and is_estimated_fairly(result, setup)
 
   helm = Helm(boat, setup.weather)
   passages = List.filled_by(setup.buoys.size, index => {
