@@ -19,6 +19,9 @@ pub type Helm {
 // A heading on each tack. On starboard tack, the wind comes from the boat's right.
 pub data Tacks { starboard: Bearing, port: Bearing }
 
+// To the left of the breeze, or to the right.
+type Side = Int where it == -1 or it == 1
+
 // The rule for a heading. A current makes the wind that a boat feels differ from the one that the
 // coach measured, and a heading has to be far enough from both.
 pub spec fn is_sailable(heading: Bearing, boat: Boat, weather: Weather) -> Bool {
@@ -66,10 +69,21 @@ pub fn Helm.made_good(self, heading: Bearing) -> Vector { @velocities[heading].p
 // The headings on which the boat gains the most toward `goal`, which is straight up or down the
 // breeze. The current adds the same to every heading, so it has no say in which are best.
 pub fn Helm.best_tacks(self, goal: Bearing) -> Tacks? {
+  claim (result is not none) == (@can_hold_one(-1) and @can_hold_one(1))
+
   Tacks { starboard: try @best_heading(goal, -1), port: try @best_heading(goal, 1) }
 }
 
-fn Helm.best_heading(self, goal: Bearing, side: Int) -> Bearing? {
+spec fn Helm.can_hold_one(self, side: Side) -> Bool {
+  any angle in 0..=180 { @can_hold(turned(@breeze_from, side * angle)) }
+}
+
+fn Helm.best_heading(self, goal: Bearing, side: Side) -> Bearing? {
+  claim (result is not none) == @can_hold_one(side)
+  claim if result is some(best) {
+    @can_hold(best) and any angle in 0..=180 { best == turned(@breeze_from, side * angle) }
+  }
+
   direction = along(goal, 1.0)
   headings = List.filled_by(181, angle => turned(@breeze_from, side * angle))
   headings

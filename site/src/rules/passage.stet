@@ -3,7 +3,7 @@ import ./boat { TurnSeconds }
 import ./compass { Bearing, angle_between, turned }
 import ./geometry { Point, Vector }
 import ./helm { Helm }
-import ./passage_rules { adds_up, is_rounded_up }
+import ./passage_rules { adds_up, has_a_way, is_rounded_up, leads_there }
 
 // A leg that would take more than a day counts as one that can't be sailed.
 const longest_passage = 86_400
@@ -49,9 +49,13 @@ pub spec fn Passage.steers(self, heading: Bearing) -> Bool {
 // can't get there, as when the current is too strong for it.
 pub fn sail(helm: Helm, from: Point, to: Point) -> Passage? {
   claim if result is some(passage) { keeps_to(passage, helm) and adds_up(passage, helm, from, to) }
+  claim if has_a_way(helm, from, to) { result is not none }
 
   var best: Passage? = none
   for heading in 0..360 {
+    invariant best is not none
+      or every tried in 0..heading { not leads_there(helm, tried, turned(tried, 1), from, to) }
+
     best = quicker(best, mix(helm, :straight, heading, turned(heading, 1), from, to))
   }
 
@@ -78,6 +82,7 @@ fn quicker(take best: Passage?, take other: Passage?) -> Passage? {
 fn mix(helm: Helm, style: Style, one: Bearing, other: Bearing, from: Point, to: Point) -> Passage? {
   proved require style != :straight or angle_between(one, other) <= 1
   claim if result is some(passage) { keeps_to(passage, helm) and adds_up(passage, helm, from, to) }
+  claim if leads_there(helm, one, other, from, to) { result is not none }
 
   if not (helm.can_hold(one) and helm.can_hold(other)) { return none }
   (one_time, other_time) = try share_out(from.to(to), helm.made_good(one), helm.made_good(other))
@@ -105,6 +110,8 @@ fn total_seconds(under_sail: F64, turns: Size, turn_seconds: TurnSeconds) -> Pas
   claim if result is some(total) and under_sail >= 0.0 {
     is_rounded_up(under_sail, total - turns * turn_seconds)
   }
+
+  claim if 0.0 <= under_sail <= 80_000.0 and turns <= 50 { result is not none }
 
   sailing = try under_sail.ceil().to_int(0, longest_passage)
   PassageSeconds.of(max(sailing + turns * turn_seconds, 1))

@@ -1,5 +1,5 @@
 // What has to be true of an estimate for one leg. Nothing in this file runs.
-import ./compass { angle_between }
+import ./compass { Bearing, angle_between, turned }
 import ./geometry { Point, Vector }
 import ./helm { Helm }
 import ./passage { Board, Passage }
@@ -37,4 +37,39 @@ spec fn has_its_corners(passage: Passage, from: Point) -> Bool {
   } else {
     angle_between(passage.first.heading, passage.second.heading) <= 1
   }
+}
+
+// Whether the boat can get there by holding a line, or on its best tacks or its best gybes.
+pub spec fn has_a_way(helm: Helm, from: Point, to: Point) -> Bool {
+  (any heading in 0..360 { leads_there(helm, heading, turned(heading, 1), from, to) })
+    or zigzags_there(helm, helm.breeze_from, from, to)
+    or zigzags_there(helm, turned(helm.breeze_from, 180), from, to)
+}
+
+spec fn zigzags_there(helm: Helm, goal: Bearing, from: Point, to: Point) -> Bool {
+  helm.best_tacks(goal) is some(tacks) and leads_there(helm, tacks.starboard, tacks.port, from, to)
+}
+
+// No sailor's limit is longer than this.
+const eight_hours = 8.0 * 3600.0
+
+// Whether a time on one heading and a time on the other take the boat there within eight hours,
+// without going over the horizon. The times are by Cramer's rule, with an allowance for rounding.
+pub spec fn leads_there(helm: Helm, one: Bearing, other: Bearing, from: Point, to: Point) -> Bool {
+  opaque
+
+  (first, second, journey) = (helm.made_good(one), helm.made_good(other), from.to(to))
+  spread = first.cross(second)
+  times = (journey.cross(second) / spread, first.cross(journey) / spread)
+  (first_time, second_time) = (max(times.0, 0.0), max(times.1, 0.0))
+  (first_run, second_run) = (first.times(first_time), second.times(second_time))
+
+  helm.can_hold(one)
+    and helm.can_hold(other)
+    and spread.abs() >= 1e-9
+    and min(times.0, times.1) >= -1e-6
+    and 0.0 <= first_time + second_time <= eight_hours
+    and from.vector().plus(first_run.plus(second_run)).point() == some(to)
+    and from.vector().plus(first_run).point() is not none
+    and from.vector().plus(second_run).point() is not none
 }

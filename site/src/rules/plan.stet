@@ -7,7 +7,7 @@ import ./geometry { Point }
 import ./helm { Helm, is_sailable }
 import ./laps { Pace, fits, suggest }
 import ./passage { Passage, sail }
-import ./passage_rules { adds_up }
+import ./passage_rules { adds_up, has_a_way }
 import ./patch { Patch, touches }
 import ./patch_proof { share_water }
 import ./setup { Buoy, Setup }
@@ -38,6 +38,7 @@ pub fn plan(setup: Setup) -> Plan {
   claim every entry in result.entries { points_no_higher_than_it_can(entry, setup.weather) }
 
   // Each estimate takes its boat to the next buoy, at that boat's speeds and in the time it gives.
+  // A boat is refused a leg only if it has no way to sail it.
   claim every entry in result.entries { is_estimated_fairly(entry, setup) }
 
   // The suggested laps fit every sailor's limit, and there's no suggestion only if none would.
@@ -81,7 +82,10 @@ spec fn is_estimated_fairly(entry: Entry, setup: Setup) -> Bool {
   helm = Helm(entry.boat, setup.weather)
   every index, buoy in setup.buoys {
     next = setup.buoys[(index + 1) % setup.buoys.size]
-    if entry.passages.get(index) is some(some(passage)) { adds_up(passage, helm, buoy.at, next.at) }
+    match entry.passages.get(index) {
+      some(some(passage)) => adds_up(passage, helm, buoy.at, next.at)
+      else => not has_a_way(helm, buoy.at, next.at)
+    }
   }
 }
 
