@@ -70,6 +70,8 @@ pub fn Shoal.title(self) -> Text {
 
 // A smooth ring through the shore's points. This is both what's drawn and what's checked.
 pub fn Bay.coastline(self) -> List<Point> {
+  claim result.size == 6 * @shore.size
+
   anchors = @shore.map(anchor)
   var ring = List<Point>()
   for i in 0..anchors.size {
@@ -102,6 +104,12 @@ fn spline(around: [Vector], share: F64) -> Vector {
 
 // The shallow strip along a coastline.
 pub fn foreshore_patches(coastline: [Point]) -> List<Patch> {
+  claim result.size == coastline.size
+  claim every index, strip in result {
+    strip.corners == [coastline[index], coastline[(index + 1) % coastline.size]]
+      and strip.reach == foreshore
+  }
+
   sides(coastline).map(((from, to)) => Patch { corners: [from, to], reach: foreshore })
 }
 

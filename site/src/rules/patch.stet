@@ -1,7 +1,7 @@
 // Areas of water, and whether two of them touch. Shallows and sailing areas are both patches.
 import ./geometry { Point, Vector }
 import ./hull { hull, sides }
-import ./patch_proof { nothing_crosses_a_gap, share_water }
+import ./patch_proof { lie_apart, nothing_crosses_a_gap, share_water }
 
 pub type Reach = Int where 0 <= it <= 1000
 
@@ -26,6 +26,7 @@ const compass_axes = [
 // a false alarm, and then only for a gap of a few centimeters.
 pub fn touches(one: Patch, other: Patch) -> Bool {
   claim if share_water(one, other) { result }
+  claim if lie_apart(one, other) { not result }
 
   // Most pairs are far apart, which one of these quickly shows.
   for axis in compass_axes {

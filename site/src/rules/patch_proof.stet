@@ -32,6 +32,23 @@ pub spec fn share_water(one: Patch, other: Patch) -> Bool {
   }
 }
 
+// Whether all of one patch is to the north, south, east or west of all of the other.
+pub spec fn lie_apart(one: Patch, other: Patch) -> Bool {
+  reach = one.reach + other.reach
+  (every a in one.corners {
+    every b in other.corners { b.x - a.x > reach }
+  })
+    or (every a in one.corners {
+      every b in other.corners { a.x - b.x > reach }
+    })
+    or (every a in one.corners {
+      every b in other.corners { b.y - a.y > reach }
+    })
+    or (every a in one.corners {
+      every b in other.corners { a.y - b.y > reach }
+    })
+}
+
 spec fn measure(axis: Axis, spot: Spot) -> Int { axis.x * spot.x + axis.y * spot.y }
 
 pub proof fn nothing_crosses_a_gap(

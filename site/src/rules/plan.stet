@@ -9,7 +9,7 @@ import ./laps { Pace, fits, suggest }
 import ./passage { Passage, sail }
 import ./passage_rules { adds_up, has_a_way }
 import ./patch { Patch, touches }
-import ./patch_proof { share_water }
+import ./patch_proof { lie_apart, share_water }
 import ./setup { Buoy, Setup }
 import ./weather { Weather }
 
@@ -61,6 +61,11 @@ pub fn plan(setup: Setup) -> Plan {
     spans(leg, index, result.entries) and flags_its_shallows(leg, setup.bay)
   }
 
+  // A flag means something: the area is no larger than that, and a hazard is at least close to it.
+  claim every index, leg in result.legs {
+    spans_no_more(leg, index, result.entries) and is_flagged_for_a_reason(leg, setup.bay)
+  }
+
   entries = setup.boats.filter(boat => boat.is_racing).map(boat => enter(boat, setup))
   Plan {
     entries,
@@ -97,6 +102,14 @@ spec fn spans(leg: Leg, index: Int, entries: [Entry]) -> Bool {
   }
 }
 
+spec fn spans_no_more(leg: Leg, index: Int, entries: [Entry]) -> Bool {
+  leg.area.reach == sea_room and every corner in leg.area.corners {
+    corner == leg.from.at or corner == leg.to.at or any entry in entries {
+      entry.passages.get(index) is some(some(passage)) and passage.corners.has(corner)
+    }
+  }
+}
+
 spec fn flags_its_shallows(leg: Leg, bay: Bay) -> Bool {
   flags_shoals = every shoal in bay.shoals {
     if share_water(leg.area, Patch { corners: shoal.corners, reach: shoal.reach }) {
@@ -108,7 +121,26 @@ spec fn flags_its_shallows(leg: Leg, bay: Bay) -> Bool {
     if share_water(leg.area, strip) { leg.is_flagged() and leg.meets_shore }
   }
 
-  flags_shoals and flags_shore
+  flags_shoals and flags_shore and (if is_out_of_bounds(leg, bay) { leg.is_flagged() })
+}
+
+spec fn is_out_of_bounds(leg: Leg, bay: Bay) -> Bool {
+  not is_afloat(leg.from.at, bay.coastline())
+    or any corner in leg.area.corners { not is_on_chart(corner) }
+}
+
+spec fn is_flagged_for_a_reason(leg: Leg, bay: Bay) -> Bool {
+  names_only_near_shoals = every shoal in leg.shoals {
+    bay.shoals.has(shoal)
+      and not lie_apart(leg.area, Patch { corners: shoal.corners, reach: shoal.reach })
+  }
+
+  is_near_the_shore = any strip in foreshore_patches(bay.coastline()) {
+    not lie_apart(leg.area, strip)
+  }
+
+  has_a_reason = not leg.shoals.is_empty() or is_near_the_shore or is_out_of_bounds(leg, bay)
+  names_only_near_shoals and (has_a_reason or not leg.is_flagged())
 }
 
 fn enter(boat: Boat, setup: Setup) -> Entry {
@@ -128,6 +160,7 @@ fn next_buoy(buoys: [Buoy], index: Int) -> Buoy { buoys[(index + 1) % buoys.size
 fn survey(index: Int, entries: [Entry], setup: Setup) -> Leg {
   claim result.from == setup.buoys[index] and result.to == next_buoy(setup.buoys, index)
   claim spans(result, index, entries) and flags_its_shallows(result, setup.bay)
+  claim spans_no_more(result, index, entries) and is_flagged_for_a_reason(result, setup.bay)
 
   (from, to) = (setup.buoys[index], next_buoy(setup.buoys, index))
   ends: List<Point> = [from.at, to.at]
