@@ -70,6 +70,7 @@ pub fn Shoal.title(self) -> Text {
 
 // A smooth ring through the shore's points. This is both what's drawn and what's checked.
 pub fn Bay.coastline(self) -> List<Point> {
+  claim never panics
   claim result.size == 6 * @shore.size
 
   anchors = @shore.map(anchor)
@@ -86,6 +87,8 @@ pub fn Bay.coastline(self) -> List<Point> {
 
 // A point on the chart's edge stands for open water, so it takes the coast well out of sight.
 fn anchor(place: Place) -> Vector {
+  claim result.is_within(2000.0)
+
   place.vector()
     .plus(Vector { x: overshoot(place.x, chart_width), y: overshoot(place.y, chart_height) })
 }
@@ -96,6 +99,9 @@ fn overshoot(position: Int, size: Int) -> F64 {
 
 // A Catmull-Rom curve between the middle two of four places.
 fn spline(around: [Vector], share: F64) -> Vector {
+  proved require around.size == 4, 0.0 <= share <= 1.0
+  claim if (every place in around { place.is_within(2000.0) }) { result.is_within(90_000.0) }
+
   (before, start, end, after) = (around[0], around[1], around[2], around[3])
   early = before.toward(start, share + 1.0).toward(start.toward(end, share), (share + 1.0) / 2.0)
   late = start.toward(end, share).toward(end.toward(after, share - 1.0), share / 2.0)

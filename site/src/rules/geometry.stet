@@ -49,9 +49,14 @@ pub spec fn Point.is_nearest_to(self, place: Vector) -> Bool {
   (F64(@x) - place.x).abs() <= 0.51 and (F64(@y) - place.y).abs() <= 0.51
 }
 
+pub spec fn Vector.is_within(self, meters: F64) -> Bool {
+  @x.abs() <= meters and @y.abs() <= meters
+}
+
 // The nearest Point, or none if this is over the horizon.
 pub fn Vector.point(self) -> Point? {
   claim if result is some(place) { place.is_nearest_to(self) }
+  claim if @is_within(90_000.0) { result is not none }
 
   Point { x: try @x.round().to_int(-horizon, horizon), y: try @y.round().to_int(-horizon, horizon) }
 }

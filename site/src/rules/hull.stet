@@ -3,6 +3,9 @@ import ./geometry { Point, Vector }
 
 // The smallest convex outline round some points, by Andrew's monotone chain.
 pub fn hull(points: [Point]) -> List<Point> {
+  claim result.is_empty() == points.is_empty()
+  claim every corner in result { points.has(corner) }
+
   sorted = Set.of(points).keys().sorted_by(place => (place.x, place.y))
   if sorted.size <= 2 { return sorted }
   half_hull(sorted) + half_hull(sorted.reversed())
@@ -10,6 +13,9 @@ pub fn hull(points: [Point]) -> List<Point> {
 
 // The outline's corners from the first point up to the last, which is left for the other half.
 fn half_hull(sorted: [Point]) -> List<Point> {
+  claim if sorted.size >= 2 { not result.is_empty() }
+  claim every corner in result { sorted.has(corner) }
+
   var chain = List<Point>()
   for next in sorted {
     while chain.size >= 2 and not turns_right(chain[chain.size - 2], chain[chain.size - 1], next) {

@@ -10,7 +10,7 @@ import ./passage { Passage, sail }
 import ./passage_rules { adds_up, has_a_way }
 import ./patch { Patch, touches }
 import ./patch_proof { lie_apart, share_water }
-import ./setup { Buoy, Setup }
+import ./setup { Buoy, Setup, fewest_buoys, most_buoys }
 import ./weather { Weather }
 
 // The meters that a leg's area allows on every side, since nobody sails an exact line.
@@ -18,6 +18,7 @@ pub const sea_room = 15
 
 // One boat's race. It has a passage for each leg, which is none if the boat can't sail that leg.
 pub data Entry { boat: Boat, passages: List<Passage?> }
+  where fewest_buoys <= passages.size <= most_buoys
 
 // `shoals` are the marked shallows that the leg's area includes.
 pub data Leg { from: Buoy, to: Buoy, area: Patch, shoals: List<Shoal>, meets_shore: Bool }
@@ -25,6 +26,10 @@ pub data Leg { from: Buoy, to: Buoy, area: Patch, shoals: List<Shoal>, meets_sho
 pub data Plan { entries: List<Entry>, legs: List<Leg>, laps: Int? }
 
 pub fn plan(setup: Setup) -> Plan {
+  // There's an answer for every setup.
+  claim never panics
+  claim terminates
+
   // Every boat that's racing has an estimate for every leg.
   claim result.entries.map(entry => entry.boat) == setup.boats.filter(boat => boat.is_racing)
   claim result.legs.size == setup.buoys.size

@@ -55,11 +55,10 @@ fn fix_on(passage: Passage, from: Point, elapsed: F64) -> Fix {
 
 // The first rule holds for the replay too, at every moment.
 pub proof fn never_shown_too_close_to_the_wind(setup: Setup, seconds: F64) {
-  claim if plan(setup) returns race {
-    every entry in race.entries {
-      if fix(entry, race, seconds) returns some(found) {
-        is_sailable(found.heading, entry.boat, setup.weather)
-      }
+  spec race = plan(setup)
+  claim every entry in race.entries {
+    if fix(entry, race, seconds) returns some(found) {
+      is_sailable(found.heading, entry.boat, setup.weather)
     }
   }
 }
