@@ -6,7 +6,7 @@ import ./hull { hull }
 import ./patch { Patch, touches }
 import ./plan { meets_shore, plan }
 import ./safety { best_station }
-import ./setup { Buoy, Setup }
+import ./setup { Buoy, SafetyBoat, Setup }
 
 // Each buoy is given as (across the wind, up the wind), for a course whose first leg is 1 long.
 pub table Layout | title: Str    | marks: List<(F64, F64)> {
@@ -21,7 +21,12 @@ const chart_center = point(chart_width / 2, chart_height / 2)
 // The largest course of this layout that's square to the wind, clear of the shallows and short
 // enough for two laps, or else for one. The safety boat is moved to suit it.
 pub fn lay_out(setup: Setup, layout: Layout) -> Setup? {
-  claim if result is some(laid) { is_sound(laid, 1) }
+  claim if result is some(laid) {
+    race = plan(laid)
+    moves_only_the_course(laid, setup)
+      and (every leg in race.legs { not leg.is_flagged() })
+      and (race.entries.is_empty() or race.laps is not none)
+  }
 
   for laps in [2, 1] {
     for steps in reverse 3..=18 {
@@ -32,6 +37,15 @@ pub fn lay_out(setup: Setup, layout: Layout) -> Setup? {
   none
 }
 
+// A course mustn't be made to suit by losing a shoal, a sailor or the margin.
+spec fn moves_only_the_course(laid: Setup, setup: Setup) -> Bool {
+  laid.weather == setup.weather
+    and laid.boats == setup.boats
+    and laid.allowance == setup.allowance
+    and laid.bay == setup.bay
+    and laid.safety_boat == SafetyBoat { ..setup.safety_boat, station: laid.safety_boat.station }
+}
+
 // With nobody racing, there's no limit to fit.
 fn is_sound(setup: Setup, laps: Int) -> Bool {
   race = plan(setup)
@@ -40,7 +54,7 @@ fn is_sound(setup: Setup, laps: Int) -> Bool {
 }
 
 fn try_size(setup: Setup, layout: Layout, first_leg: F64, laps: Int) -> Setup? {
-  claim if result is some(laid) { is_sound(laid, laps) }
+  claim if result is some(laid) { is_sound(laid, laps) and moves_only_the_course(laid, setup) }
 
   // Times and areas are the same anywhere in the bay, so one plan serves for every place.
   centered = try placed(setup, layout, first_leg, chart_center)
