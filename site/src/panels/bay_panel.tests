@@ -1,4 +1,4 @@
-import test_tabs { BrowserTab, css }
+import test_tabs { BrowserTab, css, open_tab }
 import ../helpers { drag, enter, open_with, place_of }
 import ../rules/geometry { point }
 import ../rules/samples { there_and_back, with_rock }
@@ -46,6 +46,22 @@ test "a wider spread is drawn, and reaches the leg" {
   enter(tab, "Spread of The Rock in meters", "35")
   expect flags(tab) == ["A → B takes in The Rock."]
   expect tab.attribute(css(".bank"), "d") == "M215,350A35,35 0 0 1 285,350A35,35 0 0 1 215,350Z"
+}
+
+test "changing or removing one shoal leaves the others as they were" {
+  tab = open_tab("/")
+  tab.click("Bay")
+  enter(tab, "Spread of The Knuckle in meters", "150")
+  tab.press_in("Corner 1 of The Knuckle", "shift+left")
+  expect flags(tab) == ["A → B takes in The Knuckle."]
+  expect place_of(tab, "Corner 1 of The Knuckle") == "745 420"
+
+  tab.click("Remove The Knuckle")
+  expect tab.texts(css(".shoal text")) == ["Heron Bank", "Mussel Bar"]
+  for (name, spread, corner) in [("Heron Bank", "28", "160 175"), ("Mussel Bar", "22", "245 625")] {
+    expect tab.value("Spread of {name} in meters") == spread
+    expect place_of(tab, "Corner 1 of {name}") == corner
+  }
 }
 
 test "the shore and the jetty can be moved" {

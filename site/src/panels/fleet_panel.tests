@@ -1,4 +1,4 @@
-import test_tabs { BrowserTab, css }
+import test_tabs { BrowserTab, css, open_tab }
 import ../helpers { open_with }
 import ../rules/samples { there_and_back }
 
@@ -70,4 +70,30 @@ test "a sailor can sit out, or be removed and brought back" {
   expect tab.is_visible("There are no boats yet.")
   tab.click("Undo")
   expect tab.texts(css(".boat-row")) == ["Ann Test Sitting out"]
+}
+
+test "a shorter limit cuts the laps, and changes nobody else's" {
+  tab = open_tab("/")
+  expect tab.texts(css(".verdict h2")) == ["Sail 2 laps"]
+  tab.click("Fleet")
+  tab.click("Edit Priya")
+  tab.type("Time limit afloat minutes", "30")
+  tab.click("Save")
+  expect tab.texts(css(".verdict [role=status]"))
+    == ["Sail 1 lap One more would keep Priya out too long."]
+
+  tab.click("Remove Marcus")
+  expect tab.texts(css(".boat-row")) == [
+    "Dana Hansa 303 Up to 60 min, 50° to the wind",
+    "Priya Martin 16 Up to 30 min, 43° to the wind",
+    "Tom Challenger Up to 75 min, 53° to the wind",
+  ]
+}
+
+test "a new closest angle changes the headings" {
+  tab = open_fleet()
+  tab.click("Edit Ann")
+  tab.type("Closest to the wind degrees", "55")
+  tab.click("Save")
+  expect tab.texts(css(".sheet-legs tbody td"))[3..5] == ["305° and 055°", "55°"]
 }

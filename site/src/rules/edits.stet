@@ -1,4 +1,5 @@
-// Adding things to a setup, and taking them out.
+// Adding things to a setup, and taking them out. A plan only knows the sailors and the shallows that
+// are in the setup, so the claims here say that a change to one of them leaves the others alone.
 import ./bay { Shoal, nearest_place }
 import ./boat { Boat }
 import ./compass { turned }
@@ -14,16 +15,28 @@ fn free_id(taken: [Int]) -> Int {
 }
 
 pub fn add_boat(edit setup: Setup, boat: Boat) {
+  claim identical(setup, Setup { ..old setup, boats: setup.boats })
+  claim setup.boats.last() is some(added)
+    and setup.boats == old setup.boats + [Boat { ..boat, id: added.id }]
+
   id = free_id(setup.boats.map(other => other.id))
   setup.boats = setup.boats + [Boat { ..boat, id }]
 }
 
 // Does nothing if the boat has been removed meanwhile.
 pub fn replace_boat(edit setup: Setup, boat: Boat) {
+  claim identical(setup, Setup { ..old setup, boats: setup.boats })
+  claim setup.boats.size == old setup.boats.size and every index, was in old setup.boats {
+    setup.boats[index] == (if was.id == boat.id { boat } else { was })
+  }
+
   setup.boats = setup.boats.map(other => if other.id == boat.id { boat } else { other })
 }
 
 pub fn remove_boat(edit setup: Setup, id: Int) {
+  claim identical(setup, Setup { ..old setup, boats: setup.boats })
+  claim every boat: Boat { setup.boats.has(boat) == (old setup.boats.has(boat) and boat.id != id) }
+
   setup.boats = setup.boats.filter(boat => boat.id != id)
 }
 
@@ -51,6 +64,9 @@ pub fn reverse_course(edit setup: Setup) {
 
 // New shallows appear near the middle of the chart, each a little way from the last.
 pub fn add_shoal(edit setup: Setup) {
+  claim keeps_all_but_the_shoals(setup, old setup)
+  claim setup.bay.shoals.last() is some(added) and setup.bay.shoals == old setup.bay.shoals + [added]
+
   id = free_id(setup.bay.shoals.map(shoal => shoal.id))
   (x, y) = (420 + id % 5 * 50, 240 + id % 5 * 40)
   corners: List<bay.Place> = [point(x - 45, y + 25), point(x, y - 45), point(x + 45, y + 25)]
@@ -59,7 +75,18 @@ pub fn add_shoal(edit setup: Setup) {
 }
 
 pub fn remove_shoal(edit setup: Setup, id: Int) {
+  claim keeps_all_but_the_shoals(setup, old setup)
+  claim every shoal: Shoal {
+    setup.bay.shoals.has(shoal) == (old setup.bay.shoals.has(shoal) and shoal.id != id)
+  }
+
   setup.bay.shoals = setup.bay.shoals.filter(shoal => shoal.id != id)
+}
+
+spec fn keeps_all_but_the_shoals(now: Setup, was: Setup) -> Bool {
+  identical(now, Setup { ..was, bay: now.bay })
+    and now.bay.shore == was.bay.shore
+    and now.bay.jetty == was.bay.jetty
 }
 
 expect free_id([0, 3, 1]) == 2 and free_id([]) == 0
