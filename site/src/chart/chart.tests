@@ -31,6 +31,21 @@ test "the shore's shallows are drawn just as far out as they're flagged" {
   }
 }
 
+// Whether this shape is the one that the pointer finds at a place on the chart.
+fn is_on_top(tab: BrowserTab, selector: Str, x: F64, y: F64) -> Bool {
+  (chart, shape) = (tab.bounding_box(css("svg.chart")), tab.bounding_box(css(selector)))
+  scale = chart.width / 1000.0
+  tab.point_at(css(selector), chart.x + x * scale - shape.x, chart.y + y * scale - shape.y)
+  tab.count(css("{selector}:hover")) == 1
+}
+
+test "no style makes the shore's shallows any wider or narrower than 20 m" {
+  tab = open_with(with_west_coast(there_and_back, 150))
+  expect is_on_top(tab, ".land", 148.0, 455.0)
+  expect is_on_top(tab, ".foreshore", 168.0, 455.0)
+  expect is_on_top(tab, ".inshore", 172.0, 455.0)
+}
+
 test "the land and its shallows are drawn along all of the coast that's checked" {
   bay = Bay { ..open_water, shore: [point(90, 80), point(900, 130), point(500, 700)] }
   tab = open_with(Setup { ..there_and_back, bay })

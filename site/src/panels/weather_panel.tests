@@ -49,3 +49,9 @@ test "the rose's arrows turn by dragging and by the keys" {
   tab.press_in("Current arrow", "shift+left")
   expect tab.value("Wind from degrees") == "275" and tab.value("Current toward degrees") == "335"
 }
+
+test "the current's arrow is dragged to where the water goes" {
+  tab = open_with(there_and_back)
+  drag(tab, (905, 65), (980, 92))
+  expect tab.value("Current toward degrees") == "90"
+}

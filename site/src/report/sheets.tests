@@ -63,6 +63,7 @@ test "in a current, the headings keep clear of the measured wind and the one tha
 
   // The boats feel the wind from 354°.
   expect tab.texts(css(".sheet-legs tbody td"))[3..5] == ["309° and 045°", "45° and 51°"]
+  expect tab.has_text(css(".sheet-laying"), "from 000° and 1.0 kn of current toward 270°.")
 }
 
 test "in a mixed fleet, the widest zigzag is the farthest away and the slowest boat ends the race" {

@@ -22,6 +22,16 @@ test "the laps are set by the tightest limit, and the page says whose it is" {
   expect tab.count(css(".limits .over")) == 0
 }
 
+test "a race that ends just on a limit isn't shown as over it" {
+  // Each lap is 800 m of beam reach, which takes 390 s, and two turns of 15 s.
+  ann = Boat { ..pointing_boat, turn_seconds: 15, limit_minutes: 52 }
+  weather = Weather { ..northerly, wind_from: 90 }
+  tab = open_with(Setup { ..there_and_back, weather, boats: [ann] })
+  expect tab.texts(css(".verdict h2")) == ["Sail 5 laps"]
+  expect tab.texts(css(".sheet-times tbody td"))[3..5] == ["52:00", "52:00"]
+  expect tab.count(css(".over")) == 0
+}
+
 test "the page says so when not even one lap fits" {
   tab = open_with(with_ben(24))
   expect tab.texts(css(".verdict [role=status]"))

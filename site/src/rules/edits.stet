@@ -1,5 +1,6 @@
-// Adding things to a setup, and taking them out. A plan only knows the sailors and the shallows that
-// are in the setup, so the claims here say that a change to one of them leaves the others alone.
+// Adding things to a setup, and taking them out. A plan only knows the sailors and the shallows
+// that are in the setup, so the claims here say that a change to one of them leaves the others
+// alone.
 import ./bay { Shoal, nearest_place }
 import ./boat { Boat }
 import ./compass { turned }
@@ -35,7 +36,9 @@ pub fn replace_boat(edit setup: Setup, boat: Boat) {
 
 pub fn remove_boat(edit setup: Setup, id: Int) {
   claim identical(setup, Setup { ..old setup, boats: setup.boats })
-  claim every boat: Boat { setup.boats.has(boat) == (old setup.boats.has(boat) and boat.id != id) }
+  claim every boat: Boat {
+    setup.boats.has(boat) == (old setup.boats.has(boat) and boat.id != id)
+  }
 
   setup.boats = setup.boats.filter(boat => boat.id != id)
 }
@@ -65,7 +68,8 @@ pub fn reverse_course(edit setup: Setup) {
 // New shallows appear near the middle of the chart, each a little way from the last.
 pub fn add_shoal(edit setup: Setup) {
   claim keeps_all_but_the_shoals(setup, old setup)
-  claim setup.bay.shoals.last() is some(added) and setup.bay.shoals == old setup.bay.shoals + [added]
+  claim setup.bay.shoals.last() is some(added)
+    and setup.bay.shoals == old setup.bay.shoals + [added]
 
   id = free_id(setup.bay.shoals.map(shoal => shoal.id))
   (x, y) = (420 + id % 5 * 50, 240 + id % 5 * 40)

@@ -1,5 +1,7 @@
+import ./bay
 import ./example
 import ./geometry { Point, point }
+import ./patch
 import ./samples { northerly, there_and_back }
 import ./setup { Buoy, Setup }
 import ./weather { Weather }
@@ -44,4 +46,33 @@ test "the legs of a figure of eight cross" {
 test "a reach straight across the wind meets the beat only where boats round the buoy" {
   square = [point(600, 500), point(600, 200), point(300, 200), point(300, 500)]
   expect names(Setup { ..course(square, 0), boats: example.example.boats }).is_empty()
+}
+
+const mark = Buoy { id: 1, at: point(500, 300) }
+
+// A leg with nobody on it, so that its only track is its own line.
+fn bare_leg(from: Buoy, to: Buoy, corners: List<Point>, reach: patch.Reach) -> Leg {
+  Leg { from, to, area: Patch { corners, reach }, shoals: [], meets_shore: false }
+}
+
+// Whether a leg that starts at `from` and heads along `bearing` meets one that goes north to
+// `mark`.
+fn meets(from: Buoy, bearing: Bearing, corners: List<Point>, reach: patch.Reach) -> Bool {
+  south = Buoy { id: 0, at: point(500, 600) }
+  to = Buoy { id: 3, at: bay.nearest_place(from.at.vector().plus(along(bearing, 250.0))) }
+  legs = [bare_leg(south, mark, [south.at, mark.at], 15), bare_leg(from, to, corners, reach)]
+  not meetings(Plan { entries: [], legs, laps: none }).is_empty()
+}
+
+test "legs that share a buoy oppose from 135° apart, and others from 45°" {
+  apart = Buoy { id: 2, at: point(450, 400) }
+  bearings: List<Bearing> = [44, 45, 134, 135, 225, 226, 315, 316]
+  expect bearings.filter(bearing => meets(mark, bearing, [mark.at], 200)) == [135, 225]
+  expect bearings.filter(bearing => meets(apart, bearing, [apart.at], 200))
+    == [45, 134, 135, 225, 226, 315]
+}
+
+test "an overlap counts once it's more than 60 m from the buoy that the legs share" {
+  expect not meets(mark, 180, [mark.at, point(500, 355)], 5)
+  expect meets(mark, 180, [mark.at, point(500, 356)], 5)
 }
