@@ -18,31 +18,54 @@ experimental.
 - **Safety.** Drag the safety boat or find its best station, and set the allowances on time.
 - **Bay.** Redraw the shore, the shallows and the jetty. The chart is 1,000 m by 700 m.
 
-Play the race to watch the boats go round, and print the page to take it afloat. Whatever can be
-dragged also moves with the arrow keys. Escape cancels a drag, and Ctrl+Z undoes a change.
+Play the race to watch the boats go round, and print the page to take it afloat. The printout has
+the whole chart, however it's zoomed. Whatever can be dragged also moves with the arrow keys. Escape
+cancels a drag, and Ctrl+Z undoes a change.
 
 ## The rules, and what's proved
 
-The three rules are claims on `plan` in [plan.stet](site/src/rules/plan.stet). They're proved for
-every setup for which it returns an answer.
+The three rules are claims on `plan` in [plan.stet](site/src/rules/plan.stet), with what they ask
+of each leg in [passage_rules.stet](site/src/rules/passage_rules.stet). They're proved for every
+setup, and so is that `plan` always comes to an answer.
 
-1. **No estimate has a boat sailing closer to the wind than it can.** Every heading in an estimate
-   is at least the boat's closest angle from the wind that was entered, and from the wind that's
-   felt on the moving water. Working out that felt wind, to the nearest degree, is only tested.
-2. **The suggested laps fit every racing sailor's limit, or no count is suggested.** The count is
-   the greatest that fits, and with anyone racing there's none only if not even one lap would. A
-   lap's time is the sum of its legs' times, and those estimates are only tested.
-3. **A leg whose sailing area includes marked shallows is always flagged,** however small the
-   overlap. So is one that includes the shallow strip along the shore. The area takes in both buoys
-   and the outer corners of each boat's zigzag. Finding those corners, and tracing the coastline
-   through the shore's points, are only tested.
+1. **No estimate has a boat sailing closer to the wind than it can.**
+   - *Proved:* every heading in an estimate, and at any moment of the replay, is at least the boat's
+     closest angle from the wind that was entered, and from the wind that's felt on the moving
+     water.
+   - *Only tested:* working out that felt wind, to the nearest degree.
+2. **The suggested laps fit every racing sailor's limit, or no count is suggested.**
+   - *Proved:* the count is the greatest that fits, and with anyone racing there's none only if not
+     even one lap would. A lap's time is the sum of its legs'. A leg's is the time on its two
+     headings, rounded up, and the boat's turning time for each tack, gybe and buoy. A boat is
+     refused a leg only if neither a straight line nor the tacks or gybes chosen for it would get
+     there in eight hours. That leaves out a way that rounding spoils, or that strays 100 km off.
+   - *Checked on every call:* that those times, at the boat's speed on those headings, bring it to
+     the buoy, to the nearest meter. A way that didn't would be dropped.
+   - *Only tested:* the speed on each heading, the choice of tacks and gybes and how many there are,
+     and that the quickest way is the one taken.
+3. **A leg whose sailing area includes marked shallows is always flagged.**
+   - *Proved:* that holds however small the overlap, and for the 20 m strip along the shore too. The
+     area spans just the two buoys and the two outer corners of each boat's zigzag, with 15 m round
+     them. Each corner is where that boat would turn if it turned only once. Shallows that lie
+     wholly to the north, south, east or west of the area raise no flag, and nothing else raises one
+     but a first buoy that's ashore or a corner that's off the chart, which always do.
+   - *Only tested:* that a near miss on a slant raises no flag, that the drawn zigzag stays in the
+     area, tracing the coastline through the shore's points, and telling land from water.
 
-A standard course is checked against the last two rules each time, before it's offered.
+It's also proved that adding, replacing or removing a boat, and adding or removing a shoal, leave
+all the others as they were. A standard course is checked against the last two rules each time,
+before it's offered, and is proved to change nothing but the buoys and the safety boat's station.
 
-Everything else is only tested: times and tracks, opposing streams, distances from the safety boat,
-bearings, and all that the page draws and says. The tests compare these with answers worked out by
-hand, and try the rules on generated boats and weather. The printed layout has no test. None of this
-shows that real boats sail as the model does.
+**The proofs stop at the plan, and don't cover what the page draws or says.** Tests read that back:
+the lap count, the headings, each kind of flag in each of the four places that show it, and the
+shallows drawn just where they're checked. They also see that the printout keeps the lap count, the
+flags, the tables and the whole chart. No test sees colors, or where the paper's sheets break.
+
+Everything else is only tested too: the vector arithmetic that the claims share with the code, the
+figures of 15 m and 20 m, the forms, dragging and saving, opposing streams, distances from the
+safety boat, and bearings. The tests compare these with answers worked out by hand.
+[sea_trials.tests](site/src/rules/sea_trials.tests) also sails the estimates for generated boats and
+weather with a separate, plain model. None of this shows that real boats sail as the model does.
 
 ## What the brief left open
 
@@ -52,7 +75,12 @@ shows that real boats sail as the model does.
 - **Speeds are for a 10-knot wind.** They change evenly between the angles entered, and go with the
   square root of the wind's strength, up to a fifth more.
 - **A leg** is sailed straight, or by tacks or gybes, whichever is quickest. A zigzag turns about
-  every 150 m, and each turn or buoy costs the boat's turning time.
+  every 150 m, and each turn or buoy costs the boat's turning time. No other zigzag is tried, such
+  as one that stays on a single tack. In a light wind and a strong current, or for a boat with very
+  uneven speeds, a leg may therefore get too long a time, or be refused though it could just be
+  sailed.
+- **The shore's shallows** are the strip in the shoals' color, 20 m wide. The fainter band outside
+  it is only shading.
 - **A sailing area** is all the water that any boat's zigzag could cover, however seldom it tacks,
   and 15 m more. A leg is also flagged if it's ashore, or if a zigzag could leave the chart.
 - **A time limit is time afloat.** It covers the race, a margin on it, and the minutes spent sailing

@@ -111,6 +111,7 @@ fn total_seconds(under_sail: F64, turns: Size, turn_seconds: TurnSeconds) -> Pas
     is_rounded_up(under_sail, total - turns * turn_seconds)
   }
 
+  // Fifty of the slowest turns still leave this under a day.
   claim if 0.0 <= under_sail <= 80_000.0 and turns <= 50 { result is not none }
 
   sailing = try under_sail.ceil().to_int(0, longest_passage)
