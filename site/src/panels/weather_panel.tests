@@ -1,6 +1,9 @@
 import test_tabs { css }
 import ../helpers { drag, enter, open_with }
+import ../rules/example { Model }
+import ../rules/geometry { point }
 import ../rules/samples { there_and_back }
+import ../rules/setup { Buoy, Setup }
 
 with test_tabs
 
@@ -23,6 +26,15 @@ test "a lighter wind leaves time for fewer laps, and a calm for none" {
   enter(tab, "Wind speed knots", "0")
   expect tab.texts(css(".verdict h2")) == ["No lap count fits"]
   expect tab.is_visible("The boats have no wind to sail by.")
+}
+
+test "in a calm, nobody can sail back against even a slight current" {
+  buoys = [Buoy { id: 0, at: point(500, 450) }, Buoy { id: 1, at: point(500, 300) }]
+  tab = open_with(Setup { ..there_and_back, buoys, boats: [Model.martin_16.boat(0, "Priya", 60)] })
+  enter(tab, "Wind speed knots", "0")
+  enter(tab, "Current speed knots", "0.3")
+  expect tab.texts(css(".verdict [role=status]"))
+    == ["No lap count fits Priya can't sail B → A in this wind and current."]
 }
 
 test "the page says what wind the boats feel in a current" {
