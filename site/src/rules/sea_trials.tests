@@ -190,6 +190,42 @@ test "a boat isn't sent on a leg that only some stranger zigzag would reach" {
   trial(pointing_boat, calm, point(132, 83))
 }
 
+type LightAir = Int where 0 <= it <= 3
+type SlightCurrent = Int where 0 <= it <= 15
+
+// A boat that was entered as faster than the wind is taken at its word, so it's slowed to 10 knots.
+fn no_faster_than_the_wind(boat: Boat) -> Boat {
+  Polar { closest_angle, close_hauled, beam_reach, broad_reach, run } = boat.polar
+  polar = Polar {
+    closest_angle,
+    close_hauled: min(close_hauled, 10.0),
+    beam_reach: min(beam_reach, 10.0),
+    broad_reach: min(broad_reach, 10.0),
+    run: min(run, 10.0),
+  }
+
+  Boat { ..boat, polar }
+}
+
+// This owes nothing to the model's speeds. A boat that kept up with the air would have no wind
+// left.
+test "on no heading does a boat outrun the air that pushes it" (
+  boat: Boat,
+  weather: Weather,
+  wind_knots: LightAir,
+  tenths: SlightCurrent,
+) {
+  light = Weather { ..weather, wind_knots, current_knots: Knots.units(tenths) }
+  water = toward(light.current_toward, knots_of(light.current_knots) * 1852.0 / 3600.0)
+  air = toward(light.wind_from + 180, F64(wind_knots) * 1852.0 / 3600.0).then(water, -1.0)
+  helm = Helm(no_faster_than_the_wind(boat), light)
+  for heading in 0..360 {
+    made_good = helm.made_good(heading)
+    own = Motion { east: made_good.x, north: -made_good.y }.then(water, -1.0)
+    expect own.east * air.east + own.north * air.north <= air.speed() * air.speed() + 1e-9
+  }
+}
+
 test "the wind that's felt is the model's" (weather: Weather) {
   (from, strength) = felt_wind(weather)
   expect weather.breeze().from == from and weather.breeze().knots.is_near(strength, 1e-9)
