@@ -73,7 +73,8 @@ weather with a separate, plain model. None of this shows that real boats sail as
 - **A current shifts the wind that a boat feels.** Keeping clear of both winds is the cautious
   choice, and makes a beat in a cross current a little slower and wider than it need be.
 - **Speeds are for a 10-knot wind.** They change evenly between the angles entered, and go with the
-  square root of the wind's strength, up to a fifth more.
+  square root of the wind's strength, up to a fifth more. In light air a boat goes no faster than
+  the wind that it feels, unless it was entered as faster, so in a calm it can't stem any current.
 - **A leg** is sailed straight, or by tacks or gybes, whichever is quickest. A zigzag turns about
   every 150 m, and each turn or buoy costs the boat's turning time. No other zigzag is tried, such
   as one that stays on a single tack. In a light wind and a strong current, or for a boat with very

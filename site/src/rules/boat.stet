@@ -60,10 +60,15 @@ fn between(angle: Angle, low: (Int, Knots), high: (Int, Knots)) -> F64 {
   to_float(low.1) + (to_float(high.1) - to_float(low.1)) * share
 }
 
-// What a boat's speeds are multiplied by in a wind of this strength.
-pub fn wind_factor(wind_knots: F64) -> F64 {
-  min((wind_knots / reference_wind).sqrt(), greatest_gain)
+// The speed in a wind of this strength. However light that is, a boat goes no faster than it does,
+// or than the same multiple of it if the boat was entered as faster than the wind.
+pub fn Polar.knots_in(self, wind_knots: F64, angle: Angle) -> F64 {
+  entered = @knots_at(angle)
+  min(entered * wind_factor(wind_knots), wind_knots * max(entered / reference_wind, 1.0))
 }
+
+// What a boat's speeds are multiplied by in a wind of this strength.
+fn wind_factor(wind_knots: F64) -> F64 { min((wind_knots / reference_wind).sqrt(), greatest_gain) }
 
 test "speed changes evenly between the angles that were entered" {
   polar = Polar {
@@ -77,6 +82,21 @@ test "speed changes evenly between the angles that were entered" {
   angles: List<Angle> = [49, 50, 70, 90, 99, 135, 150, 180]
   expect angles.map(angle => polar.knots_at(angle).to_fixed(1)).join(" ")
     == "0.0 2.0 3.0 4.0 3.8 3.0 2.5 1.5"
+}
+
+test "in light air, a boat beats the wind by no more than it was entered as doing" {
+  polar = Polar {
+    closest_angle: 50,
+    close_hauled: 2.0,
+    beam_reach: 15.0,
+    broad_reach: 6.0,
+    run: 4.0,
+  }
+
+  angles: List<Angle> = [50, 90, 135, 180]
+  expect angles.map(angle => polar.knots_in(0.9, angle).to_fixed(2)).join(" ")
+    == "0.60 1.35 0.90 0.90"
+  expect angles.all(angle => polar.knots_in(10.0, angle) == polar.knots_at(angle))
 }
 
 expect wind_factor(0.0) == 0.0 and wind_factor(2.5) == 0.5 and wind_factor(10.0) == 1.0

@@ -1,5 +1,5 @@
 // The headings that one boat can hold in one weather, and where each of them takes it.
-import ./boat { Boat, ClosestAngle, TurnSeconds, wind_factor }
+import ./boat { Boat, ClosestAngle, TurnSeconds }
 import ./compass { Bearing, angle_between, turned }
 import ./geometry { Vector, along }
 import ./knots { meters_a_second_per_knot }
@@ -32,8 +32,8 @@ pub spec fn is_sailable(heading: Bearing, boat: Boat, weather: Weather) -> Bool 
 // A boat's velocity over the ground is its own, in the wind that it feels, and the current's.
 pub spec fn ground_velocity(heading: Bearing, boat: Boat, weather: Weather) -> Vector {
   breeze = weather.breeze()
-  knots = boat.polar.knots_at(angle_between(heading, breeze.from))
-  along(heading, knots * (wind_factor(breeze.knots) * meters_a_second_per_knot))
+  knots = boat.polar.knots_in(breeze.knots, angle_between(heading, breeze.from))
+  along(heading, knots * meters_a_second_per_knot)
     .plus(weather.current().times(meters_a_second_per_knot))
 }
 
@@ -46,14 +46,14 @@ pub fn Helm.new(boat: Boat, weather: Weather) -> Helm {
   claim result.turn_seconds == boat.turn_seconds
 
   breeze = weather.breeze()
-  factor = wind_factor(breeze.knots) * meters_a_second_per_knot
   Helm {
     closest_angle: boat.polar.closest_angle,
     turn_seconds: boat.turn_seconds,
     wind_from: weather.wind_from,
     breeze_from: breeze.from,
     velocities: List.filled_by(360, heading => {
-      along(heading, boat.polar.knots_at(angle_between(heading, breeze.from)) * factor)
+      knots = boat.polar.knots_in(breeze.knots, angle_between(heading, breeze.from))
+      along(heading, knots * meters_a_second_per_knot)
     }),
     current: weather.current().times(meters_a_second_per_knot),
   }

@@ -56,7 +56,9 @@ fn velocity(boat: Boat, weather: Weather, heading: Int) -> Motion? {
   (felt_from, felt_knots) = felt_wind(weather)
   angle = degrees_off(heading, felt_from)
   if min(angle, degrees_off(heading, weather.wind_from)) < boat.polar.closest_angle { return none }
-  speed = polar_knots(boat.polar, angle) * min((felt_knots / 10.0).sqrt(), 1.2)
+  entered = polar_knots(boat.polar, angle)
+  ceiling = if entered > 10.0 { felt_knots * entered / 10.0 } else { felt_knots }
+  speed = min(entered * min((felt_knots / 10.0).sqrt(), 1.2), ceiling)
   drift = toward(weather.current_toward, knots_of(weather.current_knots) * 1852.0 / 3600.0)
   drift.then(toward(heading, speed), 1852.0 / 3600.0)
 }
