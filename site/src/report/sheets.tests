@@ -66,6 +66,15 @@ test "in a current, the headings keep clear of the measured wind and the one tha
   expect tab.has_text(css(".sheet-laying"), "from 000° and 1.0 kn of current toward 270°.")
 }
 
+test "a heading keeps clear of a felt wind that falls between two degrees" {
+  tab = open_with(there_and_back)
+  enter(tab, "Current toward degrees", "90")
+  enter(tab, "Current speed knots", "0.6")
+
+  // The boats feel the wind from 3.4°, so 048° would be less than Ann's 45° off it.
+  expect tab.texts(css(".sheet-legs tbody td"))[3] == "315° and 049°"
+}
+
 test "in a mixed fleet, the widest zigzag is the farthest away and the slowest boat ends the race" {
   ben = Boat { ..plain_boat, id: 2, sailor: "Ben" }
   tab = open_with(Setup { ..there_and_back, boats: [pointing_boat, ben] })
