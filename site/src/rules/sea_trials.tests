@@ -228,6 +228,27 @@ test "on no heading does a boat outrun the air that pushes it" (
   }
 }
 
+test "a heading can be held just when it's far enough from both winds, with nothing rounded" (
+  boat: Boat,
+  weather: Weather,
+) {
+  ashore = toward(weather.wind_from, 1.0)
+  water = toward(weather.current_toward, knots_of(weather.current_knots))
+  felt = water.then(ashore, F64(weather.wind_knots))
+  winds: List<Motion> = if felt.speed() < 0.05 { [ashore] } else { [ashore, felt] }
+  helm = Helm(boat, weather)
+  for heading in 0..360 {
+    bow = toward(heading, 1.0)
+    is_clear = winds.all(wind => {
+      ahead = bow.east * wind.east + bow.north * wind.north
+      aside = bow.east * wind.north - bow.north * wind.east
+      aside.abs().atan2(ahead).to_degrees() >= F64(boat.polar.closest_angle) - 1e-9
+    })
+
+    expect helm.can_hold(heading) == is_clear
+  }
+}
+
 test "the wind that's felt is the model's" (weather: Weather) {
   (from, strength) = felt_wind(weather)
   expect weather.breeze().from == from and weather.breeze().knots.is_near(strength, 1e-9)
