@@ -30,9 +30,9 @@ setup, and so is that `plan` always comes to an answer.
 
 1. **No estimate has a boat sailing closer to the wind than it can.**
    - *Proved:* every heading in an estimate, and at any moment of the replay, is at least the boat's
-     closest angle from the wind that was entered, and from the wind that's felt on the moving
-     water.
-   - *Only tested:* working out that felt wind, to the nearest degree.
+     closest angle from the wind that was entered, and from the whole degree on each side of the
+     wind that's felt on the moving water.
+   - *Only tested:* working out the two whole degrees that the felt wind lies between.
 2. **The suggested laps fit every racing sailor's limit, or no count is suggested.**
    - *Proved:* the count is the greatest that fits, and with anyone racing there's none only if not
      even one lap would. A lap's time is the sum of its legs'. A leg's is the time on its two

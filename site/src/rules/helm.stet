@@ -10,6 +10,7 @@ pub type Helm {
   pub readonly turn_seconds: TurnSeconds,
   pub readonly wind_from: Bearing,
   pub readonly breeze_from: Bearing,
+  breeze_next_nearest: Bearing,
   // The velocity through the water on each heading, and the water's own, in meters a second.
   velocities: List<Vector>,
   current: Vector,
@@ -23,10 +24,12 @@ pub data Tacks { starboard: Bearing, port: Bearing }
 type Side = Int where it == -1 or it == 1
 
 // The rule for a heading. A current makes the wind that a boat feels differ from the one that the
-// coach measured, and a heading has to be far enough from both.
+// coach measured, and a heading has to be far enough from both. For the one that's felt, that means
+// from the whole degree on each side of it.
 pub spec fn is_sailable(heading: Bearing, boat: Boat, weather: Weather) -> Bool {
   angle_between(heading, weather.wind_from) >= boat.polar.closest_angle
     and angle_between(heading, weather.breeze().from) >= boat.polar.closest_angle
+    and angle_between(heading, weather.breeze().next_nearest) >= boat.polar.closest_angle
 }
 
 // A boat's velocity over the ground is its own, in the wind that it feels, and the current's.
@@ -51,6 +54,7 @@ pub fn Helm.new(boat: Boat, weather: Weather) -> Helm {
     turn_seconds: boat.turn_seconds,
     wind_from: weather.wind_from,
     breeze_from: breeze.from,
+    breeze_next_nearest: breeze.next_nearest,
     velocities: List.filled_by(360, heading => {
       knots = boat.polar.knots_in(breeze.knots, angle_between(heading, breeze.from))
       along(heading, knots * meters_a_second_per_knot)
@@ -60,7 +64,9 @@ pub fn Helm.new(boat: Boat, weather: Weather) -> Helm {
 }
 
 pub fn Helm.can_hold(self, heading: Bearing) -> Bool {
-  min(angle_between(heading, @wind_from), angle_between(heading, @breeze_from)) >= @closest_angle
+  off_the_breeze =
+    min(angle_between(heading, @breeze_from), angle_between(heading, @breeze_next_nearest))
+  min(angle_between(heading, @wind_from), off_the_breeze) >= @closest_angle
 }
 
 // The velocity over the ground, in meters a second.

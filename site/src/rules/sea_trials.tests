@@ -51,12 +51,23 @@ fn polar_knots(polar: Polar, angle: Int) -> F64 {
   (speeds[above - 1] * after + speeds[above] * before) / (before + after)
 }
 
+// Whether a heading is far enough from the wind ashore and the one that's felt, neither rounded.
+fn is_clear_of_the_wind(boat: Boat, weather: Weather, heading: Int) -> Bool {
+  (bow, ashore) = (toward(heading, 1.0), toward(weather.wind_from, 1.0))
+  water = toward(weather.current_toward, knots_of(weather.current_knots))
+  felt = water.then(ashore, F64(weather.wind_knots))
+  [ashore, if felt.speed() < 0.05 { ashore } else { felt }].all(wind => {
+    ahead = bow.east * wind.east + bow.north * wind.north
+    aside = bow.east * wind.north - bow.north * wind.east
+    aside.abs().atan2(ahead).to_degrees() >= F64(boat.polar.closest_angle) - 1e-9
+  })
+}
+
 // The velocity over the ground, which is none on a heading that's too close to either wind.
 fn velocity(boat: Boat, weather: Weather, heading: Int) -> Motion? {
+  if not is_clear_of_the_wind(boat, weather, heading) { return none }
   (felt_from, felt_knots) = felt_wind(weather)
-  angle = degrees_off(heading, felt_from)
-  if min(angle, degrees_off(heading, weather.wind_from)) < boat.polar.closest_angle { return none }
-  entered = polar_knots(boat.polar, angle)
+  entered = polar_knots(boat.polar, degrees_off(heading, felt_from))
   ceiling = if entered > 10.0 { felt_knots * entered / 10.0 } else { felt_knots }
   speed = min(entered * min((felt_knots / 10.0).sqrt(), 1.2), ceiling)
   drift = toward(weather.current_toward, knots_of(weather.current_knots) * 1852.0 / 3600.0)
@@ -232,20 +243,9 @@ test "a heading can be held just when it's far enough from both winds, with noth
   boat: Boat,
   weather: Weather,
 ) {
-  ashore = toward(weather.wind_from, 1.0)
-  water = toward(weather.current_toward, knots_of(weather.current_knots))
-  felt = water.then(ashore, F64(weather.wind_knots))
-  winds: List<Motion> = if felt.speed() < 0.05 { [ashore] } else { [ashore, felt] }
   helm = Helm(boat, weather)
   for heading in 0..360 {
-    bow = toward(heading, 1.0)
-    is_clear = winds.all(wind => {
-      ahead = bow.east * wind.east + bow.north * wind.north
-      aside = bow.east * wind.north - bow.north * wind.east
-      aside.abs().atan2(ahead).to_degrees() >= F64(boat.polar.closest_angle) - 1e-9
-    })
-
-    expect helm.can_hold(heading) == is_clear
+    expect helm.can_hold(heading) == is_clear_of_the_wind(boat, weather, heading)
   }
 }
 
