@@ -97,3 +97,47 @@ test "a new closest angle changes the headings" {
   tab.click("Save")
   expect tab.texts(css(".sheet-legs tbody td"))[3..5] == ["305° and 055°", "55°"]
 }
+
+// Opens Dana's form in one tab, lets a second tab act, and then saves a limit of 50 minutes.
+fn save_dana_after(meanwhile: fn(BrowserTab)) -> BrowserTab {
+  (tab, other) = (open_tab("/"), open_tab("/"))
+  tab.click("Fleet")
+  tab.click("Edit Dana")
+  tab.type("Time limit afloat minutes", "50")
+  other.click("Fleet")
+  meanwhile(other)
+  tab.click("Save")
+  tab
+}
+
+fn limits(tab: BrowserTab) -> List<Text> {
+  (names, notes) = (tab.texts(css(".boat-row strong")), tab.texts(css(".boat-row small")))
+  List.filled_by(names.size, index => "{names[index]} {notes[index].words().list()[2]}")
+}
+
+test "a form that was left open doesn't replace a sailor that another tab has added" {
+  tab = save_dana_after(other => {
+    other.click("Remove Dana")
+    other.click("Add a boat")
+    other.type("Sailor", "Eve")
+    other.type("Time limit afloat minutes", "30")
+    other.click("Save")
+  })
+
+  expect limits(tab) == ["Marcus 45", "Priya 60", "Tom 75", "Eve 30", "Dana 50"]
+}
+
+test "a form that was left open doesn't undo a limit that another tab has cut" {
+  tab = save_dana_after(other => {
+    other.click("Edit Dana")
+    other.type("Time limit afloat minutes", "30")
+    other.click("Save")
+  })
+
+  expect limits(tab) == ["Dana 30", "Marcus 45", "Priya 60", "Tom 75", "Dana 50"]
+}
+
+test "a form is still saved if another tab has removed its boat" {
+  tab = save_dana_after(other => other.click("Remove Dana"))
+  expect limits(tab) == ["Marcus 45", "Priya 60", "Tom 75", "Dana 50"]
+}
