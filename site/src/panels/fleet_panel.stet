@@ -12,10 +12,10 @@ pub view FleetPanel() {
   var form = Form.closed
 
   fn save(boat: Boat) {
-    if @form == :adding {
-      state.change(it => edits.add_boat(edit it, boat))
+    if @form is :changing(seen) {
+      state.change(it => edits.replace_boat(edit it, seen, boat))
     } else {
-      state.change(it => edits.replace_boat(edit it, boat))
+      state.change(it => edits.add_boat(edit it, boat))
     }
 
     @form = :closed
@@ -49,7 +49,7 @@ pub view FleetPanel() {
 
 view BoatRow(boat: Boat, on.open) {
   fn set_racing(is_racing: Bool) {
-    state.change(it => edits.replace_boat(edit it, Boat { ..boat, is_racing }))
+    state.change(it => edits.replace_boat(edit it, boat, Boat { ..boat, is_racing }))
   }
 
   <li class="boat-row boat-{boat.color()}">

@@ -24,9 +24,14 @@ pub fn add_boat(edit setup: Setup, boat: Boat) {
   setup.boats = setup.boats + [Boat { ..boat, id }]
 }
 
-// Does nothing if the boat has been removed meanwhile.
-pub fn replace_boat(edit setup: Setup, boat: Boat) {
+// `seen` is the boat as the coach saw it, before they began to change it.
+pub fn replace_boat(edit setup: Setup, seen: Boat, boat: Boat) {
   claim identical(setup, Setup { ..old setup, boats: setup.boats })
+
+  // Nothing is lost that the coach didn't see, and nor is what they entered.
+  claim every other in old setup.boats { other == seen or setup.boats.has(other) }
+  claim any saved in setup.boats { saved == Boat { ..boat, id: saved.id } }
+
   claim setup.boats.size == old setup.boats.size and every index, was in old setup.boats {
     setup.boats[index] == (if was.id == boat.id { boat } else { was })
   }
