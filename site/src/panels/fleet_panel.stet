@@ -1,4 +1,5 @@
 import icons { Icon }
+import widgets/toasts
 import ../controls { IconButton }
 import ../rules/boat { Boat }
 import ../rules/edits
@@ -13,6 +14,13 @@ pub view FleetPanel() {
 
   fn save(boat: Boat) {
     if @form is :changing(seen) {
+      if not state.current.boats.has(seen) {
+        toasts.show(
+          "Another tab changed or removed {seen.sailor}'s boat, so this one was added to the fleet.",
+          kind: :warning,
+        )
+      }
+
       state.change(it => edits.replace_boat(edit it, seen, boat))
     } else {
       state.change(it => edits.add_boat(edit it, boat))

@@ -135,9 +135,15 @@ test "a form that was left open doesn't undo a limit that another tab has cut" {
   })
 
   expect limits(tab) == ["Dana 30", "Marcus 45", "Priya 60", "Tom 75", "Dana 50"]
+  expect tab.has_text(css(".toast"), "Another tab changed or removed Dana's boat")
 }
 
 test "a form is still saved if another tab has removed its boat" {
   tab = save_dana_after(other => other.click("Remove Dana"))
   expect limits(tab) == ["Marcus 45", "Priya 60", "Tom 75", "Dana 50"]
+}
+
+test "a form replaces its boat as usual if another tab has changed only someone else's" {
+  tab = save_dana_after(other => other.click("Remove Tom"))
+  expect limits(tab) == ["Dana 50", "Marcus 45", "Priya 60"] and tab.count(css(".toast")) == 0
 }

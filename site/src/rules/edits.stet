@@ -24,7 +24,8 @@ pub fn add_boat(edit setup: Setup, boat: Boat) {
   setup.boats = setup.boats + [Boat { ..boat, id }]
 }
 
-// `seen` is the boat as the coach saw it, before they began to change it.
+// `seen` is the boat as the coach saw it, before they began to change it. If another tab has changed
+// or removed it since, its id may be someone else's, so `boat` is added and replaces nobody.
 pub fn replace_boat(edit setup: Setup, seen: Boat, boat: Boat) {
   claim identical(setup, Setup { ..old setup, boats: setup.boats })
 
@@ -32,11 +33,17 @@ pub fn replace_boat(edit setup: Setup, seen: Boat, boat: Boat) {
   claim every other in old setup.boats { other == seen or setup.boats.has(other) }
   claim any saved in setup.boats { saved == Boat { ..boat, id: saved.id } }
 
-  claim setup.boats.size == old setup.boats.size and every index, was in old setup.boats {
-    setup.boats[index] == (if was.id == boat.id { boat } else { was })
+  claim if old setup.boats.has(seen) {
+    setup.boats.size == old setup.boats.size and every index, was in old setup.boats {
+      setup.boats[index] == (if was == seen { Boat { ..boat, id: seen.id } } else { was })
+    }
+  } else {
+    setup.boats.last() is some(added) and setup.boats == old setup.boats + [added]
   }
 
-  setup.boats = setup.boats.map(other => if other.id == boat.id { boat } else { other })
+  if not setup.boats.has(seen) { return add_boat(edit setup, boat) }
+  changed = Boat { ..boat, id: seen.id }
+  setup.boats = setup.boats.map(other => if other == seen { changed } else { other })
 }
 
 pub fn remove_boat(edit setup: Setup, id: Int) {
