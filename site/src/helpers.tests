@@ -23,6 +23,13 @@ pub fn drag(tab: BrowserTab, from: (Int, Int), to: (Int, Int)) {
   tab.pointer_up()
 }
 
+// The same as `drag`, with a finger.
+pub fn slide(tab: BrowserTab, from: (Int, Int), to: (Int, Int)) {
+  tab.finger_down(css("svg.chart"), F64(from.0), F64(from.1))
+  tab.finger_move(css("svg.chart"), F64(to.0), F64(to.1))
+  tab.finger_up()
+}
+
 // Where a piece is drawn, such as "500 150".
 pub fn place_of(tab: BrowserTab, label: Str) -> Text {
   transform = tab.attribute(label, "transform") else panic("{label} isn't a piece")

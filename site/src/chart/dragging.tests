@@ -1,5 +1,5 @@
 import test_tabs { css, open_tab }
-import ../helpers { drag, hold, open_with, place_of }
+import ../helpers { drag, hold, open_with, place_of, slide }
 import ../rules/samples { there_and_back }
 
 with test_tabs
@@ -39,6 +39,12 @@ test "a buoy stops at the chart's edge" {
   tab = open_with(there_and_back)
   drag(tab, (500, 150), (1100, 150))
   expect place_of(tab, "Buoy B") == "1000 150"
+}
+
+test "one finger drags a buoy" {
+  tab = open_with(there_and_back)
+  slide(tab, (500, 150), (500, 250))
+  expect place_of(tab, "Buoy B") == "500 250"
 }
 
 test "a second finger doesn't disturb a drag" {
