@@ -1,6 +1,10 @@
 import test_tabs { css, open_tab }
 import ../helpers { drag, hold, open_with, place_of, slide }
-import ../rules/samples { there_and_back }
+import ../rules/bay { Bay, Shoal }
+import ../rules/geometry { point }
+import ../rules/samples { there_and_back, with_west_coast }
+import ../rules/setup { Setup }
+import ../state { storage_key }
 
 with test_tabs
 
@@ -45,6 +49,39 @@ test "one finger drags a buoy" {
   tab = open_with(there_and_back)
   slide(tab, (500, 150), (500, 250))
   expect place_of(tab, "Buoy B") == "500 250"
+}
+
+test "a finger does to each kind of piece just what a mouse does, whichever way it goes" {
+  set_time_limit(120s)
+  bar = Shoal { id: 0, name: "The Bar", corners: [point(700, 500), point(860, 500)], reach: 20 }
+  coastal = with_west_coast(there_and_back, 200)
+  tab = open_with(Setup { ..coastal, bay: Bay { ..coastal.bay, shoals: [bar] } })
+  tab.click("Bay")
+  for (from, to) in [
+    ((500, 550), (500, 450)),  // A buoy
+    ((600, 350), (600, 450)),  // The safety boat
+    ((905, 20), (805, 92)),    // The wind
+    ((905, 65), (985, 92)),    // The current
+    ((100, 550), (180, 560)),  // The jetty
+    ((200, 200), (120, 220)),  // A shore point
+    ((780, 500), (720, 420)),  // A shoal
+    ((860, 500), (900, 580)),  // A shoal's corner
+  ] {
+    drag(tab, from, to)
+    by_mouse = tab.stored(:local, storage_key)
+    tab.click("Undo")
+    slide(tab, from, to)
+    expect tab.stored(:local, storage_key) == by_mouse
+    tab.click("Undo")
+  }
+}
+
+test "a finger on open water still scrolls the page, since the chart can fill a phone" {
+  tab = open_with(there_and_back)
+  tab.resize(740, 360)
+  top = tab.bounding_box(css("svg.chart")).y
+  slide(tab, (200, 300), (200, 100))
+  expect tab.bounding_box(css("svg.chart")).y < top - 50.0
 }
 
 test "a second finger doesn't disturb a drag" {
