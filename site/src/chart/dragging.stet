@@ -22,6 +22,9 @@ pub view Handle(piece: Piece, label: Str, at: Vector, children: view()) {
     on.pointerdown={
       if event.button == 0 and @grip is none { @grip = Grip { piece, pointer: event.id } }
     }
+    // Chromium ignores `touch-action` inside an <svg>, and would take a finger's slide for a
+    // scroll.
+    on.touchmove.prevent={}
     on.keydown={press_key(piece, event)}
   >
     <g class="marker">children()</g>
