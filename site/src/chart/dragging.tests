@@ -96,6 +96,14 @@ test "a second finger doesn't disturb a drag" {
   expect place_of(tab, "Buoy B") == "600 200" and place_of(tab, "Buoy A") == "500 550"
 }
 
+test "a wind that's typed counts once a finger drags a buoy" {
+  tab = open_with(there_and_back)
+  tab.type("Wind speed knots", "4")
+  slide(tab, (500, 150), (500, 190))
+  expect tab.value("Wind speed knots") == "4" and place_of(tab, "Buoy B") == "500 190"
+  expect tab.texts(css(".verdict h2")) == ["Sail 2 laps"]
+}
+
 test "a drag is still measured in meters when the chart is zoomed in" {
   tab = open_with(there_and_back)
   tab.click("Zoom in")
