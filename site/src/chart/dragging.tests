@@ -1,8 +1,8 @@
 import test_tabs { css, open_tab }
-import ../helpers { drag, hold, open_with, place_of, slide }
+import ../helpers { drag, enter, hold, open_with, place_of, slide }
 import ../rules/bay { Bay, Shoal }
 import ../rules/geometry { point }
-import ../rules/samples { there_and_back, with_west_coast }
+import ../rules/samples { there_and_back, with_rock, with_west_coast }
 import ../rules/setup { Setup }
 import ../state { storage_key }
 
@@ -102,6 +102,29 @@ test "a wind that's typed counts once a finger drags a buoy" {
   slide(tab, (500, 150), (500, 190))
   expect tab.value("Wind speed knots") == "4" and place_of(tab, "Buoy B") == "500 190"
   expect tab.texts(css(".verdict h2")) == ["Sail 2 laps"]
+}
+
+test "whatever is typed counts without Enter, whichever piece a finger then drags" {
+  set_time_limit(120s)
+  tab = open_with(with_rock(there_and_back, point(200, 350)))
+  for (panel, field, text, from, to) in [
+    ("Weather", "Wind from degrees", "90", (500, 550), (500, 600)),
+    ("Weather", "Wind speed knots", "4", (905, 20), (805, 92)),
+    ("Weather", "Current speed knots", "1", (905, 65), (985, 92)),
+    ("Safety", "Margin on estimates percent", "90", (600, 350), (600, 400)),
+    ("Bay", "Spread of The Rock in meters", "150", (100, 550), (100, 600)),
+  ] {
+    tab.click(panel)
+    enter(tab, field, text)
+    drag(tab, from, to)
+    with_enter = tab.texts(css(".summary, .sheets"))
+    for _ in 0..2 { tab.click("Undo") }
+
+    tab.type(field, text)
+    slide(tab, from, to)
+    expect tab.texts(css(".summary, .sheets")) == with_enter
+    for _ in 0..2 { tab.click("Undo") }
+  }
 }
 
 test "a drag is still measured in meters when the chart is zoomed in" {
