@@ -1,5 +1,6 @@
 // Moves pieces with a pointer or the arrow keys. A piece hears the press, and the chart hears the
 // rest, since only it can tell where the pointer is in meters.
+import ../controls { finish_typing }
 import ../rules/bay { chart_width }
 import ../rules/geometry { Vector, along }
 import ../rules/pieces { Piece }
@@ -39,6 +40,7 @@ pub fn begin(event: PointerEvent) {
   if held.pointer != event.id { return }
   from = pieces.position(state.current, held.piece) else return cancel()
   @grip = Grip { ..held, offset: from.minus(pointer_position(event)) }
+  finish_typing(event)
 }
 
 pub fn follow(event: PointerEvent) {

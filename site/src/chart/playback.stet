@@ -1,5 +1,6 @@
 // Plays the race on the chart, at a minute a second.
 import icons { Icon }
+import ../controls { finish_typing }
 import ../report/wording { clock, meters }
 import ../rules/compass { turned }
 import ../rules/plan { Entry }
@@ -54,6 +55,7 @@ pub view PlaybackBar() {
       min="0"
       max={@duration}
       value={@whole_seconds}
+      on.pointerdown={finish_typing(event)}
       on.input={(@is_playing, @clock_seconds) = (false, F64(value))}
     />
     <span class="race-clock">"{clock(@whole_seconds)} of {clock(@duration)}"</span>

@@ -52,3 +52,12 @@ test "the race stops if the wind dies while it's playing" {
   wait(1s)
   expect tab.is_disabled("Play the race") and tab.texts(css(".race-clock")) == ["0:00 of 0:00"]
 }
+
+test "a wind that's typed counts once a finger moves the slider" {
+  tab = open_with(there_and_back)
+  tab.type("Wind speed knots", "4")
+  tab.finger_down("Time into the race", 8.0, 8.0)
+  tab.finger_move("Time into the race", 200.0, 8.0)
+  tab.finger_up()
+  expect tab.texts(css(".verdict h2")) == ["Sail 2 laps"] and tab.count(css(".dinghy")) == 1
+}
