@@ -54,6 +54,14 @@ test "the printout keeps the lap count, the times, the bearings and the headings
   expect tab.has_text(css(".sheet-laying"), "set for 10 kn of wind from 000° and no current.")
 }
 
+test "the printout has the times of a 26th sailor" {
+  boats = List.filled_by(26, id => Boat { ..pointing_boat, id, sailor: "Sailor {id + 1}" })
+  tab = open_with(Setup { ..there_and_back, boats })
+  print(tab)
+  expect tab.texts(css(".sheet-times tbody tr")).last()
+    == "Sailor 26 Test 12:19 36:57 54:21 1:00:00 300 m 0:59"
+}
+
 test "the printout says so when no lap count fits" {
   tab = open_with(Setup { ..there_and_back, boats: [Boat { ..pointing_boat, limit_minutes: 24 }] })
   print(tab)
