@@ -87,3 +87,16 @@ test "in a mixed fleet, the widest zigzag is the farthest away and the slowest b
   expect tab.texts(css(".check-cover p")) == ["Ben may be 461 m off, reached in 1:30."]
   expect tab.texts(css(".race-clock")) == ["0:00 of 38:58"]
 }
+
+type FleetSize = Int where 1 <= it <= 150
+
+test "the times list everyone who is racing at once, however many, and however sorted" (
+  size: FleetSize,
+) {
+  names = List.filled_by(size, id => "Sailor {id.zero_pad(3)}")
+  boats = List.filled_by(size, id => Boat { ..pointing_boat, id, sailor: names[id] })
+  tab = open_with(Setup { ..there_and_back, boats })
+  expect tab.texts(css(".sheet-times tbody strong")) == names
+  for _ in 0..2 { tab.click(css(".sheet-times th:first-child button")) }
+  expect tab.texts(css(".sheet-times tbody strong")) == names.reversed()
+}
