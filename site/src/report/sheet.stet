@@ -13,7 +13,6 @@ pub view Sheet<T: fields.Fields + Owned + Copy>(
     <h2>{title}</h2>
     children()
     <data_table.Table table={table} label={title} empty="Nobody is racing." cell={cell}/>
-    if table.page_count > 1 { <data_table.Footer table={table}/> }
   </section>
 }
 

@@ -1,6 +1,6 @@
 // Each boat's times, and how far it may get from the safety boat.
 import fields
-import extra/data_table { column }
+import extra/data_table { Query, column }
 import ../rules/laps { seconds_afloat }
 import ../rules/plan { Entry, Plan }
 import ../rules/safety { farthest, seconds_to_cover }
@@ -43,6 +43,8 @@ fn times(entry: Entry, race: Plan, setup: Setup) -> Times {
 }
 
 pub view TimesTable() {
+  // Paper has no next page to turn to, so one page holds everyone.
+  var query = Query { page_size: 1_000_000 }
   live rows = state.race.entries.map(entry => times(entry, state.race, state.current))
   live allowance = state.current.allowance
   live columns = [
@@ -54,7 +56,7 @@ pub view TimesTable() {
     column("farthest", "From safety boat"),
     column("rescue", "Reached in"),
   ]
-  live table = data_table.table(@rows, row => "{row.id}", @columns)
+  live table = data_table.table(@rows, row => "{row.id}", @columns, @query, on.query: @query = value)
 
   <Sheet name="times" title="Estimated times" table={@table}>
     <p class="hint">
