@@ -2,7 +2,7 @@ import test_tabs { BrowserTab, css }
 import ../helpers { enter, open_with }
 import ../rules/bay { Bay, Place, Shoal }
 import ../rules/geometry { point }
-import ../rules/samples { open_water, there_and_back, with_west_coast }
+import ../rules/samples { open_water, there_and_back, with_rock, with_west_coast }
 import ../rules/setup { Setup }
 
 with test_tabs
@@ -44,6 +44,12 @@ test "no style makes the shore's shallows any wider or narrower than 20 m" {
   expect is_on_top(tab, ".land", 148.0, 455.0)
   expect is_on_top(tab, ".foreshore", 168.0, 455.0)
   expect is_on_top(tab, ".inshore", 172.0, 455.0)
+}
+
+test "a rock under the compass rose can still be seen" {
+  tab = open_with(with_rock(there_and_back, point(935, 122)))
+  tab.point_at(css("svg.chart"), 935.0, 122.0)
+  expect tab.count(css(".shoal:hover")) == 1
 }
 
 test "the land and its shallows are drawn along all of the coast that's checked" {
