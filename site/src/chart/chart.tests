@@ -52,6 +52,23 @@ test "a rock under the compass rose can still be seen" {
   expect tab.count(css(".shoal:hover")) == 1
 }
 
+test "nothing that's drawn hides a stretch of shallows, anywhere on the chart" {
+  set_time_limit(120s)
+  everywhere = Shoal { id: 0, name: "Flats", corners: open_water.shore, reach: 5 }
+  tab = open_with(Setup { ..there_and_back, bay: Bay { ..open_water, shoals: [everywhere] } })
+
+  // These places miss the pieces, the lines and the lettering, which may lie on top.
+  var hidden = List<(Int, Int)>()
+  for x in 35..1000 by 100 {
+    for y in 20..700 by 100 {
+      tab.point_at(css("svg.chart"), F64(x), F64(y))
+      if tab.count(css(".shoal:hover")) == 0 { hidden.push((x, y)) }
+    }
+  }
+
+  expect hidden == []
+}
+
 test "the land and its shallows are drawn along all of the coast that's checked" {
   bay = Bay { ..open_water, shore: [point(90, 80), point(900, 130), point(500, 700)] }
   tab = open_with(Setup { ..there_and_back, bay })
