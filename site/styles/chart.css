@@ -79,7 +79,8 @@
 /* This is an unseen disc that makes a small piece easier to pick up. */
 .chart .grip { fill: transparent; stroke: none; filter: none }
 
-.dial { fill: var(--water); fill-opacity: 0.85; stroke: var(--ink); stroke-opacity: 0.6 }
+/* The rose has no face, as on a paper chart, since there may be shallows under it. */
+.dial { fill: none; stroke: var(--ink); stroke-opacity: 0.6 }
 .tick { stroke: var(--ink); stroke-opacity: 0.6 }
 .chart .cardinal { font-family: var(--font-heading); font-weight: 700; opacity: 0.75 }
 .chart .wind-label { stroke: var(--land) }
