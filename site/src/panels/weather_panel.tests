@@ -53,6 +53,21 @@ test "360 is north, and an entry that's out of range changes nothing" {
   expect tab.texts(css(".wind-label")) == ["Wind N, 10 kn"] and tab.is_disabled("Undo")
 }
 
+test "an entry that's refused is named by its label and its unit" {
+  (panel, field) = each(
+    ("Weather", "Wind from degrees"),
+    ("Weather", "Wind speed knots"),
+    ("Weather", "Current speed knots"),
+    ("Safety", "Margin on estimates percent"),
+  )
+
+  tab = open_with(there_and_back)
+  tab.click(panel)
+  tab.type(field, "0.25")
+  tab.press("tab")
+  expect tab.screen().contains("\n{field}: ")
+}
+
 test "the rose's arrows turn by dragging and by the keys" {
   tab = open_with(there_and_back)
   drag(tab, (905, 20), (700, 92))
