@@ -114,6 +114,27 @@ test "no pair of headings is much quicker than the chosen passage" (
   }
 }
 
+test "a boat that's slowest on a beam reach may be given more time than a stranger zigzag needs" {
+  polar = Polar {
+    closest_angle: 45,
+    close_hauled: 4.0,
+    beam_reach: 3.0,
+    broad_reach: 4.0,
+    run: 4.0,
+  }
+
+  helm = Helm(
+    Boat { ..plain_boat, polar },
+    Weather { ..northerly, current_toward: 90, current_knots: 2.0 },
+  )
+  to = point(-260, -150)
+  chosen = sail(helm, start, to) else panic("this boat can outsail the current")
+
+  // Both of these headings are on starboard tack.
+  rival = mix(helm, :beat, 258, 299, start, to) else panic("these headings lead there")
+  expect chosen.style == :straight and chosen.seconds > rival.seconds + 60
+}
+
 test "a current that runs with the wind takes some of its strength" {
   // The boat feels 8.1 knots, so it makes 0.9 of its 4 on a beam reach.
   helm = Helm(plain_boat, Weather { ..northerly, current_toward: 180, current_knots: 1.9 })

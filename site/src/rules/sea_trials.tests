@@ -195,9 +195,8 @@ test "a long beat turns no more than 24 times" {
   expect sail(Helm(pointing_boat, ebb), start, point(0, -700))?.zigzags == 12
 }
 
-test "a boat isn't sent on a leg that only some stranger zigzag would reach" {
-  // In a calm, the stream makes a faint breeze from 027°. The buoy is inside the angle that's
-  // barred round the entered wind, and no zigzag is tried across that.
+test "in a calm, a boat isn't sent on a leg that leads even a little upstream" {
+  // The stream makes a faint breeze from 027°, and the buoy is 95° from where it flows.
   calm = Weather { wind_from: 134, wind_knots: 0, current_toward: 27, current_knots: 0.3 }
   expect sail(Helm(pointing_boat, calm), start, point(132, 83)) is none
   trial(pointing_boat, calm, point(132, 83))
