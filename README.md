@@ -9,6 +9,19 @@ experimental.
     stet run --watch    # serves it at http://127.0.0.1:8080, and needs Node 22.15 or later
     stet release        # writes the site to site/dist
 
+## Open questions for the owner
+
+1. **Should a boat drift while it turns?** A turn costs the seconds that were entered, and the
+   current doesn't act during them. Against a strong current that's too hopeful. A Hansa 303 that
+   beats 300 m into 9 kn of wind and 1 kn of current would be set back 68 m in its turns. Winning
+   that back adds 19% to its lap, which is more than the usual margin of 15%. Until this is settled,
+   raise the margin on such a day.
+2. **Should a strong wind get a warning?** In 40 knots, the example still says "Sail 2 laps".
+3. **Should other zigzags be tried?** A boat that's slower on a beam reach than on either side of it
+   can be given too long a time, and so too few laps. Trying them would also widen the shading.
+4. **Should "Reached in" allow for what's in the way?** It's a straight line at the safety boat's
+   full speed, even over shallows or land, with no current and no time to get going.
+
 ## Using it
 
 - **Weather.** Enter the wind and the current, or turn the arrows on the compass rose.
@@ -19,8 +32,10 @@ experimental.
 - **Bay.** Redraw the shore, the shallows and the jetty. The chart is 1,000 m by 700 m.
 
 Play the race to watch the boats go round, and print the page to take it afloat. The printout has
-the whole chart, however it's zoomed. Whatever can be dragged also moves with the arrow keys. Escape
-cancels a drag, and Ctrl+Z undoes a change.
+the whole chart, however it's zoomed, everyone's times, and the headings of the sailor who is chosen.
+Whatever can be dragged, by a mouse or a finger, also moves with the arrow keys. Escape cancels a
+drag, and Ctrl+Z undoes a change. If another tab changes or removes a boat while its form is open,
+saving the form adds a boat and replaces none.
 
 ## The rules, and what's proved
 
@@ -41,8 +56,8 @@ setup, and so is that `plan` always comes to an answer.
      there in eight hours. That leaves out a way that rounding spoils, or that strays 100 km off.
    - *Checked on every call:* that those times, at the boat's speed on those headings, bring it to
      the buoy, to the nearest meter. A way that didn't would be dropped.
-   - *Only tested:* the speed on each heading, the choice of tacks and gybes and how many there are,
-     and that the quickest way is the one taken.
+   - *Only tested:* the speed on each heading, that no boat outruns a light wind, the choice of tacks
+     and gybes and how many there are, and that the quickest of those ways is the one taken.
 3. **A leg whose sailing area includes marked shallows is always flagged.**
    - *Proved:* that holds however small the overlap, and for the 20 m strip along the shore too. The
      area spans just the two buoys and the two outer corners of each boat's zigzag, with 15 m round
@@ -53,13 +68,16 @@ setup, and so is that `plan` always comes to an answer.
      area, tracing the coastline through the shore's points, and telling land from water.
 
 It's also proved that adding, replacing or removing a boat, and adding or removing a shoal, leave
-all the others as they were. A standard course is checked against the last two rules each time,
-before it's offered, and is proved to change nothing but the buoys and the safety boat's station.
+all the others as they were, and that replacing a boat keeps what was entered and loses no boat but
+the one that it's told the coach saw. A standard course is checked against the last two rules each
+time, before it's offered, and is proved to change nothing but the buoys and the safety boat's
+station.
 
 **The proofs stop at the plan, and don't cover what the page draws or says.** Tests read that back:
 the lap count, the headings, each kind of flag in each of the four places that show it, and the
 shallows drawn just where they're checked. They also see that the printout keeps the lap count, the
-flags, the tables and the whole chart. No test sees colors, or where the paper's sheets break.
+flags, the tables and the whole chart. No test sees colors, or where the paper's sheets break, and
+touch is tested only in Chromium.
 
 Everything else is only tested too: the vector arithmetic that the claims share with the code, the
 figures of 15 m and 20 m, the forms, dragging and saving, opposing streams, distances from the
@@ -69,7 +87,8 @@ weather with a separate, plain model. None of this shows that real boats sail as
 
 ## What the brief left open
 
-- **Wind and current** are steady and the same everywhere. There's no leeway, and no waves.
+- **Wind and current** are steady and the same everywhere. There's no leeway, and no waves. The wind
+  is entered in whole knots, and the current in tenths.
 - **A current shifts the wind that a boat feels.** Keeping clear of both winds is the cautious
   choice, and makes a beat in a cross current a little slower and wider than it need be.
 - **Speeds are for a 10-knot wind.** They change evenly between the angles entered, and go with the
