@@ -72,6 +72,12 @@ test "a sailor can sit out, or be removed and brought back" {
   expect tab.texts(css(".boat-row")) == ["Ann Test Sitting out"]
 }
 
+test "a sailor who sits out and comes back is still one sailor" {
+  tab = open_fleet()
+  for _ in 0..2 { tab.click("Ann is racing") }
+  expect tab.texts(css(".boat-row")) == ["Ann Test Up to 60 min, 45° to the wind"]
+}
+
 test "a shorter limit cuts the laps, and changes nobody else's" {
   tab = open_tab("/")
   expect tab.texts(css(".verdict h2")) == ["Sail 2 laps"]

@@ -60,8 +60,8 @@ fn between(angle: Angle, low: (Int, Knots), high: (Int, Knots)) -> F64 {
   to_float(low.1) + (to_float(high.1) - to_float(low.1)) * share
 }
 
-// The speed in a wind of this strength. However light that is, a boat goes no faster than it does,
-// or than the same multiple of it if the boat was entered as faster than the wind.
+// The speed in a wind of this strength. The square root alone would have a boat outrun a light air,
+// so it's held to the wind's speed, or to the multiple of that which was entered, if that's more.
 pub fn Polar.knots_in(self, wind_knots: F64, angle: Angle) -> F64 {
   entered = @knots_at(angle)
   min(entered * wind_factor(wind_knots), wind_knots * max(entered / reference_wind, 1.0))
