@@ -56,7 +56,8 @@ pub view TimesTable() {
     column("farthest", "From safety boat"),
     column("rescue", "Reached in"),
   ]
-  live table = data_table.table(@rows, row => "{row.id}", @columns, @query, on.query: @query = value)
+  live table =
+    data_table.table(@rows, row => "{row.id}", @columns, @query, on.query: @query = value)
 
   <Sheet name="times" title="Estimated times" table={@table}>
     <p class="hint">

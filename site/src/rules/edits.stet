@@ -24,8 +24,9 @@ pub fn add_boat(edit setup: Setup, boat: Boat) {
   setup.boats = setup.boats + [Boat { ..boat, id }]
 }
 
-// `seen` is the boat as the coach saw it, before they began to change it. If another tab has changed
-// or removed it since, its id may be someone else's, so `boat` is added and replaces nobody.
+// `seen` is the boat as the coach saw it, before they began to change it. If another tab has
+// changed or removed it since, its id may be someone else's, so `boat` is added and replaces
+// nobody.
 pub fn replace_boat(edit setup: Setup, seen: Boat, boat: Boat) {
   claim identical(setup, Setup { ..old setup, boats: setup.boats })
 
