@@ -9,26 +9,14 @@ experimental.
     stet run --watch    # serves it at http://127.0.0.1:8080, and needs Node 22.15 or later
     stet release        # writes the site to site/dist
 
-## Open questions for the owner
-
-1. **Should a boat drift while it turns?** A turn costs the seconds that were entered, and the
-   current doesn't act during them. Against a strong current that's too hopeful. A Hansa 303 that
-   beats 300 m into 9 kn of wind and 1 kn of current would be set back 68 m in its turns. Winning
-   that back adds 19% to its lap, which is more than the usual margin of 15%. Until this is settled,
-   raise the margin on such a day.
-2. **Should a strong wind get a warning?** In 40 knots, the example still says "Sail 2 laps".
-3. **Should other zigzags be tried?** A boat that's slower on a beam reach than on either side of it
-   can be given too long a time, and so too few laps. Trying them would also widen the shading.
-4. **Should "Reached in" allow for what's in the way?** It's a straight line at the safety boat's
-   full speed, even over shallows or land, with no current and no time to get going.
-
 ## Using it
 
 - **Weather.** Enter the wind and the current, or turn the arrows on the compass rose.
 - **Fleet.** Give each sailor a time limit, and their boat's closest angle and four speeds. The
   ready-made boats are rough guesses and not measurements.
 - **Course.** Drag the buoys, or have a standard course laid to suit the day.
-- **Safety.** Drag the safety boat or find its best station, and set the allowances on time.
+- **Safety.** Drag the safety boat or find its best station, and set the allowances on time and the
+  strongest wind for racing.
 - **Bay.** Redraw the shore, the shallows and the jetty. The chart is 1,000 m by 700 m.
 
 Play the race to watch the boats go round, and print the page to take it afloat. The printout has
@@ -98,7 +86,19 @@ weather with a separate, plain model. None of this shows that real boats sail as
   every 150 m, and each turn or buoy costs the boat's turning time. No other zigzag is tried, such
   as one that stays on a single tack. In a light wind and a strong current, or for a boat with very
   uneven speeds, a leg may therefore get too long a time, or be refused though it could just be
-  sailed.
+  sailed. A boat that's slowest on a beam reach fares worst, and can be given too few laps.
+- **A boat drifts while it turns,** since it's stopped in the water. A leg's headings, turns and
+  corners are chosen as if it didn't. Its drift is then the current's run in all its turning time,
+  the buoy's rounding included. Take the point that far up-current of its second buoy, to the
+  nearest meter each way, and the least sailing time to it from the first, straight or by the best
+  tacks or gybes, with no turns counted and no regard to land, shallows or the chart's edge. The leg
+  takes its turning time and the longer of that and its own sailing time, rounded up. So a fair
+  drift earns nothing. A boat that can't reach that point can't sail the leg.
+- **A strong wind gets a warning** beside the lap count, on screen and on paper, whenever the wind
+  that was entered is over the coach's limit. That's 1 to 40 whole knots, and is 15 in a new setup
+  or one that was saved without it. It changes no estimate.
+- **"Reached in" is a best case,** and the page says so. It's a straight line at the safety boat's
+  full speed, with nothing allowed for land, shallows, current or getting going.
 - **The shore's shallows** are the strip in the shoals' color, 20 m wide. The fainter band outside
   it is only shading.
 - **A sailing area** is all the water that any boat's zigzag could cover, however seldom it tacks,
