@@ -13,7 +13,7 @@ pub type Helm {
   breeze_next_nearest: Bearing,
   // The velocity through the water on each heading, and the water's own, in meters a second.
   velocities: List<Vector>,
-  current: Vector,
+  pub readonly current: Vector,
 }
   claim @velocities.size == 360
 
@@ -47,6 +47,7 @@ pub fn Helm.new(boat: Boat, weather: Weather) -> Helm {
   }
 
   claim result.turn_seconds == boat.turn_seconds
+  claim identical(result.current, weather.current().times(meters_a_second_per_knot))
 
   breeze = weather.breeze()
   Helm {

@@ -2,15 +2,20 @@
 import ./compass { Bearing, angle_between, turned }
 import ./geometry { Point, Vector }
 import ./helm { Helm }
-import ./passage { Board, Passage }
+import ./passage { Board, Passage, keeps_to }
 
 // A boat that sails the boards reaches the buoy, and does so within the passage's time.
 pub spec fn adds_up(passage: Passage, helm: Helm, from: Point, to: Point) -> Bool {
+  sails_to(passage, helm, from, to)
+    and is_timed_in_full(passage, helm)
+    and wins_back_its_drift(passage, helm, from, to)
+    and has_its_corners(passage, from)
+}
+
+spec fn sails_to(passage: Passage, helm: Helm, from: Point, to: Point) -> Bool {
   goes_at_its_speed(passage.first, helm)
     and goes_at_its_speed(passage.second, helm)
     and ends_at(from, passage.first.run.plus(passage.second.run), to)
-    and is_timed_in_full(passage, helm)
-    and has_its_corners(passage, from)
 }
 
 spec fn goes_at_its_speed(board: Board, helm: Helm) -> Bool {
@@ -25,6 +30,24 @@ spec fn ends_at(from: Point, run: Vector, place: Point) -> Bool {
 spec fn is_timed_in_full(passage: Passage, helm: Helm) -> Bool {
   turning = (2 * passage.zigzags + 1) * helm.turn_seconds
   is_rounded_up(passage.first.seconds + passage.second.seconds, passage.seconds - turning)
+}
+
+// A boat is stopped in the water while it turns, and the current carries it off. The rest of its time
+// has to be enough to sail to the place from which that drift ends at the buoy.
+spec fn wins_back_its_drift(passage: Passage, helm: Helm, from: Point, to: Point) -> Bool {
+  turning = (2 * passage.zigzags + 1) * helm.turn_seconds
+  any place: Point {
+    place.is_nearest_to(to.vector().minus(helm.current.times(F64(turning))))
+      and can_reach(place, passage.seconds - turning, helm, from)
+  }
+}
+
+spec fn can_reach(place: Point, seconds: Int, helm: Helm, from: Point) -> Bool {
+  any way: Passage {
+    keeps_to(way, helm)
+      and sails_to(way, helm, from, place)
+      and way.first.seconds + way.second.seconds <= F64(seconds)
+  }
 }
 
 pub spec fn is_rounded_up(exact: F64, whole: Int) -> Bool { exact <= F64(whole) <= exact + 1.001 }

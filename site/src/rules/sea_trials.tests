@@ -88,9 +88,14 @@ fn split(one: Motion, other: Motion, to: Point) -> (F64, F64)? {
   (total * share, total * (1.0 - share))
 }
 
-// The quickest of holding a line, tacking and gybing. What's rounded up gets `slack` first, since
-// it may be a whole number.
-fn model_seconds(boat: Boat, weather: Weather, to: Point, slack: F64) -> F64 {
+// The whole seconds that a way spends under sail, and stopped in its turns.
+data Way { sailing: F64, turning: F64 }
+
+fn Way.seconds(self) -> F64 { @sailing + @turning }
+
+// The quickest of holding a line, tacking and gybing, if turns lost no ground. What's rounded up
+// gets `slack` first, since it may be a whole number.
+fn model_way(boat: Boat, weather: Weather, to: Point, slack: F64) -> Way {
   velocities = List.filled_by(360, heading => velocity(boat, weather, heading))
   wind = felt_wind(weather).0
   var pairs = List.filled_by(360, heading => (velocities[heading], velocities[(heading + 1) % 360]))
@@ -105,7 +110,7 @@ fn model_seconds(boat: Boat, weather: Weather, to: Point, slack: F64) -> F64 {
     pairs.push((best[0], best[1]))
   }
 
-  var quickest = F64.infinity()
+  var quickest = Way { sailing: F64.infinity(), turning: 0.0 }
   for index, pair in pairs {
     (some(one), some(other)) = pair else continue
     (one_time, other_time) = split(one, other, to) else continue
@@ -116,17 +121,39 @@ fn model_seconds(boat: Boat, weather: Weather, to: Point, slack: F64) -> F64 {
       2.0 * (shorter_run / 150.0 + slack).ceil().clamp(1.0, 12.0)
     }
 
-    quickest =
-      min(quickest, (one_time + other_time + slack).ceil() + (tacks + 1.0) * F64(boat.turn_seconds))
+    way = Way {
+      sailing: (one_time + other_time + slack).ceil(),
+      turning: (tacks + 1.0) * F64(boat.turn_seconds),
+    }
+
+    if way.seconds() < quickest.seconds() { quickest = way }
   }
 
   quickest
+}
+
+// The time for a leg, with its drift won back. The point up-current may be halfway between two
+// meters, and `nudge` settles which is the nearest.
+fn model_seconds(boat: Boat, weather: Weather, to: Point, slack: F64, nudge: F64) -> F64 {
+  way = model_way(boat, weather, to, slack)
+  drift =
+    toward(weather.current_toward, knots_of(weather.current_knots) * 1852.0 / 3600.0 * way.turning)
+  up_current = point(
+    (F64(to.x) - drift.east + nudge).round().to_int_clamped(),
+    (F64(to.y) + drift.north + nudge).round().to_int_clamped(),
+  )
+
+  if up_current == start { return way.seconds() }
+  least = model_way(Boat { ..boat, turn_seconds: 0 }, weather, up_current, slack).sailing
+  way.turning + max(way.sailing, least)
 }
 
 const start = point(0, 0)
 
 // No limit is longer than this, so a slower passage is as good as none.
 const eight_hours = 8.0 * 3600.0
+
+const slacks = [-1e-6, 1e-6]
 
 fn trial(boat: Boat, weather: Weather, to: Point) {
   found = sail(Helm(boat, weather), start, to)
@@ -135,8 +162,10 @@ fn trial(boat: Boat, weather: Weather, to: Point) {
   // The model has no line to hold on a leg of no length, which passage.tests tries.
   if to == start { return }
   seconds = min(found.map(passage => F64(passage.seconds)) else eight_hours, eight_hours)
-  expect seconds >= min(model_seconds(boat, weather, to, -1e-6), eight_hours)
-  expect seconds <= model_seconds(boat, weather, to, 1e-6)
+  modeled =
+    slacks.flat_map(slack => slacks.map(nudge => model_seconds(boat, weather, to, slack, nudge)))
+  expect modeled.any(expected => seconds >= min(expected, eight_hours))
+  expect modeled.any(expected => seconds <= expected)
 }
 
 fn sail_it(passage: Passage, boat: Boat, weather: Weather, to: Point) {
@@ -158,8 +187,16 @@ fn sail_it(passage: Passage, boat: Boat, weather: Weather, to: Point) {
   // Each board ends with a turn.
   boards = passage.boards()
   expect boards.sum(board => board.seconds).is_near(under_sail, 1e-6)
-  expect passage.seconds
-    == max(under_sail.ceil().to_int_clamped() + boards.size * boat.turn_seconds, 1)
+  without_drift = max(under_sail.ceil().to_int_clamped() + boards.size * boat.turn_seconds, 1)
+  expect passage.seconds >= without_drift
+  expect passage.seconds == without_drift or weather.current_knots > 0.0
+
+  // The drift has no say in which way is taken.
+  if to != start {
+    seconds = min(F64(without_drift), eight_hours)
+    expect seconds >= min(model_way(boat, weather, to, -1e-6).seconds(), eight_hours)
+    expect seconds <= model_way(boat, weather, to, 1e-6).seconds()
+  }
 }
 
 type Offset = Int where -1000 <= it <= 1000
