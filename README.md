@@ -38,14 +38,18 @@ setup, and so is that `plan` always comes to an answer.
    - *Only tested:* working out the two whole degrees that the felt wind lies between.
 2. **The suggested laps fit every racing sailor's limit, or no count is suggested.**
    - *Proved:* the count is the greatest that fits, and with anyone racing there's none only if not
-     even one lap would. A lap's time is the sum of its legs'. A leg's is the time on its two
-     headings, rounded up, and the boat's turning time for each tack, gybe and buoy. A boat is
-     refused a leg only if neither a straight line nor the tacks or gybes chosen for it would get
-     there in eight hours. That leaves out a way that rounding spoils, or that strays 100 km off.
+     even one lap would. A lap's time is the sum of its legs'. A leg's is the boat's turning time for
+     each tack, gybe and buoy, and enough sailing time both for its two headings and to win back the
+     drift in those turns. That's no more than the longer of the two needs, to within a second. The
+     drift never shortens a leg, and changes nothing but its time. A boat is refused a leg only if
+     neither a straight line nor the tacks or gybes chosen for it would get to the buoy, or to the
+     point up-current of it, in eight hours. What's said of the least time and of refusals leaves out
+     a way that rounding spoils, or that strays 100 km off.
    - *Checked on every call:* that those times, at the boat's speed on those headings, bring it to
-     the buoy, to the nearest meter. A way that didn't would be dropped.
-   - *Only tested:* the speed on each heading, that no boat outruns a light wind, the choice of tacks
-     and gybes and how many there are, and that the quickest of those ways is the one taken.
+     the buoy and to that point, to the nearest meter. A way that didn't would be dropped.
+   - *Only tested:* the speed on each heading and the current's, that with no current nothing
+     drifts, that no boat outruns a light wind, the choice of tacks and gybes and how many there
+     are, and that the quickest of those ways is the one taken.
 3. **A leg whose sailing area includes marked shallows is always flagged.**
    - *Proved:* that holds however small the overlap, and for the 20 m strip along the shore too. The
      area spans just the two buoys and the two outer corners of each boat's zigzag, with 15 m round

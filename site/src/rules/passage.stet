@@ -3,7 +3,10 @@ import ./boat { TurnSeconds }
 import ./compass { Bearing, angle_between, turned }
 import ./geometry { Point, Vector }
 import ./helm { Helm }
-import ./passage_rules { adds_up, has_a_way, is_rounded_up, leads_there }
+import ./passage_rules {
+  adds_up, adds_up_without_drift, eight_hours, has_a_way, is_out_of_reach, is_rounded_up,
+  leads_there,
+}
 
 // A leg that would take more than a day counts as one that can't be sailed.
 const longest_passage = 86_400
@@ -45,29 +48,68 @@ pub spec fn Passage.steers(self, heading: Bearing) -> Bool {
   heading == @first.heading or heading == @second.heading
 }
 
-// The quickest of sailing straight, tacking up the wind and gybing down it. It's none if the boat
-// can't get there, as when the current is too strong for it.
+// The way that a boat takes, and its time with the ground that's lost in turns won back. It's none
+// if the boat can't get there, as when the current is too strong for it.
 pub fn sail(helm: Helm, from: Point, to: Point) -> Passage? {
   claim if result is some(passage) { keeps_to(passage, helm) and adds_up(passage, helm, from, to) }
-  claim if has_a_way(helm, from, to) { result is not none }
+  claim if result is none { is_out_of_reach(helm, from, to) }
+
+  // The drift changes nothing but the time, and never shortens that.
+  claim if result is some(passage) {
+    without_drift(helm, from, to) is some(way)
+      and identical(passage, Passage { ..way, seconds: passage.seconds })
+      and passage.seconds >= way.seconds
+  }
+
+  way = try quickest(helm, helm.turn_seconds, from, to)
+  turning = (2 * way.zigzags + 1) * helm.turn_seconds
+  up_current = try to.vector().minus(helm.current.times(F64(turning))).point()
+  if up_current == to { return way }
+
+  recovery = try quickest(helm, 0, from, up_current)
+  Passage { ..way, seconds: try PassageSeconds.of(max(way.seconds, turning + recovery.seconds)) }
+}
+
+pub spec fn without_drift(helm: Helm, from: Point, to: Point) -> Passage? {
+  quickest(helm, helm.turn_seconds, from, to)
+}
+
+// The quickest of sailing straight, tacking up the wind and gybing down it, if a turn cost
+// `turn_seconds` and no ground.
+fn quickest(helm: Helm, turn_seconds: TurnSeconds, from: Point, to: Point) -> Passage? {
+  claim if result is some(way) {
+    keeps_to(way, helm) and adds_up_without_drift(way, helm, turn_seconds, from, to)
+  }
+
+  claim every seconds in 1..=eight_hours {
+    if has_a_way(helm, from, to, seconds) { sails_within(result, seconds, turn_seconds) }
+  }
 
   var best: Passage? = none
   for heading in 0..360 {
-    invariant best is not none
-      or every tried in 0..heading { not leads_there(helm, tried, turned(tried, 1), from, to) }
+    invariant every seconds in 1..=eight_hours {
+      sails_within(best, seconds, turn_seconds) or every tried in 0..heading {
+        not leads_there(helm, tried, turned(tried, 1), from, to, seconds)
+      }
+    }
 
-    best = quicker(best, mix(helm, :straight, heading, turned(heading, 1), from, to))
+    best = quicker(best, mix(helm, turn_seconds, :straight, heading, turned(heading, 1), from, to))
   }
 
   if helm.best_tacks(helm.breeze_from) is some(tacks) {
-    best = quicker(best, mix(helm, :beat, tacks.starboard, tacks.port, from, to))
+    best = quicker(best, mix(helm, turn_seconds, :beat, tacks.starboard, tacks.port, from, to))
   }
 
   if helm.best_tacks(turned(helm.breeze_from, 180)) is some(tacks) {
-    best = quicker(best, mix(helm, :gybe, tacks.starboard, tacks.port, from, to))
+    best = quicker(best, mix(helm, turn_seconds, :gybe, tacks.starboard, tacks.port, from, to))
   }
 
   best
+}
+
+// There's a way, and if its turns are free it takes no longer than this, but for rounding up.
+spec fn sails_within(found: Passage?, seconds: Int, turn_seconds: TurnSeconds) -> Bool {
+  found is some(way) and (turn_seconds > 0 or way.seconds <= seconds + 1)
 }
 
 fn quicker(take best: Passage?, take other: Passage?) -> Passage? {
@@ -79,10 +121,25 @@ fn quicker(take best: Passage?, take other: Passage?) -> Passage? {
 }
 
 // The passage that uses just these two headings, if they can be held and can reach the buoy.
-fn mix(helm: Helm, style: Style, one: Bearing, other: Bearing, from: Point, to: Point) -> Passage? {
+fn mix(
+  helm: Helm,
+  turn_seconds: TurnSeconds,
+  style: Style,
+  one: Bearing,
+  other: Bearing,
+  from: Point,
+  to: Point,
+) -> Passage? {
   proved require style != :straight or angle_between(one, other) <= 1
-  claim if result is some(passage) { keeps_to(passage, helm) and adds_up(passage, helm, from, to) }
-  claim if leads_there(helm, one, other, from, to) { result is not none }
+  claim if result is some(way) {
+    keeps_to(way, helm) and adds_up_without_drift(way, helm, turn_seconds, from, to)
+  }
+
+  claim every seconds in 1..=eight_hours {
+    if leads_there(helm, one, other, from, to, seconds) {
+      sails_within(result, seconds, turn_seconds)
+    }
+  }
 
   if not (helm.can_hold(one) and helm.can_hold(other)) { return none }
   (one_time, other_time) = try share_out(from.to(to), helm.made_good(one), helm.made_good(other))
@@ -102,7 +159,7 @@ fn mix(helm: Helm, style: Style, one: Bearing, other: Bearing, from: Point, to: 
   }
 
   // Rounding the buoy at the end is one more turn.
-  seconds = try total_seconds(one_time + other_time, 2 * zigzags + 1, helm.turn_seconds)
+  seconds = try total_seconds(one_time + other_time, 2 * zigzags + 1, turn_seconds)
   Passage { style, first, second, zigzags, corners, seconds }
 }
 
@@ -112,7 +169,11 @@ fn total_seconds(under_sail: F64, turns: Size, turn_seconds: TurnSeconds) -> Pas
   }
 
   // Fifty of the slowest turns still leave this under a day.
-  claim if 0.0 <= under_sail <= 80_000.0 and turns <= 50 { result is not none }
+  claim every whole in 1..=80_000 {
+    if 0.0 <= under_sail <= F64(whole) and turns <= 50 {
+      result is some(total) and total <= whole + 1 + turns * turn_seconds
+    }
+  }
 
   sailing = try under_sail.ceil().to_int(0, longest_passage)
   PassageSeconds.of(max(sailing + turns * turn_seconds, 1))

@@ -65,6 +65,19 @@ test "a boat can't beat against a strong current, or sail in a calm" {
 
 test "a leg of no length takes one turn" { expect passage_to(start).seconds == 10 }
 
+test "a leg of no length in a current takes the time to win back its turn's drift too" {
+  // A knot for 10 s is 5 m. The boat runs back at 2.5 knots less the current's 1, and a little more
+  // for the wind that the current adds, in 6 s.
+  flood = Weather { ..northerly, current_toward: 0, current_knots: 1.0 }
+  expect passage_to(start, flood).seconds == 10 + 6
+}
+
+test "a drift that ends at the buoy by itself leaves the leg's time as it was" {
+  // The turn's drift is the leg's 5 m, which take 3 s to sail with the current.
+  ebb = Weather { ..northerly, current_toward: 180, current_knots: 1.0 }
+  expect passage_to(point(0, 5), ebb).seconds == 3 + 10
+}
+
 type Offset = Int where -1200 <= it <= 1200
 
 test "the boards reach the buoy, and none points too high" (
@@ -108,7 +121,7 @@ test "no pair of headings is much quicker than the chosen passage" (
   chosen = sail(helm, start, to) else panic("this boat can outsail the current")
   for one in 0..360 by 6 {
     for other in one + 3..360 by 6 {
-      rival = mix(helm, :beat, one, other, start, to) else continue
+      rival = mix(helm, 0, :beat, one, other, start, to) else continue
       expect F64(chosen.seconds) <= F64(rival.seconds) * 1.03
     }
   }
@@ -131,7 +144,8 @@ test "a boat that's slowest on a beam reach may be given more time than a strang
   chosen = sail(helm, start, to) else panic("this boat can outsail the current")
 
   // Both of these headings are on starboard tack.
-  rival = mix(helm, :beat, 258, 299, start, to) else panic("these headings lead there")
+  rival =
+    mix(helm, helm.turn_seconds, :beat, 258, 299, start, to) else panic("these headings lead there")
   expect chosen.style == :straight and chosen.seconds > rival.seconds + 60
 }
 

@@ -7,7 +7,7 @@ import ./geometry { Point }
 import ./helm { Helm, is_sailable }
 import ./laps { Pace, fits, suggest }
 import ./passage { Passage, sail }
-import ./passage_rules { adds_up, has_a_way }
+import ./passage_rules { adds_up, is_out_of_reach }
 import ./patch { Patch, touches }
 import ./patch_proof { lie_apart, share_water }
 import ./setup { Buoy, Setup, fewest_buoys, most_buoys }
@@ -42,8 +42,8 @@ pub fn plan(setup: Setup) -> Plan {
   // No estimate has a boat sailing closer to the wind than it can.
   claim every entry in result.entries { points_no_higher_than_it_can(entry, setup.weather) }
 
-  // Each estimate takes its boat to the next buoy, at that boat's speeds and in the time it gives.
-  // A boat is refused a leg only if it has no way to sail it.
+  // Each estimate takes its boat to the next buoy, at that boat's speeds and in the time it gives,
+  // with its drift won back. A boat is refused a leg only if it has no way to do that.
   claim every entry in result.entries { is_estimated_fairly(entry, setup) }
 
   // The suggested laps fit every sailor's limit, and there's no suggestion only if none would.
@@ -94,7 +94,7 @@ spec fn is_estimated_fairly(entry: Entry, setup: Setup) -> Bool {
     next = setup.buoys[(index + 1) % setup.buoys.size]
     match entry.passages.get(index) {
       some(some(passage)) => adds_up(passage, helm, buoy.at, next.at)
-      else => not has_a_way(helm, buoy.at, next.at)
+      else => is_out_of_reach(helm, buoy.at, next.at)
     }
   }
 }
