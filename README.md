@@ -68,8 +68,9 @@ station.
 **The proofs stop at the plan, and don't cover what the page draws or says.** Tests read that back:
 the lap count, the headings, each kind of flag in each of the four places that show it, and the
 shallows drawn just where they're checked. They also see that the printout keeps the lap count, the
-flags, the tables and the whole chart. No test sees colors, or where the paper's sheets break, and
-touch is tested only in Chromium.
+flags, the tables and the whole chart. [chart_colors.py](site/test/chart_colors.py) looks at the
+chart's pixels, on screen and in print, light and dark, to see that flags and shallows stand out. No
+test sees other colors, or where the paper's sheets break, and touch is tested only in Chromium.
 
 Everything else is only tested too: the vector arithmetic that the claims share with the code, the
 figures of 15 m and 20 m, the forms, dragging and saving, opposing streams, distances from the
@@ -118,7 +119,8 @@ weather with a separate, plain model. None of this shows that real boats sail as
 
 In site/src, rules/ has the model and its proofs, with no vars or views. state.stet saves the setup
 and keeps its history. chart/ draws, panels/ takes entries, and report/ shows the answers. To check
-it all, run `stet prove --thorough` and `stet test --thorough --scripts`.
+it all, run `stet prove --thorough` and `stet test --thorough --scripts`, which needs Chromium and
+Python 3.
 
 The page uses Stet's look, icons, tabs, dialogs, toasts, tooltips, shortcuts, data tables, sortable
 list, zoomable frame and undo. It leaves out three parts that might have fitted:

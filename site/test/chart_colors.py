@@ -1,0 +1,69 @@
+#!/usr/bin/env -S python3 -B
+"""Looks at the chart's pixels, to see that shallows and flags show, on screen and in print."""
+import itertools
+import json
+
+from chromium import open_site
+
+# Places in the example's bay, in meters, that nothing else is drawn over.
+DEEP_WATER = (660, 660)
+SHALLOWS = {"the shore's strip": (505, 48), "Heron Bank": (202, 147)}
+
+
+def lay_a_beat_past_the_knuckle(page):
+    page.type("document.querySelector('.panel input')", "0")
+    page.wait_for("localStorage['dinghy-course']")
+    setup = json.loads(page.run("localStorage['dinghy-course']"))
+    setup["weather"] = {"wind_from": 0, "wind_knots": 9, "current_toward": 180, "current_knots": 1.0}
+    setup["buoys"] = [{"id": 0, "at": {"x": 500, "y": 500}}, {"id": 1, "at": {"x": 500, "y": 200}}]
+    setup["boats"] = [{**setup["boats"][0], "limit_minutes": 55}]
+    page.run(f"localStorage['dinghy-course'] = {json.dumps(json.dumps(setup))}")
+    page.open()
+
+
+def chart(page):
+    """One pixel of this is one meter."""
+    return page.picture(".chart", 1000)
+
+
+def contrast(one, other):
+    return max(abs(a - b) for a, b in zip(one, other))
+
+
+def contrast_with_deep_water(picture, place):
+    return contrast(picture[place[1]][place[0]], picture[DEEP_WATER[1]][DEEP_WATER[0]])
+
+
+def flag_shows(page, picture, selector):
+    """Whether the flag plainly changes as many pixels as a thin line round its shape would."""
+    page.run(f"flagged = document.querySelector('{selector}'); flagged.classList.remove('flagged')")
+    unflagged = chart(page)
+    page.run("flagged.classList.add('flagged')")
+    pairs = zip(itertools.chain(*picture), itertools.chain(*unflagged))
+    changed = sum(one != other and contrast(one, other) >= 40 for one, other in pairs)
+    return changed >= page.run("(flagged.querySelector('path') ?? flagged).getTotalLength()") / 2
+
+
+def faults(page):
+    assert page.texts(".check-shallows p") == ["A → B takes in The Knuckle, the shore and water off the chart."]
+    assert page.texts(".shoal.flagged text") == ["The Knuckle"]
+    assert page.run("[...document.querySelectorAll('.area')].map(it => it.matches('.flagged'))") == [True, False]
+
+    picture = chart(page)
+    if not flag_shows(page, picture, ".area.flagged"):
+        yield "a flagged area looks like a clear one"
+    if not flag_shows(page, picture, ".shoal.flagged"):
+        yield "a flagged shoal looks like any other"
+    for name, place in SHALLOWS.items():
+        if contrast_with_deep_water(picture, place) < 40:
+            yield f"{name} looks like deep water"
+
+
+with open_site() as page:
+    lay_a_beat_past_the_knuckle(page)
+    found = []
+    for media, scheme in itertools.product(["screen", "print"], ["light", "dark"]):
+        features = [{"name": "prefers-color-scheme", "value": scheme}]
+        page.send("Emulation.setEmulatedMedia", media=media, features=features)
+        found += [f"{media}, {scheme}: {fault}" for fault in faults(page)]
+    assert not found, "\n".join(found)
