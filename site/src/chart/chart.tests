@@ -43,7 +43,7 @@ test "no style makes the shore's shallows any wider or narrower than 20 m" {
   tab = open_with(with_west_coast(there_and_back, 150))
   expect is_on_top(tab, ".land", 148.0, 455.0)
   expect is_on_top(tab, ".foreshore", 168.0, 455.0)
-  expect is_on_top(tab, ".inshore", 172.0, 455.0)
+  expect is_on_top(tab, ".water", 172.0, 455.0)
 }
 
 test "a rock under the compass rose can still be seen" {
