@@ -1,5 +1,6 @@
 #!/usr/bin/env -S python3 -B
 """Looks at the chart's pixels, to see that shallows and flags show, on screen and in print."""
+import collections
 import itertools
 import json
 
@@ -7,7 +8,9 @@ from chromium import open_site
 
 # Places in the example's bay, in meters, that nothing else is drawn over.
 DEEP_WATER = (660, 660)
-SHALLOWS = {"the shore's strip": (505, 48), "Heron Bank": (202, 147)}
+LAND = (30, 30)
+SHORE_STRIP = (505, 48)
+SHALLOWS = {"the shore's strip": SHORE_STRIP, "Heron Bank": (202, 147)}
 
 
 def lay_a_beat_past_the_knuckle(page):
@@ -30,8 +33,8 @@ def contrast(one, other):
     return max(abs(a - b) for a, b in zip(one, other))
 
 
-def contrast_with_deep_water(picture, place):
-    return contrast(picture[place[1]][place[0]], picture[DEEP_WATER[1]][DEEP_WATER[0]])
+def color_at(picture, place):
+    return picture[place[1]][place[0]]
 
 
 def flag_shows(page, picture, selector):
@@ -42,6 +45,21 @@ def flag_shows(page, picture, selector):
     pairs = zip(itertools.chain(*picture), itertools.chain(*unflagged))
     changed = sum(one != other and contrast(one, other) >= 40 for one, other in pairs)
     return changed >= page.run("(flagged.querySelector('path') ?? flagged).getTotalLength()") / 2
+
+
+def stray_shading(page):
+    """The colors that cover more of the bay than a piece does, but aren't land, shallows or water."""
+    page.run("marked = document.querySelectorAll('.area, .meeting-zone, .shoal')")
+    page.run("marked.forEach(it => it.style.display = 'none')")
+    bay = chart(page)
+    page.run("marked.forEach(it => it.style.display = '')")
+    squares = collections.Counter(
+        bay[y][x]
+        for x, y in itertools.product(range(0, 990, 5), range(0, 690, 5))
+        if bay[y][x] == bay[y + 4][x + 4]
+    )
+    known = [color_at(bay, place) for place in [LAND, SHORE_STRIP, DEEP_WATER]]
+    return [color for color, count in squares.items() if count > 100 and color not in known]
 
 
 def faults(page):
@@ -55,8 +73,10 @@ def faults(page):
     if not flag_shows(page, picture, ".shoal.flagged"):
         yield "a flagged shoal looks like any other"
     for name, place in SHALLOWS.items():
-        if contrast_with_deep_water(picture, place) < 40:
+        if contrast(color_at(picture, place), color_at(picture, DEEP_WATER)) < 40:
             yield f"{name} looks like deep water"
+    for color in stray_shading(page):
+        yield f"water that raises no flag is shaded {color}"
 
 
 with open_site() as page:
