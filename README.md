@@ -104,8 +104,7 @@ weather with a separate, plain model. None of this shows that real boats sail as
   or one that was saved without it. It changes no estimate.
 - **"Reached in" is a best case,** and the page says so. It's a straight line at the safety boat's
   full speed, with nothing allowed for land, shallows, current or getting going.
-- **The shore's shallows** are the strip in the shoals' color, 20 m wide. The fainter band outside
-  it is only shading.
+- **The shore's shallows** are the strip in the shoals' color, 20 m wide.
 - **A sailing area** is all the water that any boat's zigzag could cover, however seldom it tacks,
   and 15 m more. A leg is also flagged if it's ashore, or if a zigzag could leave the chart.
 - **A time limit is time afloat.** It covers the race, a margin on it, and the minutes spent sailing

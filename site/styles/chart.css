@@ -12,7 +12,6 @@
 .chart .place-name { font-family: var(--font-heading); font-size: 15px; font-style: italic }
 
 .water { fill: var(--water) }
-.inshore { fill: none; stroke: var(--inshore); stroke-linejoin: round }
 .foreshore { fill: none; stroke: var(--shallow); stroke-linejoin: round }
 .land { fill: var(--land); fill-rule: evenodd; stroke: var(--coast); stroke-width: 1.5 }
 .chart .grid { stroke: var(--ink); stroke-opacity: 0.08 }

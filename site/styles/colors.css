@@ -7,7 +7,6 @@
   --navy: #10324a;
   --ink: light-dark(#16364b, #dcebf3);
   --water: light-dark(#f1f9fb, #0e2230);
-  --inshore: light-dark(#dff0f6, #112c3e);
   --shallow: light-dark(#a5d2e6, #1d506c);
   --land: light-dark(#efdfae, #3d3b2a);
   --coast: light-dark(#8c7a48, #9b9164);

@@ -7,7 +7,6 @@ pub view Water(bay: Bay, children: view()) {
   live coast = ring(bay.coastline())
 
   <rect class="water" width={chart_width} height={chart_height}/>
-  <path class="inshore" d={@coast} stroke-width={5 * foreshore}/>
   for x in 100..chart_width by 100 {
     <line class="grid" x1={x} x2={x} y1="0" y2={chart_height}/>
   }
