@@ -1,4 +1,4 @@
-import test_tabs { css }
+import test_tabs { css, open_tab }
 import ../helpers { drag, enter, open_with }
 import ../rules/example { Model }
 import ../rules/geometry { point }
@@ -66,6 +66,18 @@ test "an entry that's refused is named by its label and its unit" {
   tab.type(field, "0.25")
   tab.press("tab")
   expect tab.screen().contains("\n{field}: ")
+}
+
+test "a wind or a current that's refused changes nothing, and the notice says what's allowed" {
+  (field, text, allowed) = each(
+    ("Wind speed knots", "7.5", "Enter a whole number from 0 to 40."),
+    ("Wind speed knots", "41", "Enter a whole number from 0 to 40."),
+    ("Current speed knots", "0.25", "Enter a number from 0 to 6 in tenths."),
+  )
+
+  tab = open_tab("/")
+  enter(tab, field, text)
+  expect tab.has_text(css("#notices"), "{field}: {allowed}") and tab.is_disabled("Undo")
 }
 
 test "the rose's arrows turn by dragging and by the keys" {
