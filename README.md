@@ -23,7 +23,8 @@ Play the race to watch the boats go round, and print the page to take it afloat.
 the whole chart, however it's zoomed, everyone's times, and the headings of the sailor who is chosen.
 Whatever can be dragged, by a mouse or a finger, also moves with the arrow keys. Escape cancels a
 drag, and Ctrl+Z undoes a change. If another tab changes or removes a boat while its form is open,
-saving the form adds a boat and replaces none.
+saving the form adds a boat and replaces none. A field that refuses a number says what its range is,
+and whether it takes whole numbers or tenths.
 
 ## The rules, and what's proved
 

@@ -1,11 +1,37 @@
 import browser
+import ./rules/knots { Knots }
 
 // A label and a unit round a field for a number, which is its child.
-pub view Field(label: Str, unit: Str, children: view()) {
+pub view Field(label: Str, unit: Str, allowed: Str, children: view()) {
   <label class="number-field">
     <span>"{label} "</span>
-    <span class="input">children() <span>{unit}</span></span>
+    <InputBox allowed={allowed}>children() <span>{unit}</span></InputBox>
   </label>
+}
+
+// The box round a field, which says what's `allowed` when the field refuses an entry. The field's
+// type decides that, but would only say "This isn't valid."
+pub view InputBox(allowed: Str, children: view()) {
+  fn reword_refusal(event: EventHandle) {
+    field = browser.event_of(event)?.target?.as<HTMLInputElement>() else return
+    if field.value.is_blank() or not field.validity.valid { field.set_custom_validity(allowed) }
+  }
+
+  <span
+    class="input"
+    on.input={reword_refusal(event.handle)}
+    on.change={reword_refusal(event.handle)}
+  >
+    children()
+  </span>
+}
+
+pub fn whole_numbers(least: Int, most: Int) -> Text {
+  "Enter a whole number from {least} to {most}."
+}
+
+pub fn tenths(least: Knots, most: Knots) -> Text {
+  "Enter a number from {least} to {most} in tenths.".replace(".0 ", " ")
 }
 
 // A button whose only child is an icon.

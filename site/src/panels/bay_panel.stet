@@ -1,6 +1,6 @@
 import icons { Icon }
 import widgets/dialog
-import ../controls { IconButton }
+import ../controls { IconButton, InputBox, whole_numbers }
 import ../rules/bay { Shoal }
 import ../rules/edits
 import ../rules/example { example }
@@ -32,7 +32,7 @@ view ShoalRow(shoal: Shoal) {
         it => it.bay.change_shoal(shoal.id, changed => changed.name = value.trim())
       )}
     />
-    <span class="input">
+    <InputBox allowed={whole_numbers(5, 150)}>
       <input
         inputmode="numeric"
         aria-label="Spread of {shoal.title()} in meters"
@@ -42,7 +42,7 @@ view ShoalRow(shoal: Shoal) {
         )}
       />
       <span>"m spread"</span>
-    </span>
+    </InputBox>
     <IconButton
       label="Remove {shoal.title()}"
       on.click={state.change(it => edits.remove_shoal(edit it, shoal.id))}

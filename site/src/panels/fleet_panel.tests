@@ -62,6 +62,16 @@ test "a form with a mistake isn't saved, and Cancel leaves nothing behind" {
   expect tab.is_disabled("Undo")
 }
 
+test "a refused speed is forgotten once a ready-made boat has filled it in" {
+  tab = open_fleet()
+  tab.click("Edit Ann")
+  tab.type("Run, 180° knots", each("", " ", "30"))
+  tab.click("Save")
+  tab.click("Challenger")
+  tab.click("Save")
+  expect tab.texts(css(".boat-row")) == ["Ann Challenger Up to 60 min, 53° to the wind"]
+}
+
 test "a sailor can sit out, or be removed and brought back" {
   tab = open_fleet()
   tab.click("Ann is racing")

@@ -1,6 +1,6 @@
 import icons { Icon }
 import widgets/toasts
-import ../controls { Field }
+import ../controls { Field, whole_numbers }
 import ../rules/safety { best_station }
 import ../state
 
@@ -8,28 +8,28 @@ pub view SafetyPanel() {
   live (allowance, boat) = (state.current.allowance, state.current.safety_boat)
 
   <div class="pairs">
-    <Field label="Afloat outside the race" unit="minutes">
+    <Field label="Afloat outside the race" unit="minutes" allowed={whole_numbers(0, 120)}>
       <input
         inputmode="numeric"
         value={@allowance.waiting_minutes}
         on.change={state.change(it => it.allowance.waiting_minutes = value)}
       />
     </Field>
-    <Field label="Margin on estimates" unit="percent">
+    <Field label="Margin on estimates" unit="percent" allowed={whole_numbers(0, 100)}>
       <input
         inputmode="numeric"
         value={@allowance.margin_percent}
         on.change={state.change(it => it.allowance.margin_percent = value)}
       />
     </Field>
-    <Field label="Safety boat's range" unit="meters">
+    <Field label="Safety boat's range" unit="meters" allowed={whole_numbers(50, 2000)}>
       <input
         inputmode="numeric"
         value={@boat.range}
         on.change={state.change(it => it.safety_boat.range = value)}
       />
     </Field>
-    <Field label="Safety boat's speed" unit="knots">
+    <Field label="Safety boat's speed" unit="knots" allowed={whole_numbers(1, 40)}>
       <input
         inputmode="numeric"
         value={@boat.knots}

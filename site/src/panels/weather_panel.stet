@@ -1,10 +1,10 @@
 import ../rules/compass { Bearing, angle_between, bearing_text }
 import ../rules/weather { Weather }
 import ../state
-import ../controls { Field }
+import ../controls { Field, tenths, whole_numbers }
 
 // Sailors write north as 360 as often as 000.
-type Degrees = Int where 0 <= it <= 360, "Enter a direction of 0 to 360 degrees."
+type Degrees = Int where 0 <= it <= 360
 
 pub view WeatherPanel() {
   live weather = state.current.weather
@@ -15,7 +15,7 @@ pub view WeatherPanel() {
       bearing={@weather.wind_from}
       on.change={state.change(it => it.weather.wind_from = value)}
     />
-    <Field label="Wind speed" unit="knots">
+    <Field label="Wind speed" unit="knots" allowed={whole_numbers(0, 40)}>
       <input
         inputmode="decimal"
         value={@weather.wind_knots}
@@ -27,7 +27,7 @@ pub view WeatherPanel() {
       bearing={@weather.current_toward}
       on.change={state.change(it => it.weather.current_toward = value)}
     />
-    <Field label="Current speed" unit="knots">
+    <Field label="Current speed" unit="knots" allowed={tenths(0.0, 6.0)}>
       <input
         inputmode="decimal"
         value={@weather.current_knots}
@@ -41,7 +41,7 @@ pub view WeatherPanel() {
 view DirectionField(label: Str, bearing: Bearing, on.change: Bearing) {
   live degrees: Degrees = bearing
 
-  <Field label={label} unit="degrees">
+  <Field label={label} unit="degrees" allowed={whole_numbers(0, 360)}>
     <input inputmode="decimal" value={@degrees} on.change={on.change(value % 360)}/>
   </Field>
 }

@@ -11,7 +11,7 @@ pub const chart_height = 700
 pub const foreshore = 20
 
 pub type Place = Point where is_on_chart(it)
-pub type ShoalReach = Int where 5 <= it <= 150, "Enter 5 to 150 meters."
+pub type ShoalReach = Int where 5 <= it <= 150
 
 pub data Shoal { key id: Int, name: Text, corners: List<Place>, reach: ShoalReach }
   where 1 <= corners.size <= 8

@@ -3,10 +3,10 @@ import json { Json }
 import ./compass { Angle }
 import ./knots { Knots, to_float }
 
-pub type BoatSpeed = Knots where 0.1 <= it <= 20.0, "Enter a speed of 0.1 to 20 knots."
-pub type ClosestAngle = Int where 25 <= it <= 85, "Enter an angle of 25 to 85 degrees."
-pub type TurnSeconds = Int where 0 <= it <= 120, "Enter 0 to 120 seconds."
-pub type TimeLimit = Int where 1 <= it <= 480, "Enter a limit of 1 to 480 minutes."
+pub type BoatSpeed = Knots where 0.1 <= it <= 20.0
+pub type ClosestAngle = Int where 25 <= it <= 85
+pub type TurnSeconds = Int where 0 <= it <= 120
+pub type TimeLimit = Int where 1 <= it <= 480
 
 // The wind that a boat's speeds are given for.
 pub const reference_wind = 10.0

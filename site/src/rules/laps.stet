@@ -2,8 +2,8 @@
 import json { Json }
 import ./boat { TimeLimit }
 
-pub type WaitingMinutes = Int where 0 <= it <= 120, "Enter 0 to 120 minutes."
-pub type MarginPercent = Int where 0 <= it <= 100, "Enter 0 to 100 percent."
+pub type WaitingMinutes = Int where 0 <= it <= 120
+pub type MarginPercent = Int where 0 <= it <= 100
 
 // What's added to the bare estimates before they're held against a sailor's limit.
 pub data Allowance {

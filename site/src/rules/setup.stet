@@ -19,8 +19,8 @@ pub type Course = List<Buoy>
 
 pub type Fleet = List<Boat> where Set.of(it.map(boat => boat.id)).size == it.size
 
-pub type SafetyRange = Int where 50 <= it <= 2000, "Enter 50 to 2,000 meters."
-pub type SafetySpeed = Int where 1 <= it <= 40, "Enter 1 to 40 knots."
+pub type SafetyRange = Int where 50 <= it <= 2000
+pub type SafetySpeed = Int where 1 <= it <= 40
 
 // `range` is the farthest, in meters, that the coach wants anyone to be from it.
 pub data SafetyBoat { station: Place, range: SafetyRange, knots: SafetySpeed }

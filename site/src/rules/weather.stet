@@ -4,8 +4,8 @@ import ./compass { Bearing, turned }
 import ./geometry { Vector, along }
 import ./knots { Knots, to_float }
 
-pub type WindSpeed = Int where 0 <= it <= 40, "Enter a wind of 0 to 40 knots."
-pub type CurrentSpeed = Knots where 0.0 <= it <= 6.0, "Enter a current of 0 to 6 knots."
+pub type WindSpeed = Int where 0 <= it <= 40
+pub type CurrentSpeed = Knots where 0.0 <= it <= 6.0
 
 // As sailors do, this names a wind for where it comes from and a current for where it goes. The
 // wind is as it's measured from the shore or at anchor.
