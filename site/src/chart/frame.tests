@@ -37,3 +37,39 @@ test "a zoomed chart follows a buoy that the keys move" {
 
   expect place_of(tab, "Buoy B") == "480 25"
 }
+
+test "each kind of piece is in view after every key, whichever way it goes and however low the window" {
+  set_time_limit(120s)
+  (width, height) = each((1280, 800), (740, 360))
+  tab = open_tab("/")
+  tab.resize(width, height)
+  tab.click("Bay")
+  zoom_in_twice(tab)
+  for (piece, key) in [
+    ("Buoy A", "down"),
+    ("Safety boat's station", "left"),
+    ("Wind arrow", "right"),
+    ("Jetty", "left"),
+    ("Current arrow", "left"),
+    ("Shore point 19", "up"),
+    ("Middle of Heron Bank", "up"),
+    ("Corner 1 of The Knuckle", "right"),
+  ] {
+    tab.focus(piece)
+    for _ in 0..7 {
+      tab.press("shift+{key}")
+      expect is_in_view(tab, piece, window_height: F64(height))
+    }
+
+    expect scale(tab) == "4.00"
+  }
+}
+
+test "the chart stays still while a piece moves about the middle of the view" {
+  tab = open_tab("/")
+  tab.click("Zoom in")
+  wait(1s)
+  before = tab.bounding_box(css("svg.chart"))
+  tab.press_in("Safety boat's station", "shift+right")
+  expect tab.bounding_box(css("svg.chart")) == before
+}
