@@ -21,8 +21,8 @@ experimental.
 
 Play the race to watch the boats go round, and print the page to take it afloat. The printout has
 the whole chart, however it's zoomed, everyone's times, and the headings of the sailor who is chosen.
-Whatever can be dragged, by a mouse or a finger, also moves with the arrow keys. Escape cancels a
-drag, and Ctrl+Z undoes a change. If another tab changes or removes a boat while its form is open,
+Whatever can be dragged, by a mouse or a finger, also moves with the arrow keys, and the view
+follows it at the same zoom. Escape cancels a drag, and Ctrl+Z undoes a change. If another tab changes or removes a boat while its form is open,
 saving the form adds a boat and replaces none. A field that refuses a number says what its range is,
 and whether it takes whole numbers or tenths.
 

@@ -69,6 +69,9 @@
 .handle { cursor: grab; outline: none; touch-action: none }
 .handle.held { cursor: grabbing }
 
+/* A chart that glided would lag behind a piece that the keys are moving. */
+.zoomable-picture:has(.handle:focus) { transition: none }
+
 .handle:focus-visible .marker {
   outline: 2px solid var(--ink);
   outline-offset: 3px;

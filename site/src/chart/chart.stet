@@ -1,5 +1,4 @@
 // The chart, with its layers from the seabed up.
-import extra/zoomable { Zoomable }
 import ../rules/bay { Shoal, chart_height, chart_width }
 import ../rules/plan { Plan }
 import ../rules/setup { Setup }
@@ -7,6 +6,7 @@ import ../state
 import ./bay_handles { BayHandles }
 import ./course { BuoyMark, Hatching, LegLine, MeetingZone, SailingArea, Tracks }
 import ./dragging { Handle }
+import ./frame { Frame }
 import ./playback { SailingBoats }
 import ./rose { Rose, WindStreaks }
 import ./safety_boat { Cover, SafetyBoatMark }
@@ -14,7 +14,7 @@ import ./seabed { Jetty, ScaleBar, ShoalShape, Stipple, Water }
 
 // The bay itself can be changed only while `is_surveying`, so that a slip can't move the shallows.
 pub view Chart(is_surveying: Bool) {
-  <Zoomable label="Zoomable chart" most={4.0}><Drawing is_surveying={is_surveying}/></Zoomable>
+  <Frame><Drawing is_surveying={is_surveying}/></Frame>
   <p id="chart-help" class="sr-only">
     "Drag it, or use the arrow keys. Hold Shift for larger steps."
   </p>

@@ -5,6 +5,7 @@ import ../rules/bay { chart_width }
 import ../rules/geometry { Vector, along }
 import ../rules/pieces { Piece }
 import ../state
+import ./frame
 
 // `offset` leads from the pointer to the piece, so that the piece doesn't jump when it's picked up.
 data Grip { piece: Piece, pointer: Int, offset: Vector? = none }
@@ -78,4 +79,5 @@ fn press_key(piece: Piece, event: KeyEvent) {
   event.stop_propagation()
   step = along(bearing, if event.shift { 25.0 } else { 5.0 })
   state.change(setup => pieces.nudge(edit setup, piece, step))
+  if pieces.position(state.current, piece) is some(place) { frame.show_focused_piece(place) }
 }
