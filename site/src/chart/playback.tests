@@ -1,4 +1,4 @@
-import test_tabs { css, wait }
+import test_tabs { BrowserTab, css, open_tab, wait }
 import ../helpers { enter, open_with }
 import ../rules/samples { there_and_back }
 
@@ -60,4 +60,19 @@ test "a wind that's typed counts once a finger moves the slider" {
   tab.finger_move("Time into the race", 200.0, 8.0)
   tab.finger_up()
   expect tab.texts(css(".verdict h2")) == ["Sail 2 laps"] and tab.count(css(".dinghy")) == 1
+}
+
+// What the replay says of each boat, wherever that's drawn.
+const labels = ".dinghy text, .distances li"
+
+fn overlapping_labels(tab: BrowserTab) -> Int {
+  boxes = tab.bounding_boxes(css(labels))
+  boxes.count(box => boxes.count(other => other.overlaps(box)) > 1)
+}
+
+test "the example's names and distances can all be read while its boats are bunched" {
+  tab = open_tab("/")
+  tab.type("Time into the race", "30")
+  expect tab.texts(css(labels)) == ["Dana 171 m", "Marcus 164 m", "Priya 158 m", "Tom 161 m"]
+  expect overlapping_labels(tab) == 0
 }
