@@ -1,6 +1,8 @@
 import test_tabs { BrowserTab, css, open_tab, wait }
 import ../helpers { enter, open_with }
-import ../rules/samples { there_and_back }
+import ../rules/boat { Boat }
+import ../rules/samples { pointing_boat, there_and_back }
+import ../rules/setup { Setup }
 
 with test_tabs
 
@@ -75,4 +77,16 @@ test "the example's names and distances can all be read while its boats are bunc
   tab.type("Time into the race", "30")
   expect tab.texts(css(labels)) == ["Dana 171 m", "Marcus 164 m", "Priya 158 m", "Tom 161 m"]
   expect overlapping_labels(tab) == 0
+}
+
+test "a fleet that sails as one has every name and distance clear, on any screen" {
+  (size, width) = each((2, 1280), (30, 1280), (9, 360))
+  names = List.filled_by(size, id => "{id}{"W".repeat(id * 7 % 29)}")
+  boats = List.filled_by(size, id => Boat { ..pointing_boat, id, sailor: names[id] })
+  tab = open_with(Setup { ..there_and_back, boats })
+  tab.resize(width, 800)
+  tab.type("Time into the race", "578")
+  expect tab.texts(css(labels)) == names.map(name => "{name} 100 m")
+  expect overlapping_labels(tab) == 0
+  expect not tab.overflows_horizontally(css(".chart-room, {labels}"))
 }
