@@ -19,7 +19,8 @@ experimental.
   strongest wind for racing.
 - **Bay.** Redraw the shore, the shallows and the jetty. The chart is 1,000 m by 700 m.
 
-Play the race to watch the boats go round, and print the page to take it afloat. The printout has
+Play the race to watch the boats go round, with each sailor's distance from the safety boat listed
+under the chart in their boat's color. Print the page to take it afloat. The printout has
 the whole chart, however it's zoomed, everyone's times, and the headings of the sailor who is chosen.
 Whatever can be dragged, by a mouse or a finger, also moves with the arrow keys, and the view
 follows it at the same zoom. Escape cancels a drag, and Ctrl+Z undoes a change. If another tab changes or removes a boat while its form is open,

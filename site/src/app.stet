@@ -6,7 +6,7 @@ import widgets/tooltips { Tooltips }
 import ./chart/chart { Chart }
 import ./chart/dragging
 import ./chart/legend { Legend }
-import ./chart/playback { PlaybackBar }
+import ./chart/playback { Distances, PlaybackBar }
 import ./controls { IconButton }
 import ./panels/panels { Panels }
 import ./report/checks { Checks }
@@ -44,7 +44,7 @@ view Page() {
     }
     <main>
       <section class="chart-room" aria-label="Chart">
-        <Chart is_surveying={panels.open == :bay}/><PlaybackBar/><Legend/>
+        <Chart is_surveying={panels.open == :bay}/><PlaybackBar/><Distances/><Legend/>
       </section>
       <div class="side">
         <div class="summary"><Verdict/><Checks/></div>

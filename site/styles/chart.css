@@ -164,8 +164,6 @@
 .dinghy { pointer-events: none }
 .hull { fill: var(--boat); stroke: var(--water); stroke-width: 1.5 }
 .boom { stroke: var(--ink); stroke-linecap: round; stroke-width: 2.5 }
-.chart .dinghy text { fill: var(--boat); font-size: 13px }
-.dinghy tspan { font-weight: 400 }
 
 .playback {
   display: flex;
@@ -178,3 +176,12 @@
 .playback button { flex: none; min-width: 9rem }
 .playback input { flex: 1; min-width: 0 }
 .race-clock { font-size: 0.875rem; font-variant-numeric: tabular-nums; white-space: nowrap }
+
+.distances, .distances ul { display: flex; flex-wrap: wrap; gap: 0.1rem 0.9rem }
+.distances { padding: 0.5rem 1.1rem; border-top: 1px solid var(--border); font-size: 0.875rem }
+.distances ul { margin: 0; padding: 0; list-style: none }
+.distances li { margin: 0; overflow-wrap: anywhere }
+.distances strong { color: var(--boat) }
+
+/* A width that's fixed keeps the names still while the figures change. */
+.distances span { display: inline-block; min-width: 6ch; font-variant-numeric: tabular-nums }

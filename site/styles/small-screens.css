@@ -17,7 +17,7 @@
   .masthead h1 { font-size: 1.05rem }
   .masthead h1 svg { display: none }
   .app > main { gap: 0.6rem; padding: 0.6rem 0.5rem }
-  .playback, .legend { padding-inline: 0.75rem }
+  .playback, .distances, .legend { padding-inline: 0.75rem }
   .playback { gap: 0.5rem }
   .playback button { min-width: 8rem }
   .speed-fields { grid-template-columns: minmax(0, 1fr) }

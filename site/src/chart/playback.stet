@@ -2,8 +2,8 @@
 import icons { Icon }
 import ../controls { finish_typing }
 import ../report/wording { clock, meters }
+import ../rules/boat { Boat }
 import ../rules/compass { turned }
-import ../rules/plan { Entry }
 import ../rules/replay { Fix }
 import ../state
 
@@ -16,6 +16,12 @@ live duration = replay.duration(state.race)
 
 // A change to the course can end the race earlier than the clock says.
 live seconds = min(@clock_seconds, F64(@duration))
+
+// Before the start the boats would all be on top of the first buoy, so none is shown.
+live under_way: List<(Boat, Fix)> = state.race.entries.filter_map(entry => {
+  if @seconds == 0.0 { return none }
+  some((entry.boat, try replay.fix(entry, state.race, @seconds)))
+})
 
 task play {
   run while @is_playing
@@ -62,33 +68,40 @@ pub view PlaybackBar() {
   </div>
 }
 
-// Before the start they would all be on top of the first buoy, so they aren't drawn.
-pub view SailingBoats() {
-  if @seconds > 0.0 {
-    for entry in state.race.entries key entry.boat.id {
-      if replay.fix(entry, state.race, @seconds) is some(fix) {
-        <SailingBoat entry={entry} fix={fix}/>
-      }
-    }
+// The names go in a list, since on the chart they would pile up wherever the boats are bunched.
+pub view Distances() {
+  live station = state.current.safety_boat.station.vector()
+
+  if not @under_way.is_empty() {
+    <div class="distances">
+      <p class="hint" id="distances-hint">"From the safety boat:"</p>
+      <ul aria-labelledby="distances-hint">
+        for (boat, fix) in @under_way key boat.id {
+          distance = fix.at.minus(@station).length().round().to_int_clamped()
+          <li class="boat-{boat.color()}">
+            <strong>{boat.sailor}</strong>" "<span>{meters(distance)}</span>
+          </li>
+        }
+      </ul>
+    </div>
   }
 }
 
-view SailingBoat(entry: Entry, fix: Fix) {
-  live distance = fix.at.minus(state.current.safety_boat.station.vector()).length()
+pub view SailingBoats() {
+  for (boat, fix) in @under_way key boat.id { <SailingBoat boat={boat} fix={fix}/> }
+}
 
+view SailingBoat(boat: Boat, fix: Fix) {
   // The boom swings to leeward, by half the boat's angle to the wind.
   live wind_on_bow = turned(state.current.weather.breeze().from, -fix.heading)
   live boom = (if @wind_on_bow <= 180 { @wind_on_bow } else { @wind_on_bow - 360 }) / 2
 
-  <g class="dinghy boat-{entry.boat.color()}" transform="translate({fix.at.x} {fix.at.y})">
+  <g class="dinghy boat-{boat.color()}" transform="translate({fix.at.x} {fix.at.y})">
     <g class="marker">
       <g transform="rotate({fix.heading})">
         <path class="hull" d="M0,-15Q9,-3 6,12H-6Q-9,-3 0,-15Z"/>
         <path class="boom" d="M0,0V17" transform="translate(0 -5) rotate({@boom})"/>
       </g>
-      <text class="caption" y="-25">
-        "{entry.boat.sailor} "<tspan>{meters(@distance.round().to_int_clamped())}</tspan>
-      </text>
     </g>
   </g>
 }

@@ -11,7 +11,7 @@ test "the slider puts each boat on its track, with its distance from the safety 
   expect tab.count(css(".dinghy")) == 0
   tab.type("Time into the race", "578")
   expect tab.texts(css(".race-clock")) == ["9:38 of 36:57"]
-  expect tab.texts(css(".dinghy text")) == ["Ann 100 m"]
+  expect tab.texts(css(".distances li")) == ["Ann 100 m"]
   expect tab.attribute(css(".dinghy .marker > g"), "transform") == "rotate(180)"
 
   // On starboard tack, the boom is out to port.
@@ -64,8 +64,7 @@ test "a wind that's typed counts once a finger moves the slider" {
   expect tab.texts(css(".verdict h2")) == ["Sail 2 laps"] and tab.count(css(".dinghy")) == 1
 }
 
-// What the replay says of each boat, wherever that's drawn.
-const labels = ".dinghy text, .distances li"
+const labels = ".distances li"
 
 fn overlapping_labels(tab: BrowserTab) -> Int {
   boxes = tab.bounding_boxes(css(labels))
@@ -76,7 +75,11 @@ test "the example's names and distances can all be read while its boats are bunc
   tab = open_tab("/")
   tab.type("Time into the race", "30")
   expect tab.texts(css(labels)) == ["Dana 171 m", "Marcus 164 m", "Priya 158 m", "Tom 161 m"]
-  expect overlapping_labels(tab) == 0
+  expect overlapping_labels(tab) == 0 and tab.count(css(".dinghy text")) == 0
+
+  // A name's color is what ties it to its boat.
+  expect tab.texts(css(".distances .boat-3")) == ["Tom 161 m"]
+    and tab.count(css(".dinghy.boat-3")) == 1
 }
 
 test "a fleet that sails as one has every name and distance clear, on any screen" {
