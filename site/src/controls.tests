@@ -18,6 +18,7 @@ table fields_of(panel: Str) -> List<(Str, Int, Int)> {
     ("Margin on estimates percent", 0, 100),
     ("Safety boat's range meters", 50, 2000),
     ("Safety boat's speed knots", 1, 40),
+    ("Strongest wind for racing knots", 1, 40),
   ]
   "Bay"     => [("Spread of The Rock in meters", 5, 150)]
   else      => []

@@ -4,6 +4,23 @@
 .verdict.refused { background: color-mix(in srgb, var(--hazard) 8%, transparent) }
 .verdict.refused h2, .limits .over { color: var(--hazard) }
 
+.headline { display: flex; flex-wrap: wrap; align-items: center; gap: 0 0.9rem }
+
+/* Two lines fit beside the count, so the warning doesn't move the tabs from under a click. */
+.verdict .wind-warning {
+  display: flex;
+  flex: 1 1 10rem;
+  align-items: center;
+  gap: 0.4rem;
+  margin: 0;
+  color: var(--hazard);
+  font-size: 0.875rem;
+  font-weight: 600;
+  line-height: 1.25;
+}
+
+.wind-warning svg { flex: none }
+
 .limits {
   display: grid;
   grid-template-columns: fit-content(8rem) 1fr auto;

@@ -36,6 +36,13 @@ pub view SafetyPanel() {
         on.change={state.change(it => it.safety_boat.knots = value)}
       />
     </Field>
+    <Field label="Strongest wind for racing" unit="knots" allowed={whole_numbers(1, 40)}>
+      <input
+        inputmode="numeric"
+        value={state.current.wind_limit}
+        on.change={state.change(it => it.wind_limit = value)}
+      />
+    </Field>
   </div>
   <p class="hint">
     "Sailing out, waiting and sailing home count toward each limit, and so does the margin."

@@ -1,4 +1,5 @@
 // The answer to the coach's first question: how many laps, and how close that comes to each limit.
+import icons { Icon }
 import ../rules/laps { Allowance, most_laps, seconds_afloat }
 import ../rules/plan { Entry, Plan }
 import ../state
@@ -9,7 +10,15 @@ pub view Verdict() {
 
   <section class="verdict" class.refused={@is_refused} aria-label="Suggested laps">
     <div role="status">
-      <h2>{headline(state.race)}</h2>
+      <div class="headline">
+        <h2>{headline(state.race)}</h2>
+        if state.current.is_too_windy() {
+          <p class="wind-warning">
+            <Icon name={icons.triangle_alert}/>
+            "The wind is over your limit of {state.current.wind_limit} kn."
+          </p>
+        }
+      </div>
       <p>{reason(state.race, state.current.allowance)}</p>
     </div>
     <ul class="limits" aria-label="Time afloat">

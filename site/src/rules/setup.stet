@@ -26,6 +26,8 @@ pub type SafetySpeed = Int where 1 <= it <= 40
 pub data SafetyBoat { station: Place, range: SafetyRange, knots: SafetySpeed }
 pub SafetyBoat is Json
 
+pub type WindLimit = Int where 1 <= it <= 40
+
 pub data Setup {
   weather: Weather,
   buoys: Course,
@@ -33,9 +35,14 @@ pub data Setup {
   allowance: Allowance,
   safety_boat: SafetyBoat,
   bay: Bay,
+  // The strongest wind that the coach will race in, in knots.
+  wind_limit: WindLimit = 15,
 }
 
 pub Setup is Json
+
+// This goes by the wind that was entered, and not by the one that the boats feel.
+pub fn Setup.is_too_windy(self) -> Bool { @weather.wind_knots > @wind_limit }
 
 // A buoy keeps its letter when the order changes.
 pub fn Buoy.letter(self) -> Text { "ABCDEFGH"[@id..@id + 1] }

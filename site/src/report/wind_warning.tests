@@ -1,0 +1,85 @@
+import test_tabs { BrowserTab, css, open_blank_tab, open_tab }
+import ../helpers { enter, open_with }
+import ../rules/boat { Boat }
+import ../rules/example { example }
+import ../rules/plan { plan }
+import ../rules/samples { pointing_boat, there_and_back }
+import ../rules/setup { Setup, WindLimit }
+import ../rules/weather { Weather }
+import ../state { storage_key }
+
+with test_tabs
+
+const limit_field = "Strongest wind for racing knots"
+
+// The example, as the page saved it before it had a limit on the wind.
+const saved_earlier: [u8] = embed "saved_without_wind_limit.json"
+
+fn warnings(tab: BrowserTab) -> List<Text> { tab.texts(css(".verdict .wind-warning")) }
+
+test "a new setup has a limit of 15 knots" {
+  tab = open_tab("/")
+  tab.click("Safety")
+  expect tab.value(limit_field) == "15" and warnings(tab).is_empty()
+}
+
+test "so has one that was saved earlier, and a change to it is saved and can be undone" {
+  tab = open_blank_tab()
+  tab.store(:local, storage_key, saved_earlier.utf8_lossy())
+  tab.visit("/")
+  expect tab.count(css(".alert")) == 0
+  enter(tab, "Wind speed knots", "15")
+  expect warnings(tab).is_empty()
+  enter(tab, "Wind speed knots", "16")
+  expect tab.texts(css(".verdict h2")) == ["Sail 2 laps"]
+  expect warnings(tab) == ["The wind is over your limit of 15 kn."]
+
+  tab.click("Safety")
+  enter(tab, limit_field, "16")
+  expect warnings(tab).is_empty()
+  tab.click("Undo")
+  expect warnings(tab) == ["The wind is over your limit of 15 kn."]
+
+  enter(tab, limit_field, "12")
+  tab.reload()
+  expect warnings(tab) == ["The wind is over your limit of 12 kn."]
+}
+
+test "the warning doesn't spoil the click that enters the wind" {
+  tab = open_tab("/")
+  tab.type("Wind speed knots", "16")
+  tab.click("Safety")
+  expect warnings(tab).size == 1 and tab.is_visible(limit_field)
+}
+
+test "the warning is there whatever the verdict, on screen and on paper" {
+  (boat, verdict) = each(
+    (pointing_boat, "Sail 3 laps"),
+    (Boat { ..pointing_boat, limit_minutes: 11 }, "No lap count fits"),
+    (Boat { ..pointing_boat, is_racing: false }, "Nobody is racing"),
+  )
+
+  weather = Weather { wind_from: 0, wind_knots: 16 }
+  tab = open_with(Setup { ..there_and_back, boats: [boat], weather })
+  for is_printing in [false, true] {
+    tab.set_printing(is_printing)
+    expect tab.texts(css(".verdict h2")) == [verdict]
+    expect warnings(tab) == ["The wind is over your limit of 15 kn."]
+  }
+}
+
+test "any wind over any limit gets the warning, and no other does, whatever the current" (
+  weather: Weather,
+  wind_limit: WindLimit,
+) {
+  tab = open_with(Setup { ..there_and_back, weather, wind_limit })
+  if weather.wind_knots <= wind_limit {
+    expect warnings(tab).is_empty()
+  } else {
+    expect warnings(tab) == ["The wind is over your limit of {wind_limit} kn."]
+  }
+}
+
+test "the limit changes no estimate" (weather: Weather, wind_limit: WindLimit) {
+  expect plan(Setup { ..example, weather, wind_limit }) == plan(Setup { ..example, weather })
+}
