@@ -28,13 +28,13 @@ test "the page warns when a boat may be out of the safety boat's range" {
   tab = open_with(there_and_back)
   drag(tab, (600, 350), (700, 350))
   expect tab.texts(css(".check-cover"))
-    == ["Within the safety boat's 400 m Ann may be 400 m off, reached in 1:18."]
+    == ["Within the safety boat's 400 m Ann may be 400 m off, reached in 1:18 at best."]
 
   tab.click("Safety")
   enter(tab, "Safety boat's range meters", "399")
   enter(tab, "Safety boat's speed knots", "20")
   expect tab.texts(css(".check-cover"))
-    == ["Beyond the safety boat's 399 m Ann may be 400 m off, reached in 0:39."]
+    == ["Beyond the safety boat's 399 m Ann may be 400 m off, reached in 0:39 at best."]
   expect tab.attribute(css(".cover"), "r") == "399"
   expect tab.attribute(css(".tether.stretched line"), "x2") == "300"
 

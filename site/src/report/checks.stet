@@ -70,7 +70,8 @@ view CoverCheck(boat: SafetyBoat, bay: Bay) {
       title="{if is_covered { "Within" } else { "Beyond" }} the safety boat's {meters(boat.range)}"
     >
       <p>
-        "{sailor} may be {meters(far.meters)} off, reached in {clock(seconds_to_cover(far.meters, boat))}."
+        "{sailor} may be {meters(far.meters)} off, "
+        "reached in {clock(seconds_to_cover(far.meters, boat))} at best."
       </p>
     </Check>
   }

@@ -1,5 +1,5 @@
 // The printed page is what goes afloat, so it has to keep all that the rules are about.
-import test_tabs { BoundingBox, BrowserTab, css, wait }
+import test_tabs { BoundingBox, BrowserTab, css, open_tab, wait }
 import ../helpers { open_with }
 import ../rules/boat { Boat }
 import ../rules/geometry { point }
@@ -52,6 +52,18 @@ test "the printout keeps the lap count, the times, the bearings and the headings
   // The menu of sailors isn't printed, so this is what says whose headings they are.
   expect tab.is_visible("Ann can sail no closer to the wind than 45°.")
   expect tab.has_text(css(".sheet-laying"), "set for 10 kn of wind from 000° and no current.")
+}
+
+test "the time to reach a sailor is given as a best case, on screen and on paper" {
+  tab = open_tab("/")
+  note =
+    "“Reached in” is a straight line at the safety boat's full speed, with nothing allowed for "
+      + "land, shallows, current or getting going."
+  for is_printing in [false, true] {
+    tab.set_printing(is_printing)
+    expect tab.texts(css(".check-cover p")) == ["Tom may be 349 m off, reached in 0:57 at best."]
+    expect tab.has_text(css(".sheet-times .hint"), note)
+  }
 }
 
 test "the printout has the times of a 26th sailor" {

@@ -84,7 +84,7 @@ test "in a mixed fleet, the widest zigzag is the farthest away and the slowest b
     "Ann Test 12:19 24:38 39:34 1:00:00 300 m 0:59",
     "Ben Test 19:29 38:58 56:46 1:00:00 461 m 1:30",
   ]
-  expect tab.texts(css(".check-cover p")) == ["Ben may be 461 m off, reached in 1:30."]
+  expect tab.texts(css(".check-cover p")) == ["Ben may be 461 m off, reached in 1:30 at best."]
   expect tab.texts(css(".race-clock")) == ["0:00 of 38:58"]
 }
 

@@ -62,7 +62,9 @@ pub view TimesTable() {
   <Sheet name="times" title="Estimated times" table={@table}>
     <p class="hint">
       "Time afloat adds a margin of {@allowance.margin_percent}% and {@allowance.waiting_minutes} min "
-      "outside the race. The distance is the farthest that a boat's zigzags could take it."
+      "outside the race. The distance is the farthest that a boat's zigzags could take it. "
+      "“Reached in” is a straight line at the safety boat's full speed, with nothing allowed for "
+      "land, shallows, current or getting going."
     </p>
     view cell(row, field) { <Cell row={row} field={field}/> }
   </Sheet>
