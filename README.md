@@ -20,12 +20,13 @@ experimental.
 - **Bay.** Redraw the shore, the shallows and the jetty. The chart is 1,000 m by 700 m.
 
 Play the race to watch the boats go round, with each sailor's distance from the safety boat listed
-under the chart in their boat's color. Print the page to take it afloat. The printout has
-the whole chart, however it's zoomed, everyone's times, and the headings of the sailor who is chosen.
+under the chart in their boat's color. Print the page to take it afloat. The printout has the whole
+chart, however it's zoomed, everyone's times, and the headings of the sailor who is chosen.
+
 Whatever can be dragged, by a mouse or a finger, also moves with the arrow keys, and the view
-follows it at the same zoom. Escape cancels a drag, and Ctrl+Z undoes a change. If another tab changes or removes a boat while its form is open,
-saving the form adds a boat and replaces none. A field that refuses a number says what its range is,
-and whether it takes whole numbers or tenths.
+follows it at the same zoom. Escape cancels a drag, and Ctrl+Z undoes a change. A field that refuses
+a number gives its range, and says whether it takes whole numbers or tenths. If another tab changes
+or removes a boat while its form is open, saving the form adds a boat and replaces none.
 
 ## The rules, and what's proved
 
@@ -40,13 +41,13 @@ setup, and so is that `plan` always comes to an answer.
    - *Only tested:* working out the two whole degrees that the felt wind lies between.
 2. **The suggested laps fit every racing sailor's limit, or no count is suggested.**
    - *Proved:* the count is the greatest that fits, and with anyone racing there's none only if not
-     even one lap would. A lap's time is the sum of its legs'. A leg's is the boat's turning time for
-     each tack, gybe and buoy, and enough sailing time both for its two headings and to win back the
-     drift in those turns. That's no more than the longer of the two needs, to within a second. The
-     drift never shortens a leg, and changes nothing but its time. A boat is refused a leg only if
-     neither a straight line nor the tacks or gybes chosen for it would get to the buoy, or to the
-     point up-current of it, in eight hours. What's said of the least time and of refusals leaves out
-     a way that rounding spoils, or that strays 100 km off.
+     even one lap would. A lap's time is the sum of its legs'. A leg's is the boat's turning time
+     for each tack, gybe and buoy, and enough sailing time both for its two headings and to win back
+     the drift in those turns. The drift never shortens a leg, and changes nothing but its time. It
+     adds no more than is needed, to within a second, and a boat is refused a leg only if neither a
+     straight line nor the tacks or gybes chosen for it would get to the buoy, or to the point
+     up-current of it. Those last two leave out a way that takes over eight hours, that rounding
+     spoils, or that strays 100 km off.
    - *Checked on every call:* that those times, at the boat's speed on those headings, bring it to
      the buoy and to that point, to the nearest meter. A way that didn't would be dropped.
    - *Only tested:* the speed on each heading and the current's, that with no current nothing
@@ -68,11 +69,13 @@ time, before it's offered, and is proved to change nothing but the buoys and the
 station.
 
 **The proofs stop at the plan, and don't cover what the page draws or says.** Tests read that back:
-the lap count, the headings, each kind of flag in each of the four places that show it, and the
-shallows drawn just where they're checked. They also see that the printout keeps the lap count, the
-flags, the tables and the whole chart. [chart_colors.py](site/test/chart_colors.py) looks at the
-chart's pixels, on screen and in print, light and dark, to see that flags and shallows stand out. No
-test sees other colors, or where the paper's sheets break, and touch is tested only in Chromium.
+the lap count, the warning of a strong wind, the headings, each kind of flag in each of the four
+places that show it, and the shallows drawn just where they're checked. They also see that the
+printout keeps the lap count, the warning, the flags, the tables and the whole chart.
+[chart_colors.py](site/test/chart_colors.py) looks at the chart's pixels, on screen and in print,
+light and dark, to see that flags and shallows stand out and that no other water is shaded. No test
+sees other colors, or where the paper's sheets break. Touch and the wording of refusals are tested
+in no real browser but Chromium.
 
 Everything else is only tested too: the vector arithmetic that the claims share with the code, the
 figures of 15 m and 20 m, the forms, dragging and saving, opposing streams, distances from the
