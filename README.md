@@ -14,7 +14,8 @@ experimental.
 - **Weather.** Enter the wind and the current, or turn the arrows on the compass rose.
 - **Fleet.** Give each sailor a time limit, and their boat's closest angle and four speeds. The
   ready-made boats are rough guesses and not measurements.
-- **Course.** Drag the buoys, or have a standard course laid to suit the day.
+- **Course.** Drag the buoys, or have a standard course laid to suit the day. Add up to four
+  waypoints, and the page works out the sail out and the sail home too.
 - **Safety.** Drag the safety boat or find its best station, and set the allowances on time and the
   strongest wind for racing.
 - **Bay.** Redraw the shore, the shallows and the jetty. The chart is 1,000 m by 700 m.
@@ -83,6 +84,26 @@ safety boat, and bearings. The tests compare these with answers worked out by ha
 [sea_trials.tests](site/src/rules/sea_trials.tests) also sails the estimates for generated boats and
 weather with a separate, plain model. None of this shows that real boats sail as the model does.
 
+## The trips out and home
+
+- **The route.** Boats are towed between the jetty and waypoint 1. They sail out through the
+  waypoints to the first buoy, and home in reverse. Each leg of a trip follows every rule of a race
+  leg. The tow is neither timed nor checked for shallows. With no waypoints there are no trips.
+- **A new waypoint** goes 60 m from the jetty toward the first buoy, or on that buoy if it's nearer.
+  Later ones go last, halfway from the last waypoint to that buoy.
+- **Time afloat** is the longest trip out among the racing boats that can sail it, the laps and the
+  sailor's own trip home, all with the margin, and the minutes outside the race. With a route, those
+  cover just the tow and the start. A boat that can't sail some leg can't finish, so no count fits.
+- **"Head home by"** is the latest time after the start at which a sailor can leave the first buoy.
+  It's their limit, less the minutes outside the race, and less the longest trip out and their trip
+  home with the margin, rounded down to a second. There's none if that's below zero, or if the boat
+  can't finish.
+- **The safety boat's** distances, check and best station take in the trip home, and not the trip
+  out, which it escorts.
+- **A standard course** leaves the waypoints alone, and its laps fit with the trips counted. A flag
+  on a trip doesn't stop it being offered.
+- **Opposing streams, the replay and the laying bearings** are about the race alone.
+
 ## What the brief left open
 
 - **Wind and current** are steady and the same everywhere. There's no leeway, and no waves. The wind
@@ -112,8 +133,9 @@ weather with a separate, plain model. None of this shows that real boats sail as
 - **The shore's shallows** are the strip in the shoals' color, 20 m wide.
 - **A sailing area** is all the water that any boat's zigzag could cover, however seldom it tacks,
   and 15 m more. A leg is also flagged if it's ashore, or if a zigzag could leave the chart.
-- **A time limit is time afloat.** It covers the race, a margin on it, and the minutes spent sailing
-  out, waiting and sailing home. Everyone sails the same laps from one start.
+- **A time limit is time afloat.** With no route, it covers the race, a margin on it, and the
+  minutes entered for sailing out, waiting and sailing home. Everyone sails the same laps from one
+  start.
 - **Streams oppose** where two legs' areas overlap and their tracks are 135° or more apart, or 45°
   if the legs share no buoy. An overlap that's all within 60 m of a shared buoy doesn't count.
 - **There's one north.** The page makes no correction for magnetic variation, so draw the bay and
