@@ -66,6 +66,9 @@
 .buoy.start .float { fill: #ffd43b }
 .chart .letter { fill: #1c1608; font-size: 17px; font-weight: 700 }
 
+.pin { fill: var(--route); stroke: var(--water); stroke-linejoin: round; stroke-width: 2 }
+.chart .waypoint text { fill: var(--water); font-size: 15px; font-weight: 700 }
+
 .handle { cursor: grab; outline: none; touch-action: none }
 .handle.held { cursor: grabbing }
 

@@ -11,6 +11,7 @@
   --land: light-dark(#efdfae, #3d3b2a);
   --coast: light-dark(#8c7a48, #9b9164);
   --sailing: light-dark(#12917f, #45cdb8);
+  --route: light-dark(#5b3fa8, #c3adff);
   --hazard: light-dark(#c62828, #ff7b72);
   --caution: light-dark(#b36200, #ffc04d);
   --current: light-dark(#1b7fc2, #6fc1f7);

@@ -66,6 +66,9 @@
 .buoy-row { flex: 1; font-variant-numeric: tabular-nums }
 .buoy-row strong { margin-inline-end: 0.4rem }
 
+.route-hint { padding-top: 0.75rem; border-top: 1px solid var(--border) }
+.waypoint-row .title { flex: 1; font-weight: 600 }
+
 .layouts { display: grid; grid-template-columns: repeat(4, minmax(0, 1fr)); gap: 0.4rem }
 .layouts .hint { grid-column: 1 / -1 }
 

@@ -9,6 +9,7 @@ import ./dragging { Handle }
 import ./frame { Frame }
 import ./playback { SailingBoats }
 import ./rose { Rose, WindStreaks }
+import ./route { WaypointMark }
 import ./safety_boat { Cover, SafetyBoatMark }
 import ./seabed { Jetty, ScaleBar, ShoalShape, Stipple, Water }
 
@@ -76,6 +77,12 @@ view Pieces(setup: Setup) {
   for index, buoy in setup.buoys {
     <Handle piece={:buoy(buoy.id)} label="Buoy {buoy.letter()}" at={buoy.at.vector()}>
       <BuoyMark buoy={buoy} is_start={index == 0}/>
+    </Handle>
+  }
+  // These go on top, since a new one may be put on the first buoy.
+  for index, place in setup.waypoints key index {
+    <Handle piece={:waypoint(index)} label="Waypoint {index + 1}" at={place.vector()}>
+      <WaypointMark number={index + 1}/>
     </Handle>
   }
 }

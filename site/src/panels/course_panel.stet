@@ -11,6 +11,7 @@ import ../rules/layouts { Layout, lay_out }
 import ../rules/plan { Leg }
 import ../rules/setup { Buoy, BuoyId, fewest_buoys, most_buoys }
 import ../state
+import ./waypoint_list { WaypointList }
 
 pub view CoursePanel() {
   live count = state.current.buoys.size
@@ -40,6 +41,7 @@ pub view CoursePanel() {
       <Icon name={icons.repeat}/>"Go the other way"
     </button>
   </div>
+  <WaypointList/>
 }
 
 view LayoutButton(layout: Layout) {

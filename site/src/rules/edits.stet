@@ -6,7 +6,10 @@ import ./boat { Boat }
 import ./compass { turned }
 import ./geometry { along, point }
 import ./hull { sides }
-import ./setup { Buoy, BuoyId, Setup, fewest_buoys, most_buoys }
+import ./setup { Buoy, BuoyId, Setup, fewest_buoys, most_buoys, most_waypoints }
+
+// How far from the jetty a route begins, in meters.
+const first_tow = 60.0
 
 // Taking the lowest free id keeps the boats' colors and the buoys' letters apart.
 fn free_id(taken: [Int]) -> Int {
@@ -76,6 +79,36 @@ pub fn remove_buoy(edit setup: Setup, id: BuoyId) {
 // The start stays where it is.
 pub fn reverse_course(edit setup: Setup) {
   setup.buoys = setup.buoys[..1] + setup.buoys[1..].reversed()
+}
+
+// A new waypoint goes last, on the way to the first buoy.
+pub fn add_waypoint(edit setup: Setup) {
+  claim identical(setup, Setup { ..old setup, waypoints: setup.waypoints })
+  claim setup.waypoints.size == min(old setup.waypoints.size + 1, most_waypoints)
+  claim setup.waypoints.starts_with(old setup.waypoints)
+
+  if setup.waypoints.size == most_waypoints { return }
+  (jetty, start) = (setup.bay.jetty, setup.buoys[0].at)
+  at = if setup.waypoints.last() is some(last) {
+    last.vector().toward(start.vector(), 0.5)
+  } else {
+    distance = jetty.to(start).length()
+    jetty.vector().toward(start.vector(), if distance > first_tow { first_tow / distance } else { 1.0 })
+  }
+
+  setup.waypoints = setup.waypoints + [nearest_place(at)]
+}
+
+// Does nothing if there's no such waypoint.
+pub fn remove_waypoint(edit setup: Setup, index: Int) {
+  claim identical(setup, Setup { ..old setup, waypoints: setup.waypoints })
+  claim if 0 <= index < old setup.waypoints.size {
+    setup.waypoints == old setup.waypoints[..index] + old setup.waypoints[index + 1..]
+  } else {
+    setup.waypoints == old setup.waypoints
+  }
+
+  if 0 <= index < setup.waypoints.size { _ = setup.waypoints.remove(index) }
 }
 
 // New shallows appear near the middle of the chart, each a little way from the last.

@@ -37,13 +37,15 @@ pub fn lay_out(setup: Setup, layout: Layout) -> Setup? {
   none
 }
 
-// A course mustn't be made to suit by losing a shoal, a sailor, the margin or the wind's limit.
+// A course mustn't be made to suit by losing a shoal, a sailor, the margin or the wind's limit, or
+// by changing the route.
 spec fn moves_only_the_course(laid: Setup, setup: Setup) -> Bool {
   laid.weather == setup.weather
     and laid.boats == setup.boats
     and laid.allowance == setup.allowance
     and laid.bay == setup.bay
     and laid.wind_limit == setup.wind_limit
+    and laid.waypoints == setup.waypoints
     and laid.safety_boat == SafetyBoat { ..setup.safety_boat, station: laid.safety_boat.station }
 }
 

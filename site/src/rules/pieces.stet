@@ -7,6 +7,7 @@ import ./weather { Weather }
 
 pub type Piece =
   | buoy(BuoyId)
+  | waypoint(index: Int)
   | safety_boat
   | wind
   | current
@@ -28,6 +29,7 @@ pub fn current_handle(weather: Weather) -> Vector {
 pub fn position(setup: Setup, piece: Piece) -> Vector? {
   match piece {
     :buoy(id) => setup.buoys.first_where(buoy => buoy.id == id)?.at.vector()
+    :waypoint(index) => setup.waypoints.get(index)?.vector()
     :safety_boat => setup.safety_boat.station.vector()
     :wind => wind_handle(setup.weather)
     :current => current_handle(setup.weather)
@@ -45,6 +47,7 @@ pub fn move(edit setup: Setup, piece: Piece, to: Vector) {
   match piece {
     :buoy(id) => setup.buoys =
       setup.buoys.map(buoy => if buoy.id == id { Buoy { id, at: place } } else { buoy })
+    :waypoint(index) => setup.waypoints[index] = place
     :safety_boat => setup.safety_boat.station = place
     :wind => setup.weather.wind_from = to.minus(rose_center).bearing()
     :current => setup.weather.current_toward = to.minus(rose_center).bearing()
