@@ -63,11 +63,12 @@
   stroke-width: 2;
 }
 
-.buoy-row { flex: 1; font-variant-numeric: tabular-nums }
-.buoy-row strong { margin-inline-end: 0.4rem }
+.buoy-row, .waypoint-row > div { flex: 1; font-variant-numeric: tabular-nums }
+.buoy-row strong, .trip-leg strong { margin-inline-end: 0.4rem }
 
 .route-hint { padding-top: 0.75rem; border-top: 1px solid var(--border) }
-.waypoint-row .title { flex: 1; font-weight: 600 }
+.waypoint-row { font-size: 0.875rem }
+.waypoint-row .title { margin-inline-end: 0.6rem; color: var(--route); font-weight: 600 }
 
 .layouts { display: grid; grid-template-columns: repeat(4, minmax(0, 1fr)); gap: 0.4rem }
 .layouts .hint { grid-column: 1 / -1 }

@@ -3,14 +3,13 @@ import extra/sortable { Move, Sortable }
 import widgets/toasts
 import ../chart/shapes { polyline }
 import ../controls { IconButton }
-import ../report/wording { meters }
-import ../rules/compass { bearing_text }
 import ../rules/edits
 import ../rules/geometry { Vector }
 import ../rules/layouts { Layout, lay_out }
-import ../rules/plan { Leg }
 import ../rules/setup { Buoy, BuoyId, fewest_buoys, most_buoys }
+import ../rules/stages { buoy_mark }
 import ../state
+import ./leg_summary { LegSummary }
 import ./waypoint_list { WaypointList }
 
 pub view CoursePanel() {
@@ -21,14 +20,16 @@ pub view CoursePanel() {
     for layout in Layout.all { <LayoutButton layout={layout}/> }
   </div>
   <Sortable
-    items={state.race.legs}
-    id={leg => leg.from.id}
-    name={leg => "buoy {leg.from.letter()}"}
+    items={state.current.buoys}
+    id={buoy => buoy.id}
+    name={buoy => "buoy {buoy.letter()}"}
     label="Order of the buoys"
     class="buoy-rows"
     on.move={reorder(value)}
   >
-    view row(leg) { <BuoyRow leg={leg} can_remove={@count > fewest_buoys}/> }
+    view row(buoy) {
+      <BuoyRow buoy={buoy} can_remove={@count > fewest_buoys}/>
+    }
   </Sortable>
   <div class="row">
     <button disabled={@count == most_buoys} on.click={state.change(it => edits.add_buoy(edit it))}>
@@ -67,16 +68,16 @@ fn lay(layout: Layout) {
   }
 }
 
-view BuoyRow(leg: Leg, can_remove: Bool) {
+view BuoyRow(buoy: Buoy, can_remove: Bool) {
+  live leaving = state.race.legs.first_where(leg => leg.from == buoy_mark(buoy))
+
   <span class="buoy-row">
-    <strong>{leg.name()}</strong>
-    " {bearing_text(leg.bearing())}, {meters(leg.meters())} "
-    if leg.is_flagged() { <span class="badge danger">"Shallows"</span> }
+    if @leaving is some(leg) { <LegSummary leg={leg}/> }
   </span>
   <IconButton
-    label="Remove buoy {leg.from.letter()}"
+    label="Remove buoy {buoy.letter()}"
     disabled={not can_remove}
-    on.click={state.change(it => edits.remove_buoy(edit it, leg.from.id))}
+    on.click={state.change(it => edits.remove_buoy(edit it, buoy.id))}
   >
     <Icon name={icons.trash}/>
   </IconButton>

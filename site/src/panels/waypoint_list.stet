@@ -2,8 +2,10 @@
 import icons { Icon }
 import ../controls { IconButton }
 import ../rules/edits
+import ../rules/plan { Leg }
 import ../rules/setup { most_waypoints }
 import ../state
+import ./leg_summary { LegSummary }
 
 pub view WaypointList() {
   live count = state.current.waypoints.size
@@ -16,7 +18,9 @@ pub view WaypointList() {
     }
   </p>
   <ul class="rows" tabindex="-1" aria-label="Waypoints">
-    for index in 0..@count { <WaypointRow index={index}/> }
+    for index, out in state.race.out key index {
+      <WaypointRow index={index} out={out} home={state.race.home[@count - 1 - index]}/>
+    }
   </ul>
   <div class="row">
     <button
@@ -28,9 +32,14 @@ pub view WaypointList() {
   </div>
 }
 
-view WaypointRow(index: Int) {
+// `out` is the leg that leaves the waypoint, and `home` is the one that comes back to it.
+view WaypointRow(index: Int, out: Leg, home: Leg) {
   <li class="waypoint-row">
     <span class="title">"Waypoint {index + 1}"</span>
+    <div>
+      <div class="trip-leg"><LegSummary leg={out}/></div>
+      <div class="trip-leg"><LegSummary leg={home}/></div>
+    </div>
     <IconButton
       label="Remove waypoint {index + 1}"
       on.click={state.change(it => edits.remove_waypoint(edit it, index))}

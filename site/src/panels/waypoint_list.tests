@@ -73,3 +73,14 @@ test "a waypoint is moved by a mouse, a finger or the keys, and is saved" {
   tab.reload()
   expect places(tab) == ["100 300", "300 225"]
 }
+
+test "each waypoint's row has the leg that leaves it, and the one that comes back" {
+  tab = open_route([point(100, 250), point(100, 550)])
+  expect tab.texts(css(".waypoint-row")) == [
+    "Waypoint 1 1 → 2 180°, 300 m 2 → 1 000°, 300 m Shallows",
+    "Waypoint 2 2 → A 090°, 400 m A → 2 270°, 400 m",
+  ]
+
+  // That beat's western corner is 50 m off the chart.
+  expect tab.texts(css(".check-shallows p")) == ["2 → 1 takes in water off the chart."]
+}

@@ -12,7 +12,7 @@ type Tone = success | warning | danger
 
 pub view Checks() {
   <ul class="checks" aria-label="Checks">
-    <ShallowsCheck legs={state.race.legs}/>
+    <ShallowsCheck legs={state.race.all_legs()}/>
     <StreamsCheck meetings={state.meetings} legs={state.race.legs}/>
     <CoverCheck boat={state.current.safety_boat} bay={state.current.bay}/>
   </ul>
@@ -31,7 +31,7 @@ view ShallowsCheck(legs: [Leg]) {
       tone={:danger}
       title="{@flagged.size.with_noun("leg risks", "legs risk")} running aground"
     >
-      for leg in @flagged key leg.from.id {
+      for leg in @flagged key leg.name() {
         <p>"{leg.name()} takes in {and_list(hazards(leg))}."</p>
       }
     </Check>
@@ -49,7 +49,7 @@ view StreamsCheck(meetings: [Meeting], legs: [Leg]) {
       tone={:warning}
       title="Opposing streams meet in {meetings.size.with_noun("place", "places")}"
     >
-      for leg in legs key leg.from.id {
+      for leg in legs key leg.name() {
         others = meetings.filter(met => met.first == leg).map(met => met.second.name())
         if not others.is_empty() { <p>"{leg.name()} meets {and_list(others)}."</p> }
       }

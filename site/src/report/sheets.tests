@@ -2,7 +2,7 @@ import test_tabs { css }
 import ../helpers { enter, open_with }
 import ../rules/boat { Boat, Polar }
 import ../rules/geometry { point }
-import ../rules/samples { plain_boat, pointing_boat, there_and_back, with_rock }
+import ../rules/samples { plain_boat, pointing_boat, there_and_back, with_a_beat_home, with_rock }
 import ../rules/setup { Setup }
 
 with test_tabs
@@ -36,6 +36,18 @@ test "each sailor has their own headings, and a flagged leg is marked" {
   tab.click("Fleet")
   tab.click("Remove Ben")
   expect tab.is_visible("Ann can sail no closer to the wind than 45°.")
+}
+
+test "the trips' legs are listed with the lap's, in the order that they're sailed" {
+  tab = open_with(Setup { ..with_a_beat_home, waypoints: [point(100, 150), point(500, 150)] })
+  expect tab.texts(css(".sheet-legs tbody tr")) == [
+    "1 → 2 Straight 400 m 090° 90° 3:25",
+    "2 → A Straight 400 m 180° 180° 5:22",
+    "A → B Straight 200 m 090° 90° 1:48",
+    "B → A Straight 200 m 270° 90° 1:48",
+    "A → 2 4 tacks 400 m 315° and 045° 45° 6:57",
+    "2 → 1 Straight 400 m 270° 90° 3:25",
+  ]
 }
 
 test "a run that's gybed counts in full toward the lap" {

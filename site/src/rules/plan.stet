@@ -1,5 +1,5 @@
-// What follows from a setup: each boat's way round, the water that each leg covers, and the laps.
-// The claims on `plan` are the page's three rules.
+// What follows from a setup: each boat's way out, round and home, the water that each leg covers,
+// and the laps. The claims on `plan` are the page's three rules.
 import ./bay { Bay, Shoal, foreshore_patches, is_afloat, is_on_chart }
 import ./boat { Boat }
 import ./compass { Bearing }
@@ -10,41 +10,75 @@ import ./passage { Passage, sail }
 import ./passage_rules { adds_up, is_out_of_reach }
 import ./patch { Patch, touches }
 import ./patch_proof { lie_apart, share_water }
-import ./setup { Buoy, Setup, fewest_buoys, most_buoys }
+import ./setup { Setup, fewest_buoys, most_buoys, most_waypoints }
+import ./stages { Ends, Mark, Stage, buoy_mark, leg_ends }
 import ./weather { Weather }
 
 // The meters that a leg's area allows on every side, since nobody sails an exact line.
 pub const sea_room = 15
 
-// One boat's race. It has a passage for each leg, which is none if the boat can't sail that leg.
-pub data Entry { boat: Boat, passages: List<Passage?> }
-  where fewest_buoys <= passages.size <= most_buoys
+// One boat's outing. It has a passage for each leg, which is none if the boat can't sail that leg.
+// `passages` are a lap's, and `out` and `home` are the trips'.
+pub data Entry { boat: Boat, out: List<Passage?>, passages: List<Passage?>, home: List<Passage?> }
+  where fewest_buoys <= passages.size <= most_buoys and out.size == home.size <= most_waypoints
 
 // `shoals` are the marked shallows that the leg's area includes.
-pub data Leg { from: Buoy, to: Buoy, area: Patch, shoals: List<Shoal>, meets_shore: Bool }
+pub data Leg { from: Mark, to: Mark, area: Patch, shoals: List<Shoal>, meets_shore: Bool }
 
-pub data Plan { entries: List<Entry>, legs: List<Leg>, laps: Int? }
+// `legs` are a lap's, and `out` and `home` are the trips'.
+pub data Plan {
+  entries: List<Entry>,
+  out: List<Leg> = [],
+  legs: List<Leg>,
+  home: List<Leg> = [],
+  laps: Int?,
+}
 
 pub fn plan(setup: Setup) -> Plan {
   // There's an answer for every setup.
   claim never panics
   claim terminates
 
-  // Every boat that's racing has an estimate for every leg.
-  claim result.entries.map(entry => entry.boat) == setup.boats.filter(boat => boat.is_racing)
+  // A lap goes round the buoys.
   claim result.legs.size == setup.buoys.size
   claim every index, leg in result.legs {
-    leg.from == setup.buoys[index] and leg.to == setup.buoys[(index + 1) % setup.buoys.size]
+    leg.from == buoy_mark(setup.buoys[index])
+      and leg.to == buoy_mark(setup.buoys[(index + 1) % setup.buoys.size])
   }
 
-  claim every entry in result.entries { entry.passages.size == result.legs.size }
+  // The trip out goes through the waypoints to the first buoy, and the trip home is its reverse.
+  claim result.out.size == result.home.size == setup.waypoints.size
+  claim every index, leg in result.out {
+    back = result.home[result.home.size - 1 - index]
+    leg.from.at == setup.waypoints[index]
+      and leg.to.at == (setup.waypoints.get(index + 1) else setup.buoys[0].at)
+      and back.from == leg.to
+      and back.to == leg.from
+  }
+
+  // Every boat that's racing has an estimate for every leg.
+  claim result.entries.map(entry => entry.boat) == setup.boats.filter(boat => boat.is_racing)
+  claim every stage: Stage {
+    every entry in result.entries { entry.passages_of(stage).size == result.legs_of(stage).size }
+  }
 
   // No estimate has a boat sailing closer to the wind than it can.
-  claim every entry in result.entries { points_no_higher_than_it_can(entry, setup.weather) }
+  claim every stage: Stage {
+    every entry in result.entries {
+      points_no_higher_than_it_can(entry.passages_of(stage), entry.boat, setup.weather)
+    }
+  }
 
-  // Each estimate takes its boat to the next buoy, at that boat's speeds and in the time it gives,
+  // Each estimate takes its boat to the leg's end, at that boat's speeds and in the time it gives,
   // with its drift won back. A boat is refused a leg only if it has no way to do that.
-  claim every entry in result.entries { is_estimated_fairly(entry, setup) }
+  claim every stage: Stage {
+    every entry in result.entries {
+      helm = Helm(entry.boat, setup.weather)
+      every index, leg in result.legs_of(stage) {
+        is_estimated_fairly(entry.passages_of(stage)[index], helm, leg.from.at, leg.to.at)
+      }
+    }
+  }
 
   // The suggested laps fit every sailor's limit, and there's no suggestion only if none would.
   claim if result.laps is some(count) {
@@ -62,55 +96,57 @@ pub fn plan(setup: Setup) -> Plan {
   }
 
   // A leg's area spans every boat's zigzag, and any marked shallows in it are flagged.
-  claim every index, leg in result.legs {
-    spans(leg, index, result.entries) and flags_its_shallows(leg, setup.bay)
+  claim every stage: Stage {
+    every index, leg in result.legs_of(stage) {
+      spans(leg, stage, index, result.entries) and flags_its_shallows(leg, setup.bay)
+    }
   }
 
   // A flag means something: the area is no larger than that, and a hazard is at least close to it.
-  claim every index, leg in result.legs {
-    spans_no_more(leg, index, result.entries) and is_flagged_for_a_reason(leg, setup.bay)
+  claim every stage: Stage {
+    every index, leg in result.legs_of(stage) {
+      spans_no_more(leg, stage, index, result.entries) and is_flagged_for_a_reason(leg, setup.bay)
+    }
   }
 
   entries = setup.boats.filter(boat => boat.is_racing).map(boat => enter(boat, setup))
   Plan {
     entries,
-    legs: List.filled_by(setup.buoys.size, index => survey(index, entries, setup)),
+    out: survey_all(:out, entries, setup),
+    legs: survey_all(:lap, entries, setup),
+    home: survey_all(:home, entries, setup),
     laps: suggest(entries.map(entry => entry.pace()), setup.allowance),
   }
 }
 
-spec fn points_no_higher_than_it_can(entry: Entry, weather: Weather) -> Bool {
-  every found in entry.passages {
+spec fn points_no_higher_than_it_can(passages: [Passage?], boat: Boat, weather: Weather) -> Bool {
+  every found in passages {
     if found is some(passage) {
-      is_sailable(passage.first.heading, entry.boat, weather)
-        and is_sailable(passage.second.heading, entry.boat, weather)
+      is_sailable(passage.first.heading, boat, weather)
+        and is_sailable(passage.second.heading, boat, weather)
     }
   }
 }
 
-spec fn is_estimated_fairly(entry: Entry, setup: Setup) -> Bool {
-  helm = Helm(entry.boat, setup.weather)
-  every index, buoy in setup.buoys {
-    next = setup.buoys[(index + 1) % setup.buoys.size]
-    match entry.passages.get(index) {
-      some(some(passage)) => adds_up(passage, helm, buoy.at, next.at)
-      else => is_out_of_reach(helm, buoy.at, next.at)
-    }
+spec fn is_estimated_fairly(found: Passage?, helm: Helm, from: Point, to: Point) -> Bool {
+  match found {
+    some(passage) => adds_up(passage, helm, from, to)
+    none => is_out_of_reach(helm, from, to)
   }
 }
 
-spec fn spans(leg: Leg, index: Int, entries: [Entry]) -> Bool {
+spec fn spans(leg: Leg, stage: Stage, index: Int, entries: [Entry]) -> Bool {
   leg.area.corners.has(leg.from.at) and leg.area.corners.has(leg.to.at) and every entry in entries {
-    if entry.passages.get(index) is some(some(passage)) {
+    if entry.passages_of(stage).get(index) is some(some(passage)) {
       every corner in passage.corners { leg.area.corners.has(corner) }
     }
   }
 }
 
-spec fn spans_no_more(leg: Leg, index: Int, entries: [Entry]) -> Bool {
+spec fn spans_no_more(leg: Leg, stage: Stage, index: Int, entries: [Entry]) -> Bool {
   leg.area.reach == sea_room and every corner in leg.area.corners {
     corner == leg.from.at or corner == leg.to.at or any entry in entries {
-      entry.passages.get(index) is some(some(passage)) and passage.corners.has(corner)
+      entry.passages_of(stage).get(index) is some(some(passage)) and passage.corners.has(corner)
     }
   }
 }
@@ -149,33 +185,48 @@ spec fn is_flagged_for_a_reason(leg: Leg, bay: Bay) -> Bool {
 }
 
 fn enter(boat: Boat, setup: Setup) -> Entry {
-  claim result.boat == boat and result.passages.size == setup.buoys.size
-  claim points_no_higher_than_it_can(result, setup.weather) and is_estimated_fairly(result, setup)
+  claim result.boat == boat
+  claim every stage: Stage {
+    (passages, legs) = (result.passages_of(stage), leg_ends(setup, stage))
+    passages.size == legs.size
+      and points_no_higher_than_it_can(passages, boat, setup.weather)
+      and every index, leg in legs {
+        is_estimated_fairly(passages[index], Helm(boat, setup.weather), leg.from.at, leg.to.at)
+      }
+  }
 
   helm = Helm(boat, setup.weather)
-  passages = List.filled_by(setup.buoys.size, index => {
-    sail(helm, setup.buoys[index].at, next_buoy(setup.buoys, index).at)
-  })
-
-  Entry { boat, passages }
+  Entry {
+    boat,
+    out: sail_all(helm, leg_ends(setup, :out)),
+    passages: sail_all(helm, leg_ends(setup, :lap)),
+    home: sail_all(helm, leg_ends(setup, :home)),
+  }
 }
 
-fn next_buoy(buoys: [Buoy], index: Int) -> Buoy { buoys[(index + 1) % buoys.size] }
+fn sail_all(helm: Helm, legs: [Ends]) -> List<Passage?> {
+  legs.map(leg => sail(helm, leg.from.at, leg.to.at))
+}
 
-fn survey(index: Int, entries: [Entry], setup: Setup) -> Leg {
-  claim result.from == setup.buoys[index] and result.to == next_buoy(setup.buoys, index)
-  claim spans(result, index, entries) and flags_its_shallows(result, setup.bay)
-  claim spans_no_more(result, index, entries) and is_flagged_for_a_reason(result, setup.bay)
+fn survey_all(stage: Stage, entries: [Entry], setup: Setup) -> List<Leg> {
+  legs = leg_ends(setup, stage)
+  List.filled_by(legs.size, index => survey(legs[index], stage, index, entries, setup.bay))
+}
 
-  (from, to) = (setup.buoys[index], next_buoy(setup.buoys, index))
-  ends: List<Point> = [from.at, to.at]
-  area = Patch { corners: ends + entries.flat_map(entry => entry.corners(index)), reach: sea_room }
+fn survey(ends: Ends, stage: Stage, index: Int, entries: [Entry], bay: Bay) -> Leg {
+  claim result.from == ends.from and result.to == ends.to
+  claim spans(result, stage, index, entries) and flags_its_shallows(result, bay)
+  claim spans_no_more(result, stage, index, entries) and is_flagged_for_a_reason(result, bay)
+
+  marks: List<Point> = [ends.from.at, ends.to.at]
+  corners = marks + entries.flat_map(entry => entry.corners(stage, index))
+  area = Patch { corners, reach: sea_room }
   Leg {
-    from,
-    to,
+    from: ends.from,
+    to: ends.to,
     area,
-    shoals: setup.bay.shoals.filter(shoal => touches(area, shoal.patch())),
-    meets_shore: meets_shore(area, setup.bay.coastline()),
+    shoals: bay.shoals.filter(shoal => touches(area, shoal.patch())),
+    meets_shore: meets_shore(area, bay.coastline()),
   }
 }
 
@@ -192,8 +243,30 @@ pub fn meets_shore(area: Patch, coastline: [Point]) -> Bool {
 // The laps that times are given for. If no count fits, the page shows what one lap would take.
 pub fn Plan.laps_shown(self) -> Int { @laps else 1 }
 
-pub fn Entry.corners(self, leg_index: Int) -> List<Point> {
-  if @passages[leg_index] is some(passage) { passage.corners } else { [] }
+pub fn Plan.legs_of(self, stage: Stage) -> [Leg] {
+  match stage {
+    :out => @out
+    :lap => @legs
+    :home => @home
+  }
+}
+
+// In the order that they're sailed.
+pub fn Plan.all_legs(self) -> List<Leg> { @out + @legs + @home }
+
+pub fn Entry.passages_of(self, stage: Stage) -> [Passage?] {
+  match stage {
+    :out => @out
+    :lap => @passages
+    :home => @home
+  }
+}
+
+// These line up with a plan's `all_legs`.
+pub fn Entry.all_passages(self) -> List<Passage?> { @out + @passages + @home }
+
+pub fn Entry.corners(self, stage: Stage, leg_index: Int) -> List<Point> {
+  if @passages_of(stage)[leg_index] is some(passage) { passage.corners } else { [] }
 }
 
 // This is none if there's a leg that the boat can't sail.
@@ -213,7 +286,7 @@ pub fn Entry.pace(self) -> Pace {
   Pace { lap_seconds: @lap_seconds(), limit_minutes: @boat.limit_minutes }
 }
 
-pub fn Leg.name(self) -> Text { "{@from.letter()} → {@to.letter()}" }
+pub fn Leg.name(self) -> Text { "{@from.name} → {@to.name}" }
 pub fn Leg.bearing(self) -> Bearing { @from.at.bearing_to(@to.at) }
 pub fn Leg.meters(self) -> Int { @from.at.meters_to(@to.at) }
 pub fn Leg.leaves_chart(self) -> Bool { not @area.corners.all(is_on_chart) }

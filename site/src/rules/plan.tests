@@ -3,7 +3,10 @@ import ./laying
 import ./replay
 import ./safety
 import ./streams
-import ./samples { northerly, open_water, plain_boat, pointing_boat, there_and_back, with_rock }
+import ./samples {
+  northerly, open_water, plain_boat, pointing_boat, there_and_back, with_a_beat_home, with_rock,
+}
+import ./setup { Buoy }
 
 fn flags(setup: Setup) -> List<Bool> { plan(setup).legs.map(leg => leg.is_flagged()) }
 
@@ -93,5 +96,41 @@ test "any setup can be planned, and a replayed boat stays in a leg's area" (
     expect race.legs.any(leg => touches(leg.area, Patch { corners: [at], reach: 0 }))
     station = setup.safety_boat.station
     expect station.meters_to(at) <= (safety.farthest(entry, race, station)?.meters else 0) + 2
+  }
+}
+
+test "the trips go through the waypoints to whichever buoy is first, and home in reverse" {
+  waypoints: List<bay.Place> = [point(100, 550), point(200, 600), point(300, 550)]
+  made = plan(Setup { ..there_and_back, buoys: there_and_back.buoys.reversed(), waypoints })
+  expect made.all_legs().map(leg => leg.name())
+    == ["1 → 2", "2 → 3", "3 → B", "B → A", "A → B", "B → 3", "3 → 2", "2 → 1"]
+  expect plan(there_and_back).all_legs().map(leg => leg.name()) == ["A → B", "B → A"]
+}
+
+test "each trip has its own area, so the beat home can be flagged when the run out isn't" {
+  made = plan(with_rock(with_a_beat_home, point(275, 350)))
+  expect made.all_legs().map(leg => leg.is_flagged()) == [false, false, false, true]
+}
+
+test "a trip's leg is sailed and flagged just as a race leg between the same places is" (
+  weather: Weather,
+  boats: [Boat; 2],
+  places: [bay.Place; 3],
+  rock: bay.Place,
+) {
+  fleet = List.filled_by(2, id => Boat { ..boats[id], id, is_racing: true })
+  day = with_rock(Setup { ..there_and_back, weather, boats: fleet }, rock)
+  buoys = [Buoy { id: 0, at: places[2] }, Buoy { id: 1, at: point(0, 0) }]
+  outing = plan(Setup { ..day, buoys, waypoints: [places[0], places[1]] })
+
+  // This lap is the trip out and then the trip home.
+  order = [0, 1, 2, 1]
+  race = plan(Setup { ..day, buoys: List.filled_by(4, id => Buoy { id, at: places[order[id]] }) })
+  for index, entry in outing.entries {
+    expect entry.out + entry.home == race.entries[index].passages
+  }
+
+  for index, leg in outing.out + outing.home {
+    expect Leg { ..race.legs[index], from: leg.from, to: leg.to } == leg
   }
 }

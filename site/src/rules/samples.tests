@@ -47,6 +47,18 @@ pub const there_and_back = Setup {
   bay: open_water,
 }
 
+// `there_and_back` with a waypoint 400 m west of its first buoy, which is a beam reach of 205 s each
+// way for `pointing_boat`.
+pub const with_a_reach_out = Setup { ..there_and_back, waypoints: [point(100, 550)] }
+
+// A short course of two reaches, with a waypoint 400 m upwind of its first buoy. The way out is the
+// run of `there_and_back` and the way home is its beat, so they take 322 s and 417 s.
+pub const with_a_beat_home = Setup {
+  ..there_and_back,
+  buoys: [Buoy { id: 0, at: point(500, 550) }, Buoy { id: 1, at: point(700, 550) }],
+  waypoints: [point(500, 150)],
+}
+
 pub fn with_rock(setup: Setup, at: Place) -> Setup {
   rock = Shoal { id: 1, name: "The Rock", corners: [at], reach: 10 }
   Setup { ..setup, bay: Bay { ..setup.bay, shoals: [rock] } }

@@ -4,6 +4,7 @@ import ./geometry { Point, point }
 import ./patch
 import ./samples { northerly, there_and_back }
 import ./setup { Buoy, Setup }
+import ./stages { buoy_mark }
 import ./weather { Weather }
 
 fn course(places: [Point], wind_from: Bearing) -> Setup {
@@ -52,7 +53,13 @@ const mark = Buoy { id: 1, at: point(500, 300) }
 
 // A leg with nobody on it, so that its only track is its own line.
 fn bare_leg(from: Buoy, to: Buoy, corners: List<Point>, reach: patch.Reach) -> Leg {
-  Leg { from, to, area: Patch { corners, reach }, shoals: [], meets_shore: false }
+  Leg {
+    from: buoy_mark(from),
+    to: buoy_mark(to),
+    area: Patch { corners, reach },
+    shoals: [],
+    meets_shore: false,
+  }
 }
 
 // Whether a leg that starts at `from` and heads along `bearing` meets one that goes north to
