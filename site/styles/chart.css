@@ -56,6 +56,18 @@
   stroke-width: 2;
 }
 
+/* A trip is dotted where the race is solid or dashed, so they differ without color too. */
+.trip-areas .area { stroke-dasharray: 0 5; stroke-linecap: round; stroke-opacity: 1; stroke-width: 2 }
+.trip-areas .area:not(.flagged) { fill: var(--route); fill-opacity: 0.08; stroke: var(--route) }
+.trip-areas .area.flagged { stroke-dasharray: 0 6; stroke-width: 3.5 }
+.route line { stroke: var(--route); stroke-dasharray: 9 5; stroke-opacity: 1; stroke-width: 1.5 }
+.route .tow { stroke-dasharray: 2 3 }
+.route .leg path { fill: var(--route) }
+.route .tracks { stroke-dasharray: 4 3; stroke-width: 1.25 }
+
+/* The way home is the same line, and its dashes would fill the gaps. */
+.route .home line { display: none }
+
 .buoy .float {
   fill: var(--buoy);
   stroke: white;
@@ -145,6 +157,7 @@
 }
 
 .swatch.sailing { color: var(--sailing) }
+.swatch.trip { border: 2px dotted; color: var(--route) }
 
 .swatch.meeting {
   color: var(--meeting);

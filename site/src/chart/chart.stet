@@ -1,5 +1,5 @@
 // The chart, with its layers from the seabed up.
-import ../rules/bay { Shoal, chart_height, chart_width }
+import ../rules/bay { Bay, chart_height, chart_width }
 import ../rules/plan { Plan }
 import ../rules/setup { Setup }
 import ../state
@@ -9,7 +9,7 @@ import ./dragging { Handle }
 import ./frame { Frame }
 import ./playback { SailingBoats }
 import ./rose { Rose, WindStreaks }
-import ./route { WaypointMark }
+import ./route { RouteLines, TripAreas, WaypointMark }
 import ./safety_boat { Cover, SafetyBoatMark }
 import ./seabed { Jetty, ScaleBar, ShoalShape, Stipple, Water }
 
@@ -39,7 +39,7 @@ view Drawing(is_surveying: Bool) {
         <WindStreaks from={state.current.weather.wind_from}/>
       }
     </Water>
-    <Race race={state.race} shoals={state.current.bay.shoals}/>
+    <Race race={state.race} bay={state.current.bay}/>
     <Cover boat={state.current.safety_boat} farthest={state.most_remote?.1}/>
     <ScaleBar/>
     <Jetty at={state.current.bay.jetty}/>
@@ -50,15 +50,19 @@ view Drawing(is_surveying: Bool) {
 }
 
 // The shallows go over the shading, so that it can never hide them.
-view Race(race: Plan, shoals: [Shoal]) {
+view Race(race: Plan, bay: Bay) {
+  live all_legs = race.all_legs()
+
+  <TripAreas race={race}/>
   <g class="areas">
     for index, leg in race.legs key index { <SailingArea leg={leg}/> }
   </g>
   for index, meeting in state.meetings key index { <MeetingZone meeting={meeting}/> }
-  for shoal in shoals {
-    <ShoalShape shoal={shoal} is_flagged={race.legs.any(leg => leg.shoals.has(shoal))}/>
+  for shoal in bay.shoals {
+    <ShoalShape shoal={shoal} is_flagged={@all_legs.any(leg => leg.shoals.has(shoal))}/>
   }
-  for entry in race.entries key entry.boat.id { <Tracks entry={entry} legs={race.legs}/> }
+  <RouteLines race={race} jetty={bay.jetty}/>
+  for entry in race.entries key entry.boat.id { <Tracks entry={entry} stage={:lap} legs={race.legs}/> }
   <g class="legs">
     for index, leg in race.legs key index { <LegLine leg={leg}/> }
   </g>

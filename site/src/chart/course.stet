@@ -1,6 +1,7 @@
 // The race on the chart: each leg's sailing area, and each boat's track.
 import ../rules/plan { Entry, Leg }
 import ../rules/setup { Buoy }
+import ../rules/stages { Stage }
 import ../rules/streams { Meeting }
 import ./shapes { outline, polyline }
 
@@ -24,7 +25,7 @@ pub view Hatching() {
   </pattern>
 }
 
-// The straight line between two buoys, with an arrow for the way that it's sailed.
+// The straight line between two marks, with an arrow for the way that it's sailed.
 pub view LegLine(leg: Leg) {
   live (from, to) = (leg.from.at, leg.to.at)
   live arrow = @from.vector().toward(@to.vector(), 0.38)
@@ -38,10 +39,10 @@ pub view LegLine(leg: Leg) {
   </g>
 }
 
-pub view Tracks(entry: Entry, legs: [Leg]) {
+pub view Tracks(entry: Entry, stage: Stage, legs: [Leg]) {
   <g class="tracks boat-{entry.boat.color()}">
     for index, leg in legs key index {
-      if entry.passages.get(index) is some(some(passage)) and passage.style != :straight {
+      if entry.passages_of(stage).get(index) is some(some(passage)) and passage.style != :straight {
         <polyline points={polyline(passage.track(leg.from.at))}/>
       }
     }

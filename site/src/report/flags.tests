@@ -2,8 +2,8 @@
 import test_tabs { BrowserTab, css }
 import ../helpers { open_with }
 import ../rules/geometry { point }
-import ../rules/samples { beat_at, there_and_back, with_rock, with_west_coast }
-import ../rules/setup { Setup }
+import ../rules/samples { beat_at, there_and_back, with_a_beat_home, with_rock, with_west_coast }
+import ../rules/setup { Buoy, Setup }
 
 with test_tabs
 
@@ -12,17 +12,21 @@ data Marks { in_words: List<Text>, shaded: List<Text>, in_table: List<Text>, in_
 
 fn marks(tab: BrowserTab) -> Marks {
   tab.click("Course")
-  names = tab.texts(css(".buoy-row strong"))
-  shaded = List
-    .filled_by(names.size, index => index)
-    .filter(index => tab.count(css(".area.flagged:nth-child({index + 1})")) == 1)
-
   Marks {
     in_words: tab.texts(css(".check-shallows.tone-danger p")),
-    shaded: shaded.map(index => Text(names[index])),
+    shaded: shaded(tab, ".areas", ".buoy-row") + shaded(tab, ".trip-areas", ".trip-leg"),
     in_table: tab.texts(css(".sheet-legs td:has(.badge)")),
-    in_panel: tab.texts(css(".buoy-row:has(.badge) strong")),
+    in_panel: tab.texts(css(":is(.buoy-row, .trip-leg):has(.badge) strong")),
   }
+}
+
+// The panel's rows name the areas, which are drawn in the same order if there's just one waypoint.
+fn shaded(tab: BrowserTab, areas: Str, rows: Str) -> List<Text> {
+  names = tab.texts(css("{rows} strong"))
+  List
+    .filled_by(names.size, index => index)
+    .filter(index => tab.count(css("{areas} > .flagged:nth-child({index + 1})")) == 1)
+    .map(index => Text(names[index]))
 }
 
 fn only(leg: Str, hazard: Str) -> Marks {
@@ -57,6 +61,24 @@ test "the leg that closes the lap is marked too, with each of its hazards" {
   tab = open_with(Setup { ..hemmed_in, buoys: hemmed_in.buoys.reversed() })
   expect marks(tab) == only("A → B", "The Rock, the shore and water off the chart")
   expect tab.count(css(".area.flagged:last-child")) == 1
+}
+
+test "a trip's leg is marked everywhere for each kind of hazard, and a meter further off nowhere" {
+  (leg, start, waypoint) = each(("A → 1", 550, 150), ("1 → A", 150, 550))
+  beats = [500, 200, 199].map(x => Setup {
+    ..with_a_beat_home,
+    buoys: [Buoy { id: 0, at: point(x, start) }, Buoy { id: 1, at: point(700, start) }],
+    waypoints: [point(x, waypoint)],
+  })
+
+  for (hazard, touching, clear) in [
+    ("The Rock", with_rock(beats[0], point(275, 350)), with_rock(beats[0], point(274, 350))),
+    ("the shore", with_west_coast(beats[0], 265), with_west_coast(beats[0], 264)),
+    ("water off the chart", beats[2], beats[1]),
+  ] {
+    expect marks(open_with(touching)) == only(leg, hazard)
+    expect marks(open_with(clear)) == unmarked
+  }
 }
 
 test "the badge doesn't cover the name of its leg" {
