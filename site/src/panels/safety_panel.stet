@@ -45,7 +45,12 @@ pub view SafetyPanel() {
     </Field>
   </div>
   <p class="hint">
-    "Sailing out, waiting and sailing home count toward each limit, and so does the margin."
+    if state.current.has_route() {
+      "The minutes outside the race cover just the tow and the start, since the trips out and home "
+      "are worked out. They all count toward each limit, and so does the margin."
+    } else {
+      "Sailing out, waiting and sailing home count toward each limit, and so does the margin."
+    }
   </p>
   <div class="row">
     <button on.click={move_to_best_station()}>

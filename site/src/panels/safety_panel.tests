@@ -1,7 +1,7 @@
 import test_tabs { css }
 import ../helpers { drag, enter, open_with, place_of }
 import ../rules/geometry { point }
-import ../rules/samples { there_and_back, with_rock }
+import ../rules/samples { there_and_back, with_a_beat_home, with_rock }
 
 with test_tabs
 
@@ -22,6 +22,17 @@ test "the wait and the margin count toward the limit" {
   enter(tab, "Afloat outside the race minutes", "50")
   expect tab.texts(css(".verdict h2")) == ["No lap count fits"]
   expect tab.texts(css(".sheet-times .over")) == ["1:02:19"]
+}
+
+test "with a route, the hints say that the minutes outside the race are the tow and the start" {
+  (setup, has_route) = each((there_and_back, false), (with_a_beat_home, true))
+  tab = open_with(setup)
+  tab.click("Safety")
+  expect tab.has_text(css(".panel"), "cover just the tow and the start") == has_route
+  expect tab.has_text(css(".panel"), "Sailing out, waiting and sailing home") != has_route
+  expect tab.has_text(css(".sheet-times"), "20%, and 10 min for the tow and the start.")
+    == has_route
+  expect tab.has_text(css(".sheet-times"), "20% and 10 min outside the race.") != has_route
 }
 
 test "the page warns when a boat may be out of the safety boat's range" {

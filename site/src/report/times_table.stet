@@ -9,7 +9,8 @@ import ../state
 import ./sheet { Sheet }
 import ./wording { clock, meters }
 
-// Times are in seconds. The figures are none for a boat that can't get round.
+// Times are in seconds. The figures are none for a boat that can't get round, and `afloat` is
+// none too for one that can't sail a trip.
 data Times {
   id: Int,
   color: Int,
@@ -35,7 +36,7 @@ fn times(entry: Entry, race: Plan, setup: Setup) -> Times {
     model: entry.boat.model,
     lap,
     race: lap.map(seconds => seconds * race.laps_shown()),
-    afloat: lap.map(seconds => seconds_afloat(race.laps_shown(), seconds, setup.allowance)),
+    afloat: seconds_afloat(race.laps_shown(), race.pace(entry), setup.allowance),
     limit: entry.boat.limit_minutes * 60,
     farthest: distance,
     rescue: distance.map(far => seconds_to_cover(far, setup.safety_boat)),
@@ -61,8 +62,14 @@ pub view TimesTable() {
 
   <Sheet name="times" title="Estimated times" table={@table}>
     <p class="hint">
-      "Time afloat adds a margin of {@allowance.margin_percent}% and {@allowance.waiting_minutes} min "
-      "outside the race. The distance is the farthest that a boat's zigzags could take it. "
+      if state.current.has_route() {
+        "Time afloat is the longest trip out, the race and the sailor's own trip home, with a margin "
+        "of {@allowance.margin_percent}%, and {@allowance.waiting_minutes} min for the tow and the start. "
+      } else {
+        "Time afloat adds a margin of {@allowance.margin_percent}% and {@allowance.waiting_minutes} min "
+        "outside the race. "
+      }
+      "The distance is the farthest that a boat's zigzags could take it. "
       "“Reached in” is a straight line at the safety boat's full speed, with nothing allowed for "
       "land, shallows, current or getting going."
     </p>

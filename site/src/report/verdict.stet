@@ -23,22 +23,24 @@ pub view Verdict() {
     </div>
     <ul class="limits" aria-label="Time afloat">
       for entry in state.race.entries key entry.boat.id {
-        <LimitBar entry={entry} laps={state.race.laps_shown()} allowance={state.current.allowance}/>
+        seconds =
+          seconds_afloat(state.race.laps_shown(), state.race.pace(entry), state.current.allowance)
+        <LimitBar entry={entry} afloat={seconds.map(whole_minutes)}/>
       }
     </ul>
   </section>
 }
 
-view LimitBar(entry: Entry, laps: Int, allowance: Allowance) {
+// `afloat` is in minutes, and is none for a boat that can't finish.
+view LimitBar(entry: Entry, afloat: Int?) {
   live limit = entry.boat.limit_minutes
-  live afloat = entry.lap_seconds().map(lap => whole_minutes(seconds_afloat(laps, lap, allowance)))
-  live percent = min(100 * (@afloat else @limit) / @limit, 100)
+  live percent = min(100 * (afloat else @limit) / @limit, 100)
 
-  <li class="boat-{entry.boat.color()}" class.over={(@afloat else @limit + 1) > @limit}>
+  <li class="boat-{entry.boat.color()}" class.over={(afloat else @limit + 1) > @limit}>
     <span class="who">{entry.boat.sailor}</span>
     <span class="bar"><span style.width="{@percent}%"></span></span>
     <span class="figure">
-      if @afloat is some(minutes) { "{minutes} of {@limit} min" } else { "can't finish" }
+      if afloat is some(minutes) { "{minutes} of {@limit} min" } else { "can't finish" }
     </span>
   </li>
 }
@@ -57,15 +59,15 @@ fn reason(race: Plan, allowance: Allowance) -> Text {
     return "Add a boat under Fleet, or tick one that's sitting out."
   }
 
-  for index, leg in race.legs {
-    stuck = race.entries.filter(entry => entry.passages[index] is none)
+  for index, leg in race.all_legs() {
+    stuck = race.entries.filter(entry => entry.all_passages()[index] is none)
     if not stuck.is_empty() {
       return "{sailors(stuck)} can't sail {leg.name()} in this wind and current."
     }
   }
 
   count = race.laps else 0
-  at_limit = race.entries.filter(entry => most_laps(entry.pace(), allowance) == count)
+  at_limit = race.entries.filter(entry => most_laps(race.pace(entry), allowance) == count)
   lap = if count == 0 { "Even one lap" } else { "One more" }
   "{lap} would keep {sailors(at_limit)} out too long."
 }

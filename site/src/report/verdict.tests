@@ -1,7 +1,10 @@
 import test_tabs { css }
 import ../helpers { open_with }
 import ../rules/boat { Boat }
-import ../rules/samples { northerly, pointing_boat, there_and_back }
+import ../rules/geometry { point }
+import ../rules/samples {
+  northerly, pointing_boat, creeping_boat, there_and_back, with_a_beat_home,
+}
 import ../rules/setup { Setup }
 import ../rules/weather { Weather }
 
@@ -50,4 +53,47 @@ test "the page names a leg that can't be sailed" {
 test "an empty fleet gets no lap count" {
   tab = open_with(Setup { ..there_and_back, boats: [] })
   expect tab.texts(css(".verdict h2")) == ["Nobody is racing"]
+}
+
+// He takes 100 s more than Ann to round a buoy, so his trip out is 422 s and his lap 416 s. His
+// beat home has five turns, and takes 917 s.
+const slow_to_turn = Boat { ..pointing_boat, id: 2, sailor: "Ben", turn_seconds: 110 }
+
+test "everyone is charged the longest trip out, and their own trip home" {
+  tab = open_with(Setup { ..with_a_beat_home, boats: [pointing_boat, slow_to_turn] })
+  expect tab.texts(css(".verdict [role=status]"))
+    == ["Sail 2 laps One more would keep Ben out too long."]
+
+  // Ann sails for 422 + 432 + 417 s, and Ben for 422 + 832 + 917 s.
+  expect tab.texts(css(".sheet-times tbody td:nth-child(4)")) == ["35:26", "53:26"]
+  expect tab.texts(css(".limits li")) == ["Ann 36 of 60 min", "Ben 54 of 60 min"]
+}
+
+test "nobody waits for a boat that's sitting out" {
+  boats = [pointing_boat, Boat { ..slow_to_turn, is_racing: false }]
+  tab = open_with(Setup { ..with_a_beat_home, boats })
+
+  // Ann sails for 322 + 8 * 216 + 417 s.
+  expect tab.texts(css(".verdict h2")) == ["Sail 8 laps"]
+  expect tab.texts(css(".sheet-times tbody td:nth-child(4)")) == ["59:21"]
+}
+
+test "a boat that can get round but not out, or not home, can't finish" {
+  (wind_from, leg) = each((0, "A → 1"), (180, "1 → A"))
+  ben = Boat { ..creeping_boat, id: 2, sailor: "Ben" }
+  weather = Weather { ..northerly, wind_from }
+  tab = open_with(Setup { ..with_a_beat_home, weather, boats: [pointing_boat, ben] })
+  expect tab.texts(css(".verdict [role=status]"))
+    == ["No lap count fits Ben can't sail {leg} in this wind and current."]
+  expect tab.texts(css(".limits .over")) == ["Ben can't finish"]
+  expect tab.texts(css(".sheet-times tbody tr:last-child td"))[1..4].map(it => it == "–")
+    == [false, false, true]
+}
+
+test "the reason names the first leg that can't be sailed, in the order that they're sailed" {
+  // Nothing that leads south can be sailed.
+  flood = Weather { ..northerly, current_toward: 0, current_knots: 4.0 }
+  (waypoint, leg) = each((point(500, 400), "1 → A"), (point(500, 650), "B → A"))
+  tab = open_with(Setup { ..there_and_back, weather: flood, waypoints: [waypoint] })
+  expect tab.texts(css(".verdict p")) == ["Ann can't sail {leg} in this wind and current."]
 }

@@ -7,7 +7,8 @@ pub type MarginPercent = Int where 0 <= it <= 100
 
 // What's added to the bare estimates before they're held against a sailor's limit.
 pub data Allowance {
-  // The time afloat outside the race: sailing out, waiting for the start and sailing home.
+  // The time afloat outside the race. With a route that's the tow and the start, and without one
+  // it's sailing out and home as well.
   waiting_minutes: WaitingMinutes,
   // For lulls, mistakes and tiring.
   margin_percent: MarginPercent,
@@ -15,13 +16,17 @@ pub data Allowance {
 
 pub Allowance is Json
 
-// `lap_seconds` is none for a boat that can't get round the course.
-pub data Pace { lap_seconds: Int?, limit_minutes: TimeLimit } where (lap_seconds else 1) >= 1
+// `trip_seconds` is the fleet's longest trip out and this boat's own trip home. It's none for a
+// boat that can't sail both trips, as `lap_seconds` is for one that can't get round the course.
+pub data Pace { lap_seconds: Int?, trip_seconds: Int?, limit_minutes: TimeLimit }
+  where (lap_seconds else 1) >= 1 and (trip_seconds else 0) >= 0
 
-// The rule for a lap count: the wait and the laps, with their margin, are within the limit.
+// The rule for a lap count: the wait, and the trips and laps with their margin, are within the
+// limit.
 pub spec fn fits(laps: Int, pace: Pace, allowance: Allowance) -> Bool {
-  lap_seconds = pace.lap_seconds else return false
-  allowance.waiting_minutes * 60 * 100 + laps * lap_seconds * (100 + allowance.margin_percent)
+  (some(lap_seconds), some(trip_seconds)) = (pace.lap_seconds, pace.trip_seconds) else return false
+  sailing = trip_seconds + laps * lap_seconds
+  allowance.waiting_minutes * 60 * 100 + sailing * (100 + allowance.margin_percent)
     <= pace.limit_minutes * 60 * 100
 }
 
@@ -33,8 +38,16 @@ pub fn most_laps(pace: Pace, allowance: Allowance) -> Int {
   }
 
   lap_seconds = pace.lap_seconds else return 0
-  racing_minutes = max(pace.limit_minutes - allowance.waiting_minutes, 0)
-  racing_minutes * 60 * 100 / (lap_seconds * (100 + allowance.margin_percent))
+  spare = hundredths_to_race(pace, allowance) else return 0
+  spare / (lap_seconds * (100 + allowance.margin_percent))
+}
+
+// What the wait and the trips leave of a sailor's limit, in hundredths of a second. It's none if
+// they're over it already.
+fn hundredths_to_race(pace: Pace, allowance: Allowance) -> Int? {
+  trips = (try pace.trip_seconds) * (100 + allowance.margin_percent)
+  spare = (pace.limit_minutes - allowance.waiting_minutes) * 60 * 100 - trips
+  if spare >= 0 { spare } else { none }
 }
 
 // The most whole laps that everyone has time for. It's none if no number fits, or nobody is racing.
@@ -51,10 +64,10 @@ pub fn suggest(paces: [Pace], allowance: Allowance) -> Int? {
   if laps >= 1 { laps } else { none }
 }
 
-// The time that's held against a sailor's limit, rounded up.
-pub fn seconds_afloat(laps: Int, lap_seconds: Int, allowance: Allowance) -> Int {
-  allowance.waiting_minutes * 60
-    + (laps * lap_seconds * (100 + allowance.margin_percent)).ceil_div(100)
+// The time that's held against a sailor's limit, rounded up. It's none if they can't finish.
+pub fn seconds_afloat(laps: Int, pace: Pace, allowance: Allowance) -> Int? {
+  sailing = (try pace.trip_seconds) + laps * (try pace.lap_seconds)
+  allowance.waiting_minutes * 60 + (sailing * (100 + allowance.margin_percent)).ceil_div(100)
 }
 
 // The harm that the rule is there to prevent: someone is still on the water when their time is up,
@@ -62,6 +75,7 @@ pub fn seconds_afloat(laps: Int, lap_seconds: Int, allowance: Allowance) -> Int 
 pub proof fn nobody_stays_out_too_long(laps: Int, pace: Pace, allowance: Allowance) {
   require 1 <= laps <= 1_000_000, fits(laps, pace, allowance)
   claim pace.lap_seconds is some(lap_seconds)
-    and laps * lap_seconds <= seconds_afloat(laps, lap_seconds, allowance)
-    and seconds_afloat(laps, lap_seconds, allowance) <= pace.limit_minutes * 60
+    and pace.trip_seconds is some(trip_seconds)
+    and seconds_afloat(laps, pace, allowance) is some(afloat)
+    and trip_seconds + laps * lap_seconds <= afloat <= pace.limit_minutes * 60
 }

@@ -1,6 +1,8 @@
 const usual = Allowance { waiting_minutes: 10, margin_percent: 25 }
 
-fn pace(lap_seconds: Int?, limit_minutes: TimeLimit) -> Pace { Pace { lap_seconds, limit_minutes } }
+fn pace(lap_seconds: Int?, limit_minutes: TimeLimit, trips: Int? = 0) -> Pace {
+  Pace { lap_seconds, trip_seconds: trips, limit_minutes }
+}
 
 test "the sailor with the least room sets the count, even if they aren't the slowest" {
   // With the margin, these laps take 10 and 5 minutes.
@@ -8,7 +10,7 @@ test "the sailor with the least room sets the count, even if they aren't the slo
 }
 
 test "a race may end just on the limit, but not a second after it" {
-  expect seconds_afloat(3, 480, usual) == 40 * 60
+  expect seconds_afloat(3, pace(480, 40), usual) == 40 * 60
   expect suggest([pace(480, 40)], usual) == 3
   expect suggest([pace(481, 40)], usual) == 2
 }
@@ -18,4 +20,20 @@ test "no count fits if one sailor can't manage a lap" {
   expect suggest([pace(100, 60), pace(none, 480)], usual) is none
   expect suggest([pace(1, 5)], usual) is none
   expect suggest([], usual) is none
+}
+
+test "the trips get the margin too, and may end just on the limit" {
+  expect seconds_afloat(2, pace(480, 40, trips: 480), usual) == 40 * 60
+  expect suggest([pace(480, 40, trips: 480)], usual) == 2
+  expect suggest([pace(480, 40, trips: 481)], usual) == 1
+  expect suggest([pace(1, 40, trips: 1441)], usual) is none
+}
+
+test "the margin is rounded up once, on the trips and the laps together" {
+  expect seconds_afloat(1, pace(1, 40, trips: 3), usual) == 10 * 60 + 5
+}
+
+test "a boat that can't sail a trip can't finish" {
+  expect suggest([pace(100, 60), pace(100, 480, trips: none)], usual) is none
+  expect seconds_afloat(1, pace(100, 480, trips: none), usual) is none
 }

@@ -31,6 +31,8 @@ pub data Plan {
   out: List<Leg> = [],
   legs: List<Leg>,
   home: List<Leg> = [],
+  // In seconds. Everyone is charged this, since the fleet waits for its slowest boat.
+  longest_trip_out: Int = 0,
   laps: Int?,
 }
 
@@ -80,18 +82,26 @@ pub fn plan(setup: Setup) -> Plan {
     }
   }
 
+  // The longest trip out is that of a racing boat that can sail it, if any can.
+  claim every entry in result.entries { (entry.seconds(:out) else 0) <= result.longest_trip_out }
+  claim result.longest_trip_out == 0
+    or any entry in result.entries { entry.seconds(:out) == result.longest_trip_out }
+
   // The suggested laps fit every sailor's limit, and there's no suggestion only if none would.
   claim if result.laps is some(count) {
-    count >= 1 and every entry in result.entries { fits(count, entry.pace(), setup.allowance) }
+    count >= 1
+      and every entry in result.entries { fits(count, result.pace(entry), setup.allowance) }
   }
 
   claim if result.laps is some(count) {
-    any entry in result.entries { not fits(count + 1, entry.pace(), setup.allowance) }
+    any entry in result.entries { not fits(count + 1, result.pace(entry), setup.allowance) }
   }
 
   claim if result.laps is none and not result.entries.is_empty() {
     any entry in result.entries {
-      every count: Int { count < 1 or not fits(count, entry.pace(), setup.allowance) }
+      every count: Int {
+        count < 1 or not fits(count, result.pace(entry), setup.allowance)
+      }
     }
   }
 
@@ -110,12 +120,14 @@ pub fn plan(setup: Setup) -> Plan {
   }
 
   entries = setup.boats.filter(boat => boat.is_racing).map(boat => enter(boat, setup))
+  longest_trip_out = entries.filter_map(entry => entry.seconds(:out)).max() else 0
   Plan {
     entries,
     out: survey_all(:out, entries, setup),
     legs: survey_all(:lap, entries, setup),
     home: survey_all(:home, entries, setup),
-    laps: suggest(entries.map(entry => entry.pace()), setup.allowance),
+    longest_trip_out,
+    laps: suggest(entries.map(entry => entry.pace(longest_trip_out)), setup.allowance),
   }
 }
 
@@ -269,21 +281,37 @@ pub fn Entry.corners(self, stage: Stage, leg_index: Int) -> List<Point> {
   if @passages_of(stage)[leg_index] is some(passage) { passage.corners } else { [] }
 }
 
-// This is none if there's a leg that the boat can't sail.
-pub fn Entry.lap_seconds(self) -> Int? {
-  claim (result is none) == (any passage in @passages { passage is none })
+// This is none if the stage has a leg that the boat can't sail. A trip with no legs takes no time.
+pub fn Entry.seconds(self, stage: Stage) -> Int? {
+  spec sailed = @passages_of(stage)
+  claim (result is none) == (any passage in sailed { passage is none })
   claim if result is some(total) {
-    total == @passages.filter_map(passage => passage?.seconds).sum(seconds => Int(seconds))
+    total == sailed.filter_map(passage => passage?.seconds).sum(seconds => Int(seconds))
   }
 
-  if @passages.any(passage => passage is none) { return none }
-  @passages.sum(passage => Int(passage?.seconds else 0))
+  passages = @passages_of(stage)
+  if passages.any(passage => passage is none) { return none }
+  passages.sum(passage => Int(passage?.seconds else 0))
 }
 
-pub fn Entry.pace(self) -> Pace {
-  claim result.lap_seconds == @lap_seconds() and result.limit_minutes == @boat.limit_minutes
+pub fn Entry.lap_seconds(self) -> Int? { @seconds(:lap) }
 
-  Pace { lap_seconds: @lap_seconds(), limit_minutes: @boat.limit_minutes }
+pub fn Plan.pace(self, entry: Entry) -> Pace { entry.pace(@longest_trip_out) }
+
+fn Entry.pace(self, longest_trip_out: Int) -> Pace {
+  claim result.lap_seconds == @seconds(:lap) and result.limit_minutes == @boat.limit_minutes
+  claim if @seconds(:out) is not none and @seconds(:home) is some(home) {
+    result.trip_seconds is some(trips) and trips == longest_trip_out + home
+  } else {
+    result.trip_seconds is none
+  }
+
+  way_home = if @seconds(:out) is none { none } else { @seconds(:home) }
+  Pace {
+    lap_seconds: @lap_seconds(),
+    trip_seconds: way_home.map(home => longest_trip_out + home),
+    limit_minutes: @boat.limit_minutes,
+  }
 }
 
 pub fn Leg.name(self) -> Text { "{@from.name} → {@to.name}" }

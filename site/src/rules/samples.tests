@@ -31,6 +31,12 @@ pub const pointing_boat = Boat {
   polar: Polar { ..plain_boat.polar, closest_angle: 45, close_hauled: 3.0 },
 }
 
+// This one runs as the others do, but only creeps along a reach, and can't beat 400 m in a day.
+pub const creeping_boat = Boat {
+  ..plain_boat,
+  polar: Polar { ..plain_boat.polar, closest_angle: 85, close_hauled: 0.1, beam_reach: 0.1 },
+}
+
 pub const open_water = Bay {
   shore: [point(0, 0), point(1000, 0), point(1000, 700), point(0, 700)],
   shoals: [],
@@ -47,12 +53,8 @@ pub const there_and_back = Setup {
   bay: open_water,
 }
 
-// `there_and_back` with a waypoint 400 m west of its first buoy, which is a beam reach of 205 s each
-// way for `pointing_boat`.
-pub const with_a_reach_out = Setup { ..there_and_back, waypoints: [point(100, 550)] }
-
-// A short course of two reaches, with a waypoint 400 m upwind of its first buoy. The way out is the
-// run of `there_and_back` and the way home is its beat, so they take 322 s and 417 s.
+// A lap of two reaches, which takes 216 s, and a waypoint 400 m upwind of its first buoy. The way out
+// is the run of `there_and_back` and the way home is its beat, so they take 322 s and 417 s.
 pub const with_a_beat_home = Setup {
   ..there_and_back,
   buoys: [Buoy { id: 0, at: point(500, 550) }, Buoy { id: 1, at: point(700, 550) }],

@@ -1,0 +1,27 @@
+// The harm that a plan is there to prevent: a sailor is still out when their time is up. It's told
+// from each boat's own times, and owes nothing to the rule for a lap count. Nothing here runs.
+import ./laps { Allowance }
+import ./plan { Entry, plan }
+import ./setup { Setup }
+
+// Whoever in the fleet a sailor has to wait for, the suggested laps get them out, round and home.
+pub proof fn the_laps_get_everyone_home(setup: Setup) {
+  spec race = plan(setup)
+  claim if race.laps is some(count) {
+    every entry in race.entries {
+      every other in race.entries {
+        other.seconds(:out) is some(out)
+          and entry.seconds(:lap) is some(lap)
+          and entry.seconds(:home) is some(home)
+          and with_allowance(out + count * lap + home, setup.allowance) <= limit(entry)
+      }
+    }
+  }
+}
+
+// These two are in hundredths of a second.
+spec fn with_allowance(sailing_seconds: Int, allowance: Allowance) -> Int {
+  allowance.waiting_minutes * 6000 + sailing_seconds * (100 + allowance.margin_percent)
+}
+
+spec fn limit(entry: Entry) -> Int { entry.boat.limit_minutes * 6000 }
