@@ -13,6 +13,7 @@ import ./report/checks { Checks }
 import ./report/laying_table { LayingTable }
 import ./report/legs_table { LegsTable }
 import ./report/times_table { TimesTable }
+import ./report/trips_table { TripsTable }
 import ./report/verdict { Verdict }
 import ./state
 
@@ -50,7 +51,12 @@ view Page() {
         <div class="summary"><Verdict/><Checks/></div>
         <Panels/>
       </div>
-      <div class="sheets"><TimesTable/><LayingTable/><LegsTable/></div>
+      <div class="sheets">
+        <TimesTable/>
+        if state.current.has_route() { <TripsTable/> }
+        <LayingTable/>
+        <LegsTable/>
+      </div>
     </main>
     <footer class="hint">
       "These are estimates for a steady wind and an even current. They don't replace a real chart, or "

@@ -1,6 +1,6 @@
 // The harm that a plan is there to prevent: a sailor is still out when their time is up. It's told
 // from each boat's own times, and owes nothing to the rule for a lap count. Nothing here runs.
-import ./laps { Allowance }
+import ./laps { Allowance, head_home_by }
 import ./plan { Entry, plan }
 import ./setup { Setup }
 
@@ -15,6 +15,22 @@ pub proof fn the_laps_get_everyone_home(setup: Setup) {
           and entry.seconds(:home) is some(home)
           and with_allowance(out + count * lap + home, setup.allowance) <= limit(entry)
       }
+    }
+  }
+}
+
+// A sailor who leaves at their time is back within their limit, whoever they had to wait for.
+pub proof fn heading_home_on_time_is_soon_enough(setup: Setup) {
+  spec race = plan(setup)
+  claim every entry in race.entries {
+    if head_home_by(race.pace(entry), setup.allowance) is some(leaving) {
+      entry.seconds(:out) is some(_)
+        and entry.seconds(:home) is some(home)
+        and every other in race.entries {
+          if other.seconds(:out) is some(out) {
+            with_allowance(out + home, setup.allowance) + leaving * 100 <= limit(entry)
+          }
+        }
     }
   }
 }

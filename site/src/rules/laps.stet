@@ -42,6 +42,28 @@ pub fn most_laps(pace: Pace, allowance: Allowance) -> Int {
   spare / (lap_seconds * (100 + allowance.margin_percent))
 }
 
+// The latest that a sailor can leave the first buoy, in seconds after the start. It's none if they
+// can't finish, or if even leaving at the start would be too late.
+pub fn head_home_by(pace: Pace, allowance: Allowance) -> Int? {
+  claim every seconds: Int {
+    if seconds >= 0 {
+      is_back_in_time(seconds, pace, allowance) == (result is some(latest) and seconds <= latest)
+    }
+  }
+
+  claim (result else 0) >= 0
+
+  if pace.lap_seconds is none { return none }
+  (try hundredths_to_race(pace, allowance)) / 100
+}
+
+// The time since the start is by the clock, so it needs no margin.
+spec fn is_back_in_time(leaving: Int, pace: Pace, allowance: Allowance) -> Bool {
+  (some(_), some(trip_seconds)) = (pace.lap_seconds, pace.trip_seconds) else return false
+  (allowance.waiting_minutes * 60 + leaving) * 100 + trip_seconds * (100 + allowance.margin_percent)
+    <= pace.limit_minutes * 60 * 100
+}
+
 // What the wait and the trips leave of a sailor's limit, in hundredths of a second. It's none if
 // they're over it already.
 fn hundredths_to_race(pace: Pace, allowance: Allowance) -> Int? {

@@ -37,3 +37,19 @@ test "a boat that can't sail a trip can't finish" {
   expect suggest([pace(100, 60), pace(100, 480, trips: none)], usual) is none
   expect seconds_afloat(1, pace(100, 480, trips: none), usual) is none
 }
+
+test "the time to head home is rounded down, and may be the start itself but no earlier" {
+  // The wait leaves 1,800 s, and each second of the trips takes 1.25 of them.
+  trips: List<Int> = [0, 1, 4, 1439, 1440, 1441]
+  expect trips.map(seconds => head_home_by(pace(480, 40, trips: seconds), usual) else -1)
+    == [1800, 1798, 1795, 1, 0, -1]
+
+  // These trips take 60.18 s of a minute.
+  slight = Allowance { waiting_minutes: 0, margin_percent: 2 }
+  expect head_home_by(pace(480, 1, trips: 59), slight) is none
+}
+
+test "a boat that can't finish has no time to head home" {
+  expect head_home_by(pace(none, 40), usual) is none
+  expect head_home_by(pace(480, 40, trips: none), usual) is none
+}
