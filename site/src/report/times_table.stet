@@ -65,11 +65,11 @@ pub view TimesTable() {
       if state.current.has_route() {
         "Time afloat is the longest trip out, the race and the sailor's own trip home, with a margin "
         "of {@allowance.margin_percent}%, and {@allowance.waiting_minutes} min for the tow and the start. "
+        "The distance is the farthest that a boat's zigzags could take it, racing or sailing home. "
       } else {
         "Time afloat adds a margin of {@allowance.margin_percent}% and {@allowance.waiting_minutes} min "
-        "outside the race. "
+        "outside the race. The distance is the farthest that a boat's zigzags could take it. "
       }
-      "The distance is the farthest that a boat's zigzags could take it. "
       "“Reached in” is a straight line at the safety boat's full speed, with nothing allowed for "
       "land, shallows, current or getting going."
     </p>

@@ -1,4 +1,5 @@
-// How far the boats get from the safety boat, which waits at one station.
+// How far the boats get from the safety boat, which waits at one station. It escorts the fleet out,
+// so only the race and the trip home count.
 import ./bay { Bay, Place, chart_height, chart_width }
 import ./geometry { Point, point }
 import ./hull { hull }
@@ -7,16 +8,17 @@ import ./patch { Patch, touches }
 import ./plan { Entry, Plan, meets_shore }
 import ./setup { SafetyBoat }
 
-// The place on a boat's way round that's farthest from the station, and how far that is.
+// The place on a boat's way round and home that's farthest from the station, and how far that is.
 pub data Farthest { at: Point, meters: Int }
 
 // A boat may tack anywhere between its corners, so this is the worst case. It's none if the boat
 // can't get round.
 pub fn farthest(entry: Entry, race: Plan, station: Point) -> Farthest? {
   if entry.lap_seconds() is none { return none }
-  buoys = race.legs.map(leg => Point { ..leg.from.at })
-  corners = entry.passages.flat_map(passage => passage?.corners else [])
-  farthest_of(buoys + corners, station)
+  marks =
+    race.legs.map(leg => Point { ..leg.from.at }) + race.home.map(leg => Point { ..leg.to.at })
+  corners = (entry.passages + entry.home).flat_map(passage => passage?.corners else [])
+  farthest_of(marks + corners, station)
 }
 
 // The sailor who may get the farthest away, if anyone can get round.
@@ -44,7 +46,7 @@ pub fn is_deep(place: Point, bay: Bay, coastline: [Point]) -> Bool {
 // The place in deep water, to the nearest 10 m, from which the farthest boat is nearest. It keeps
 // away from the buoys, where it would be in the way.
 pub fn best_station(race: Plan, bay: Bay) -> Place? {
-  outline = hull(race.legs.flat_map(leg => leg.area.corners))
+  outline = hull((race.legs + race.home).flat_map(leg => leg.area.corners))
   var places = List<Place>()
   for x in 10..chart_width by 10 {
     for y in 10..chart_height by 10 {
