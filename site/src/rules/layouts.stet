@@ -4,7 +4,7 @@ import ./compass { turned }
 import ./geometry { Point, Vector, along, point }
 import ./hull { hull }
 import ./patch { Patch, touches }
-import ./plan { meets_shore, plan }
+import ./plan { Plan, meets_shore, plan }
 import ./safety { best_station }
 import ./setup { Buoy, SafetyBoat, Setup }
 
@@ -19,7 +19,8 @@ pub table Layout | title: Str    | marks: List<(F64, F64)> {
 const chart_center = point(chart_width / 2, chart_height / 2)
 
 // The largest course of this layout that's square to the wind, clear of the shallows and short
-// enough for two laps, or else for one. The safety boat is moved to suit it.
+// enough for two laps, or else for one. The trips count toward the time, but their flags don't stop
+// it. The safety boat is moved to suit it.
 pub fn lay_out(setup: Setup, layout: Layout) -> Setup? {
   claim if result is some(laid) {
     race = plan(laid)
@@ -50,24 +51,42 @@ spec fn moves_only_the_course(laid: Setup, setup: Setup) -> Bool {
 }
 
 // With nobody racing, there's no limit to fit.
+fn has_time_for(race: Plan, laps: Int) -> Bool {
+  race.entries.is_empty() or (race.laps else 0) >= laps
+}
+
 fn is_sound(setup: Setup, laps: Int) -> Bool {
   race = plan(setup)
-  not race.legs.any(leg => leg.is_flagged())
-    and (race.entries.is_empty() or (race.laps else 0) >= laps)
+  not race.legs.any(leg => leg.is_flagged()) and has_time_for(race, laps)
 }
 
 fn try_size(setup: Setup, layout: Layout, first_leg: F64, laps: Int) -> Setup? {
   claim if result is some(laid) { is_sound(laid, laps) and moves_only_the_course(laid, setup) }
 
-  // Times and areas are the same anywhere in the bay, so one plan serves for every place.
+  // A lap's times and areas are the same anywhere in the bay, so one plan serves for every place.
+  // The trips' aren't, so they're left out until there's a place to try.
   centered = try placed(setup, layout, first_leg, chart_center)
-  race = plan(centered)
-  if not race.entries.is_empty() and (race.laps else 0) < laps { return none }
-  center = try clear_center(race.legs.map(leg => leg.area), setup)
+  race = plan(Setup { ..centered, waypoints: [] })
+  if not has_time_for(race, laps) { return none }
 
-  var laid = try placed(setup, layout, first_leg, center)
-  if best_station(plan(laid), laid.bay) is some(station) { laid.safety_boat.station = station }
-  if is_sound(laid, laps) { laid } else { none }
+  for aim in aims(centered) {
+    center = try clear_center(race.legs.map(leg => leg.area), aim, setup)
+    var laid = placed(setup, layout, first_leg, center) else continue
+    outing = plan(laid)
+    if not has_time_for(outing, laps) { continue }
+    if best_station(outing, laid.bay) is some(station) { laid.safety_boat.station = station }
+    if is_sound(laid, laps) { return laid }
+  }
+
+  none
+}
+
+// Where to try the middle of a course that's now in the middle of the chart. If the trips there are
+// too long, they're shortest with the first buoy on the last waypoint.
+fn aims(centered: Setup) -> List<Point> {
+  last = centered.waypoints.last() else return [chart_center]
+  start = centered.buoys[0].at
+  [chart_center, point(chart_center.x + last.x - start.x, chart_center.y + last.y - start.y)]
 }
 
 fn placed(setup: Setup, layout: Layout, first_leg: F64, center: Point) -> Setup? {
@@ -84,9 +103,9 @@ fn placed(setup: Setup, layout: Layout, first_leg: F64, center: Point) -> Setup?
   Setup { ..setup, buoys }
 }
 
-// The nearest place that the middle of the chart could move to, with these areas, for them to be
-// in deep water.
-fn clear_center(areas: [Patch], setup: Setup) -> Point? {
+// The nearest place to `aim` that the middle of the chart could move to, with these areas, for them
+// to be in deep water.
+fn clear_center(areas: [Patch], aim: Point, setup: Setup) -> Point? {
   var centers = List<Point>()
   for x in 20..chart_width by 40 {
     for y in 30..chart_height by 40 { centers.push(point(x, y)) }
@@ -94,7 +113,7 @@ fn clear_center(areas: [Patch], setup: Setup) -> Point? {
 
   outlines = areas.map(area => Patch { corners: hull(area.corners), reach: area.reach })
   coastline = setup.bay.coastline()
-  centers.sorted_by(center => chart_center.meters_to(center)).first_where(center => {
+  centers.sorted_by(center => aim.meters_to(center)).first_where(center => {
     outlines.all(area => is_clear(area, chart_center.to(center), setup, coastline))
   })
 }
