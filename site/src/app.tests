@@ -7,7 +7,8 @@ test "a first visit shows an example course that's clear of the shallows" {
   tab = open_tab("/")
   expect tab.texts(css(".buoy .letter")) == ["A", "B", "C"]
   expect tab.texts(css(".shoal text")) == ["Heron Bank", "The Knuckle", "Mussel Bar"]
-  expect tab.count(css(".area")) == 3 and tab.count(css(".flagged")) == 0
+  expect tab.count(css(".areas .area")) == 3 and tab.count(css(".trip-areas .area")) == 2
+  expect tab.count(css(".flagged")) == 0
 }
 
 test "the page says so when what was saved can't be read" {

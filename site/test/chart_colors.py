@@ -19,6 +19,7 @@ def lay_a_beat_past_the_knuckle(page):
     setup = json.loads(page.run("localStorage['dinghy-course']"))
     setup["weather"] = {"wind_from": 0, "wind_knots": 9, "current_toward": 180, "current_knots": 1.0}
     setup["buoys"] = [{"id": 0, "at": {"x": 500, "y": 500}}, {"id": 1, "at": {"x": 500, "y": 200}}]
+    setup["waypoints"] = []
     setup["boats"] = [{**setup["boats"][0], "limit_minutes": 55}]
     page.run(f"localStorage['dinghy-course'] = {json.dumps(json.dumps(setup))}")
     page.open()

@@ -62,7 +62,9 @@ view Race(race: Plan, bay: Bay) {
     <ShoalShape shoal={shoal} is_flagged={@all_legs.any(leg => leg.shoals.has(shoal))}/>
   }
   <RouteLines race={race} jetty={bay.jetty}/>
-  for entry in race.entries key entry.boat.id { <Tracks entry={entry} stage={:lap} legs={race.legs}/> }
+  for entry in race.entries key entry.boat.id {
+    <Tracks entry={entry} stage={:lap} legs={race.legs}/>
+  }
   <g class="legs">
     for index, leg in race.legs key index { <LegLine leg={leg}/> }
   </g>
@@ -83,6 +85,7 @@ view Pieces(setup: Setup) {
       <BuoyMark buoy={buoy} is_start={index == 0}/>
     </Handle>
   }
+
   // These go on top, since a new one may be put on the first buoy.
   for index, place in setup.waypoints key index {
     <Handle piece={:waypoint(index)} label="Waypoint {index + 1}" at={place.vector()}>

@@ -50,6 +50,7 @@ test "each kind of piece is in view after every key, whichever way it goes and h
     ("Safety boat's station", "left"),
     ("Wind arrow", "right"),
     ("Jetty", "left"),
+    ("Waypoint 1", "down"),
     ("Current arrow", "left"),
     ("Shore point 19", "up"),
     ("Middle of Heron Bank", "up"),

@@ -5,12 +5,13 @@ import ../rules/bay { Place }
 import ../rules/compass { Bearing }
 import ../rules/example { Model, example }
 import ../rules/geometry { point }
+import ../rules/laps { Allowance }
 import ../rules/setup { Buoy, Setup }
 import ../rules/weather { CurrentSpeed, Weather }
 
 with test_tabs
 
-// Dana alone in the example's bay, in 9 knots of wind and a current that runs south.
+// Dana alone in the example's bay, with no route, in 9 knots of wind and a current that runs south.
 fn dana_in(
   wind_from: Bearing,
   current_knots: CurrentSpeed,
@@ -22,6 +23,8 @@ fn dana_in(
     weather: Weather { wind_from, wind_knots: 9, current_toward: 180, current_knots },
     buoys: [Buoy { id: 0, at: start }, Buoy { id: 1, at: mark }],
     boats: [Model.hansa_303.boat(0, "Dana", 55)],
+    allowance: Allowance { ..example.allowance, waiting_minutes: 10 },
+    waypoints: [],
   }
 }
 

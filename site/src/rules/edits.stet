@@ -93,7 +93,8 @@ pub fn add_waypoint(edit setup: Setup) {
     last.vector().toward(start.vector(), 0.5)
   } else {
     distance = jetty.to(start).length()
-    jetty.vector().toward(start.vector(), if distance > first_tow { first_tow / distance } else { 1.0 })
+    jetty.vector()
+      .toward(start.vector(), if distance > first_tow { first_tow / distance } else { 1.0 })
   }
 
   setup.waypoints = setup.waypoints + [nearest_place(at)]

@@ -72,7 +72,8 @@ pub const example = Setup {
     Model.martin_16.boat(2, "Priya", 60),
     Model.challenger.boat(3, "Tom", 75),
   ],
-  allowance: Allowance { waiting_minutes: 10, margin_percent: 15 },
+  allowance: Allowance { waiting_minutes: 3, margin_percent: 15 },
   safety_boat: SafetyBoat { station: point(400, 400), range: 400, knots: 12 },
   bay: example_bay,
+  waypoints: [point(126, 488)],
 }

@@ -24,7 +24,7 @@ pub proof fn heading_home_on_time_is_soon_enough(setup: Setup) {
   spec race = plan(setup)
   claim every entry in race.entries {
     if head_home_by(race.pace(entry), setup.allowance) is some(leaving) {
-      entry.seconds(:out) is some(_)
+      entry.seconds(:out) is not none
         and entry.seconds(:home) is some(home)
         and every other in race.entries {
           if other.seconds(:out) is some(out) {

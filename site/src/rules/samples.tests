@@ -53,8 +53,8 @@ pub const there_and_back = Setup {
   bay: open_water,
 }
 
-// A lap of two reaches, which takes 216 s, and a waypoint 400 m upwind of its first buoy. The way out
-// is the run of `there_and_back` and the way home is its beat, so they take 322 s and 417 s.
+// A lap of two reaches, which takes 216 s, and a waypoint 400 m upwind of its first buoy. The way
+// out is the run of `there_and_back` and the way home is its beat, so they take 322 s and 417 s.
 pub const with_a_beat_home = Setup {
   ..there_and_back,
   buoys: [Buoy { id: 0, at: point(500, 550) }, Buoy { id: 1, at: point(700, 550) }],

@@ -21,7 +21,10 @@ pub fn leg_ends(setup: Setup, stage: Stage) -> List<Ends> {
     })
     :lap => sides(setup.buoys.map(buoy_mark)).map(((from, to)) => Ends { from, to })
     :home => List.filled_by(trip_legs, index => {
-      Ends { from: route_mark(setup, trip_legs - index), to: route_mark(setup, trip_legs - index - 1) }
+      Ends {
+        from: route_mark(setup, trip_legs - index),
+        to: route_mark(setup, trip_legs - index - 1),
+      }
     })
   }
 }
