@@ -41,6 +41,7 @@ pub spec fn ground_velocity(heading: Bearing, boat: Boat, weather: Weather) -> V
 }
 
 pub fn Helm.new(boat: Boat, weather: Weather) -> Helm {
+  claim never panics
   claim every heading: Bearing {
     result.can_hold(heading) == is_sailable(heading, boat, weather)
       and identical(result.made_good(heading), ground_velocity(heading, boat, weather))

@@ -9,14 +9,28 @@ pub proof fn the_laps_get_everyone_home(setup: Setup) {
   spec race = plan(setup)
   claim if race.laps is some(count) {
     every entry in race.entries {
-      every other in race.entries {
-        other.seconds(:out) is some(out)
-          and entry.seconds(:lap) is some(lap)
-          and entry.seconds(:home) is some(home)
-          and with_allowance(out + count * lap + home, setup.allowance) <= limit(entry)
-      }
+      every other in race.entries { is_home_in_time(entry, other, count, setup.allowance) }
     }
   }
+
+  count = race.laps else return
+  prove every other in race.entries {
+    other.seconds(:out) is some(out) and out <= race.longest_trip_out
+  }
+
+  prove every entry in race.entries {
+    entry.seconds(:lap) is some(lap)
+      and entry.seconds(:home) is some(home)
+      and with_allowance(race.longest_trip_out + count * lap + home, setup.allowance)
+        <= limit(entry)
+  }
+}
+
+spec fn is_home_in_time(entry: Entry, waited_for: Entry, laps: Int, allowance: Allowance) -> Bool {
+  waited_for.seconds(:out) is some(out)
+    and entry.seconds(:lap) is some(lap)
+    and entry.seconds(:home) is some(home)
+    and with_allowance(out + laps * lap + home, allowance) <= limit(entry)
 }
 
 // A sailor who leaves at their time is back within their limit, whoever they had to wait for.

@@ -9,7 +9,7 @@ import ./passage_rules {
 }
 
 // A leg that would take more than a day counts as one that can't be sailed.
-const longest_passage = 86_400
+pub const longest_passage = 86_400
 pub type PassageSeconds = Int where 1 <= it <= longest_passage
 
 // A zigzag turns about this often, in meters, unless it would then have too many turns to draw.

@@ -6,7 +6,7 @@ import ./compass { Bearing }
 import ./geometry { Point }
 import ./helm { Helm, is_sailable }
 import ./laps { Pace, fits, suggest }
-import ./passage { Passage, sail }
+import ./passage { Passage, longest_passage, sail }
 import ./passage_rules { adds_up, is_out_of_reach }
 import ./patch { Patch, touches }
 import ./patch_proof { lie_apart, share_water }
@@ -121,6 +121,7 @@ pub fn plan(setup: Setup) -> Plan {
 
   entries = setup.boats.filter(boat => boat.is_racing).map(boat => enter(boat, setup))
   longest_trip_out = entries.filter_map(entry => entry.seconds(:out)).max() else 0
+  prove 0 <= longest_trip_out <= most_buoys * longest_passage
   Plan {
     entries,
     out: survey_all(:out, entries, setup),
@@ -288,6 +289,8 @@ pub fn Entry.seconds(self, stage: Stage) -> Int? {
   claim if result is some(total) {
     total == sailed.filter_map(passage => passage?.seconds).sum(seconds => Int(seconds))
   }
+
+  claim 0 <= (result else 0) <= most_buoys * longest_passage
 
   passages = @passages_of(stage)
   if passages.any(passage => passage is none) { return none }
