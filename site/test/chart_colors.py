@@ -1,5 +1,5 @@
 #!/usr/bin/env -S python3 -B
-"""Looks at the chart's pixels, to see that shallows and flags show, on screen and in print."""
+"""Looks at the chart's pixels, to see that shallows, flags and trips show, on screen and in print."""
 import collections
 import itertools
 import json
@@ -19,7 +19,7 @@ def lay_a_beat_past_the_knuckle(page):
     setup = json.loads(page.run("localStorage['dinghy-course']"))
     setup["weather"] = {"wind_from": 0, "wind_knots": 9, "current_toward": 180, "current_knots": 1.0}
     setup["buoys"] = [{"id": 0, "at": {"x": 500, "y": 500}}, {"id": 1, "at": {"x": 500, "y": 200}}]
-    setup["waypoints"] = []
+    setup["waypoints"] = [{"x": 30, "y": 500}, {"x": 180, "y": 500}]
     setup["boats"] = [{**setup["boats"][0], "limit_minutes": 55}]
     page.run(f"localStorage['dinghy-course'] = {json.dumps(json.dumps(setup))}")
     page.open()
@@ -38,14 +38,14 @@ def color_at(picture, place):
     return picture[place[1]][place[0]]
 
 
-def flag_shows(page, picture, selector):
-    """Whether the flag plainly changes as many pixels as a thin line round its shape would."""
-    page.run(f"flagged = document.querySelector('{selector}'); flagged.classList.remove('flagged')")
-    unflagged = chart(page)
-    page.run("flagged.classList.add('flagged')")
-    pairs = zip(itertools.chain(*picture), itertools.chain(*unflagged))
+def class_shows(page, picture, selector, name):
+    """Whether a class plainly changes as many pixels as a thin line round its shape would."""
+    page.run(f"shape = document.querySelector('{selector}'); shape.classList.remove('{name}')")
+    without = chart(page)
+    page.run(f"shape.classList.add('{name}')")
+    pairs = zip(itertools.chain(*picture), itertools.chain(*without))
     changed = sum(one != other and contrast(one, other) >= 40 for one, other in pairs)
-    return changed >= page.run("(flagged.querySelector('path') ?? flagged).getTotalLength()") / 2
+    return changed >= page.run("(shape.querySelector('path') ?? shape).getTotalLength()") / 2
 
 
 def stray_shading(page):
@@ -63,15 +63,28 @@ def stray_shading(page):
     return [color for color, count in squares.items() if count > 100 and color not in known]
 
 
+def flags(page, group):
+    return page.run(f"[...document.querySelectorAll('{group} .area')].map(it => it.matches('.flagged'))")
+
+
 def faults(page):
-    assert page.texts(".check-shallows p") == ["A → B takes in The Knuckle, the shore and water off the chart."]
+    assert page.texts(".check-shallows p") == [
+        "1 → 2 takes in the shore.",
+        "A → B takes in The Knuckle, the shore and water off the chart.",
+        "2 → 1 takes in the shore.",
+    ]
     assert page.texts(".shoal.flagged text") == ["The Knuckle"]
-    assert page.run("[...document.querySelectorAll('.area')].map(it => it.matches('.flagged'))") == [True, False]
+    assert flags(page, ".areas") == [True, False]
+    assert flags(page, ".trip-areas") == [True, False, False, True]
 
     picture = chart(page)
-    if not flag_shows(page, picture, ".area.flagged"):
+    if not class_shows(page, picture, ".areas .area.flagged", "flagged"):
         yield "a flagged area looks like a clear one"
-    if not flag_shows(page, picture, ".shoal.flagged"):
+    if not class_shows(page, picture, ".trip-areas .area.flagged", "flagged"):
+        yield "a trip's flagged area looks like a clear one"
+    if not class_shows(page, picture, ".trip-areas", "trip-areas"):
+        yield "a trip's area looks like the race's"
+    if not class_shows(page, picture, ".shoal.flagged", "flagged"):
         yield "a flagged shoal looks like any other"
     for name, place in SHALLOWS.items():
         if contrast(color_at(picture, place), color_at(picture, DEEP_WATER)) < 40:

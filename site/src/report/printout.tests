@@ -1,6 +1,7 @@
 // The printed page is what goes afloat, so it has to keep all that the rules are about.
 import test_tabs { BoundingBox, BrowserTab, css, open_tab, wait }
 import ../helpers { open_with }
+import ../rules/bay { Place }
 import ../rules/boat { Boat }
 import ../rules/geometry { point }
 import ../rules/samples { pointing_boat, there_and_back, with_rock, with_west_coast }
@@ -100,6 +101,16 @@ test "nothing that matters is cut off at the paper's edge, or by its box" {
   expect not tab.overflows_horizontally(css("html, .summary, .sheet, .sheet :has(> table)"))
   expect is_all_inside(tab, ".summary", ".verdict h2, .limits li, .checks h3, .checks p")
   expect is_all_inside(tab, ".sheet-legs", ".sheet-legs .badge")
+}
+
+test "nor is the table of trips, or any leg of the longest route" {
+  waypoints: List<Place> = [point(100, 550), point(200, 600), point(300, 550), point(400, 600)]
+  tab = open_with(Setup { ..hazardous, waypoints })
+  print(tab)
+  expect tab.texts(css(".sheet-legs tbody tr")).size == 10
+  expect not tab.overflows_horizontally(css("html, .summary, .sheet, .sheet :has(> table)"))
+  expect is_all_inside(tab, ".sheet-trips", ".sheet-trips td, .sheet-trips .hint")
+  expect is_all_inside(tab, ".summary", ".checks h3, .checks p")
 }
 
 test "the whole chart is printed, however it was zoomed" {
