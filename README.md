@@ -22,7 +22,8 @@ experimental.
 
 Play the race to watch the boats go round, with each sailor's distance from the safety boat listed
 under the chart in their boat's color. Print the page to take it afloat. The printout has the whole
-chart, however it's zoomed, everyone's times, and the headings of the sailor who is chosen.
+chart and the route, however it's zoomed, everyone's times, when to send each of them home, and the
+headings of the sailor who is chosen.
 
 Whatever can be dragged, by a mouse or a finger, also moves with the arrow keys, and the view
 follows it at the same zoom. Escape cancels a drag, and Ctrl+Z undoes a change. A field that refuses
@@ -33,22 +34,29 @@ or removes a boat while its form is open, saving the form adds a boat and replac
 
 The three rules are claims on `plan` in [plan.stet](site/src/rules/plan.stet), with what they ask
 of each leg in [passage_rules.stet](site/src/rules/passage_rules.stet). They're proved for every
-setup, and so is that `plan` always comes to an answer.
+setup, and so is that `plan` always comes to an answer. A leg is any leg of the race or of a trip,
+and it's proved that the trips run through the waypoints to the first buoy, and back in reverse.
+[homecoming.stet](site/src/rules/homecoming.stet) has the harm that the times are there to prevent.
 
 1. **No estimate has a boat sailing closer to the wind than it can.**
    - *Proved:* every heading in an estimate, and at any moment of the replay, is at least the boat's
      closest angle from the wind that was entered, and from the whole degree on each side of the
      wind that's felt on the moving water.
    - *Only tested:* working out the two whole degrees that the felt wind lies between.
-2. **The suggested laps fit every racing sailor's limit, or no count is suggested.**
-   - *Proved:* the count is the greatest that fits, and with anyone racing there's none only if not
-     even one lap would. A lap's time is the sum of its legs'. A leg's is the boat's turning time
-     for each tack, gybe and buoy, and enough sailing time both for its two headings and to win back
-     the drift in those turns. The drift never shortens a leg, and changes nothing but its time. It
-     adds no more than is needed, to within a second, and a boat is refused a leg only if neither a
-     straight line nor the tacks or gybes chosen for it would get to the buoy, or to the point
-     up-current of it. Those last two leave out a way that takes over eight hours, that rounding
-     spoils, or that strays 100 km off.
+2. **The suggested laps get every racing sailor out, round and home within their limit, or no count
+   is suggested.**
+   - *Proved:* that holds whichever racing boat they have to wait for. The count is the greatest
+     that fits, and with anyone racing there's none only if not even one lap would.
+   - *Proved:* a sailor who leaves at their "Head home by" time is back within their limit, by the
+     estimates and with the margin. It's the latest whole second of which that's true, and is
+     missing only if they can't finish, or if leaving at the start would be too late.
+   - *Proved:* a lap's time, or a trip's, is the sum of its legs'. A leg's is the boat's turning
+     time for each tack, gybe and buoy, and enough sailing time both for its two headings and to win
+     back the drift in those turns. The drift never shortens a leg, and changes nothing but its
+     time. It adds no more than is needed, to within a second, and a boat is refused a leg only if
+     neither a straight line nor the tacks or gybes chosen for it would get to the buoy, or to the
+     point up-current of it. Those last two leave out a way that takes over eight hours, that
+     rounding spoils, or that strays 100 km off.
    - *Checked on every call:* that those times, at the boat's speed on those headings, bring it to
      the buoy and to that point, to the nearest meter. A way that didn't would be dropped.
    - *Only tested:* the speed on each heading and the current's, that with no current nothing
@@ -56,33 +64,34 @@ setup, and so is that `plan` always comes to an answer.
      are, and that the quickest of those ways is the one taken.
 3. **A leg whose sailing area includes marked shallows is always flagged.**
    - *Proved:* that holds however small the overlap, and for the 20 m strip along the shore too. The
-     area spans just the two buoys and the two outer corners of each boat's zigzag, with 15 m round
-     them. Each corner is where that boat would turn if it turned only once. Shallows that lie
+     area spans just the leg's two ends and the two outer corners of each boat's zigzag, with 15 m
+     round them. Each corner is where that boat would turn if it turned only once. Shallows that lie
      wholly to the north, south, east or west of the area raise no flag, and nothing else raises one
-     but a first buoy that's ashore or a corner that's off the chart, which always do.
+     but a leg that starts ashore or a corner that's off the chart, which always do.
    - *Only tested:* that a near miss on a slant raises no flag, that the drawn zigzag stays in the
      area, tracing the coastline through the shore's points, and telling land from water.
 
-It's also proved that adding, replacing or removing a boat, and adding or removing a shoal, leave
-all the others as they were, and that replacing a boat keeps what was entered and loses no boat but
-the one that it's told the coach saw. A standard course is checked against the last two rules each
-time, before it's offered, and is proved to change nothing but the buoys and the safety boat's
-station.
+It's also proved that adding, replacing or removing a boat, and adding or removing a shoal or a
+waypoint, leave all the others as they were, and that replacing a boat keeps what was entered and
+loses no boat but the one that it's told the coach saw. Before a standard course is offered, it's
+checked each time for a lap count that fits and for flags on the race's legs. It's proved to change
+nothing but the buoys and the safety boat's station.
 
 **The proofs stop at the plan, and don't cover what the page draws or says.** Tests read that back:
-the lap count, the warning of a strong wind, the headings, each kind of flag in each of the four
-places that show it, and the shallows drawn just where they're checked. They also see that the
-printout keeps the lap count, the warning, the flags, the tables and the whole chart.
-[chart_colors.py](site/test/chart_colors.py) looks at the chart's pixels, on screen and in print,
-light and dark, to see that flags and shallows stand out and that no other water is shaded. No test
-sees other colors, or where the paper's sheets break. Touch and the wording of refusals are tested
-in no real browser but Chromium.
+the lap count, the times afloat and to head home, the warning of a strong wind, the headings, each
+kind of flag in each of the four places that show it, and the shallows drawn just where they're
+checked. They also see that the printout keeps the lap count, the warning, the flags, the tables and
+the whole chart. [chart_colors.py](site/test/chart_colors.py) looks at the chart's pixels, on screen
+and in print, light and dark, to see that flags, shallows and trips stand out and that no other
+water is shaded. No test sees other colors, or where the paper's sheets break. Touch and the wording
+of refusals are tested in no real browser but Chromium.
 
 Everything else is only tested too: the vector arithmetic that the claims share with the code, the
-figures of 15 m and 20 m, the forms, dragging and saving, opposing streams, distances from the
-safety boat, and bearings. The tests compare these with answers worked out by hand.
-[sea_trials.tests](site/src/rules/sea_trials.tests) also sails the estimates for generated boats and
-weather with a separate, plain model. None of this shows that real boats sail as the model does.
+figures of 15 m and 20 m, where a new waypoint goes, the forms, dragging and saving, opposing
+streams, distances from the safety boat, and bearings. The tests compare these with answers worked
+out by hand. [sea_trials.tests](site/src/rules/sea_trials.tests) also sails the estimates for
+generated boats and weather with a separate, plain model. None of this shows that real boats sail as
+the model does.
 
 ## The trips out and home
 
@@ -99,9 +108,13 @@ weather with a separate, plain model. None of this shows that real boats sail as
   home with the margin, rounded down to a second. There's none if that's below zero, or if the boat
   can't finish.
 - **The safety boat's** distances, check and best station take in the trip home, and not the trip
-  out, which it escorts.
+  out, which it escorts. A boat that can get round still has a distance if it can't sail a trip,
+  which takes in the waypoints and the legs home that it can sail. The best station keeps 40 m from
+  the buoys, but may be on a waypoint.
 - **A standard course** leaves the waypoints alone, and its laps fit with the trips counted. A flag
-  on a trip doesn't stop it being offered.
+  on a trip doesn't stop it being offered. Each size, from the largest down, is tried in the clear
+  water nearest the chart's middle, and then in that nearest the last waypoint. No other place is
+  tried, so with a very tight limit a course that would just fit can be missed.
 - **Opposing streams, the replay and the laying bearings** are about the race alone.
 
 ## What the brief left open
