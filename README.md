@@ -13,7 +13,8 @@ experimental.
 
 - **Weather.** Enter the wind and the current, or turn the arrows on the compass rose.
 - **Fleet.** Give each sailor a time limit, and their boat's closest angle and four speeds. The
-  ready-made boats are rough guesses and not measurements.
+  ready-made boats are rough guesses and not measurements. Tick "Pursuit start" to have the slowest
+  boat start first, and the page gives everyone's start.
 - **Course.** Drag the buoys, or have a standard course laid to suit the day. Add up to four
   waypoints, and the page works out the sail out and the sail home too.
 - **Safety.** Drag the safety boat or find its best station, and set the allowances on time and the
@@ -117,6 +118,23 @@ the model does.
   tried, so with a very tight limit a course that would just fit can be missed.
 - **Opposing streams, the replay and the laying bearings** are about the race alone.
 
+## A pursuit start
+
+- **A sailor's start** is the longest race time among the racing boats, less their own, with no
+  margin. So by the estimates, every boat that gets round finishes at the same moment. A boat that
+  can't get round has no start, and no say in the others'. One that can get round but can't sail a
+  trip has both. If no lap count fits, the starts are for one lap.
+- **One stopwatch** runs from the first start. "Starts at", "Head home by" and the replay's clock
+  count from it. The race column is still each boat's own time round.
+- **The wait for a start is time afloat,** since the fleet goes out together. It counts toward the
+  sailor's limit, so a pursuit can have fewer laps than one start would, or none. The example drops
+  from two laps to one, since two would keep Marcus out for 50:40 of his 45 minutes. The wait is by
+  the stopwatch, so it gets no margin.
+- **In the replay,** a boat waits at the first buoy until its start, on the heading that it will
+  leave on. As with one start, no boats are drawn while the clock is at 0:00.
+- **With the box unticked,** as it is in the example and in a setup that was saved without it,
+  everyone starts together and nobody waits.
+
 ## What the brief left open
 
 - **Wind and current** are steady and the same everywhere. There's no leeway, and no waves. The wind
@@ -147,8 +165,8 @@ the model does.
 - **A sailing area** is all the water that any boat's zigzag could cover, however seldom it tacks,
   and 15 m more. A leg is also flagged if it's ashore, or if a zigzag could leave the chart.
 - **A time limit is time afloat.** With no route, it covers the race, a margin on it, and the
-  minutes entered for sailing out, waiting and sailing home. Everyone sails the same laps from one
-  start.
+  minutes entered for sailing out, waiting and sailing home. Everyone sails the same laps, from one
+  start unless it's a pursuit.
 - **Streams oppose** where two legs' areas overlap and their tracks are 135° or more apart, or 45°
   if the legs share no buoy. An overlap that's all within 60 m of a shared buoy doesn't count.
 - **There's one north.** The page makes no correction for magnetic variation, so draw the bay and
