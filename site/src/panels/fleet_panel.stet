@@ -35,6 +35,14 @@ pub view FleetPanel() {
   </ul>
   <div class="row">
     <button on.click={@form = :adding}><Icon name={icons.plus}/>"Add a boat"</button>
+    <label class="end">
+      <input
+        type="checkbox"
+        checked={state.current.is_pursuit}
+        on.change={state.change(it => it.is_pursuit = checked)}
+      />
+      "Pursuit start"
+    </label>
   </div>
   match @form {
     :closed => {}

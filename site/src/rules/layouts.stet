@@ -39,7 +39,7 @@ pub fn lay_out(setup: Setup, layout: Layout) -> Setup? {
 }
 
 // A course mustn't be made to suit by losing a shoal, a sailor, the margin or the wind's limit, or
-// by changing the route.
+// by changing the route or the kind of start.
 spec fn moves_only_the_course(laid: Setup, setup: Setup) -> Bool {
   laid.weather == setup.weather
     and laid.boats == setup.boats
@@ -47,6 +47,7 @@ spec fn moves_only_the_course(laid: Setup, setup: Setup) -> Bool {
     and laid.bay == setup.bay
     and laid.wind_limit == setup.wind_limit
     and laid.waypoints == setup.waypoints
+    and laid.is_pursuit == setup.is_pursuit
     and laid.safety_boat == SafetyBoat { ..setup.safety_boat, station: laid.safety_boat.station }
 }
 

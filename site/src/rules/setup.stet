@@ -43,6 +43,8 @@ pub data Setup {
   // The strongest wind that the coach will race in, in knots.
   wind_limit: WindLimit = 15,
   waypoints: Route = [],
+  // In a pursuit the slowest boat starts first, and the others chase it.
+  is_pursuit: Bool = false,
 }
 
 pub Setup is Json
