@@ -18,16 +18,17 @@ pub Allowance is Json
 
 // `trip_seconds` is the fleet's longest trip out and this boat's own trip home. It's none for a
 // boat that can't sail both trips, as `lap_seconds` is for one that can't get round the course.
-pub data Pace { lap_seconds: Int?, trip_seconds: Int?, limit_minutes: TimeLimit }
-  where (lap_seconds else 1) >= 1 and (trip_seconds else 0) >= 0
+// `handicap` is how many seconds later the boat starts a pursuit, for each lap of the race.
+pub data Pace { lap_seconds: Int?, trip_seconds: Int?, limit_minutes: TimeLimit, handicap: Int = 0 }
+  where (lap_seconds else 1) >= 1 and (trip_seconds else 0) >= 0 and handicap >= 0
 
-// The rule for a lap count: the wait, and the trips and laps with their margin, are within the
-// limit.
+// The rule for a lap count: the waits, and the trips and laps with their margin, are within the
+// limit. A later start is by the clock, so it needs no margin.
 pub spec fn fits(laps: Int, pace: Pace, allowance: Allowance) -> Bool {
   (some(lap_seconds), some(trip_seconds)) = (pace.lap_seconds, pace.trip_seconds) else return false
   sailing = trip_seconds + laps * lap_seconds
-  allowance.waiting_minutes * 60 * 100 + sailing * (100 + allowance.margin_percent)
-    <= pace.limit_minutes * 60 * 100
+  waiting = allowance.waiting_minutes * 60 + laps * pace.handicap
+  waiting * 100 + sailing * (100 + allowance.margin_percent) <= pace.limit_minutes * 60 * 100
 }
 
 // The most whole laps that one sailor has time for, which may be 0.
@@ -39,11 +40,11 @@ pub fn most_laps(pace: Pace, allowance: Allowance) -> Int {
 
   lap_seconds = pace.lap_seconds else return 0
   spare = hundredths_to_race(pace, allowance) else return 0
-  spare / (lap_seconds * (100 + allowance.margin_percent))
+  spare / (pace.handicap * 100 + lap_seconds * (100 + allowance.margin_percent))
 }
 
-// The latest that a sailor can leave the first buoy, in seconds after the start. It's none if they
-// can't finish, or if even leaving at the start would be too late.
+// The latest that a sailor can leave the first buoy, in seconds after the first start. It's none
+// if they can't finish, or if even leaving at that start would be too late.
 pub fn head_home_by(pace: Pace, allowance: Allowance) -> Int? {
   claim every seconds: Int {
     if seconds >= 0 {
@@ -89,7 +90,8 @@ pub fn suggest(paces: [Pace], allowance: Allowance) -> Int? {
 // The time that's held against a sailor's limit, rounded up. It's none if they can't finish.
 pub fn seconds_afloat(laps: Int, pace: Pace, allowance: Allowance) -> Int? {
   sailing = (try pace.trip_seconds) + laps * (try pace.lap_seconds)
-  allowance.waiting_minutes * 60 + (sailing * (100 + allowance.margin_percent)).ceil_div(100)
+  waiting = allowance.waiting_minutes * 60 + laps * pace.handicap
+  waiting + (sailing * (100 + allowance.margin_percent)).ceil_div(100)
 }
 
 // The harm that the rule is there to prevent: someone is still on the water when their time is up,
@@ -99,5 +101,5 @@ pub proof fn nobody_stays_out_too_long(laps: Int, pace: Pace, allowance: Allowan
   claim pace.lap_seconds is some(lap_seconds)
     and pace.trip_seconds is some(trip_seconds)
     and seconds_afloat(laps, pace, allowance) is some(afloat)
-    and trip_seconds + laps * lap_seconds <= afloat <= pace.limit_minutes * 60
+    and trip_seconds + laps * (pace.handicap + lap_seconds) <= afloat <= pace.limit_minutes * 60
 }

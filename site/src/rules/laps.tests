@@ -53,3 +53,12 @@ test "a boat that can't finish has no time to head home" {
   expect head_home_by(pace(none, 40), usual) is none
   expect head_home_by(pace(480, 40, trips: none), usual) is none
 }
+
+test "a later start counts with no margin, and may bring a sailor just to their limit" {
+  // With the margin a lap takes 5 minutes, and each puts the start back by 5 more.
+  chasing = Pace { ..pace(240, 40), handicap: 300 }
+  expect seconds_afloat(3, chasing, usual) == 40 * 60
+  expect suggest([chasing], usual) == 3
+  expect suggest([Pace { ..chasing, handicap: 301 }], usual) == 2
+  expect suggest([Pace { ..chasing, handicap: 1501 }], usual) is none
+}

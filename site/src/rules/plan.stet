@@ -33,6 +33,8 @@ pub data Plan {
   home: List<Leg> = [],
   // In seconds. Everyone is charged this, since the fleet waits for its slowest boat.
   longest_trip_out: Int = 0,
+  // In a pursuit, the seconds that a lap takes the boat that starts first. It's 0 with one start.
+  chased_lap: Int = 0,
   laps: Int?,
 }
 
@@ -87,6 +89,15 @@ pub fn plan(setup: Setup) -> Plan {
   claim result.longest_trip_out == 0
     or any entry in result.entries { entry.seconds(:out) == result.longest_trip_out }
 
+  // A pursuit chases the slowest racing boat that can get round, if any can.
+  claim if setup.is_pursuit {
+    every entry in result.entries { (entry.seconds(:lap) else 0) <= result.chased_lap }
+  }
+
+  claim result.chased_lap == 0
+    or (setup.is_pursuit
+      and any entry in result.entries { entry.seconds(:lap) == result.chased_lap })
+
   // The suggested laps fit every sailor's limit, and there's no suggestion only if none would.
   claim if result.laps is some(count) {
     count >= 1
@@ -120,16 +131,26 @@ pub fn plan(setup: Setup) -> Plan {
   }
 
   entries = setup.boats.filter(boat => boat.is_racing).map(boat => enter(boat, setup))
-  longest_trip_out = entries.filter_map(entry => entry.seconds(:out)).max() else 0
-  prove 0 <= longest_trip_out <= most_buoys * longest_passage
+  longest_trip_out = longest(entries, :out)
+  chased_lap = if setup.is_pursuit { longest(entries, :lap) } else { 0 }
   Plan {
     entries,
     out: survey_all(:out, entries, setup),
     legs: survey_all(:lap, entries, setup),
     home: survey_all(:home, entries, setup),
     longest_trip_out,
-    laps: suggest(entries.map(entry => entry.pace(longest_trip_out)), setup.allowance),
+    chased_lap,
+    laps: suggest(entries.map(entry => entry.pace(longest_trip_out, chased_lap)), setup.allowance),
   }
+}
+
+// The seconds that a stage takes the slowest boat that can sail it, or 0 if none can.
+fn longest(entries: [Entry], stage: Stage) -> Int {
+  claim 0 <= result <= most_buoys * longest_passage
+  claim every entry in entries { (entry.seconds(stage) else 0) <= result }
+  claim result == 0 or any entry in entries { entry.seconds(stage) == result }
+
+  entries.filter_map(entry => entry.seconds(stage)).max() else 0
 }
 
 spec fn points_no_higher_than_it_can(passages: [Passage?], boat: Boat, weather: Weather) -> Bool {
@@ -299,9 +320,20 @@ pub fn Entry.seconds(self, stage: Stage) -> Int? {
 
 pub fn Entry.lap_seconds(self) -> Int? { @seconds(:lap) }
 
-pub fn Plan.pace(self, entry: Entry) -> Pace { entry.pace(@longest_trip_out) }
+// A boat's own time round the laps that are shown, which is none if it can't get round.
+pub fn Plan.race_seconds(self, entry: Entry) -> Int? { (try entry.lap_seconds()) * @laps_shown() }
 
-fn Entry.pace(self, longest_trip_out: Int) -> Pace {
+// When a boat starts, in seconds after the first start. It's none if the boat can't get round.
+pub fn Plan.starts_at(self, entry: Entry) -> Int? {
+  (try entry.handicap(@chased_lap)) * @laps_shown()
+}
+
+// What a boat gains in each lap on the one that it chases.
+fn Entry.handicap(self, chased_lap: Int) -> Int? { max(chased_lap - (try @lap_seconds()), 0) }
+
+pub fn Plan.pace(self, entry: Entry) -> Pace { entry.pace(@longest_trip_out, @chased_lap) }
+
+fn Entry.pace(self, longest_trip_out: Int, chased_lap: Int) -> Pace {
   claim result.lap_seconds == @seconds(:lap) and result.limit_minutes == @boat.limit_minutes
   claim if @seconds(:out) is not none and @seconds(:home) is some(home) {
     result.trip_seconds is some(trips) and trips == longest_trip_out + home
@@ -314,6 +346,7 @@ fn Entry.pace(self, longest_trip_out: Int) -> Pace {
     lap_seconds: @lap_seconds(),
     trip_seconds: way_home.map(home => longest_trip_out + home),
     limit_minutes: @boat.limit_minutes,
+    handicap: @handicap(chased_lap) else 0,
   }
 }
 

@@ -4,7 +4,8 @@ import ./replay
 import ./safety
 import ./streams
 import ./samples {
-  northerly, open_water, plain_boat, pointing_boat, there_and_back, with_a_beat_home, with_rock,
+  creeping_boat, northerly, open_water, plain_boat, pointing_boat, there_and_back, with_a_beat_home,
+  with_rock,
 }
 import ./setup { Buoy }
 
@@ -133,4 +134,45 @@ test "a trip's leg is sailed and flagged just as a race leg between the same pla
   for index, leg in outing.out + outing.home {
     expect Leg { ..race.legs[index], from: leg.from, to: leg.to } == leg
   }
+}
+
+fn starts(setup: Setup) -> List<Int?> {
+  race = plan(setup)
+  race.entries.map(entry => race.starts_at(entry))
+}
+
+// Ann's lap takes 739 s and Ben's 1,169 s, and Ben has time for two.
+const ann_and_ben = Setup {
+  ..there_and_back,
+  boats: [pointing_boat, Boat { ..plain_boat, id: 2, sailor: "Ben" }],
+  is_pursuit: true,
+}
+
+test "in a pursuit the faster boat starts later, and otherwise they start together" {
+  expect starts(ann_and_ben) == [some(2 * (1169 - 739)), some(0)]
+  expect starts(Setup { ..ann_and_ben, is_pursuit: false }) == [some(0), some(0)]
+}
+
+test "a boat that sits out or can't get round has no say in the starts" {
+  resting = Boat { ..ann_and_ben.boats[1], is_racing: false }
+  stuck = Boat { ..creeping_boat, id: 3 }
+  expect starts(Setup { ..ann_and_ben, boats: [pointing_boat, resting, stuck] }) == [some(0), none]
+  expect starts(Setup { ..ann_and_ben, boats: [stuck] }) == [none]
+  expect starts(Setup { ..ann_and_ben, boats: [] }).is_empty()
+}
+
+test "one that can get round but can't sail a trip is still chased" {
+  boats = [pointing_boat, Boat { ..creeping_boat, id: 2 }]
+  race = plan(Setup { ..with_a_beat_home, boats, is_pursuit: true })
+  slow_lap = race.entries[1].lap_seconds() else panic("it can creep along both reaches")
+  expect race.entries[1].seconds(:home) is none and race.laps is none
+  expect race.starts_at(race.entries[0]) == slow_lap - 216 and race.starts_at(race.entries[1]) == 0
+}
+
+test "waiting for a start can cost a lap, or leave no count that fits" {
+  // Ann is afloat for 600 s, and for each lap 887 s more, or 1,317 s with her wait for Ben.
+  (limit_minutes, together, chasing) = each((54, 2, 2), (53, 2, 1), (32, 1, 1), (31, 1, 0))
+  boats = [Boat { ..pointing_boat, limit_minutes }, ann_and_ben.boats[1]]
+  expect plan(Setup { ..there_and_back, boats }).laps == together
+  expect (plan(Setup { ..ann_and_ben, boats }).laps else 0) == chasing
 }
