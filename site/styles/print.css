@@ -10,6 +10,9 @@
   /* Paper can't be panned, so a zoom would lose any shallows that were out of the frame. */
   .chart-room .zoomable-picture { scale: none !important; translate: none !important }
 
+  /* Where headings wrap, a sorting arrow would take a line of its own. */
+  .sheet-times:has(.pursuit-note) th svg { display: none }
+
   .app > main { grid-template: none / minmax(0, 1fr); padding-inline: 0 }
   .side { grid-area: auto }
   .summary { display: grid; grid-template-columns: 1fr 1fr }

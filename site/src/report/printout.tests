@@ -4,7 +4,7 @@ import ../helpers { open_with }
 import ../rules/bay { Place }
 import ../rules/boat { Boat }
 import ../rules/geometry { point }
-import ../rules/samples { pointing_boat, there_and_back, with_rock, with_west_coast }
+import ../rules/samples { plain_boat, pointing_boat, there_and_back, with_rock, with_west_coast }
 import ../rules/setup { Setup }
 
 with test_tabs
@@ -111,6 +111,16 @@ test "nor is the table of trips, or any leg of the longest route" {
   expect not tab.overflows_horizontally(css("html, .summary, .sheet, .sheet :has(> table)"))
   expect is_all_inside(tab, ".sheet-trips", ".sheet-trips td, .sheet-trips .hint")
   expect is_all_inside(tab, ".summary", ".checks h3, .checks p")
+}
+
+test "nor is any column of a pursuit's times" {
+  boats = [pointing_boat, Boat { ..plain_boat, id: 2, sailor: "Bartholomew Fitzgerald" }]
+  tab = open_with(Setup { ..there_and_back, boats, is_pursuit: true })
+  print(tab)
+  expect tab.texts(css(".sheet-times tbody tr"))[0]
+    == "Ann Test 14:20 12:19 24:38 53:54 1:00:00 300 m 0:59"
+  expect not tab.overflows_horizontally(css("html, .sheet, .sheet :has(> table)"))
+  expect is_all_inside(tab, ".sheet-times", ".sheet-times :is(th, td, .hint)")
 }
 
 test "the whole chart is printed, however it was zoomed" {

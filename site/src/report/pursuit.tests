@@ -1,5 +1,9 @@
 // The example as a pursuit. Lists are for Dana, Marcus, Priya and Tom.
 import test_tabs { BrowserTab, css, open_blank_tab, open_tab }
+import ../helpers { drag, enter, open_with }
+import ../rules/boat { Boat }
+import ../rules/example { example }
+import ../rules/setup { Setup }
 import ../state { storage_key }
 
 with test_tabs
@@ -10,6 +14,22 @@ const tick_box = "Pursuit start"
 const saved_earlier: [u8] = embed "saved_without_pursuit.json"
 
 fn verdict(tab: BrowserTab) -> Text { tab.texts(css(".verdict h2")).join("") }
+fn headings(tab: BrowserTab) -> List<Text> { tab.texts(css(".sheet-times th")) }
+
+fn column(tab: BrowserTab, sheet: Str, number: Int) -> List<Text> {
+  tab.texts(css(".sheet-{sheet} tbody td:nth-child({number})"))
+}
+
+fn starts(tab: BrowserTab) -> List<Text> { column(tab, "times", 2) }
+
+// Everyone has 75 minutes here. The Fleet tab is left open.
+fn open_pursuit() -> BrowserTab {
+  boats = example.boats.map(boat => Boat { ..boat, limit_minutes: 75 })
+  tab = open_with(Setup { ..example, boats })
+  tab.click("Fleet")
+  tab.click(tick_box)
+  tab
+}
 
 test "the example has one start, both as it first opens and as it was saved earlier" {
   tab = open_blank_tab()
@@ -17,19 +37,106 @@ test "the example has one start, both as it first opens and as it was saved earl
   tab.visit("/")
   tab.click("Fleet")
   expect tab.count(css(".alert")) == 0 and not tab.is_checked(tick_box)
-  expect verdict(tab) == "Sail 2 laps"
+  expect verdict(tab) == "Sail 2 laps" and not tab.screen().contains("Starts at")
 }
 
 test "the tick is saved, and can be undone" {
-  tab = open_tab("/")
-  tab.click("Fleet")
-  tab.click(tick_box)
+  tab = open_pursuit()
   tab.reload()
   tab.click("Fleet")
   expect tab.is_checked(tick_box)
 
   tab.click(tick_box)
-  expect not tab.is_checked(tick_box)
+  expect not tab.is_checked(tick_box) and not tab.screen().contains("Starts at")
   tab.click("Undo")
-  expect tab.is_checked(tick_box)
+  expect tab.is_checked(tick_box) and headings(tab)[1] == "Starts at"
+}
+
+test "the slowest starts first and the others by the time that they gain, on screen and on paper" {
+  tab = open_pursuit()
+  for is_printing in [false, true] {
+    tab.set_printing(is_printing)
+    expect verdict(tab) == "Sail 3 laps"
+    expect headings(tab)[..4] == ["Sailor", "Starts at", "Each lap", "Race of 3 laps"]
+    expect column(tab, "times", 4) == ["50:06", "40:15", "33:06", "34:57"]
+    expect starts(tab) == ["0:00", "9:51", "17:00", "15:09"]
+    expect column(tab, "trips", 4) == ["1:00:27", "1:01:45", "1:02:39", "1:03:12"]
+    expect tab.has_text(
+      css(".pursuit-note"),
+      "from the first start. “Starts at”, “Head home by” and the replay's clock count from it.",
+    )
+    expect tab.has_text(css(".sheet-trips .hint"), "the latest time after the first start")
+  }
+}
+
+test "with no route, the note doesn't speak of heading home" {
+  tab = open_with(Setup { ..example, waypoints: [], is_pursuit: true })
+  expect tab.has_text(css(".pursuit-note"), "“Starts at” and the replay's clock count from it.")
+}
+
+test "a sailor who sits out isn't chased" {
+  tab = open_pursuit()
+  tab.click("Dana is racing")
+  expect verdict(tab) == "Sail 4 laps" and starts(tab) == ["0:00", "9:32", "7:04"]
+}
+
+test "the starts follow the wind and the buoys" {
+  tab = open_pursuit()
+  tab.click("Weather")
+  enter(tab, "Wind from degrees", "270")
+  expect verdict(tab) == "Sail 2 laps" and starts(tab) == ["0:00", "7:12", "12:10", "10:40"]
+  enter(tab, "Wind from degrees", "350")
+  drag(tab, (480, 200), (480, 300))
+  expect verdict(tab) == "Sail 3 laps" and starts(tab) == ["0:00", "8:00", "14:33", "11:54"]
+}
+
+test "boats with the same time start together, and one that's alone starts at once" {
+  tab = open_pursuit()
+  tab.click("Add a boat")
+  tab.type("Sailor", "Lee")
+  tab.type("Time limit afloat minutes", "75")
+  tab.click("Save")
+  expect starts(tab) == ["0:00", "9:51", "17:00", "15:09", "0:00"]
+  for sailor in ["Dana", "Marcus", "Tom", "Lee"] { tab.click("{sailor} is racing") }
+  expect column(tab, "times", 1) == ["Priya Martin 16"] and starts(tab) == ["0:00"]
+}
+
+test "a boat that can't get round has no start, and the others' are for one lap" {
+  tab = open_pursuit()
+  tab.click("Weather")
+  enter(tab, "Current toward degrees", "270")
+  enter(tab, "Current speed knots", "3.2")
+  expect verdict(tab) == "No lap count fits" and starts(tab) == ["–", "0:00", "11:33", "15:07"]
+}
+
+test "with the example's own limits, Marcus's wait for his start costs a lap" {
+  tab = open_tab("/")
+  tab.click("Fleet")
+  tab.click(tick_box)
+
+  // Two laps keep him out for 44:06 from one start, and he would wait 6:34 for Dana.
+  expect tab.texts(css(".verdict [role=status]"))
+    == ["Sail 1 lap One more would keep Marcus out too long."]
+  expect starts(tab) == ["0:00", "3:17", "5:40", "5:03"]
+
+  // He has 180 s outside the race, 197 s to wait, and 1.15 * (259 + 805 + 275) s to sail.
+  expect column(tab, "times", 5)[1] == "31:57"
+  expect tab.texts(css(".limits .figure"))[1] == "32 of 45 min"
+}
+
+test "the table can be put in the order of the starts, and still lists everyone once they've gone" {
+  tab = open_pursuit()
+  tab.click(css(".sheet-times th:nth-child(2) button"))
+  expect starts(tab) == ["0:00", "9:51", "15:09", "17:00"]
+  tab.click(tick_box)
+  expect tab.texts(css(".sheet-times tbody strong")) == ["Dana", "Marcus", "Priya", "Tom"]
+}
+
+test "every column of the times is in view on a laptop, and nothing spills off a phone" {
+  tab = open_pursuit()
+  for width in [1280, 360] {
+    tab.resize(width, 800)
+    expect not tab.overflows_horizontally(css("html, .panels, .sheet-times :has(> table)"))
+    expect starts(tab)[1].ends_with("9:51")
+  }
 }

@@ -16,6 +16,7 @@ data Times {
   color: Int,
   sailor: Text,
   model: Text,
+  start: Int?,
   lap: Int?,
   race: Int?,
   afloat: Int?,
@@ -27,15 +28,15 @@ data Times {
 Times is fields.Fields
 
 fn times(entry: Entry, race: Plan, setup: Setup) -> Times {
-  lap = entry.lap_seconds()
   distance = farthest(entry, race, setup.safety_boat.station)?.meters
   Times {
     id: entry.boat.id,
     color: entry.boat.color(),
     sailor: entry.boat.sailor,
     model: entry.boat.model,
-    lap,
-    race: lap.map(seconds => seconds * race.laps_shown()),
+    start: race.starts_at(entry),
+    lap: entry.lap_seconds(),
+    race: race.race_seconds(entry),
     afloat: seconds_afloat(race.laps_shown(), race.pace(entry), setup.allowance),
     limit: entry.boat.limit_minutes * 60,
     farthest: distance,
@@ -50,13 +51,14 @@ pub view TimesTable() {
   live allowance = state.current.allowance
   live columns = [
     column("sailor", "Sailor"),
+    column("start", "Starts at"),
     column("lap", "Each lap"),
     column("race", "Race of {state.race.laps_shown().with_noun("lap", "laps")}"),
     column("afloat", "Afloat"),
     column("limit", "Limit"),
     column("farthest", "From safety boat"),
     column("rescue", "Reached in"),
-  ]
+  ].filter(it => it.field != "start" or state.current.is_pursuit)
   live table =
     data_table.table(@rows, row => "{row.id}", @columns, @query, on.query: @query = value)
 
@@ -73,13 +75,24 @@ pub view TimesTable() {
       "“Reached in” is a straight line at the safety boat's full speed, with nothing allowed for "
       "land, shallows, current or getting going."
     </p>
+    if state.current.is_pursuit { <PursuitNote/> }
     view cell(row, field) { <Cell row={row} field={field}/> }
   </Sheet>
+}
+
+view PursuitNote() {
+  <p class="hint pursuit-note">
+    "Run one stopwatch, from the first start. "
+    if state.current.has_route() { "“Starts at”, “Head home by” " } else { "“Starts at” " }
+    "and the replay's clock count from it. The race column is each boat's own time round. "
+    "A sailor's wait for their start counts as time afloat too, with no margin."
+  </p>
 }
 
 view Cell(row: Times, field: Str) {
   match field {
     "sailor" => <span class="boat-{row.color}"><strong>{row.sailor}</strong>" {row.model}"</span>
+    "start" => <Time seconds={row.start}/>
     "lap" => <Time seconds={row.lap}/>
     "race" => <Time seconds={row.race}/>
     "afloat" => <span class.over={(row.afloat else 0) > row.limit}>

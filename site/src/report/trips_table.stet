@@ -30,11 +30,12 @@ pub view TripsTable() {
     fixed_column("head_home_by", "Head home by", numeric: true),
   ]
   live table = data_table.table(@rows, row => "{row.id}", @columns, is_paged: false)
+  live start = if state.current.is_pursuit { "first start" } else { "start" }
 
   <Sheet name="trips" title="Out and home" table={@table}>
     <p class="hint">
       "“Out” and “Home” are each sailor's own trips, with no margin. “Head home by” is the latest "
-      "time after the start to leave the first buoy. It assumes the estimated trip home, which a "
+      "time after the {@start} to leave the first buoy. It assumes the estimated trip home, which a "
       "dropping wind would make longer."
     </p>
     view cell(row, field) {
