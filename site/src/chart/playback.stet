@@ -17,8 +17,8 @@ live duration = replay.duration(state.race)
 // A change to the course can end the race earlier than the clock says.
 live seconds = min(@clock_seconds, F64(@duration))
 
-// Before the start the boats would all be on top of the first buoy, so none is shown.
-live under_way: List<(Boat, Fix)> = state.race.entries.filter_map(entry => {
+// Before the first start the boats would all be on top of the first buoy, so none is shown.
+live on_course: List<(Boat, Fix)> = state.race.entries.filter_map(entry => {
   if @seconds == 0.0 { return none }
   some((entry.boat, try replay.fix(entry, state.race, @seconds)))
 })
@@ -72,11 +72,11 @@ pub view PlaybackBar() {
 pub view Distances() {
   live station = state.current.safety_boat.station.vector()
 
-  if not @under_way.is_empty() {
+  if not @on_course.is_empty() {
     <div class="distances">
       <p class="hint" id="distances-hint">"From the safety boat:"</p>
       <ul aria-labelledby="distances-hint">
-        for (boat, fix) in @under_way key boat.id {
+        for (boat, fix) in @on_course key boat.id {
           distance = fix.at.minus(@station).length().round().to_int_clamped()
           <li class="boat-{boat.color()}">
             <strong>{boat.sailor}</strong>" "<span>{meters(distance)}</span>
@@ -88,7 +88,7 @@ pub view Distances() {
 }
 
 pub view SailingBoats() {
-  for (boat, fix) in @under_way key boat.id { <SailingBoat boat={boat} fix={fix}/> }
+  for (boat, fix) in @on_course key boat.id { <SailingBoat boat={boat} fix={fix}/> }
 }
 
 view SailingBoat(boat: Boat, fix: Fix) {

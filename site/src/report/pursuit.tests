@@ -1,6 +1,6 @@
 // The example as a pursuit. Lists are for Dana, Marcus, Priya and Tom.
 import test_tabs { BrowserTab, css, open_blank_tab, open_tab }
-import ../helpers { drag, enter, open_with }
+import ../helpers { drag, enter, open_with, place_of }
 import ../rules/boat { Boat }
 import ../rules/example { example }
 import ../rules/setup { Setup }
@@ -22,6 +22,15 @@ fn column(tab: BrowserTab, sheet: Str, number: Int) -> List<Text> {
 
 fn starts(tab: BrowserTab) -> List<Text> { column(tab, "times", 2) }
 
+// How far each boat in the replay is east and south of buoy A, to the nearest meter.
+fn offsets(tab: BrowserTab) -> List<(Int, Int)> {
+  List.filled_by(4, color => {
+    place = place_of(tab, css(".dinghy.boat-{color}")).words().list()
+    meters = place.filter_map(word => word.to_float()?.round().to_int())
+    (meters[0] - 540, meters[1] - 540)
+  })
+}
+
 // Everyone has 75 minutes here. The Fleet tab is left open.
 fn open_pursuit() -> BrowserTab {
   boats = example.boats.map(boat => Boat { ..boat, limit_minutes: 75 })
@@ -38,6 +47,8 @@ test "the example has one start, both as it first opens and as it was saved earl
   tab.click("Fleet")
   expect tab.count(css(".alert")) == 0 and not tab.is_checked(tick_box)
   expect verdict(tab) == "Sail 2 laps" and not tab.screen().contains("Starts at")
+  tab.type("Time into the race", "60")
+  expect offsets(tab).all(((_, south)) => south < -20)
 }
 
 test "the tick is saved, and can be undone" {
@@ -67,6 +78,23 @@ test "the slowest starts first and the others by the time that they gain, on scr
     )
     expect tab.has_text(css(".sheet-trips .hint"), "the latest time after the first start")
   }
+}
+
+test "in the replay, boats wait at the first buoy for their starts, and all finish together" {
+  tab = open_pursuit()
+  tab.type("Time into the race", "720")
+  expect tab.texts(css(".race-clock")) == ["12:00 of 50:06"]
+  expect offsets(tab).map(offset => offset == (0, 0)) == [false, false, true, true]
+  expect tab.texts(css(".distances li"))[2..] == ["Priya 198 m", "Tom 198 m"]
+
+  // Buoy C is 305 m west of A and 120 m north, and nobody sails 20 m in the last six seconds.
+  tab.type("Time into the race", "3000")
+  for (east, south) in offsets(tab) {
+    expect -20 < east < 0 and (south - east * 120 / 305).abs() <= 1
+  }
+
+  tab.type("Time into the race", "3006")
+  expect tab.count(css(".dinghy")) == 0
 }
 
 test "with no route, the note doesn't speak of heading home" {

@@ -8,21 +8,23 @@ import ./setup { Setup }
 
 pub data Fix { at: Vector, heading: Bearing }
 
-// When the last boat finishes, in seconds from the start.
+// When the last boat finishes, in seconds from the first start.
 pub fn duration(race: Plan) -> Int {
   (race.entries.filter_map(entry => entry.lap_seconds()).max() else 0) * race.laps_shown()
 }
 
-// This is none for a boat that has finished, or that can't get round.
+// `seconds` is from the first start. Until its own, a boat waits at the first buoy, on the heading
+// that it will leave on. This is none for a boat that has finished, or that can't get round.
 pub fn fix(entry: Entry, race: Plan, seconds: F64) -> Fix? {
   claim if result is some(found) {
     any way in entry.passages { way is some(passage) and passage.steers(found.heading) }
   }
 
   lap = F64(try entry.lap_seconds())
-  if seconds >= lap * F64(race.laps_shown()) { return none }
+  sailed = max(seconds - F64(try race.starts_at(entry)), 0.0)
+  if sailed >= lap * F64(race.laps_shown()) { return none }
 
-  var elapsed = seconds.floor_mod(lap)
+  var elapsed = sailed.floor_mod(lap)
   for index, leg in race.legs {
     passage = try entry.passages[index]
     if elapsed < F64(passage.seconds) { return fix_on(passage, leg.from.at, elapsed) }

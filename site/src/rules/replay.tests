@@ -1,5 +1,8 @@
+import ./bay { Place }
+import ./boat { Boat }
 import ./geometry { point }
-import ./samples { northerly, there_and_back }
+import ./samples { northerly, plain_boat, pointing_boat, there_and_back }
+import ./setup { Buoy }
 import ./weather { Weather }
 
 fn at(seconds: F64) -> (Point?, Bearing)? {
@@ -22,4 +25,38 @@ test "in a current, a boat points along its heading and not along its track" {
   race = plan(Setup { ..there_and_back, weather: flood })
   found = fix(race.entries[0], race, 30.0) else panic("the boat is on its first board")
   expect found.heading == 315 and found.at.minus(point(500, 550).vector()).bearing() == 331
+}
+
+test "in a pursuit, a boat waits at the first buoy and then sails its usual race" {
+  // Ben's two laps take 2,338 s, so Ann starts at 860 s.
+  boats = [pointing_boat, Boat { ..plain_boat, id: 2 }]
+  race = plan(Setup { ..there_and_back, boats, is_pursuit: true })
+  for seconds in [0.0, 1.0, 859.5, 860.0] {
+    expect fix(race.entries[0], race, seconds) == Fix { at: point(500, 550).vector(), heading: 315 }
+  }
+
+  expect fix(race.entries[0], race, 860.0 + 417.0 / 4.0)?.at.point() == point(500, 450)
+  expect duration(race) == 2338
+}
+
+test "in any pursuit, those that get round wait at the first buoy and leave the chart together" (
+  weather: Weather,
+  boats: [Boat; 3],
+  places: [Place; 3],
+) {
+  race = plan(Setup {
+    ..there_and_back,
+    weather,
+    boats: List.filled_by(3, id => Boat { ..boats[id], id }),
+    buoys: List.filled_by(3, id => Buoy { id, at: places[id] }),
+    is_pursuit: true,
+  })
+
+  end = F64(duration(race))
+  for entry in race.entries {
+    expect (fix(entry, race, end - 0.5) is none) == (entry.lap_seconds() is none)
+    expect fix(entry, race, end) is none
+    start = race.starts_at(entry) else continue
+    expect fix(entry, race, F64(start / 2))?.at.point() == places[0]
+  }
 }
