@@ -1,15 +1,16 @@
 // The harm that a plan is there to prevent: a sailor is still out when their time is up. It's told
 // from each boat's own times, and owes nothing to the rule for a lap count. Nothing here runs.
 import ./laps { Allowance, head_home_by }
-import ./plan { Entry, plan }
+import ./plan { Entry, Plan, plan }
 import ./setup { Setup }
 
 // Whoever in the fleet a sailor has to wait for, the suggested laps get them out, round and home.
+// That holds from their own start, however late in a pursuit it is.
 pub proof fn the_laps_get_everyone_home(setup: Setup) {
   spec race = plan(setup)
   claim if race.laps is some(count) {
     every entry in race.entries {
-      every other in race.entries { is_home_in_time(entry, other, count, setup.allowance) }
+      every other in race.entries { is_home_in_time(entry, other, race, count, setup.allowance) }
     }
   }
 
@@ -21,16 +22,25 @@ pub proof fn the_laps_get_everyone_home(setup: Setup) {
   prove every entry in race.entries {
     entry.seconds(:lap) is some(lap)
       and entry.seconds(:home) is some(home)
-      and with_allowance(race.longest_trip_out + count * lap + home, setup.allowance)
+      and race.starts_at(entry) is some(start)
+      and with_allowance(race.longest_trip_out + count * lap + home, setup.allowance) + start * 100
         <= limit(entry)
   }
 }
 
-spec fn is_home_in_time(entry: Entry, waited_for: Entry, laps: Int, allowance: Allowance) -> Bool {
+spec fn is_home_in_time(
+  entry: Entry,
+  waited_for: Entry,
+  race: Plan,
+  laps: Int,
+  allowance: Allowance,
+) -> Bool {
   waited_for.seconds(:out) is some(out)
     and entry.seconds(:lap) is some(lap)
     and entry.seconds(:home) is some(home)
-    and with_allowance(out + laps * lap + home, allowance) <= limit(entry)
+    and race.starts_at(entry) is some(start)
+    and start >= 0
+    and with_allowance(out + laps * lap + home, allowance) + start * 100 <= limit(entry)
 }
 
 // A sailor who leaves at their time is back within their limit, whoever they had to wait for.

@@ -5,6 +5,9 @@ import ./boat { TimeLimit }
 pub type WaitingMinutes = Int where 0 <= it <= 120
 pub type MarginPercent = Int where 0 <= it <= 100
 
+// A lap takes at least a second, and no sailor's limit is over eight hours.
+pub type LapCount = Int where 1 <= it <= 8 * 60 * 60
+
 // What's added to the bare estimates before they're held against a sailor's limit.
 pub data Allowance {
   // The time afloat outside the race. With a route that's the tow and the start, and without one
@@ -74,7 +77,7 @@ fn hundredths_to_race(pace: Pace, allowance: Allowance) -> Int? {
 }
 
 // The most whole laps that everyone has time for. It's none if no number fits, or nobody is racing.
-pub fn suggest(paces: [Pace], allowance: Allowance) -> Int? {
+pub fn suggest(paces: [Pace], allowance: Allowance) -> LapCount? {
   claim if result is some(laps) {
     laps >= 1
       and (every pace in paces { fits(laps, pace, allowance) })

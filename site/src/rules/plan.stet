@@ -5,7 +5,7 @@ import ./boat { Boat }
 import ./compass { Bearing }
 import ./geometry { Point }
 import ./helm { Helm, is_sailable }
-import ./laps { Pace, fits, suggest }
+import ./laps { LapCount, Pace, fits, suggest }
 import ./passage { Passage, longest_passage, sail }
 import ./passage_rules { adds_up, is_out_of_reach }
 import ./patch { Patch, touches }
@@ -16,6 +16,9 @@ import ./weather { Weather }
 
 // The meters that a leg's area allows on every side, since nobody sails an exact line.
 pub const sea_room = 15
+
+// The time for a lap or a trip.
+pub type StageSeconds = Int where 0 <= it <= most_buoys * longest_passage
 
 // One boat's outing. It has a passage for each leg, which is none if the boat can't sail that leg.
 // `passages` are a lap's, and `out` and `home` are the trips'.
@@ -32,10 +35,10 @@ pub data Plan {
   legs: List<Leg>,
   home: List<Leg> = [],
   // In seconds. Everyone is charged this, since the fleet waits for its slowest boat.
-  longest_trip_out: Int = 0,
+  longest_trip_out: StageSeconds = 0,
   // In a pursuit, the seconds that a lap takes the boat that starts first. It's 0 with one start.
-  chased_lap: Int = 0,
-  laps: Int?,
+  chased_lap: StageSeconds = 0,
+  laps: LapCount?,
 }
 
 pub fn plan(setup: Setup) -> Plan {
@@ -145,8 +148,7 @@ pub fn plan(setup: Setup) -> Plan {
 }
 
 // The seconds that a stage takes the slowest boat that can sail it, or 0 if none can.
-fn longest(entries: [Entry], stage: Stage) -> Int {
-  claim 0 <= result <= most_buoys * longest_passage
+pub fn longest(entries: [Entry], stage: Stage) -> StageSeconds {
   claim every entry in entries { (entry.seconds(stage) else 0) <= result }
   claim result == 0 or any entry in entries { entry.seconds(stage) == result }
 
@@ -329,11 +331,13 @@ pub fn Plan.starts_at(self, entry: Entry) -> Int? {
 }
 
 // What a boat gains in each lap on the one that it chases.
-fn Entry.handicap(self, chased_lap: Int) -> Int? { max(chased_lap - (try @lap_seconds()), 0) }
+fn Entry.handicap(self, chased_lap: StageSeconds) -> StageSeconds? {
+  max(chased_lap - (try @lap_seconds()), 0)
+}
 
 pub fn Plan.pace(self, entry: Entry) -> Pace { entry.pace(@longest_trip_out, @chased_lap) }
 
-fn Entry.pace(self, longest_trip_out: Int, chased_lap: Int) -> Pace {
+fn Entry.pace(self, longest_trip_out: StageSeconds, chased_lap: StageSeconds) -> Pace {
   claim result.lap_seconds == @seconds(:lap) and result.limit_minutes == @boat.limit_minutes
   claim if @seconds(:out) is not none and @seconds(:home) is some(home) {
     result.trip_seconds is some(trips) and trips == longest_trip_out + home

@@ -3,15 +3,13 @@ import ./compass { Bearing }
 import ./geometry { Point, Vector }
 import ./helm { is_sailable }
 import ./passage { Passage }
-import ./plan { Entry, Plan, plan }
+import ./plan { Entry, Plan, longest, plan }
 import ./setup { Setup }
 
 pub data Fix { at: Vector, heading: Bearing }
 
 // When the last boat finishes, in seconds from the first start.
-pub fn duration(race: Plan) -> Int {
-  (race.entries.filter_map(entry => entry.lap_seconds()).max() else 0) * race.laps_shown()
-}
+pub fn duration(race: Plan) -> Int { longest(race.entries, :lap) * race.laps_shown() }
 
 // `seconds` is from the first start. Until its own, a boat waits at the first buoy, on the heading
 // that it will leave on. This is none for a boat that has finished, or that can't get round.
