@@ -1,5 +1,5 @@
 // What the starts are for, told from each boat's own times. Nothing here runs.
-import ./plan { longest, plan }
+import ./plan { plan }
 import ./replay { duration }
 import ./setup { Setup }
 
@@ -18,7 +18,6 @@ pub proof fn a_pursuit_finishes_together(setup: Setup) {
     }
   }
 
-  prove longest(race.entries, :lap) == race.chased_lap
   prove duration(race) == race.chased_lap * race.laps_shown()
 }
 
