@@ -46,11 +46,12 @@ and it's proved that the trips run through the waypoints to the first buoy, and 
    - *Only tested:* working out the two whole degrees that the felt wind lies between.
 2. **The suggested laps get every racing sailor out, round and home within their limit, or no count
    is suggested.**
-   - *Proved:* that holds whichever racing boat they have to wait for. The count is the greatest
-     that fits, and with anyone racing there's none only if not even one lap would.
+   - *Proved:* that holds whichever racing boat they have to wait for, and however late their start
+     in a pursuit. The count is the greatest that fits, and with anyone racing there's none only if
+     not even one lap would.
    - *Proved:* a sailor who leaves at their "Head home by" time is back within their limit, by the
      estimates and with the margin. It's the latest whole second of which that's true, and is
-     missing only if they can't finish, or if leaving at the start would be too late.
+     missing only if they can't finish, or if leaving at the first start would be too late.
    - *Proved:* a lap's time, or a trip's, is the sum of its legs'. A leg's is the boat's turning
      time for each tack, gybe and buoy, and enough sailing time both for its two headings and to win
      back the drift in those turns. The drift never shortens a leg, and changes nothing but its
@@ -72,6 +73,13 @@ and it's proved that the trips run through the waypoints to the first buoy, and 
    - *Only tested:* that a near miss on a slant raises no flag, that the drawn zigzag stays in the
      area, tracing the coastline through the shore's points, and telling land from water.
 
+[pursuit.stet](site/src/rules/pursuit.stet) proves that in a pursuit, by the estimates, every boat
+that gets round finishes at the same moment, which is when the replay's clock ends. The slowest
+starts at 0:00, and a boat that can't get round has no start. The wait that's held against a
+sailor's limit is just the one until their start, and with the box unticked nobody has one. It's
+only tested that the box changes no boat's own times and no leg's flags, and where the replay puts a
+boat, waiting or sailing.
+
 It's also proved that adding, replacing or removing a boat, and adding or removing a shoal or a
 waypoint, leave all the others as they were, and that replacing a boat keeps what was entered and
 loses no boat but the one that it's told the coach saw. Before a standard course is offered, it's
@@ -79,13 +87,13 @@ checked each time for a lap count that fits and for flags on the race's legs. It
 nothing but the buoys and the safety boat's station.
 
 **The proofs stop at the plan, and don't cover what the page draws or says.** Tests read that back:
-the lap count, the times afloat and to head home, the warning of a strong wind, the headings, each
-kind of flag in each of the four places that show it, and the shallows drawn just where they're
-checked. They also see that the printout keeps the lap count, the warning, the flags, the tables and
-the whole chart. [chart_colors.py](site/test/chart_colors.py) looks at the chart's pixels, on screen
-and in print, light and dark, to see that flags, shallows and trips stand out and that no other
-water is shaded. No test sees other colors, or where the paper's sheets break. Touch and the wording
-of refusals are tested in no real browser but Chromium.
+the lap count, the starts, the times afloat and to head home, the warning of a strong wind, the
+headings, each kind of flag in each of the four places that show it, and the shallows drawn just
+where they're checked. They also see that the printout keeps the lap count, the warning, the flags,
+the tables and the whole chart. [chart_colors.py](site/test/chart_colors.py) looks at the chart's
+pixels, on screen and in print, light and dark, to see that flags, shallows and trips stand out and
+that no other water is shaded. No test sees other colors, or where the paper's sheets break. Touch
+and the wording of refusals are tested in no real browser but Chromium.
 
 Everything else is only tested too: the vector arithmetic that the claims share with the code, the
 figures of 15 m and 20 m, where a new waypoint goes, the forms, dragging and saving, opposing
@@ -103,11 +111,12 @@ the model does.
   Later ones go last, halfway from the last waypoint to that buoy.
 - **Time afloat** is the longest trip out among the racing boats that can sail it, the laps and the
   sailor's own trip home, all with the margin, and the minutes outside the race. With a route, those
-  cover just the tow and the start. A boat that can't sail some leg can't finish, so no count fits.
-- **"Head home by"** is the latest time after the start at which a sailor can leave the first buoy.
-  It's their limit, less the minutes outside the race, and less the longest trip out and their trip
-  home with the margin, rounded down to a second. There's none if that's below zero, or if the boat
-  can't finish.
+  cover just the tow and the start. A pursuit adds the sailor's wait for their own start. A boat
+  that can't sail some leg can't finish, so no count fits.
+- **"Head home by"** is the latest time after the first start at which a sailor can leave the first
+  buoy. It's their limit, less the minutes outside the race, and less the longest trip out and their
+  trip home with the margin, rounded down to a second. There's none if that's below zero, or if the
+  boat can't finish.
 - **The safety boat's** distances, check and best station take in the trip home, and not the trip
   out, which it escorts. A boat that can get round still has a distance if it can't sail a trip,
   which takes in the waypoints and the legs home that it can sail. The best station keeps 40 m from
