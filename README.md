@@ -33,60 +33,75 @@ or removes a boat while its form is open, saving the form adds a boat and replac
 
 ## The rules, and what's proved
 
-The three rules are claims on `plan` in [plan.stet](site/src/rules/plan.stet), with what they ask
-of each leg in [passage_rules.stet](site/src/rules/passage_rules.stet). They're proved for every
-setup, and so is that `plan` always comes to an answer. A leg is any leg of the race or of a trip,
-and it's proved that the trips run through the waypoints to the first buoy, and back in reverse.
-[homecoming.stet](site/src/rules/homecoming.stet) has the harm that the times are there to prevent.
+"Proved" means for every setup. It's proved that working out the race always comes to an answer, and
+that the trips run through the waypoints to the first buoy, and back in reverse. A leg is any leg of
+the race or of a trip.
+
+**The rules are about the estimates, and the tow isn't estimated.** It isn't checked for shallows,
+and its only time is the minutes that you enter for "Afloat outside the race". With no waypoints,
+the same goes for the whole way out and home.
 
 1. **No estimate has a boat sailing closer to the wind than it can.**
-   - *Proved:* every heading in an estimate, and at any moment of the replay, is at least the boat's
-     closest angle from the wind that was entered, and from the whole degree on each side of the
-     wind that's felt on the moving water.
-   - *Only tested:* working out the two whole degrees that the felt wind lies between.
+   - *Proved:* every heading, in an estimate or in the replay, is at least the boat's closest angle
+     from the wind that was entered. The same goes for the wind that's felt on the moving water,
+     whichever way that's rounded to a whole degree.
+   - *Only tested:* working out the wind that's felt.
 2. **The suggested laps get every racing sailor out, round and home within their limit, or no count
    is suggested.**
    - *Proved:* that holds whichever racing boat they have to wait for, and however late their start
-     in a pursuit. The count is the greatest that fits, and with anyone racing there's none only if
-     not even one lap would.
-   - *Proved:* a sailor who leaves at their "Head home by" time is back within their limit, by the
-     estimates and with the margin. It's the latest whole second of which that's true, and is
-     missing only if they can't finish, or if leaving at the first start would be too late.
-   - *Proved:* a lap's time, or a trip's, is the sum of its legs'. A leg's is the boat's turning
-     time for each tack, gybe and buoy, and enough sailing time both for its two headings and to win
-     back the drift in those turns. The drift never shortens a leg, and changes nothing but its
-     time. It adds no more than is needed, to within a second, and a boat is refused a leg only if
-     neither a straight line nor the tacks or gybes chosen for it would get to the buoy, or to the
-     point up-current of it. Those last two leave out a way that takes over eight hours, that
-     rounding spoils, or that strays 100 km off.
-   - *Checked on every call:* that those times, at the boat's speed on those headings, bring it to
-     the buoy and to that point, to the nearest meter. A way that didn't would be dropped.
+     in a pursuit. The count is the greatest that fits. With anyone racing, there's none only if not
+     even one lap fits.
+   - *Proved:* a sailor who leaves *the first buoy* at their "Head home by" time is back within
+     their limit, with the margin. It allows nothing for getting to that buoy from elsewhere on the
+     course. It's the latest second that will do, and is missing only if they can't finish, or if
+     even leaving at the first start would be too late.
+   - *Proved:* a lap's time, or a trip's, is the sum of its legs'. A leg's time covers the sailing,
+     each tack, gybe and buoy, and winning back the ground that's lost by drifting in those turns.
+     Any further turns that it would take to win that back aren't counted.
+   - *Proved:* drift changes only a leg's time, and never shortens it. The ways that are tried are a
+     straight line, one pair of tacks and one pair of gybes. Drift adds no more than the quickest of
+     them needs, to within a second. A boat is refused a leg only if none of them gets it to the
+     buoy, or none wins back its drift. A way doesn't count if it takes over eight hours, strays 100
+     km off, or is spoiled by rounding. Other ways aren't tried, so a time can be too long, and a
+     leg that could just be sailed can be refused.
+   - *Checked on every call:* that a leg's headings and times bring the boat to the buoy, to the
+     nearest meter, and likewise win back its drift. A way that didn't would be dropped.
    - *Only tested:* the speed on each heading and the current's, that with no current nothing
      drifts, that no boat outruns a light wind, the choice of tacks and gybes and how many there
      are, and that the quickest of those ways is the one taken.
 3. **A leg whose sailing area includes marked shallows is always flagged.**
-   - *Proved:* that holds however small the overlap, and for the 20 m strip along the shore too. The
-     area spans just the leg's two ends and the two outer corners of each boat's zigzag, with 15 m
-     round them. Each corner is where that boat would turn if it turned only once. Shallows that lie
-     wholly to the north, south, east or west of the area raise no flag, and nothing else raises one
-     but a leg that starts ashore or a corner that's off the chart, which always do.
+   - *Proved:* that holds however small the overlap, and for the 20 m strip along the shore too.
+   - *Proved:* the area spans just the leg's two ends and the places where each racing boat would
+     turn if it turned only once, with 15 m round them. **It leaves out drift.** In a strong current
+     a boat can drift more than 15 m in one turn, onto shallows that raise no flag.
+   - *Proved:* a leg is always flagged if it starts ashore, or if one of those places is off the
+     chart. Otherwise it takes shallows to raise a flag, and those that lie wholly to the north,
+     south, east or west of the area raise none.
    - *Only tested:* that a near miss on a slant raises no flag, that the drawn zigzag stays in the
      area, tracing the coastline through the shore's points, and telling land from water.
+4. **In a pursuit, every boat that gets round finishes at the same moment.**
+   - *Proved:* that moment is when the replay ends. The slowest boat starts at 0:00, and one that
+     can't get round has no start. The only extra time that a pursuit holds against a sailor's limit
+     is the wait for their start. With the box unticked, nobody waits.
+   - *Only tested:* that the box changes no boat's own times and no leg's flags, and where the
+     replay puts a boat, waiting or sailing.
 
-[pursuit.stet](site/src/rules/pursuit.stet) proves that in a pursuit, by the estimates, every boat
-that gets round finishes at the same moment, which is when the replay's clock ends. The slowest
-starts at 0:00, and a boat that can't get round has no start. The wait that's held against a
-sailor's limit is just the one until their start, and with the box unticked nobody has one. It's
-only tested that the box changes no boat's own times and no leg's flags, and where the replay puts a
-boat, waiting or sailing.
+**Edits.** It's proved that adding, changing or removing a boat leaves the other boats as they were,
+and that adding or removing a shoal or a waypoint leaves the others too. Saving a boat's form is
+proved to keep what was entered, and to replace a boat only if it's still as the form found it. That
+the form remembers the right boat is only tested.
 
-It's also proved that adding, replacing or removing a boat, and adding or removing a shoal or a
-waypoint, leave all the others as they were, and that replacing a boat keeps what was entered and
-loses no boat but the one that it's told the coach saw. Before a standard course is offered, it's
-checked each time for a lap count that fits and for flags on the race's legs. It's proved to change
-nothing but the buoys and the safety boat's station.
+**A standard course** is proved to change nothing but the buoys and the safety boat's station. Each
+time, before it's offered, it's checked that a lap count fits and that no leg of the race is flagged.
+Its trips may still be flagged. That a course is found at all is only tested.
 
-**The proofs stop at the plan, and don't cover what the page draws or says.** Tests read that back:
+The claims for the first three rules are in [plan.stet](site/src/rules/plan.stet),
+[passage_rules.stet](site/src/rules/passage_rules.stet) and
+[homecoming.stet](site/src/rules/homecoming.stet). The rest are in
+[pursuit.stet](site/src/rules/pursuit.stet), [edits.stet](site/src/rules/edits.stet) and
+[layouts.stet](site/src/rules/layouts.stet).
+
+**The proofs stop at the figures, and don't cover what the page draws or says.** Tests read back
 the lap count, the starts, the times afloat and to head home, the warning of a strong wind, the
 headings, each kind of flag in each of the four places that show it, and the shallows drawn just
 where they're checked. They also see that the printout keeps the lap count, the warning, the flags,
