@@ -60,3 +60,71 @@ README.md allows the first five, but each could hurt someone.
    after a reload the coach's own bay and fleet are gone. There's no way to keep a copy.
 7. **Should the zoom buttons be off the chart?** On a screen 390 px wide, a buoy at (760, 640) is
    hidden under "Zoom in", and a press there lands on the button.
+
+## 2027-01-09, a second look, at 81b140c
+
+Three small bugs in using the page, and no wrong figure or missed flag. The code is as it was for
+the review above, whose findings still stand. Each case starts from the example, in a window of
+1,366 by 768 px unless it says otherwise.
+
+### What was tried
+
+All of it was on the built page, in Chromium, and mostly where the review above didn't look.
+
+- 734 random setups, each with a redrawn shore that could cross itself or run off the chart. No
+  shallows were missed on 4,415 legs, and no opposing streams on 5,055 pairs of legs. The laying
+  bearings and distances agreed with a separate calculation.
+- About 31,000 positions of boats in those setups' replays. Each was in a sailing area, at the
+  distance listed, and no farther off than the table said. "Find the best station" was farther off
+  than the old one, by more than its 10 m grid, only if that was aground or within 40 m of a buoy.
+- 2,520 random clicks, entries, drags and keys, some of the keys in mid-drag. After every 70 they
+  were all undone and redone, and the page was reloaded. Nothing broke or came back different.
+- Ctrl+Z with a boat's form open, a ready-made boat after a refusal, a decimal comma, reordering the
+  buoys, taking away the sailor whose legs are shown, and a tap on Print just after typing.
+- Full storage, and the Back button after a change in a later visit. Also 30 boats with 8 buoys, 4
+  waypoints and 40 shoals, where a standard course took under a second.
+- Screens from 320 to 2,560 px wide, high contrast, 30-letter names, and printing 120 sailors.
+
+### Bugs, worst first
+
+1. **A click just after an entry is lost, if the entry makes the checks longer.**
+   - *Input:* type 270 in "Wind from", and with no Enter, click the middle of the "Course" tab. Or
+     under Bay, type 150 as Mussel Bar's spread, and click "Mark shallows".
+   - *Right answer:* the entry is taken and the click works, as it does with a wind from 90 or 180.
+   - *What it did:* it took the entry and ignored the click. Weather stayed open, and no shallows
+     were added. The tab moved down 20 px while the mouse's button was held, and "Mark shallows"
+     moved 40 px. A tap by a finger did open the tab.
+2. **On a zoomed chart, Tab goes to pieces that can't be seen, and scrolls the page off the chart.**
+   - *Input:* click "Zoom in" twice, and press Shift+Tab four times, which reaches buoy A.
+   - *Right answer:* buoy A is in view, so that someone who uses the keys can see what they're about
+     to move. README.md says that the view follows a piece, though only of the arrow keys.
+   - *What it did:* the page scrolled down 704 px to the tables, with none of the chart in view. The
+     buoy came back only once an arrow key had moved it. Tabbing through the seven pieces at that
+     zoom, six were outside the chart's frame when they had the focus.
+3. **In a pursuit, a heading of "Estimated times" is cut off on a tablet.**
+   - *Input:* in a window 1,024 px wide, tick "Pursuit start".
+   - *Right answer:* whole headings, as with the box unticked, or at 1,280 px.
+   - *What it did:* "Race of 1 lap" took three lines in a row with room for two. The top of "Race"
+     was cut off, and the rule under the headings ran through "lap". The figures were whole.
+
+### For the owner to decide
+
+README.md allows the first three, and says nothing of the others.
+
+1. **Should the warning of a strong wind go by the wind that the boats feel?** Set 15 kn from 350°,
+   and a current of 2 kn toward 350°. The page says "Sail 2 laps" with no warning, though the limit
+   is 15 and the Weather tab says that the boats feel 17.0 kn.
+2. **Should "Head home by" allow for getting back to the first buoy?** Marcus's is 31:45, from buoy
+   A. If he's called in then at B, the rest of the lap takes him 6:22, and he's over his limit even
+   with no margin. The note says "to leave the first buoy", but not how much earlier to call him.
+3. **Should the best station keep off the legs, as it does off the buoys?** Remove the waypoint, and
+   lay "Two reaches". The buoys are at (723, 319) and (277, 381), and the safety boat is put at
+   (500, 350), right on the one line that every boat sails in both directions.
+4. **Should a standard course keep within the safety boat's range?** Set the range to 250 m, and lay
+   "Up and down". It puts Tom 342 m off. The page warns of that, but doesn't try a smaller course.
+5. **Should two racing boats ever share a color?** Add five sailors, and have all but Dana and the
+   last of them sit out. Both are drawn in the same blue, and color is all that names a boat in the
+   replay.
+6. **Should a held arrow key be one change?** Each repeat is one, and only 200 are kept. Remove The
+   Knuckle, and hold an arrow key on the wind arrow for 216 repeats, which is about seven seconds.
+   Undo can no longer bring The Knuckle back.
