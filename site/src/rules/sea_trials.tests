@@ -1,12 +1,16 @@
 // Sails each estimate with a plain model of a boat. The model follows README.md, and does its own
 // arithmetic.
+import ./bay { Place, is_on_chart }
 import ./boat { Boat, Polar }
+import ./compass { Bearing }
 import ./example { Model }
-import ./geometry { Point, point }
+import ./geometry { Point, Vector, point }
 import ./helm { Helm }
 import ./knots { Knots }
 import ./passage { Passage, sail }
-import ./samples { northerly, plain_boat, pointing_boat }
+import ./plan { plan }
+import ./samples { northerly, plain_boat, pointing_boat, there_and_back, with_rock }
+import ./setup { Buoy, Setup }
 import ./weather { Weather }
 
 // In meters, or in meters a second.
@@ -288,4 +292,52 @@ test "a heading can be held just when it's far enough from both winds, with noth
 test "the wind that's felt is the model's" (weather: Weather) {
   (from, strength) = felt_wind(weather)
   expect weather.breeze().from == from and weather.breeze().knots.is_near(strength, 1e-9)
+}
+
+type Percent = Int where 0 <= it <= 100
+
+// Generated currents and turns are mostly too slight to outrun the sea room, so these aren't.
+type StrongCurrent = Int where 5 <= it <= 30
+type SlowTurn = Int where 30 <= it <= 120
+
+test "a rock is flagged wherever a boat could drift in one turn, on the race or on a trip" (
+  wind_from: Bearing,
+  current_toward: Bearing,
+  tenths: StrongCurrent,
+  turn_seconds: SlowTurn,
+  ends: [Place; 2],
+  into_the_turn: Percent,
+) {
+  weather = Weather {
+    wind_from,
+    wind_knots: 15,
+    current_toward,
+    current_knots: Knots.units(tenths),
+  }
+
+  boat = Boat { ..Model.challenger.boat(2, "Tom", 60), turn_seconds }
+  buoys = List.filled_by(2, id => Buoy { id, at: ends[id] })
+  setup = Setup {
+    ..there_and_back,
+    weather,
+    buoys,
+    boats: [plain_boat, boat],
+    waypoints: [ends[1]],
+  }
+
+  water = toward(current_toward, knots_of(weather.current_knots) * 1852.0 / 3600.0)
+
+  race = plan(setup)
+  for index, leg in race.all_legs() {
+    passage = race.entries[1].all_passages()[index] else continue
+    turns = passage.corners.map(corner => corner.vector()) + passage.track(leg.from.at)
+    for turn in turns[..min(turns.size, 4)] {
+      for seconds in [F64(turn_seconds), F64(turn_seconds * into_the_turn) / 100.0] {
+        there = Motion { east: turn.x, north: -turn.y }.then(water, seconds)
+        rock = Vector { x: there.east, y: -there.north }.point() else continue
+        if not is_on_chart(rock) { continue }
+        expect plan(with_rock(setup, rock)).all_legs()[index].shoals.size == 1
+      }
+    }
+  }
 }

@@ -1,0 +1,43 @@
+// Where the current carries a boat while it's stopped in a turn.
+import ./boat { Boat }
+import ./geometry { Point, Vector, point }
+import ./knots { meters_a_second_per_knot }
+import ./weather { Weather }
+
+// The strongest current runs no farther than this, in meters, in the slowest turn.
+pub const longest_drift = 371
+
+// Meters to the east and to the south.
+pub type Drift = Point
+  where -longest_drift <= it.x <= longest_drift and -longest_drift <= it.y <= longest_drift
+
+// The current's run in the boat's turning time, to the nearest meter each way.
+pub fn drift_in_a_turn(boat: Boat, weather: Weather) -> Drift {
+  claim never panics
+  claim result.is_nearest_to(
+    weather.current().times(meters_a_second_per_knot).times(F64(boat.turn_seconds))
+  )
+
+  // The prover can't follow a sine, but it can try every bearing.
+  prove every bearing in 0..360 {
+    F64(bearing).to_radians().sin().abs() <= 1.0 and F64(bearing).to_radians().cos().abs() <= 1.0
+  }
+
+  prove weather.current().is_within(6.001)
+  run = weather.current().times(meters_a_second_per_knot).times(F64(boat.turn_seconds))
+  prove run.is_within(370.6)
+  drift = run.point() else panic("a drift is far short of the horizon")
+  prove drift.vector().is_within(371.5)
+  drift
+}
+
+pub spec fn drifts_to(start: Point, drift: Drift, end: Point) -> Bool {
+  end.x == start.x + drift.x and end.y == start.y + drift.y
+}
+
+// Whether the corners include each of the places, and where the drift would take it.
+pub spec fn spans_with_drift(corners: [Point], places: [Point], drift: Drift) -> Bool {
+  every place in places {
+    corners.has(place) and any corner in corners { drifts_to(place, drift, corner) }
+  }
+}
