@@ -71,9 +71,11 @@ the same goes for the whole way out and home.
      are, and that the quickest of those ways is the one taken.
 3. **A leg whose sailing area includes marked shallows is always flagged.**
    - *Proved:* that holds however small the overlap, and for the 20 m strip along the shore too.
-   - *Proved:* the area spans just the leg's two ends and the places where each racing boat would
-     turn if it turned only once, with 15 m round them. **It leaves out drift.** In a strong current
-     a boat can drift more than 15 m in one turn, onto shallows that raise no flag.
+   - *Proved:* the area spans just the leg's two ends, the places where each racing boat that can
+     sail it would turn if it turned only once, and where that boat would drift to from those ends
+     and places in one turn, with 15 m round them all.
+   - *Proved:* a leg is always flagged if a boat that sails it could come within 15 m of shallows by
+     drifting in one turn, anywhere between those places. The drift of several turns isn't added up.
    - *Proved:* a leg is always flagged if it starts ashore, or if one of those places is off the
      chart. Otherwise it takes shallows to raise a flag, and those that lie wholly to the north,
      south, east or west of the area raise none.
@@ -96,8 +98,9 @@ time, before it's offered, it's checked that a lap count fits and that no leg of
 Its trips may still be flagged. That a course is found at all is only tested.
 
 The claims for the first three rules are in [plan.stet](site/src/rules/plan.stet),
-[passage_rules.stet](site/src/rules/passage_rules.stet) and
-[homecoming.stet](site/src/rules/homecoming.stet). The rest are in
+[passage_rules.stet](site/src/rules/passage_rules.stet),
+[homecoming.stet](site/src/rules/homecoming.stet) and
+[grounding.stet](site/src/rules/grounding.stet). The rest are in
 [pursuit.stet](site/src/rules/pursuit.stet), [edits.stet](site/src/rules/edits.stet) and
 [layouts.stet](site/src/rules/layouts.stet).
 
@@ -187,7 +190,10 @@ the model does.
   full speed, with nothing allowed for land, shallows, current or getting going.
 - **The shore's shallows** are the strip in the shoals' color, 20 m wide.
 - **A sailing area** is all the water that any boat's zigzag could cover, however seldom it tacks,
-  and 15 m more. A leg is also flagged if it's ashore, or if a zigzag could leave the chart.
+  all that it could drift over in one turn, and 15 m more. That drift is the current's run in the
+  boat's turning time, to the nearest meter each way. A leg is also flagged if it's ashore, or if a
+  zigzag or its drift could leave the chart. Opposing streams, standard courses and the best station
+  go by these areas. The distances from the safety boat leave drift out.
 - **A time limit is time afloat.** With no route, it covers the race, a margin on it, and the
   minutes entered for sailing out, waiting and sailing home. Everyone sails the same laps, from one
   start unless it's a pursuit.

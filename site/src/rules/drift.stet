@@ -18,17 +18,23 @@ pub fn drift_in_a_turn(boat: Boat, weather: Weather) -> Drift {
     weather.current().times(meters_a_second_per_knot).times(F64(boat.turn_seconds))
   )
 
-  // The prover can't follow a sine, but it can try every bearing.
-  prove every bearing in 0..360 {
-    F64(bearing).to_radians().sin().abs() <= 1.0 and F64(bearing).to_radians().cos().abs() <= 1.0
-  }
+  nearest_drift(weather.current().times(meters_a_second_per_knot).times(F64(boat.turn_seconds)))
+}
 
-  prove weather.current().is_within(6.001)
-  run = weather.current().times(meters_a_second_per_knot).times(F64(boat.turn_seconds))
-  prove run.is_within(370.6)
-  drift = run.point() else panic("a drift is far short of the horizon")
-  prove drift.vector().is_within(371.5)
-  drift
+fn nearest_drift(run: Vector) -> Drift {
+  proved require run.is_within(370.5)
+  claim never panics
+  claim result.is_nearest_to(run)
+
+  run.point() else panic("a drift is far short of the horizon")
+}
+
+pub fn drifted(places: [Point], drift: Drift) -> List<Point> {
+  proved require every place in places { place.is_in_sight() }
+  claim result.size == places.size
+  claim every index, place in places { drifts_to(place, drift, result[index]) }
+
+  places.map(place => point(place.x + drift.x, place.y + drift.y))
 }
 
 pub spec fn drifts_to(start: Point, drift: Drift, end: Point) -> Bool {

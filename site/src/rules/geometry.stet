@@ -2,10 +2,12 @@
 import json { Json }
 import ./compass { Bearing }
 
-// Places are in whole meters, so that proofs about them are exact. This bound is far beyond the
-// chart's edge, and keeps their products from overflowing.
+// No boat is sent farther than this, which is far beyond the chart's edge.
 pub const horizon = 100_000
-pub type Coordinate = Int where -horizon <= it <= horizon
+
+// Places are in whole meters, so that proofs about them are exact. This bound keeps their products
+// from overflowing, and leaves room for a boat on the horizon to drift.
+pub type Coordinate = Int where -2 * horizon <= it <= 2 * horizon
 
 pub data Point { x: Coordinate, y: Coordinate }
 pub Point is Json
@@ -53,9 +55,11 @@ pub spec fn Vector.is_within(self, meters: F64) -> Bool {
   @x.abs() <= meters and @y.abs() <= meters
 }
 
+pub fn Point.is_in_sight(self) -> Bool { -horizon <= @x <= horizon and -horizon <= @y <= horizon }
+
 // The nearest Point, or none if this is over the horizon.
 pub fn Vector.point(self) -> Point? {
-  claim if result is some(place) { place.is_nearest_to(self) }
+  claim if result is some(place) { place.is_nearest_to(self) and place.is_in_sight() }
   claim if @is_within(90_000.0) { result is not none }
 
   Point { x: try @x.round().to_int(-horizon, horizon), y: try @y.round().to_int(-horizon, horizon) }

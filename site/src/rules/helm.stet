@@ -1,4 +1,5 @@
 // The headings that one boat can hold in one weather, and where each of them takes it.
+import arrays
 import ./boat { Boat, ClosestAngle, TurnSeconds }
 import ./compass { Bearing, angle_between, turned }
 import ./geometry { Vector, along }
@@ -12,10 +13,9 @@ pub type Helm {
   pub readonly breeze_from: Bearing,
   breeze_next_nearest: Bearing,
   // The velocity through the water on each heading, and the water's own, in meters a second.
-  velocities: List<Vector>,
+  velocities: [Vector; 360],
   pub readonly current: Vector,
 }
-  claim @velocities.size == 360
 
 // A heading on each tack. On starboard tack, the wind comes from the boat's right.
 pub data Tacks { starboard: Bearing, port: Bearing }
@@ -57,7 +57,7 @@ pub fn Helm.new(boat: Boat, weather: Weather) -> Helm {
     wind_from: weather.wind_from,
     breeze_from: breeze.from,
     breeze_next_nearest: breeze.next_nearest,
-    velocities: List.filled_by(360, heading => {
+    velocities: arrays.filled_by(heading => {
       knots = boat.polar.knots_in(breeze.knots, angle_between(heading, breeze.from))
       along(heading, knots * meters_a_second_per_knot)
     }),

@@ -39,6 +39,7 @@ pub type Passage {
   } else {
     1 <= @zigzags <= most_zigzags and @corners.size == 2
   }
+  claim every corner in @corners { corner.is_in_sight() }
 
 pub spec fn keeps_to(passage: Passage, helm: Helm) -> Bool {
   helm.can_hold(passage.first.heading) and helm.can_hold(passage.second.heading)

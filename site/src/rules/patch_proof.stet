@@ -9,6 +9,8 @@ pub spec data Spot { x: Int, y: Int, scale: Int }
 // A blend of corners: each has a weight, and this adds up the weights and the weighted corners. The
 // places between the corners are just those that some blend gives.
 pub spec fn blend(corners: [Point], weights: [Int]) -> Spot {
+  claim result.scale >= 0
+
   if corners.is_empty() or weights.is_empty() { return Spot { x: 0, y: 0, scale: 0 } }
   rest = blend(corners[1..], weights[1..])
   weight = max(weights[0], 0)
@@ -26,9 +28,12 @@ pub spec fn covers(patch: Patch, weights: [Int], spot: Spot) -> Bool {
   spot.scale > 0 and inner.scale == spot.scale and east * east + south * south <= reach * reach
 }
 
+// A blend's weights, which in here have no limit on their size.
+pub spec data Weights { list: List<Int> }
+
 pub spec fn share_water(one: Patch, other: Patch) -> Bool {
-  any spot: Spot, in_one: List<Int>, in_other: List<Int> {
-    covers(one, in_one, spot) and covers(other, in_other, spot)
+  any spot: Spot, in_one: Weights, in_other: Weights {
+    covers(one, in_one.list, spot) and covers(other, in_other.list, spot)
   }
 }
 
@@ -63,14 +68,14 @@ pub proof fn nothing_crosses_a_gap(
   require far_start - near_end > (near.reach + far.reach) * axis_length
   claim not share_water(near, far) and not share_water(far, near)
 
-  prove every spot: Spot, in_near: List<Int>, in_far: List<Int> {
-    not (covers(near, in_near, spot) and covers(far, in_far, spot))
+  prove every spot: Spot, in_near: Weights, in_far: Weights {
+    not (covers(near, in_near.list, spot) and covers(far, in_far.list, spot))
   } by {
-    if covers(near, in_near, spot) and covers(far, in_far, spot) {
-      blend_is_between(near.corners, in_near, axis, near_end)
-      blend_is_between(far.corners, in_far, axis, far_start)
-      reach_is_limited(near, in_near, spot, axis)
-      reach_is_limited(far, in_far, spot, axis)
+    if covers(near, in_near.list, spot) and covers(far, in_far.list, spot) {
+      blend_is_between(near.corners, in_near.list, axis, near_end)
+      blend_is_between(far.corners, in_far.list, axis, far_start)
+      reach_is_limited(near, in_near.list, spot, axis)
+      reach_is_limited(far, in_far.list, spot, axis)
     }
   }
 }

@@ -3,6 +3,7 @@
 import ./bay { Bay, Shoal, foreshore_patches, is_afloat, is_on_chart }
 import ./boat { Boat }
 import ./compass { Bearing }
+import ./drift { drift_in_a_turn, drifted, drifts_to, spans_with_drift }
 import ./geometry { Point }
 import ./helm { Helm, is_sailable }
 import ./laps { LapCount, Pace, fits, suggest }
@@ -119,23 +120,33 @@ pub fn plan(setup: Setup) -> Plan {
     }
   }
 
-  // A leg's area spans every boat's zigzag, and any marked shallows in it are flagged.
+  // A leg's area spans every boat's zigzag and its drift, and any marked shallows in it are
+  // flagged.
   claim every stage: Stage {
     every index, leg in result.legs_of(stage) {
-      spans(leg, stage, index, result.entries) and flags_its_shallows(leg, setup.bay)
+      spans(leg, stage, index, result.entries, setup.weather) and flags_its_shallows(leg, setup.bay)
     }
   }
 
   // A flag means something: the area is no larger than that, and a hazard is at least close to it.
   claim every stage: Stage {
     every index, leg in result.legs_of(stage) {
-      spans_no_more(leg, stage, index, result.entries) and is_flagged_for_a_reason(leg, setup.bay)
+      spans_no_more(leg, stage, index, result.entries, setup.weather)
+        and is_flagged_for_a_reason(leg, setup.bay)
     }
   }
 
   entries = setup.boats.filter(boat => boat.is_racing).map(boat => enter(boat, setup))
   longest_trip_out = longest(entries, :out)
   chased_lap = if setup.is_pursuit { longest(entries, :lap) } else { 0 }
+  paces = entries.map(entry => entry.pace(longest_trip_out, chased_lap))
+  laps = suggest(paces, setup.allowance)
+  prove if laps is some(count) {
+    any entry in entries {
+      not fits(count + 1, entry.pace(longest_trip_out, chased_lap), setup.allowance)
+    }
+  }
+
   Plan {
     entries,
     out: survey_all(:out, entries, setup),
@@ -143,7 +154,7 @@ pub fn plan(setup: Setup) -> Plan {
     home: survey_all(:home, entries, setup),
     longest_trip_out,
     chased_lap,
-    laps: suggest(entries.map(entry => entry.pace(longest_trip_out, chased_lap)), setup.allowance),
+    laps,
   }
 }
 
@@ -171,18 +182,32 @@ spec fn is_estimated_fairly(found: Passage?, helm: Helm, from: Point, to: Point)
   }
 }
 
-spec fn spans(leg: Leg, stage: Stage, index: Int, entries: [Entry]) -> Bool {
+spec fn spans(leg: Leg, stage: Stage, index: Int, entries: [Entry], weather: Weather) -> Bool {
+  opaque
+
   leg.area.corners.has(leg.from.at) and leg.area.corners.has(leg.to.at) and every entry in entries {
     if entry.passages_of(stage).get(index) is some(some(passage)) {
-      every corner in passage.corners { leg.area.corners.has(corner) }
+      drift = drift_in_a_turn(entry.boat, weather)
+      spans_with_drift(leg.area.corners, [leg.from.at, leg.to.at] + passage.corners, drift)
     }
   }
 }
 
-spec fn spans_no_more(leg: Leg, stage: Stage, index: Int, entries: [Entry]) -> Bool {
+spec fn spans_no_more(
+  leg: Leg,
+  stage: Stage,
+  index: Int,
+  entries: [Entry],
+  weather: Weather,
+) -> Bool {
+  opaque
+
   leg.area.reach == sea_room and every corner in leg.area.corners {
     corner == leg.from.at or corner == leg.to.at or any entry in entries {
-      entry.passages_of(stage).get(index) is some(some(passage)) and passage.corners.has(corner)
+      entry.passages_of(stage).get(index) is some(some(passage))
+        and any place in [leg.from.at, leg.to.at] + passage.corners {
+          corner == place or drifts_to(place, drift_in_a_turn(entry.boat, weather), corner)
+        }
     }
   }
 }
@@ -245,24 +270,35 @@ fn sail_all(helm: Helm, legs: [Ends]) -> List<Passage?> {
 }
 
 fn survey_all(stage: Stage, entries: [Entry], setup: Setup) -> List<Leg> {
+  claim every index, leg in result {
+    spans(leg, stage, index, entries, setup.weather) and flags_its_shallows(leg, setup.bay)
+  }
+
+  claim every index, leg in result {
+    spans_no_more(leg, stage, index, entries, setup.weather)
+      and is_flagged_for_a_reason(leg, setup.bay)
+  }
+
   legs = leg_ends(setup, stage)
-  List.filled_by(legs.size, index => survey(legs[index], stage, index, entries, setup.bay))
+  List.filled_by(legs.size, index => survey(legs[index], stage, index, entries, setup))
 }
 
-fn survey(ends: Ends, stage: Stage, index: Int, entries: [Entry], bay: Bay) -> Leg {
+fn survey(ends: Ends, stage: Stage, index: Int, entries: [Entry], setup: Setup) -> Leg {
   claim result.from == ends.from and result.to == ends.to
-  claim spans(result, stage, index, entries) and flags_its_shallows(result, bay)
-  claim spans_no_more(result, stage, index, entries) and is_flagged_for_a_reason(result, bay)
+  claim spans(result, stage, index, entries, setup.weather)
+    and flags_its_shallows(result, setup.bay)
+  claim spans_no_more(result, stage, index, entries, setup.weather)
+    and is_flagged_for_a_reason(result, setup.bay)
 
   marks: List<Point> = [ends.from.at, ends.to.at]
-  corners = marks + entries.flat_map(entry => entry.corners(stage, index))
+  corners = marks + entries.flat_map(entry => entry.corners(marks, stage, index, setup.weather))
   area = Patch { corners, reach: sea_room }
   Leg {
     from: ends.from,
     to: ends.to,
     area,
-    shoals: bay.shoals.filter(shoal => touches(area, shoal.patch())),
-    meets_shore: meets_shore(area, bay.coastline()),
+    shoals: setup.bay.shoals.filter(shoal => touches(area, shoal.patch())),
+    meets_shore: meets_shore(area, setup.bay.coastline()),
   }
 }
 
@@ -301,8 +337,29 @@ pub fn Entry.passages_of(self, stage: Stage) -> [Passage?] {
 // These line up with a plan's `all_legs`.
 pub fn Entry.all_passages(self) -> List<Passage?> { @out + @passages + @home }
 
-pub fn Entry.corners(self, stage: Stage, leg_index: Int) -> List<Point> {
-  if @passages_of(stage)[leg_index] is some(passage) { passage.corners } else { [] }
+// What a boat adds to the area of the leg between `marks`: the places where it would turn, and
+// where it would drift to from those and from the marks. It adds nothing if it can't sail the leg.
+fn Entry.corners(
+  self,
+  marks: [Point],
+  stage: Stage,
+  leg_index: Int,
+  weather: Weather,
+) -> List<Point> {
+  proved require every mark in marks { mark.is_in_sight() }
+  claim if @passages_of(stage).get(leg_index) is some(some(passage)) {
+    spans_with_drift(marks + result, marks + passage.corners, drift_in_a_turn(@boat, weather))
+  }
+
+  claim every corner in result {
+    @passages_of(stage).get(leg_index) is some(some(passage))
+      and any place in marks + passage.corners {
+        corner == place or drifts_to(place, drift_in_a_turn(@boat, weather), corner)
+      }
+  }
+
+  passage = @passages_of(stage)[leg_index] else return []
+  passage.corners + drifted(marks + passage.corners, drift_in_a_turn(@boat, weather))
 }
 
 // This is none if the stage has a leg that the boat can't sail. A trip with no legs takes no time.

@@ -23,7 +23,16 @@ pub Weather is Json
 pub data Breeze { from: Bearing, next_nearest: Bearing, knots: F64 }
 
 // The current's velocity, in knots.
-pub fn Weather.current(self) -> Vector { along(@current_toward, to_float(@current_knots)) }
+pub fn Weather.current(self) -> Vector {
+  claim result.is_within(6.0)
+
+  // The prover can't follow a sine, but it can try every current.
+  prove every bearing in 0..360 {
+    every tenths in 0..=60 { along(bearing, F64(tenths) / 10.0).is_within(6.0) }
+  }
+
+  along(@current_toward, to_float(@current_knots))
+}
 
 // The wind over the moving water, which is what drives a boat. Being carried along by the current
 // feels like an extra wind from the direction that it flows toward.
