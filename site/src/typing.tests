@@ -1,5 +1,10 @@
+import json
+import random
 import test_tabs { BrowserTab, css, open_tab }
 import ./helpers { enter }
+import ./rules/example { example }
+import ./rules/setup { Setup }
+import ./state { storage_key }
 
 with test_tabs
 
@@ -92,4 +97,80 @@ test "in a boat's form, Ctrl+Z touches only the typing" {
   tab.click("Cancel")
   tab.click("Weather")
   expect wind(tab) == light
+}
+
+// Each field of a panel, with the value for it that the figures use.
+fn fields_in(tab: BrowserTab, panel: Str) -> List<(Text, Text)> {
+  setup = tab.stored(:local, storage_key).map(text => json.decode<Setup>(text)) else example
+  match panel {
+    "Weather" => [
+      ("Wind from degrees", "{setup.weather.wind_from}"),
+      ("Wind speed knots", "{setup.weather.wind_knots}"),
+      ("Current toward degrees", "{setup.weather.current_toward}"),
+      ("Current speed knots", "{setup.weather.current_knots}"),
+    ]
+    "Safety" => [
+      ("Afloat outside the race minutes", "{setup.allowance.waiting_minutes}"),
+      ("Margin on estimates percent", "{setup.allowance.margin_percent}"),
+      ("Safety boat's range meters", "{setup.safety_boat.range}"),
+      ("Safety boat's speed knots", "{setup.safety_boat.knots}"),
+      ("Strongest wind for racing knots", "{setup.wind_limit}"),
+    ]
+    else => setup.bay.shoals.flat_map(shoal => [
+      ("Name of {shoal.name}", Text(shoal.name)),
+      ("Spread of {shoal.name} in meters", "{shoal.reach}"),
+    ])
+  }
+}
+
+// A text that the field takes, and that changes its value.
+fn new_text(field: Str, value: Str, step: Int) -> Text {
+  if field.starts_with("Name") { return "Bank {step}" }
+  if field.starts_with("Current speed") {
+    return if value == "0.4" { "0.7" } else { "0.4" }
+  }
+
+  "{(value.to_int() else panic("{field} has a number")) + 1}"
+}
+
+test "whatever is typed, undone and redone, each field shows the value that the figures use" {
+  set_time_limit(120s)
+  panel = each("Weather", "Safety", "Bay")
+  tab = open_tab("/")
+  tab.click(panel)
+
+  // What the Undo and Redo buttons would go through.
+  var versions: List<List<(Text, Text)>> = [fields_in(tab, panel)], now = 0
+  var rng = random.new(26)
+  for step in 0..40 {
+    (field, value) = versions[now][rng.below(versions[now].size)]
+    match rng.below(6) {
+      0 | 1 => {
+        tab.type(field, new_text(field, value, step))
+        tab.press(["enter", "tab"][rng.below(2)])
+        expect fields_in(tab, panel) != versions[now]
+        now += 1
+        versions.truncate(now)
+        versions.push(fields_in(tab, panel))
+      }
+      2 => {
+        tab.type(field, ["6", "999", value][rng.below(3)])
+        tab.press("ctrl+z")
+        tab.press(["enter", "tab"][rng.below(2)])
+      }
+      3 | 4 => {
+        tab.press_in(field, "ctrl+z")
+        now = max(now - 1, 0)
+      }
+      else => {
+        tab.press_in(field, "ctrl+shift+z")
+        now = min(now + 1, versions.size - 1)
+      }
+    }
+
+    // This is the browser's own key for redoing some typing.
+    tab.press("ctrl+y")
+    expect fields_in(tab, panel) == versions[now]
+    for (label, in_use) in versions[now] { expect tab.value(label) == in_use }
+  }
 }
