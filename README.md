@@ -27,9 +27,16 @@ chart and the route, however it's zoomed, everyone's times, when to send each of
 headings of the sailor who is chosen.
 
 Whatever can be dragged, by a mouse or a finger, also moves with the arrow keys, and the view
-follows it at the same zoom. Escape cancels a drag, and Ctrl+Z undoes a change. A field that refuses
-a number gives its range, and says whether it takes whole numbers or tenths. If another tab changes
-or removes a boat while its form is open, saving the form adds a boat and replaces none.
+follows it at the same zoom. Escape cancels a drag.
+
+Ctrl+Z and Ctrl+Shift+Z do what the Undo and Redo buttons do, whichever field has the focus. Partway
+through an entry, or in a boat's form, they touch only your typing. An entry that's refused counts
+as typing, and once all of an entry is undone, Ctrl+Z goes on to the change before it. Except while
+you're typing in it, or it's refusing an entry, a field shows the value that the figures use.
+
+A field that refuses a number gives its range, and says whether it takes whole numbers or tenths. If
+another tab changes or removes a boat while its form is open, saving the form adds a boat and
+replaces none.
 
 ## The rules, and what's proved
 
@@ -205,9 +212,9 @@ the model does.
 ## The code
 
 In site/src, rules/ has the model and its proofs, with no vars or views. state.stet saves the setup
-and keeps its history. chart/ draws, panels/ takes entries, and report/ shows the answers. To check
-it all, run `stet prove --thorough` and `stet test --thorough --scripts`, which needs Chromium and
-Python 3.
+and keeps its history, and typing.stet follows an entry until it's taken. chart/ draws, panels/
+takes entries, and report/ shows the answers. To check it all, run `stet prove --thorough` and
+`stet test --thorough --scripts`, which needs Chromium and Python 3.
 
 The page uses Stet's look, icons, tabs, dialogs, toasts, tooltips, shortcuts, data tables, sortable
 list, zoomable frame and undo. It leaves out three parts that might have fitted:

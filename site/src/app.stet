@@ -16,6 +16,7 @@ import ./report/times_table { TimesTable }
 import ./report/trips_table { TripsTable }
 import ./report/verdict { Verdict }
 import ./state
+import ./typing
 
 type Shortcut = undo | redo
 
@@ -29,14 +30,18 @@ view Page() {
 
   fn press_key(event: KeyEvent) {
     if event.key == "Escape" { dragging.cancel() }
-    match @listener.press(event, commands) {
-      some(:undo) => state.undo()
-      some(:redo) => state.redo()
-      none => {}
+
+    // A field keeps these keys only while it has some typing for them to work on.
+    in_text_field = event.in_text_field and typing.has_history(event.shift)
+    shortcut = @listener.press(KeyEvent { ..event, in_text_field }, commands) else return
+    typing.forget()
+    match shortcut {
+      :undo => state.undo()
+      :redo => state.redo()
     }
   }
 
-  <div class="app" on.keydown={press_key(event)}>
+  <div class="app" on.mount={typing.listen()} on.keydown={press_key(event)}>
     <Masthead/>
     if state.is_unreadable {
       <p class="alert warning" role="alert">

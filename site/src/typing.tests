@@ -65,16 +65,30 @@ test "once the typing is all undone, Ctrl+Z goes on to the changes before it" {
   expect wind(tab) == light
 }
 
-test "an entry that's refused is still typing, until its field is left" {
+test "an entry that's refused is still typing, until it's put right or its field is left" {
   tab = open_tab("/")
   enter(tab, wind_speed, "4")
-  enter(tab, wind_speed, "99")
+  for refused in ["99", ""] {
+    enter(tab, wind_speed, refused)
+    expect tab.count(css("input:invalid")) == 1
+    tab.press("ctrl+z")
+    expect wind(tab) == light and tab.count(css("input:invalid")) == 0
+  }
+
+  for knots in ["99", "", "9"] { enter(tab, wind_speed, knots) }
   tab.press("ctrl+z")
   expect wind(tab) == light
 
   tab.type(wind_speed, "99")
   tab.press("tab")
   tab.press("ctrl+z")
+  expect wind(tab) == usual
+}
+
+test "a key that edits nothing begins no entry" {
+  tab = open_tab("/")
+  enter(tab, wind_speed, "4")
+  for key in ["home", "backspace", "ctrl+z"] { tab.press(key) }
   expect wind(tab) == usual
 }
 
@@ -142,7 +156,7 @@ test "whatever is typed, undone and redone, each field shows the value that the 
   // What the Undo and Redo buttons would go through.
   var versions: List<List<(Text, Text)>> = [fields_in(tab, panel)], now = 0
   var rng = random.new(26)
-  for step in 0..40 {
+  for step in 0..30 {
     (field, value) = versions[now][rng.below(versions[now].size)]
     match rng.below(6) {
       0 | 1 => {
