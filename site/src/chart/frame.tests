@@ -74,3 +74,21 @@ test "the chart stays still while a piece moves about the middle of the view" {
   tab.press_in("Safety boat's station", "shift+right")
   expect tab.bounding_box(css("svg.chart")) == before
 }
+
+test "Shift+Tab to a buoy that's out of the frame brings it into view" {
+  tab = open_tab("/")
+  tab.resize(1366, 768)
+  zoom_in_twice(tab)
+  for _ in 0..4 { tab.press("shift+tab") }
+  expect tab.is_focused("Buoy A") and is_in_view(tab, "Buoy A", window_height: 768.0)
+  expect scale(tab) == "4.00" and place_of(tab, "Buoy A") == "540 540" and tab.is_disabled("Undo")
+}
+
+test "a press on a piece doesn't move the view from under the pointer" {
+  tab = open_tab("/")
+  tab.click("Zoom in")
+  wait(1s)
+  before = tab.bounding_box(css("svg.chart"))
+  tab.click("Buoy B")
+  expect tab.is_focused("Buoy B") and tab.bounding_box(css("svg.chart")) == before
+}
