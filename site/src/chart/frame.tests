@@ -92,3 +92,27 @@ test "a press on a piece doesn't move the view from under the pointer" {
   tab.click("Buoy B")
   expect tab.is_focused("Buoy B") and tab.bounding_box(css("svg.chart")) == before
 }
+
+test "whichever piece Tab reaches is in view, both ways, however low the window" {
+  set_time_limit(120s)
+  (width, height, zooms) = each((1366, 768, 2), (740, 360, 1))
+  tab = open_tab("/")
+  tab.resize(width, height)
+  tab.click("Bay")
+  for _ in 0..zooms { tab.click("Zoom in") }
+  wait(1s)
+  zoomed = scale(tab)
+
+  // The bay has 19 points of its shore, a jetty, and three shoals with four handles each.
+  pieces = tab.count(css(".handle"))
+  expect pieces == 7 + 19 + 1 + 3 * 4
+  for (from, key) in [("Zoomable chart", "tab"), ("Zoom in", "shift+tab")] {
+    tab.focus(from)
+    for _ in 0..pieces {
+      tab.press(key)
+      expect is_in_view(tab, css(".handle:focus"), window_height: F64(height))
+    }
+  }
+
+  expect scale(tab) == zoomed and tab.is_disabled("Undo")
+}
