@@ -27,7 +27,8 @@ chart and the route, however it's zoomed, everyone's times, when to send each of
 headings of the sailor who is chosen.
 
 Whatever can be dragged, by a mouse or a finger, also moves with the arrow keys, and the view
-follows it at the same zoom. Escape cancels a drag.
+follows it at the same zoom. A piece that Tab reaches comes into view too, and the zoom buttons fade
+in case it's under them. Escape cancels a drag.
 
 Ctrl+Z and Ctrl+Shift+Z do what the Undo and Redo buttons do, whichever field has the focus. Partway
 through an entry, or in a boat's form, they touch only your typing. An entry that's refused counts

@@ -5,6 +5,7 @@ import widgets/toasts { ToastList }
 import widgets/tooltips { Tooltips }
 import ./chart/chart { Chart }
 import ./chart/dragging
+import ./chart/frame
 import ./chart/legend { Legend }
 import ./chart/playback { Distances, PlaybackBar }
 import ./controls { IconButton }
@@ -30,6 +31,7 @@ view Page() {
 
   fn press_key(event: KeyEvent) {
     if event.key == "Escape" { dragging.cancel() }
+    if event.key == "Tab" { frame.note_tab() }
 
     // A field keeps these keys only while it has some typing for them to work on.
     in_text_field = event.in_text_field and typing.has_history(event.shift)

@@ -87,6 +87,9 @@
 /* A chart that glided would lag behind a piece that the keys are moving. */
 .zoomable-picture:has(.handle:focus) { transition: none }
 
+/* The piece that the keys have reached may be under the buttons. */
+.zoomable:has(.handle:focus-visible) .zoomable-buttons:not(:hover) { opacity: 0.25 }
+
 .handle:focus-visible .marker {
   outline: 2px solid var(--ink);
   outline-offset: 3px;

@@ -27,6 +27,7 @@ pub view Handle(piece: Piece, label: Str, at: Vector, children: view()) {
     // Chromium ignores `touch-action` inside an <svg>, and would take a finger's slide for a
     // scroll.
     on.touchmove.prevent={}
+    on.focus={frame.show_if_tabbed_to(at)}
     on.keydown={press_key(piece, event)}
   >
     <g class="marker">children()</g>

@@ -6,8 +6,23 @@ import ../rules/geometry { Vector }
 
 var zoom = Zoom()
 
+// How far down the page was scrolled when Tab was last pressed.
+var scroll_at_tab: F64? = none
+
 pub view Frame(children: view()) {
   <Zoomable label="Zoomable chart" most={4.0} zoom={edit @zoom}>children()</Zoomable>
+}
+
+pub fn note_tab() { @scroll_at_tab = window.scroll_y }
+
+// For a piece that has just got the focus. If that was by a pointer, the chart mustn't move.
+pub fn show_if_tabbed_to(place: Vector) {
+  top = @scroll_at_tab.take() else return
+  if document.query_selector(":focus-visible") is none { return }
+
+  // The browser has already scrolled after the piece, even if it's far outside the frame.
+  window.scroll_to(window.scroll_x, top)
+  show_focused_piece(place)
 }
 
 // Pans the chart to the piece that has the focus, which is at `place`, and scrolls the page if it

@@ -81,6 +81,7 @@ test "Shift+Tab to a buoy that's out of the frame brings it into view" {
   zoom_in_twice(tab)
   for _ in 0..4 { tab.press("shift+tab") }
   expect tab.is_focused("Buoy A") and is_in_view(tab, "Buoy A", window_height: 768.0)
+  expect tab.bounding_box(css(".masthead")).y == 0.0
   expect scale(tab) == "4.00" and place_of(tab, "Buoy A") == "540 540" and tab.is_disabled("Undo")
 }
 
@@ -89,6 +90,7 @@ test "a press on a piece doesn't move the view from under the pointer" {
   tab.click("Zoom in")
   wait(1s)
   before = tab.bounding_box(css("svg.chart"))
+  tab.press("tab")
   tab.click("Buoy B")
   expect tab.is_focused("Buoy B") and tab.bounding_box(css("svg.chart")) == before
 }
