@@ -1,6 +1,6 @@
 import json
 import random
-import test_tabs { BrowserTab, css, open_tab }
+import test_tabs { BrowserTab, css, open_tab, wait }
 import ./helpers { enter }
 import ./rules/example { example }
 import ./rules/setup { Setup }
@@ -187,4 +187,49 @@ test "whatever is typed, undone and redone, each field shows the value that the 
     expect fields_in(tab, panel) == versions[now]
     for (label, in_use) in versions[now] { expect tab.value(label) == in_use }
   }
+}
+
+// The page has time to redraw while the button is down, as it has in a person's click.
+fn click_slowly(tab: BrowserTab, target: Str) {
+  tab.hover(target)
+  tab.pointer_down()
+  wait(100ms)
+  tab.pointer_up()
+}
+
+fn open_panel(panel: Str) -> BrowserTab {
+  tab = open_tab("/")
+  tab.resize(1366, 768)
+  tab.click(panel)
+  tab
+}
+
+test "a click on a tab takes the entry and opens the tab, though the entry moves it" {
+  tab = open_panel("Weather")
+  tab.type("Wind from degrees", "270")
+  click_slowly(tab, "Course")
+  expect tab.texts(css(".wind-label")) == ["Wind W, 9 kn"]
+  expect tab.texts(css("[role=tab][aria-selected=true]")) == ["Course"] and tab.is_focused("Course")
+}
+
+test "a click or a tap on a button takes the entry and then acts once, though the entry moves it" {
+  is_touch = each(false, true)
+  spread = "Spread of Mussel Bar in meters"
+  tab = open_panel("Bay")
+  tab.type(spread, "150")
+  if is_touch { tab.tap("Mark shallows") } else { click_slowly(tab, "Mark shallows") }
+  expect tab.value(spread) == "150" and tab.count(css(".shoal")) == 4
+  tab.click("Undo")
+  expect tab.value(spread) == "150" and tab.count(css(".shoal")) == 3
+}
+
+test "a press that slides off its button takes the entry, and does nothing else" {
+  tab = open_panel("Weather")
+  tab.type("Wind from degrees", "270")
+  tab.hover("Course")
+  tab.pointer_down()
+  tab.point_at(css(".masthead h1"), 5.0, 5.0)
+  tab.pointer_up()
+  expect tab.texts(css(".wind-label")) == ["Wind W, 9 kn"]
+  expect tab.texts(css("[role=tab][aria-selected=true]")) == ["Weather"]
 }
