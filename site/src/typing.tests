@@ -233,3 +233,42 @@ test "a press that slides off its button takes the entry, and does nothing else"
   expect tab.texts(css(".wind-label")) == ["Wind W, 9 kn"]
   expect tab.texts(css("[role=tab][aria-selected=true]")) == ["Weather"]
 }
+
+// The screen writes a button as `[Bay]`, `[Bay, on]` or `[Redo, disabled]`. It lists the chart's
+// pieces among them, but those act as they're pressed.
+fn buttons(tab: BrowserTab) -> List<Text> {
+  screen = tab.screen().lines().filter(line => not line.starts_with("(Chart of the bay)")).join(" ")
+  written = screen.split('[').list()[1..].map(rest => Text(rest.cut(']').0))
+  written.filter(it => not it.ends_with(", disabled")).map(it => Text(it.cut_text(", on").0))
+}
+
+// In a narrow window, an entry that lengthens the checks moves the tables too.
+fn with_an_entry_in_hand(browser: Str) -> BrowserTab {
+  tab = open_tab("/", browser: browser)
+  tab.resize(700, 3000)
+  tab.click("Bay")
+  enter(tab, "Spread of Heron Bank in meters", "29")
+  tab.type("Spread of Mussel Bar in meters", "150")
+  tab
+}
+
+test "every button does the same with an entry in hand as it does after Enter" {
+  set_time_limit(240s)
+
+  // The replay would run on in one tab while the other was clicked.
+  for button in buttons(with_an_entry_in_hand("first")).filter(it => it != "Play the race") {
+    (hasty, careful) = (with_an_entry_in_hand("1 {button}"), with_an_entry_in_hand("2 {button}"))
+    careful.press("enter")
+    for tab in [hasty, careful] { click_slowly(tab, button) }
+    expect hasty.screen() == careful.screen()
+    expect hasty.stored(:local, storage_key) == careful.stored(:local, storage_key)
+    for tab in [hasty, careful] { tab.close() }
+  }
+}
+
+test "so does a field's label" {
+  tab = open_panel("Weather")
+  tab.type("Wind from degrees", "270")
+  click_slowly(tab, css(".number-field > span", text: "Current speed"))
+  expect tab.texts(css(".wind-label")) == ["Wind W, 9 kn"] and tab.is_focused("Current speed knots")
+}
