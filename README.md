@@ -35,9 +35,10 @@ through an entry, or in a boat's form, they touch only your typing. An entry tha
 as typing, and once all of an entry is undone, Ctrl+Z goes on to the change before it. Except while
 you're typing in it, or it's refusing an entry, a field shows the value that the figures use.
 
-A field that refuses a number gives its range, and says whether it takes whole numbers or tenths. If
-another tab changes or removes a boat while its form is open, saving the form adds a boat and
-replaces none.
+An entry is taken at Enter, or when you leave its field. A click on a button takes it first and then
+acts, even if the entry moves the button. A field that refuses a number gives its range, and says
+whether it takes whole numbers or tenths. If another tab changes or removes a boat while its form is
+open, saving the form adds a boat and replaces none.
 
 ## The rules, and what's proved
 

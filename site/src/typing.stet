@@ -1,5 +1,6 @@
 // Follows an entry in a panel's field, from its first key until the page takes it. The browser has
-// a history of all that was ever typed, and is only allowed to undo or redo that one entry.
+// a history of all that was ever typed, and is only allowed to undo or redo that one entry. This
+// also sees that a click which ends an entry isn't lost.
 import browser
 
 // A boat's form keeps its own values until it's saved, so it's left to the browser.
@@ -13,12 +14,19 @@ var entry: Entry? = none
 // An entry begins only if an edit happens, as it doesn't for a Backspace with nothing to delete.
 var text_before_edit = ""
 
+// A button or a label that was pressed with an entry in hand, and where it was then.
+data Press { control: HTMLElement, box: DOMRect }
+
+var press: Press? = none
+
 // The listeners last as long as the element whose `on.mount` calls this.
 pub fn listen() {
   document.on_beforeinput(event => prepare_for(event))
   document.on_input(event => note_input(event))
   document.on_change(event => end_entry(event))
   document.on_focusin(event => end_entry(event))
+  document.on_mousedown(event => note_press(event))
+  document.on_mouseup(event => finish_press(event))
 
   // The browser reports no change for an entry that's what the field held.
   document.on_keydown(event => {
@@ -62,4 +70,26 @@ fn note_input(event: Event) {
 fn end_entry(event: Event) {
   if field_of(event) is some(field) and not field.validity.valid { return }
   forget()
+}
+
+// A press takes the entry, which can move what was pressed from under the pointer. The browser
+// would then drop the click. A tap comes here too.
+fn note_press(event: MouseEvent) {
+  @press = none
+  target = event.target?.as<Element>() else return
+
+  // A field acts on the press itself.
+  if @entry is none or event.button != 0 or target.matches("input, select") { return }
+  control = target.closest("button, label")?.as<HTMLElement>() else return
+  @press = Press { control, box: control.get_bounding_client_rect() }
+}
+
+action finish_press(event: MouseEvent) {
+  overlap if running
+
+  Press { control, box } = @press.take() else return
+  is_where_it_was =
+    box.left <= event.client_x <= box.right and box.top <= event.client_y <= box.bottom
+  is_still_on_it = control.contains(event.target?.as<Node>())
+  if is_where_it_was and not is_still_on_it { await control.click() }
 }

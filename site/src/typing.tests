@@ -234,6 +234,14 @@ test "a press that slides off its button takes the entry, and does nothing else"
   expect tab.texts(css("[role=tab][aria-selected=true]")) == ["Weather"]
 }
 
+test "a click after an entry that's refused acts, and the refusal is still told" {
+  tab = open_panel("Weather")
+  tab.type("Wind from degrees", "999")
+  click_slowly(tab, "Course")
+  expect tab.texts(css("[role=tab][aria-selected=true]")) == ["Course"]
+  expect tab.has_text(css("body"), "Wind from degrees: Enter a whole number from 0 to 360.")
+}
+
 // The screen writes a button as `[Bay]`, `[Bay, on]` or `[Redo, disabled]`. It lists the chart's
 // pieces among them, but those act as they're pressed.
 fn buttons(tab: BrowserTab) -> List<Text> {
