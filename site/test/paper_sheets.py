@@ -1,0 +1,41 @@
+#!/usr/bin/env -S python3 -B
+"""Prints the page to PDF, to see where its sheets break, as a page test can't."""
+import base64
+import itertools
+
+import pdf_text
+from chromium import open_site
+
+INCHES = {"A4": (8.27, 11.69), "Letter": (8.5, 11)}
+
+
+def printed(page, paper, landscape):
+    width, height = INCHES[paper]
+    reply = page.send("Page.printToPDF", paperWidth=width, paperHeight=height, landscape=landscape)
+    return pdf_text.sheets(base64.b64decode(reply["data"]))
+
+
+def missing(page, selector, text):
+    wanted = page.texts(selector)
+    assert wanted, f"nothing matches {selector}"
+    return [words for words in wanted if "".join(words.split()) not in text]
+
+
+def faults(page, sheets):
+    # The key is under the chart, so a sheet with both it and the title has all of the chart.
+    for words in missing(page, "h1, .shoal text, .scale text, .legend li", sheets[0]):
+        yield f"the first sheet hasn't got {words!r}"
+    for words in missing(page, ".verdict h2, .sheet h2, .sheet td", "".join(sheets)):
+        yield f"no sheet has {words!r}"
+    for number, text in enumerate(sheets, 1):
+        if not text:
+            yield f"sheet {number} is blank"
+
+
+with open_site() as page:
+    found = []
+    for paper, landscape in itertools.product(INCHES, [False, True]):
+        sheets = printed(page, paper, landscape)
+        assert landscape or len(sheets) == 3, f"{paper} takes {len(sheets)} sheets"
+        found += [f"{paper}, {landscape=}: {fault}" for fault in faults(page, sheets)]
+    assert not found, "\n".join(found)
