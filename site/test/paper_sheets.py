@@ -2,6 +2,7 @@
 """Prints the page to PDF, to see where its sheets break, as a page test can't."""
 import base64
 import itertools
+import json
 
 import pdf_text
 from chromium import open_site
@@ -32,10 +33,39 @@ def faults(page, sheets):
             yield f"sheet {number} is blank"
 
 
+def save(page, text):
+    page.run(f"localStorage['dinghy-course'] = {json.dumps(text)}")
+    page.open()
+
+
+def scenes(page):
+    """Puts the page in each state that changes what's above the key, or how long the tables are."""
+    yield "the example"
+
+    page.type("document.querySelector('.panel input')", "270")
+    page.wait_for("localStorage['dinghy-course']")
+    setup = json.loads(page.run("localStorage['dinghy-course']"))
+    for size in [1, 8, 14, 40]:
+        boats = [{**setup["boats"][0], "id": id, "sailor": f"Sailor {id + 1}"} for id in range(size)]
+        save(page, json.dumps({**setup, "boats": boats}))
+        yield f"a fleet of {size}"
+
+        page.run("document.querySelector('.playback input').focus()")
+        page.send("Input.dispatchKeyEvent", type="keyDown", key="PageUp", windowsVirtualKeyCode=33)
+        page.wait_for("document.querySelector('.distances')")
+        yield f"a fleet of {size} in the replay"
+
+    save(page, "{")
+    page.wait_for("document.querySelector('.app > .alert')")
+    yield "a setup that can't be read"
+
+
 with open_site() as page:
     found = []
-    for paper, landscape in itertools.product(INCHES, [False, True]):
-        sheets = printed(page, paper, landscape)
-        assert landscape or len(sheets) == 3, f"{paper} takes {len(sheets)} sheets"
-        found += [f"{paper}, {landscape=}: {fault}" for fault in faults(page, sheets)]
+    for scene in scenes(page):
+        for paper, landscape in itertools.product(INCHES, [False, True]):
+            sheets = printed(page, paper, landscape)
+            if scene == "the example" and not landscape:
+                assert len(sheets) == 3, f"{paper} takes {len(sheets)} sheets"
+            found += [f"{scene}, {paper}, {landscape=}: {fault}" for fault in faults(page, sheets)]
     assert not found, "\n".join(found)
