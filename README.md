@@ -24,7 +24,8 @@ experimental.
 Play the race to watch the boats go round, with each sailor's distance from the safety boat listed
 under the chart in their boat's color. Print the page to take it afloat. The printout has the whole
 chart and the route, however it's zoomed, everyone's times, when to send each of them home, and the
-headings of the sailor who is chosen.
+headings of the sailor who is chosen. On A4 or Letter, either way up, the first sheet has the title,
+the whole chart and its key, and no sheet is blank.
 
 Whatever can be dragged, by a mouse or a finger, also moves with the arrow keys, and the view
 follows it at the same zoom. A piece that Tab reaches comes into view too, and the zoom buttons fade
@@ -119,8 +120,10 @@ headings, each kind of flag in each of the four places that show it, and the sha
 where they're checked. They also see that the printout keeps the lap count, the warning, the flags,
 the tables and the whole chart. [chart_colors.py](site/test/chart_colors.py) looks at the chart's
 pixels, on screen and in print, light and dark, to see that flags, shallows and trips stand out and
-that no other water is shaded. No test sees other colors, or where the paper's sheets break. Touch
-and the wording of refusals are tested in no real browser but Chromium.
+that no other water is shaded. No test sees other colors.
+[paper_sheets.py](site/test/paper_sheets.py) prints to PDF, and reads what's on each sheet. That,
+touch, the keys, a click that ends an entry and the wording of refusals are tested in no real
+browser but Chromium.
 
 Everything else is only tested too: the vector arithmetic that the claims share with the code, the
 figures of 15 m and 20 m, where a new waypoint goes, the forms, dragging and saving, opposing

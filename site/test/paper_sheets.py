@@ -45,7 +45,7 @@ def scenes(page):
     page.type("document.querySelector('.panel input')", "270")
     page.wait_for("localStorage['dinghy-course']")
     setup = json.loads(page.run("localStorage['dinghy-course']"))
-    for size in [1, 8, 14, 40]:
+    for size in [1, 14, 27, 30, 45]:
         boats = [{**setup["boats"][0], "id": id, "sailor": f"Sailor {id + 1}"} for id in range(size)]
         save(page, json.dumps({**setup, "boats": boats}))
         yield f"a fleet of {size}"

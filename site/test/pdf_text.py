@@ -8,7 +8,9 @@ def sheets(pdf):
     objects = dict(re.findall(r"\n(\d+) 0 obj\n(.*?)\nendobj", pdf.decode("latin1"), re.S))
 
     def stream(owner, key):
-        body = objects[re.search(rf"/{key} (\d+) 0 R", owner)[1]].split("stream\n", 1)[1]
+        header, body = objects[re.search(rf"/{key} (\d+) 0 R", owner)[1]].split("stream\n", 1)
+        if "/FlateDecode" not in header:
+            return body
         return zlib.decompressobj().decompress(body.encode("latin1")).decode("latin1")
 
     def letters(font):

@@ -132,3 +132,12 @@ test "the whole chart is printed, however it was zoomed" {
   print(tab)
   expect is_all_inside(tab, ".zoomable-frame", ".shoal.flagged, .area.flagged, .buoy")
 }
+
+test "in landscape, the chart shrinks to fit the sheet, and none of it is cut off" {
+  tab = open_tab("/")
+  tab.resize(1046, paper_width)
+  tab.set_printing(true)
+  expect is_all_inside(tab, ".zoomable-frame", "svg.chart")
+  key = tab.bounding_box(css(".legend"))
+  expect key.y + key.height <= F64(paper_width)
+}
