@@ -5,6 +5,7 @@ import browser
 
 // A boat's form keeps its own values until it's saved, so it's left to the browser.
 const panel_field = ".panels input:not(dialog *)"
+const clickable = "button, label"
 
 // `before` is what the field held. The typing `is_undone` if Ctrl+Z has just brought that back.
 data Entry { before: Text, is_undone: Bool }
@@ -15,7 +16,7 @@ var entry: Entry? = none
 var text_before_edit = ""
 
 // A button or a label that was pressed with an entry in hand, and where it was then.
-data Press { control: HTMLElement, box: DOMRect }
+data Press { control: Element, box: DOMRect }
 
 var press: Press? = none
 
@@ -80,16 +81,19 @@ fn note_press(event: MouseEvent) {
 
   // A field acts on the press itself.
   if @entry is none or event.button != 0 or target.matches("input, select") { return }
-  control = target.closest("button, label")?.as<HTMLElement>() else return
+  control = target.closest(clickable) else return
   @press = Press { control, box: control.get_bounding_client_rect() }
 }
 
-action finish_press(event: MouseEvent) {
-  overlap if running
-
+fn finish_press(event: MouseEvent) {
   Press { control, box } = @press.take() else return
   is_where_it_was =
     box.left <= event.client_x <= box.right and box.top <= event.client_y <= box.bottom
   is_still_on_it = control.contains(event.target?.as<Node>())
-  if is_where_it_was and not is_still_on_it { await control.click() }
+  if is_still_on_it or not is_where_it_was { return }
+
+  // It isn't found if the entry has removed it.
+  index = document.query_selector_all(clickable).find_where(other => other.is_same_node(control))
+    else return
+  Window.click_match(clickable, index)
 }
