@@ -85,12 +85,14 @@ the same goes for the whole way out and home.
      sail it would turn if it turned only once, and where that boat would drift to from those ends
      and places in one turn, with 15 m round them all.
    - *Proved:* a leg is always flagged if a boat that sails it could come within 15 m of shallows by
-     drifting in one turn, anywhere between those places. The drift of several turns isn't added up.
-   - *Proved:* a leg is always flagged if it starts ashore, or if one of those places is off the
-     chart. Otherwise it takes shallows to raise a flag, and those that lie wholly to the north,
-     south, east or west of the area raise none.
-   - *Only tested:* that a near miss on a slant raises no flag, that the drawn zigzag stays in the
-     area, tracing the coastline through the shore's points, and telling land from water.
+     drifting in one turn, begun anywhere between the leg's ends and its turning places. The drift
+     is to the nearest meter each way, and that of several turns isn't added up.
+   - *Proved:* a leg is always flagged if it starts ashore, or if a place that its area spans is
+     off the chart. Otherwise it takes shallows to raise a flag, and those that lie wholly to the
+     north, south, east or west of the area raise none.
+   - *Only tested:* the current's speed and direction that a drift is worked out from, that a near
+     miss on a slant raises no flag, that the drawn zigzag stays in the area, tracing the coastline
+     through the shore's points, and telling land from water.
 4. **In a pursuit, every boat that gets round finishes at the same moment.**
    - *Proved:* that moment is when the replay ends. The slowest boat starts at 0:00, and one that
      can't get round has no start. The only extra time that a pursuit holds against a sailor's limit
