@@ -1,5 +1,4 @@
 // The headings that one boat can hold in one weather, and where each of them takes it.
-import arrays
 import ./boat { Boat, ClosestAngle, TurnSeconds }
 import ./compass { Bearing, angle_between, turned }
 import ./geometry { Vector, along }
@@ -13,9 +12,10 @@ pub type Helm {
   pub readonly breeze_from: Bearing,
   breeze_next_nearest: Bearing,
   // The velocity through the water on each heading, and the water's own, in meters a second.
-  velocities: [Vector; 360],
+  velocities: List<Vector>,
   pub readonly current: Vector,
 }
+  claim @velocities.size == 360
 
 // A heading on each tack. On starboard tack, the wind comes from the boat's right.
 pub data Tacks { starboard: Bearing, port: Bearing }
@@ -57,7 +57,7 @@ pub fn Helm.new(boat: Boat, weather: Weather) -> Helm {
     wind_from: weather.wind_from,
     breeze_from: breeze.from,
     breeze_next_nearest: breeze.next_nearest,
-    velocities: arrays.filled_by(heading => {
+    velocities: List.filled_by(360, heading => {
       knots = boat.polar.knots_in(breeze.knots, angle_between(heading, breeze.from))
       along(heading, knots * meters_a_second_per_knot)
     }),
