@@ -216,6 +216,16 @@ the model does.
 - **There's one north.** The page makes no correction for magnetic variation, so draw the bay and
   read the wind by the compass that will lay the buoys.
 
+## Known limits
+
+- The best station can be on a leg, and a standard course takes no account of the safety boat's
+  range.
+- There are eight colors, so boats can share one.
+- Undo keeps 200 changes, each repeat of a held key is one, and a reload clears them. After that,
+  nothing brings back what "Back to the example" replaced.
+- The zoom buttons can cover a piece on a phone. At about 1,024 px wide, a pursuit's headings are
+  cut off.
+
 ## The code
 
 In site/src, rules/ has the model and its proofs, with no vars or views. state.stet saves the setup
