@@ -1,5 +1,5 @@
 import test_tabs { css, open_blank_tab, open_tab }
-import ./state { storage_key }
+import ./helpers { open_saved }
 
 with test_tabs
 
@@ -12,9 +12,7 @@ test "a first visit shows an example course that's clear of the shallows" {
 }
 
 test "the page says so when what was saved can't be read" {
-  tab = open_blank_tab()
-  tab.store(:local, storage_key, `{"buoys": []}`)
-  tab.visit("/")
+  tab = open_saved(`{"buoys": []}`)
   expect tab.is_visible("Your saved setup couldn't be read, so this is the example.")
   expect tab.count(css(".buoy")) == 3
 }

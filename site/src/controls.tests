@@ -1,5 +1,5 @@
 import test_tabs { BrowserTab, css }
-import ./helpers { enter, open_with }
+import ./helpers { enter, open_panel }
 import ./rules/geometry { point }
 import ./rules/samples { there_and_back, with_rock }
 
@@ -31,8 +31,7 @@ fn notices(tab: BrowserTab) -> List<Text> {
 test "every number field in the panels refuses with its range and its step, and takes both ends" {
   set_time_limit(120s)
   panel = each("Weather", "Course", "Fleet", "Safety", "Bay")
-  tab = open_with(with_rock(there_and_back, point(200, 350)))
-  tab.click(panel)
+  tab = open_panel(panel, with_rock(there_and_back, point(200, 350)))
   expect tab.count(css(".panel input[inputmode]")) == fields_of(panel).size
 
   for (field, least, most) in fields_of(panel) {

@@ -1,7 +1,7 @@
 import json
 import random
 import test_tabs { BrowserTab, css, open_tab, wait }
-import ./helpers { enter }
+import ./helpers { enter, verdict }
 import ./rules/example { example }
 import ./rules/setup { Setup }
 import ./state { storage_key }
@@ -12,7 +12,7 @@ const wind_speed = "Wind speed knots"
 
 // What the field reads, the wind that the chart shows, and the verdict.
 fn wind(tab: BrowserTab) -> List<Text> {
-  [tab.value(wind_speed)] + tab.texts(css(".wind-label, .verdict h2"))
+  [tab.value(wind_speed)] + tab.texts(css(".wind-label")) + [verdict(tab)]
 }
 
 const light: List<Text> = ["4", "Wind N, 4 kn", "Sail 1 lap"]
@@ -197,7 +197,7 @@ fn click_slowly(tab: BrowserTab, target: Str) {
   tab.pointer_up()
 }
 
-fn open_panel(panel: Str) -> BrowserTab {
+fn open_on_a_laptop(panel: Str) -> BrowserTab {
   tab = open_tab("/")
   tab.resize(1366, 768)
   tab.click(panel)
@@ -205,7 +205,7 @@ fn open_panel(panel: Str) -> BrowserTab {
 }
 
 test "a click on a tab takes the entry and opens the tab, though the entry moves it" {
-  tab = open_panel("Weather")
+  tab = open_on_a_laptop("Weather")
   tab.type("Wind from degrees", "270")
   click_slowly(tab, "Course")
   expect tab.texts(css(".wind-label")) == ["Wind W, 9 kn"]
@@ -215,7 +215,7 @@ test "a click on a tab takes the entry and opens the tab, though the entry moves
 test "a click or a tap on a button takes the entry and then acts once, though the entry moves it" {
   is_touch = each(false, true)
   spread = "Spread of Mussel Bar in meters"
-  tab = open_panel("Bay")
+  tab = open_on_a_laptop("Bay")
   tab.type(spread, "150")
   if is_touch { tab.tap("Mark shallows") } else { click_slowly(tab, "Mark shallows") }
   expect tab.value(spread) == "150" and tab.count(css(".shoal")) == 4
@@ -224,7 +224,7 @@ test "a click or a tap on a button takes the entry and then acts once, though th
 }
 
 test "a press that slides off its button takes the entry, and does nothing else" {
-  tab = open_panel("Weather")
+  tab = open_on_a_laptop("Weather")
   tab.type("Wind from degrees", "270")
   tab.hover("Course")
   tab.pointer_down()
@@ -235,7 +235,7 @@ test "a press that slides off its button takes the entry, and does nothing else"
 }
 
 test "a click after an entry that's refused acts, and the refusal is still told" {
-  tab = open_panel("Weather")
+  tab = open_on_a_laptop("Weather")
   tab.type("Wind from degrees", "999")
   click_slowly(tab, "Course")
   expect tab.texts(css("[role=tab][aria-selected=true]")) == ["Course"]
@@ -275,7 +275,7 @@ test "every button does the same with an entry in hand as it does after Enter" {
 }
 
 test "so does a field's label" {
-  tab = open_panel("Weather")
+  tab = open_on_a_laptop("Weather")
   tab.type("Wind from degrees", "270")
   click_slowly(tab, css(".number-field > span", text: "Current speed"))
   expect tab.texts(css(".wind-label")) == ["Wind W, 9 kn"] and tab.is_focused("Current speed knots")

@@ -1,5 +1,5 @@
 import test_tabs { css, open_tab }
-import ../helpers { drag, enter, hold, open_with, place_of, slide }
+import ../helpers { drag, enter, hold, open_panel, open_with, place_of, slide, verdict }
 import ../rules/bay { Bay, Shoal }
 import ../rules/geometry { point }
 import ../rules/samples { there_and_back, with_rock, with_west_coast }
@@ -55,8 +55,7 @@ test "a finger does to each kind of piece just what a mouse does, whichever way 
   set_time_limit(120s)
   bar = Shoal { id: 0, name: "The Bar", corners: [point(700, 500), point(860, 500)], reach: 20 }
   coastal = with_west_coast(there_and_back, 200)
-  tab = open_with(Setup { ..coastal, bay: Bay { ..coastal.bay, shoals: [bar] } })
-  tab.click("Bay")
+  tab = open_panel("Bay", Setup { ..coastal, bay: Bay { ..coastal.bay, shoals: [bar] } })
   for (from, to) in [
     ((500, 550), (500, 450)),  // A buoy
     ((600, 350), (600, 450)),  // The safety boat
@@ -101,7 +100,7 @@ test "a wind that's typed counts once a finger drags a buoy" {
   tab.type("Wind speed knots", "4")
   slide(tab, (500, 150), (500, 190))
   expect tab.value("Wind speed knots") == "4" and place_of(tab, "Buoy B") == "500 190"
-  expect tab.texts(css(".verdict h2")) == ["Sail 2 laps"]
+  expect verdict(tab) == "Sail 2 laps"
 }
 
 test "whatever is typed counts without Enter, whichever piece a finger then drags" {

@@ -1,5 +1,5 @@
 import test_tabs { BrowserTab, css, open_tab, wait }
-import ../helpers { enter, open_with }
+import ../helpers { cells, enter, open_with, verdict }
 import ../rules/boat { Boat }
 import ../rules/samples { pointing_boat, there_and_back }
 import ../rules/setup { Setup }
@@ -23,7 +23,7 @@ test "in a current, a boat is drawn on the heading that the table gives" {
   tab = open_with(there_and_back)
   enter(tab, "Current toward degrees", "90")
   enter(tab, "Current speed knots", "1")
-  expect tab.texts(css(".sheet-legs tbody td"))[3] == "315° and 051°"
+  expect cells(tab, "legs")[3] == "315° and 051°"
 
   // Over the ground it goes toward 331°, which is closer to the wind than it can point.
   tab.type("Time into the race", "20")
@@ -61,7 +61,7 @@ test "a wind that's typed counts once a finger moves the slider" {
   tab.finger_down("Time into the race", 8.0, 8.0)
   tab.finger_move("Time into the race", 200.0, 8.0)
   tab.finger_up()
-  expect tab.texts(css(".verdict h2")) == ["Sail 2 laps"] and tab.count(css(".dinghy")) == 1
+  expect verdict(tab) == "Sail 2 laps" and tab.count(css(".dinghy")) == 1
 }
 
 const labels = ".distances li"

@@ -1,20 +1,12 @@
 import test_tabs { BrowserTab, css, open_tab }
-import ../helpers { drag, enter, open_with, place_of }
+import ../helpers { drag, enter, flags, open_panel, open_with, place_of, rows }
 import ../rules/geometry { point }
 import ../rules/samples { there_and_back, with_rock }
 
 with test_tabs
 
-fn open_bay() -> BrowserTab {
-  tab = open_with(there_and_back)
-  tab.click("Bay")
-  tab
-}
-
-fn flags(tab: BrowserTab) -> List<Text> { tab.texts(css(".check-shallows.tone-danger p")) }
-
 test "new shallows are flagged by name, until they're dragged clear" {
-  tab = open_bay()
+  tab = open_panel("Bay", there_and_back)
   tab.click("Mark shallows")
   enter(tab, "Name of Shallows 1", "Wreck")
 
@@ -31,7 +23,7 @@ test "new shallows are flagged by name, until they're dragged clear" {
 }
 
 test "shallows keep their shape at the chart's edge" {
-  tab = open_bay()
+  tab = open_panel("Bay", there_and_back)
   tab.click("Mark shallows")
   for _ in 0..20 { tab.press_in("Middle of Shallows 1", "shift+left") }
   expect place_of(tab, "Corner 1 of Shallows 1") == "0 265"
@@ -65,7 +57,7 @@ test "changing or removing one shoal leaves the others as they were" {
 }
 
 test "the shore and the jetty can be moved" {
-  tab = open_bay()
+  tab = open_panel("Bay", there_and_back)
   for _ in 0..16 {
     tab.press_in("Shore point 1", "shift+right")
     tab.press_in("Shore point 4", "shift+right")
@@ -73,11 +65,11 @@ test "the shore and the jetty can be moved" {
 
   expect flags(tab) == ["A → B takes in the shore."]
   tab.press_in("Jetty", "shift+right")
-  expect tab.texts(css(".sheet-laying tbody tr"))[0] == "Buoy A The jetty 090° 375 m 090°, 375 m"
+  expect rows(tab, "laying")[0] == "Buoy A The jetty 090° 375 m 090°, 375 m"
 }
 
 test "going back to the example asks first" {
-  tab = open_bay()
+  tab = open_panel("Bay", there_and_back)
   tab.click("Back to the example")
   tab.click("Cancel")
   expect tab.texts(css(".limits .who")) == ["Ann"]

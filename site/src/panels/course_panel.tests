@@ -1,19 +1,13 @@
 import test_tabs { BrowserTab, css }
-import ../helpers { enter, open_with, place_of }
+import ../helpers { enter, open_panel, open_with, place_of }
 import ../rules/samples { there_and_back }
 
 with test_tabs
 
-fn open_course() -> BrowserTab {
-  tab = open_with(there_and_back)
-  tab.click("Course")
-  tab
-}
-
 fn legs(tab: BrowserTab) -> List<Text> { tab.texts(css(".buoy-row strong")) }
 
 test "a new buoy splits the longest leg, and the course can be reversed" {
-  tab = open_course()
+  tab = open_panel("Course", there_and_back)
   tab.click("Add a buoy")
   expect place_of(tab, "Buoy C") == "580 350"
   expect tab.texts(css(".buoy-row"))
@@ -23,7 +17,7 @@ test "a new buoy splits the longest leg, and the course can be reversed" {
 }
 
 test "a course has two to eight buoys, and a letter is used again once it's free" {
-  tab = open_course()
+  tab = open_panel("Course", there_and_back)
   expect tab.is_disabled("Remove buoy A")
   for _ in 0..6 { tab.click("Add a buoy") }
   expect tab.is_disabled("Add a buoy")
@@ -33,7 +27,7 @@ test "a course has two to eight buoys, and a letter is used again once it's free
 }
 
 test "the first buoy in the order is the start" {
-  tab = open_course()
+  tab = open_panel("Course", there_and_back)
   tab.press_in("Move buoy A", "space")
   tab.press("down")
   tab.press("space")

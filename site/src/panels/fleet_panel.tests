@@ -1,17 +1,11 @@
 import test_tabs { BrowserTab, css, open_tab }
-import ../helpers { open_with }
+import ../helpers { cells, open_panel, verdict, verdict_and_reason }
 import ../rules/samples { there_and_back }
 
 with test_tabs
 
-fn open_fleet() -> BrowserTab {
-  tab = open_with(there_and_back)
-  tab.click("Fleet")
-  tab
-}
-
 test "a new boat's own figures decide its time" {
-  tab = open_fleet()
+  tab = open_panel("Fleet", there_and_back)
   tab.click("Add a boat")
   tab.type("Sailor", " Ben ")
   tab.type("Boat", "Skiff")
@@ -30,7 +24,7 @@ test "a new boat's own figures decide its time" {
 }
 
 test "a boat's figures are still there when it's opened again" {
-  tab = open_fleet()
+  tab = open_panel("Fleet", there_and_back)
   tab.click("Edit Ann")
   tab.click("Challenger")
 
@@ -46,7 +40,7 @@ test "a boat's figures are still there when it's opened again" {
 }
 
 test "a form with a mistake isn't saved, and Cancel leaves nothing behind" {
-  tab = open_fleet()
+  tab = open_panel("Fleet", there_and_back)
   for (label, mistake) in [
     ("Sailor", " "),
     ("Closest to the wind degrees", "10"),
@@ -63,7 +57,7 @@ test "a form with a mistake isn't saved, and Cancel leaves nothing behind" {
 }
 
 test "a refused speed is forgotten once a ready-made boat has filled it in" {
-  tab = open_fleet()
+  tab = open_panel("Fleet", there_and_back)
   tab.click("Edit Ann")
   tab.type("Run, 180° knots", each("", " ", "30"))
   tab.click("Save")
@@ -73,9 +67,9 @@ test "a refused speed is forgotten once a ready-made boat has filled it in" {
 }
 
 test "a sailor can sit out, or be removed and brought back" {
-  tab = open_fleet()
+  tab = open_panel("Fleet", there_and_back)
   tab.click("Ann is racing")
-  expect tab.texts(css(".verdict h2")) == ["Nobody is racing"]
+  expect verdict(tab) == "Nobody is racing"
   tab.click("Remove Ann")
   expect tab.is_visible("There are no boats yet.")
   tab.click("Undo")
@@ -83,20 +77,19 @@ test "a sailor can sit out, or be removed and brought back" {
 }
 
 test "a sailor who sits out and comes back is still one sailor" {
-  tab = open_fleet()
+  tab = open_panel("Fleet", there_and_back)
   for _ in 0..2 { tab.click("Ann is racing") }
   expect tab.texts(css(".boat-row")) == ["Ann Test Up to 60 min, 45° to the wind"]
 }
 
 test "a shorter limit cuts the laps, and changes nobody else's" {
   tab = open_tab("/")
-  expect tab.texts(css(".verdict h2")) == ["Sail 2 laps"]
+  expect verdict(tab) == "Sail 2 laps"
   tab.click("Fleet")
   tab.click("Edit Priya")
   tab.type("Time limit afloat minutes", "30")
   tab.click("Save")
-  expect tab.texts(css(".verdict [role=status]"))
-    == ["Sail 1 lap One more would keep Priya out too long."]
+  expect verdict_and_reason(tab) == "Sail 1 lap One more would keep Priya out too long."
 
   tab.click("Remove Marcus")
   expect tab.texts(css(".boat-row")) == [
@@ -107,11 +100,11 @@ test "a shorter limit cuts the laps, and changes nobody else's" {
 }
 
 test "a new closest angle changes the headings" {
-  tab = open_fleet()
+  tab = open_panel("Fleet", there_and_back)
   tab.click("Edit Ann")
   tab.type("Closest to the wind degrees", "55")
   tab.click("Save")
-  expect tab.texts(css(".sheet-legs tbody td"))[3..5] == ["305° and 055°", "55°"]
+  expect cells(tab, "legs")[3..5] == ["305° and 055°", "55°"]
 }
 
 // Opens Dana's form in one tab, lets a second tab act, and then saves a limit of 50 minutes.

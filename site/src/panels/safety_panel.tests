@@ -1,5 +1,5 @@
 import test_tabs { css }
-import ../helpers { drag, enter, open_with, place_of }
+import ../helpers { cells, drag, enter, open_panel, open_with, place_of, verdict }
 import ../rules/geometry { point }
 import ../rules/samples { there_and_back, with_a_beat_home, with_rock }
 
@@ -9,25 +9,22 @@ test "the table has each boat's times, and its distance from the safety boat" {
   tab = open_with(there_and_back)
 
   // Three laps of 739 s and a fifth more take 2,661 s. 300 m at 10 knots takes 59 s.
-  expect tab.texts(css(".sheet-times tbody td"))
-    == ["Ann Test", "12:19", "36:57", "54:21", "1:00:00", "300 m", "0:59"]
+  expect cells(tab, "times") == ["Ann Test", "12:19", "36:57", "54:21", "1:00:00", "300 m", "0:59"]
   expect tab.has_text(css(".sheet-times thead"), "Race of 3 laps")
 }
 
 test "the wait and the margin count toward the limit" {
-  tab = open_with(there_and_back)
-  tab.click("Safety")
+  tab = open_panel("Safety", there_and_back)
   enter(tab, "Margin on estimates percent", "0")
-  expect tab.texts(css(".verdict h2")) == ["Sail 4 laps"]
+  expect verdict(tab) == "Sail 4 laps"
   enter(tab, "Afloat outside the race minutes", "50")
-  expect tab.texts(css(".verdict h2")) == ["No lap count fits"]
+  expect verdict(tab) == "No lap count fits"
   expect tab.texts(css(".sheet-times .over")) == ["1:02:19"]
 }
 
 test "with a route, the hints say that the minutes outside the race are the tow and the start" {
   (setup, has_route) = each((there_and_back, false), (with_a_beat_home, true))
-  tab = open_with(setup)
-  tab.click("Safety")
+  tab = open_panel("Safety", setup)
   expect tab.has_text(css(".panel"), "cover just the tow and the start") == has_route
   expect tab.has_text(css(".panel"), "Sailing out, waiting and sailing home") != has_route
   expect tab.has_text(css(".sheet-times"), "20%, and 10 min for the tow and the start.")

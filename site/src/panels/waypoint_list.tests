@@ -1,5 +1,5 @@
 import test_tabs { BrowserTab, css }
-import ../helpers { drag, hold, open_with, place_of, slide }
+import ../helpers { drag, flags, hold, open_panel, place_of, slide }
 import ../rules/bay { Bay, Place }
 import ../rules/geometry { point }
 import ../rules/samples { open_water, there_and_back }
@@ -9,9 +9,7 @@ with test_tabs
 
 // Buoy A is at (500, 550).
 fn open_route(waypoints: List<Place>, jetty: Place = point(100, 550)) -> BrowserTab {
-  tab = open_with(Setup { ..there_and_back, waypoints, bay: Bay { ..open_water, jetty } })
-  tab.click("Course")
-  tab
+  open_panel("Course", Setup { ..there_and_back, waypoints, bay: Bay { ..open_water, jetty } })
 }
 
 fn places(tab: BrowserTab) -> List<Text> {
@@ -82,5 +80,5 @@ test "each waypoint's row has the leg that leaves it, and the one that comes bac
   ]
 
   // That beat's western corner is 50 m off the chart.
-  expect tab.texts(css(".check-shallows p")) == ["2 → 1 takes in water off the chart."]
+  expect flags(tab) == ["2 → 1 takes in water off the chart."]
 }

@@ -1,5 +1,5 @@
 import test_tabs { css, open_tab }
-import ../helpers { drag, enter, open_with }
+import ../helpers { drag, enter, open_panel, open_with, verdict, verdict_and_reason }
 import ../rules/example { Model }
 import ../rules/geometry { point }
 import ../rules/samples { there_and_back }
@@ -15,16 +15,16 @@ test "a wind across the course takes the zigzag away" {
   // Each leg is now 400 m at 4 knots, which takes 205 s with its buoy.
   enter(tab, "Wind from degrees", "090")
   expect tab.count(css(".tracks polyline")) == 0
-  expect tab.texts(css(".verdict h2")) == ["Sail 6 laps"]
+  expect verdict(tab) == "Sail 6 laps"
   expect tab.texts(css(".wind-label")) == ["Wind E, 10 kn"]
 }
 
 test "a lighter wind leaves time for fewer laps, and a calm for none" {
   tab = open_with(there_and_back)
   enter(tab, "Wind speed knots", "4")
-  expect tab.texts(css(".verdict h2")) == ["Sail 2 laps"]
+  expect verdict(tab) == "Sail 2 laps"
   enter(tab, "Wind speed knots", "0")
-  expect tab.texts(css(".verdict h2")) == ["No lap count fits"]
+  expect verdict(tab) == "No lap count fits"
   expect tab.is_visible("The boats have no wind to sail by.")
 }
 
@@ -33,8 +33,8 @@ test "in a calm, nobody can sail back against even a slight current" {
   tab = open_with(Setup { ..there_and_back, buoys, boats: [Model.martin_16.boat(0, "Priya", 60)] })
   enter(tab, "Wind speed knots", "0")
   enter(tab, "Current speed knots", "0.3")
-  expect tab.texts(css(".verdict [role=status]"))
-    == ["No lap count fits Priya can't sail B → A in this wind and current."]
+  expect verdict_and_reason(tab)
+    == "No lap count fits Priya can't sail B → A in this wind and current."
 }
 
 test "the page says what wind the boats feel in a current" {
@@ -61,8 +61,7 @@ test "an entry that's refused is named by its label and its unit" {
     ("Safety", "Margin on estimates percent"),
   )
 
-  tab = open_with(there_and_back)
-  tab.click(panel)
+  tab = open_panel(panel, there_and_back)
   tab.type(field, "0.25")
   tab.press("tab")
   expect tab.screen().contains("\n{field}: ")

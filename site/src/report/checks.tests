@@ -1,5 +1,5 @@
 import test_tabs { css }
-import ../helpers { enter, hold, open_with }
+import ../helpers { enter, flags, hold, open_with }
 import ../rules/geometry { point }
 import ../rules/samples { there_and_back, with_rock }
 import ../rules/setup { Buoy, Setup }
@@ -19,8 +19,7 @@ test "a leg is flagged in words and on the chart, while its buoy is still held" 
 
 test "every flagged leg is listed" {
   tab = open_with(with_rock(there_and_back, point(500, 350)))
-  expect tab.texts(css(".check-shallows p"))
-    == ["A → B takes in The Rock.", "B → A takes in The Rock."]
+  expect flags(tab) == ["A → B takes in The Rock.", "B → A takes in The Rock."]
 }
 
 test "opposing streams are named and hatched, until the wind takes the zigzag away" {
@@ -42,5 +41,5 @@ test "a zigzag that leaves the chart is flagged" {
     tab.press_in("Buoy B", "shift+left")
   }
 
-  expect tab.texts(css(".check-shallows p")) == ["A → B takes in water off the chart."]
+  expect flags(tab) == ["A → B takes in water off the chart."]
 }

@@ -1,6 +1,6 @@
 // What the page says when a current sets a boat back while it turns.
 import test_tabs { BrowserTab, css, open_tab }
-import ../helpers { enter, open_with }
+import ../helpers { column, enter, open_with, rows, verdict }
 import ../rules/bay { Place }
 import ../rules/compass { Bearing }
 import ../rules/example { Model, example }
@@ -28,14 +28,14 @@ fn dana_in(
   }
 }
 
-fn leg_times(tab: BrowserTab) -> List<Text> { tab.texts(css(".sheet-legs tbody td:last-child")) }
+fn leg_times(tab: BrowserTab) -> List<Text> { column(tab, "legs", 6) }
 
 test "a beat into a foul current has to win back what its turns lose" {
   // Ten tacks and a buoy take 132 s, in which the current runs 68 m.
   tab = open_with(dana_in(0, 1.0))
-  expect tab.texts(css(".verdict h2")) == ["No lap count fits"]
+  expect verdict(tab) == "No lap count fits"
   expect tab.texts(css(".limits .over")) == ["Dana 59 of 55 min"]
-  expect tab.texts(css(".sheet-legs tbody tr")) == [
+  expect rows(tab, "legs") == [
     "A → B Shallows 10 tacks 300 m 310° and 050° 50° 39:12",
     "B → A Straight 300 m 180° 180° 3:08",
   ]
@@ -44,26 +44,25 @@ test "a beat into a foul current has to win back what its turns lose" {
 
 test "with no current, there's nothing to win back" {
   tab = open_with(dana_in(0, 0.0))
-  expect leg_times(tab) == ["7:56", "4:09"] and tab.texts(css(".verdict h2")) == ["Sail 3 laps"]
+  expect leg_times(tab) == ["7:56", "4:09"] and verdict(tab) == "Sail 3 laps"
 }
 
 test "a straight leg drifts while the buoy is rounded, and a fair drift earns nothing" {
   tab = open_with(dana_in(270, 1.0))
-  expect tab.texts(css(".sheet-legs tbody td:nth-child(2)")) == ["Straight", "Straight"]
-  expect leg_times(tab) == ["5:05", "2:41"] and tab.texts(css(".verdict h2")) == ["Sail 5 laps"]
+  expect column(tab, "legs", 2) == ["Straight", "Straight"]
+  expect leg_times(tab) == ["5:05", "2:41"] and verdict(tab) == "Sail 5 laps"
 }
 
 test "a leg can't be sailed if one turn sweeps the boat past the buoy for good" {
   // The drift is 25 m, on a leg of 20.
   tab = open_with(dana_in(270, 4.0, start: point(500, 300), mark: point(500, 320)))
-  expect tab.texts(css(".sheet-legs tbody tr"))[0] == "A → B Can't be sailed 20 m – – –"
+  expect rows(tab, "legs")[0] == "A → B Can't be sailed 20 m – – –"
 }
 
 test "the example's laps allow for its slight current" {
   tab = open_tab("/")
-  expect tab.texts(css(".sheet-times tbody td:nth-child(2)"))
-    == ["16:42", "13:25", "11:02", "11:39"]
-  expect tab.texts(css(".verdict h2")) == ["Sail 2 laps"]
+  expect column(tab, "times", 2) == ["16:42", "13:25", "11:02", "11:39"]
+  expect verdict(tab) == "Sail 2 laps"
 }
 
 // The example, with two buoys to the west of The Knuckle and a current that runs toward it. In one
@@ -89,7 +88,7 @@ const both_legs: List<Text> = [
 test "a drift onto the shallows at a buoy flags both its legs, and changes no figure" {
   tab = open_with(off_the_knuckle(722))
   expect shallows_check(tab) == both_legs
-  expect tab.texts(css(".verdict h2")) == ["Sail 4 laps"]
+  expect verdict(tab) == "Sail 4 laps"
   expect tab.has_text(css(".check-cover p"), "Dana may be 323 m off")
 }
 
@@ -117,10 +116,10 @@ test "a drift at a waypoint flags the trips" {
 
 test "a drift from where a boat would tack flags its beat" {
   tab = open_tab("/")
-  expect shallows_check(tab) == clear and tab.texts(css(".verdict h2")) == ["Sail 2 laps"]
+  expect shallows_check(tab) == clear and verdict(tab) == "Sail 2 laps"
   tab.click("Bay")
   enter(tab, "Spread of The Knuckle in meters", "46")
-  expect shallows_check(tab) == clear and tab.texts(css(".verdict h2")) == ["Sail 2 laps"]
+  expect shallows_check(tab) == clear and verdict(tab) == "Sail 2 laps"
 
   tab.click("Fleet")
   tab.click("Edit Tom")

@@ -1,6 +1,6 @@
 // A flag shows in four places, and each of them has to show it for every kind of hazard.
 import test_tabs { BrowserTab, css }
-import ../helpers { open_with }
+import ../helpers { flags, open_with }
 import ../rules/geometry { point }
 import ../rules/samples { beat_at, there_and_back, with_a_beat_home, with_rock, with_west_coast }
 import ../rules/setup { Buoy, Setup }
@@ -13,7 +13,7 @@ data Marks { in_words: List<Text>, shaded: List<Text>, in_table: List<Text>, in_
 fn marks(tab: BrowserTab) -> Marks {
   tab.click("Course")
   Marks {
-    in_words: tab.texts(css(".check-shallows.tone-danger p")),
+    in_words: flags(tab),
     shaded: shaded(tab, ".areas", ".buoy-row") + shaded(tab, ".trip-areas", ".trip-leg"),
     in_table: tab.texts(css(".sheet-legs td:has(.badge)")),
     in_panel: tab.texts(css(":is(.buoy-row, .trip-leg):has(.badge) strong")),

@@ -1,6 +1,8 @@
 // The example's whole outing, out, round and home. Lists are for Dana, Marcus, Priya and Tom.
 import test_tabs { BrowserTab, css, open_blank_tab, open_tab }
-import ../helpers { drag, enter, place_of }
+import ../helpers {
+  column, drag, enter, flags, open_saved, place_of, rows, verdict, verdict_and_reason,
+}
 import ../state { storage_key }
 
 with test_tabs
@@ -8,15 +10,8 @@ with test_tabs
 // The example, as the page saved it before it had waypoints.
 const saved_earlier: [u8] = embed "saved_without_waypoints.json"
 
-fn column(tab: BrowserTab, sheet: Str, number: Int) -> List<Text> {
-  tab.texts(css(".sheet-{sheet} tbody td:nth-child({number})"))
-}
-
 fn afloat(tab: BrowserTab) -> List<Text> { column(tab, "times", 4) }
 fn head_home_by(tab: BrowserTab) -> List<Text> { column(tab, "trips", 4) }
-fn trips(tab: BrowserTab) -> List<Text> { tab.texts(css(".sheet-trips tbody tr")) }
-fn verdict(tab: BrowserTab) -> Text { tab.texts(css(".verdict h2")).join("") }
-fn flags(tab: BrowserTab) -> List<Text> { tab.texts(css(".check-shallows.tone-danger p")) }
 
 fn open_in_a_westerly() -> BrowserTab {
   tab = open_tab("/")
@@ -54,14 +49,13 @@ test "a minute more costs a lap, and the slowest boat's sitting out shortens eve
   tab = open_tab("/")
   tab.click("Safety")
   enter(tab, "Afloat outside the race minutes", "4")
-  expect tab.texts(css(".verdict [role=status]"))
-    == ["Sail 1 lap One more would keep Marcus out too long."]
+  expect verdict_and_reason(tab) == "Sail 1 lap One more would keep Marcus out too long."
 
   enter(tab, "Afloat outside the race minutes", "3")
   tab.click("Fleet")
   tab.click("Dana is racing")
   expect verdict(tab) == "Sail 2 laps"
-  expect afloat(tab)[0] == "43:19" and trips(tab)[0] == "Marcus 3:38 4:35 32:33"
+  expect afloat(tab)[0] == "43:19" and rows(tab, "trips")[0] == "Marcus 3:38 4:35 32:33"
 }
 
 test "in a westerly, the way home is a long beat over Mussel Bar" {
@@ -98,9 +92,9 @@ test "in a strong current, the others wait for the slowest boat that can get out
   tab = open_tab("/")
   enter(tab, "Current toward degrees", "270")
   enter(tab, "Current speed knots", "3.2")
-  expect tab.texts(css(".verdict [role=status]"))
-    == ["No lap count fits Dana can't sail 1 → A in this wind and current."]
-  expect trips(tab)[0] == "Dana – 3:17 –" and column(tab, "trips", 2)[1] == "24:07"
+  expect verdict_and_reason(tab)
+    == "No lap count fits Dana can't sail 1 → A in this wind and current."
+  expect rows(tab, "trips")[0] == "Dana – 3:17 –" and column(tab, "trips", 2)[1] == "24:07"
   expect afloat(tab)[2] == "49:41" and head_home_by(tab)[2] == "26:44"
 }
 
@@ -123,9 +117,7 @@ test "without buoy A, the trips lead to B" {
 }
 
 test "a setup that was saved earlier has its old figures, until a waypoint is added" {
-  tab = open_blank_tab()
-  tab.store(:local, storage_key, saved_earlier.utf8_lossy())
-  tab.visit("/")
+  tab = open_saved(saved_earlier.utf8_lossy())
   expect tab.count(css(".alert, .waypoint")) == 0 and not tab.is_visible("Out and home")
   expect verdict(tab) == "Sail 2 laps" and afloat(tab) == ["48:25", "40:52", "35:23", "36:48"]
 

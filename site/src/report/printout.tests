@@ -1,6 +1,6 @@
 // The printed page is what goes afloat, so it has to keep all that the rules are about.
 import test_tabs { BoundingBox, BrowserTab, css, open_tab, wait }
-import ../helpers { open_with }
+import ../helpers { flags, open_with, rows, verdict_and_reason }
 import ../rules/bay { Place }
 import ../rules/boat { Boat }
 import ../rules/geometry { point }
@@ -39,8 +39,7 @@ test "the printout keeps the lap count, the times, the bearings and the headings
   print(tab)
   expect not tab.is_visible("Play the race") and not tab.is_visible("Weather")
 
-  expect tab.texts(css(".verdict [role=status]"))
-    == ["Sail 3 laps One more would keep Ann out too long."]
+  expect verdict_and_reason(tab) == "Sail 3 laps One more would keep Ann out too long."
   expect tab.texts(css(".limits li")) == ["Ann 55 of 60 min"]
   expect tab.texts(css(".sheet tbody tr")) == [
     "Ann Test 12:19 36:57 54:21 1:00:00 300 m 0:59",
@@ -71,15 +70,13 @@ test "the printout has the times of a 26th sailor" {
   boats = List.filled_by(26, id => Boat { ..pointing_boat, id, sailor: "Sailor {id + 1}" })
   tab = open_with(Setup { ..there_and_back, boats })
   print(tab)
-  expect tab.texts(css(".sheet-times tbody tr")).last()
-    == "Sailor 26 Test 12:19 36:57 54:21 1:00:00 300 m 0:59"
+  expect rows(tab, "times").last() == "Sailor 26 Test 12:19 36:57 54:21 1:00:00 300 m 0:59"
 }
 
 test "the printout says so when no lap count fits" {
   tab = open_with(Setup { ..there_and_back, boats: [Boat { ..pointing_boat, limit_minutes: 24 }] })
   print(tab)
-  expect tab.texts(css(".verdict [role=status]"))
-    == ["No lap count fits Even one lap would keep Ann out too long."]
+  expect verdict_and_reason(tab) == "No lap count fits Even one lap would keep Ann out too long."
   expect tab.texts(css(".limits .over")) == ["Ann 25 of 24 min"]
 }
 
@@ -87,8 +84,7 @@ test "the printout keeps each flag, in words, in the table and on the chart" {
   tab = open_with(hazardous)
   print(tab)
   expect tab.texts(css(".check-shallows h3")) == ["2 legs risk running aground"]
-  expect tab.texts(css(".check-shallows p"))
-    == ["A → B takes in The Rock and the shore.", "B → A takes in The Rock."]
+  expect flags(tab) == ["A → B takes in The Rock and the shore.", "B → A takes in The Rock."]
   expect tab.texts(css(".sheet-legs td:has(.badge)")) == ["A → B Shallows", "B → A Shallows"]
   expect tab.bounding_boxes(css(".area.flagged")).size == 2
   expect tab.is_visible(css(".shoal.flagged .bank")) and tab.is_visible(css(".foreshore"))
@@ -107,7 +103,7 @@ test "nor is the table of trips, or any leg of the longest route" {
   waypoints: List<Place> = [point(100, 550), point(200, 600), point(300, 550), point(400, 600)]
   tab = open_with(Setup { ..hazardous, waypoints })
   print(tab)
-  expect tab.texts(css(".sheet-legs tbody tr")).size == 10
+  expect rows(tab, "legs").size == 10
   expect not tab.overflows_horizontally(css("html, .summary, .sheet, .sheet :has(> table)"))
   expect is_all_inside(tab, ".sheet-trips", ".sheet-trips td, .sheet-trips .hint")
   expect is_all_inside(tab, ".summary", ".checks h3, .checks p")
@@ -117,8 +113,7 @@ test "nor is any column of a pursuit's times" {
   boats = [pointing_boat, Boat { ..plain_boat, id: 2, sailor: "Bartholomew Fitzgerald" }]
   tab = open_with(Setup { ..there_and_back, boats, is_pursuit: true })
   print(tab)
-  expect tab.texts(css(".sheet-times tbody tr"))[0]
-    == "Ann Test 14:20 12:19 24:38 53:54 1:00:00 300 m 0:59"
+  expect rows(tab, "times")[0] == "Ann Test 14:20 12:19 24:38 53:54 1:00:00 300 m 0:59"
   expect not tab.overflows_horizontally(css("html, .sheet, .sheet :has(> table)"))
   expect is_all_inside(tab, ".sheet-times", ".sheet-times :is(th, td, .hint)")
 }

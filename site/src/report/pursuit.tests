@@ -1,6 +1,8 @@
 // The example as a pursuit. Lists are for Dana, Marcus, Priya and Tom.
 import test_tabs { BrowserTab, css, open_blank_tab, open_tab }
-import ../helpers { drag, enter, open_with, place_of }
+import ../helpers {
+  column, drag, enter, open_panel, open_saved, open_with, place_of, verdict, verdict_and_reason,
+}
 import ../rules/boat { Boat }
 import ../rules/example { example }
 import ../rules/setup { Setup }
@@ -13,12 +15,7 @@ const tick_box = "Pursuit start"
 // The example, as the page saved it before it had pursuits.
 const saved_earlier: [u8] = embed "saved_without_pursuit.json"
 
-fn verdict(tab: BrowserTab) -> Text { tab.texts(css(".verdict h2")).join("") }
 fn headings(tab: BrowserTab) -> List<Text> { tab.texts(css(".sheet-times th")) }
-
-fn column(tab: BrowserTab, sheet: Str, number: Int) -> List<Text> {
-  tab.texts(css(".sheet-{sheet} tbody td:nth-child({number})"))
-}
 
 fn starts(tab: BrowserTab) -> List<Text> { column(tab, "times", 2) }
 
@@ -34,16 +31,13 @@ fn offsets(tab: BrowserTab) -> List<(Int, Int)> {
 // Everyone has 75 minutes here. The Fleet tab is left open.
 fn open_pursuit() -> BrowserTab {
   boats = example.boats.map(boat => Boat { ..boat, limit_minutes: 75 })
-  tab = open_with(Setup { ..example, boats })
-  tab.click("Fleet")
+  tab = open_panel("Fleet", Setup { ..example, boats })
   tab.click(tick_box)
   tab
 }
 
 test "the example has one start, both as it first opens and as it was saved earlier" {
-  tab = open_blank_tab()
-  if each(false, true) { tab.store(:local, storage_key, saved_earlier.utf8_lossy()) }
-  tab.visit("/")
+  tab = if each(false, true) { open_saved(saved_earlier.utf8_lossy()) } else { open_tab("/") }
   tab.click("Fleet")
   expect tab.count(css(".alert")) == 0 and not tab.is_checked(tick_box)
   expect verdict(tab) == "Sail 2 laps" and not tab.screen().contains("Starts at")
@@ -143,8 +137,7 @@ test "with the example's own limits, Marcus's wait for his start costs a lap" {
   tab.click(tick_box)
 
   // Two laps keep him out for 44:06 from one start, and he would wait 6:34 for Dana.
-  expect tab.texts(css(".verdict [role=status]"))
-    == ["Sail 1 lap One more would keep Marcus out too long."]
+  expect verdict_and_reason(tab) == "Sail 1 lap One more would keep Marcus out too long."
   expect starts(tab) == ["0:00", "3:17", "5:40", "5:03"]
 
   // He has 180 s outside the race, 197 s to wait, and 1.15 * (259 + 805 + 275) s to sail.

@@ -1,5 +1,5 @@
 import test_tabs { css }
-import ../helpers { enter, open_with }
+import ../helpers { cells, enter, open_with, rows }
 import ../rules/boat { Boat, Polar }
 import ../rules/geometry { point }
 import ../rules/samples { plain_boat, pointing_boat, there_and_back, with_a_beat_home, with_rock }
@@ -9,11 +9,11 @@ with test_tabs
 
 test "the buoys are laid from the jetty, and follow a move" {
   tab = open_with(there_and_back)
-  expect tab.texts(css(".sheet-laying tbody tr"))
+  expect rows(tab, "laying")
     == ["Buoy A The jetty 090° 400 m 090°, 400 m", "Buoy B Buoy A 000° 400 m 045°, 566 m"]
   expect tab.has_text(css(".sheet-laying"), "set for 10 kn of wind from 000° and no current.")
   for _ in 0..12 { tab.press_in("Buoy B", "shift+left") }
-  expect tab.texts(css(".sheet-laying tbody tr"))[1] == "Buoy B Buoy A 323° 500 m 014°, 412 m"
+  expect rows(tab, "laying")[1] == "Buoy B Buoy A 323° 500 m 014°, 412 m"
 }
 
 test "each sailor has their own headings, and a flagged leg is marked" {
@@ -23,15 +23,14 @@ test "each sailor has their own headings, and a flagged leg is marked" {
     boats: [pointing_boat, ben],
   })
 
-  expect tab.texts(css(".sheet-legs tbody tr")) == [
+  expect rows(tab, "legs") == [
     "A → B Shallows 4 tacks 400 m 315° and 045° 45° 6:57",
     "B → A Straight 400 m 180° 180° 5:22",
   ]
 
   // Ben makes 1.002 knots to windward, so he takes 777 s, and 70 more for his turns.
   tab.type("Sailor to show the legs for", "Ben")
-  expect tab.texts(css(".sheet-legs tbody tr"))[0]
-    == "A → B Shallows 6 tacks 400 m 299° and 061° 61° 14:07"
+  expect rows(tab, "legs")[0] == "A → B Shallows 6 tacks 400 m 299° and 061° 61° 14:07"
 
   tab.click("Fleet")
   tab.click("Remove Ben")
@@ -40,7 +39,7 @@ test "each sailor has their own headings, and a flagged leg is marked" {
 
 test "the trips' legs are listed with the lap's, in the order that they're sailed" {
   tab = open_with(Setup { ..with_a_beat_home, waypoints: [point(100, 150), point(500, 150)] })
-  expect tab.texts(css(".sheet-legs tbody tr")) == [
+  expect rows(tab, "legs") == [
     "1 → 2 Straight 400 m 090° 90° 3:25",
     "2 → A Straight 400 m 180° 180° 5:22",
     "A → B Straight 200 m 090° 90° 1:48",
@@ -53,19 +52,19 @@ test "the trips' legs are listed with the lap's, in the order that they're saile
 test "a run that's gybed counts in full toward the lap" {
   polar = Polar { ..pointing_boat.polar, broad_reach: 6.0, run: 2.0 }
   tab = open_with(Setup { ..there_and_back, boats: [Boat { ..pointing_boat, polar }] })
-  expect tab.texts(css(".sheet-legs tbody tr"))[1] == "B → A 4 gybes 400 m 222° and 138° 138° 3:53"
+  expect rows(tab, "legs")[1] == "B → A 4 gybes 400 m 222° and 138° 138° 3:53"
   expect tab.attribute(css(".tracks polyline:last-child"), "points")
     == "500,150 455,200 545,300 455,400 545,500 500,550"
 
   // A lap takes 417 s and 233 s, or 13 minutes with its margin, so a fourth is 2 minutes too many.
-  expect tab.texts(css(".sheet-times tbody td"))[1..4] == ["10:50", "32:30", "49:00"]
+  expect cells(tab, "times")[1..4] == ["10:50", "32:30", "49:00"]
 }
 
 test "a leg that can't be sailed has no figures" {
   tab = open_with(there_and_back)
   enter(tab, "Wind speed knots", "0")
-  expect tab.texts(css(".sheet-legs tbody tr"))[0] == "A → B Can't be sailed 400 m – – –"
-  expect tab.texts(css(".sheet-times tbody tr")) == ["Ann Test – – – 1:00:00 – –"]
+  expect rows(tab, "legs")[0] == "A → B Can't be sailed 400 m – – –"
+  expect rows(tab, "times") == ["Ann Test – – – 1:00:00 – –"]
 }
 
 test "in a current, the headings keep clear of the measured wind and the one that's felt" {
@@ -74,7 +73,7 @@ test "in a current, the headings keep clear of the measured wind and the one tha
   enter(tab, "Current speed knots", "1")
 
   // The boats feel the wind from 354°.
-  expect tab.texts(css(".sheet-legs tbody td"))[3..5] == ["309° and 045°", "45° and 51°"]
+  expect cells(tab, "legs")[3..5] == ["309° and 045°", "45° and 51°"]
   expect tab.has_text(css(".sheet-laying"), "from 000° and 1.0 kn of current toward 270°.")
 }
 
@@ -84,7 +83,7 @@ test "a heading keeps clear of a felt wind that falls between two degrees" {
   enter(tab, "Current speed knots", "0.6")
 
   // The boats feel the wind from 3.4°, so 048° would be less than Ann's 45° off it.
-  expect tab.texts(css(".sheet-legs tbody td"))[3] == "315° and 049°"
+  expect cells(tab, "legs")[3] == "315° and 049°"
 }
 
 test "in a mixed fleet, the widest zigzag is the farthest away and the slowest boat ends the race" {
@@ -92,7 +91,7 @@ test "in a mixed fleet, the widest zigzag is the farthest away and the slowest b
   tab = open_with(Setup { ..there_and_back, boats: [pointing_boat, ben] })
 
   // Ben's western corner is 361 m off the line, and his lap takes 847 s and 322 s.
-  expect tab.texts(css(".sheet-times tbody tr")) == [
+  expect rows(tab, "times") == [
     "Ann Test 12:19 24:38 39:34 1:00:00 300 m 0:59",
     "Ben Test 19:29 38:58 56:46 1:00:00 461 m 1:30",
   ]

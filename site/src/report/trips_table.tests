@@ -1,5 +1,5 @@
 import test_tabs { BrowserTab, css }
-import ../helpers { open_with }
+import ../helpers { open_with, rows }
 import ../rules/boat { Boat }
 import ../rules/samples {
   creeping_boat, northerly, pointing_boat, there_and_back, with_a_beat_home,
@@ -9,8 +9,6 @@ import ../rules/weather { Weather }
 
 with test_tabs
 
-fn rows(tab: BrowserTab) -> List<Text> { tab.texts(css(".sheet-trips tbody tr")) }
-
 test "each racing sailor has their own trips, and a time to head home that allows for the slowest out" {
   ben = Boat { ..pointing_boat, id: 2, sailor: "Ben", turn_seconds: 110 }
   resting = Boat { ..creeping_boat, id: 3, sailor: "Cy", is_racing: false }
@@ -18,21 +16,21 @@ test "each racing sailor has their own trips, and a time to head home that allow
   expect tab.texts(css(".sheet-trips th")) == ["Sailor", "Out", "Home", "Head home by"]
 
   // Of the 3,000 s after the wait, Ann's trips take 1.2 * (422 + 417) and Ben's 1.2 * (422 + 917).
-  expect rows(tab) == ["Ann 5:22 6:57 33:13", "Ben 7:02 15:17 23:13"]
+  expect rows(tab, "trips") == ["Ann 5:22 6:57 33:13", "Ben 7:02 15:17 23:13"]
   expect tab.has_text(css(".sheet-trips .hint"), "It assumes the estimated trip home")
 }
 
 test "a boat that can't get home still holds up the start, and has no time to head home" {
   ben = Boat { ..creeping_boat, id: 2, sailor: "Ben", turn_seconds: 110 }
   tab = open_with(Setup { ..with_a_beat_home, boats: [pointing_boat, ben] })
-  expect rows(tab) == ["Ann 5:22 6:57 33:13", "Ben 7:02 – –"]
+  expect rows(tab, "trips") == ["Ann 5:22 6:57 33:13", "Ben 7:02 – –"]
 }
 
 test "nor has a boat that can't get out, and nobody waits for it" {
   ben = Boat { ..creeping_boat, id: 2, sailor: "Ben" }
   weather = Weather { ..northerly, wind_from: 180 }
   tab = open_with(Setup { ..with_a_beat_home, weather, boats: [pointing_boat, ben] })
-  expect rows(tab) == ["Ann 6:57 5:22 35:13", "Ben – 5:22 –"]
+  expect rows(tab, "trips") == ["Ann 6:57 5:22 35:13", "Ben – 5:22 –"]
 }
 
 test "nor has one that can sail both trips but can't get round" {
@@ -42,7 +40,7 @@ test "nor has one that can sail both trips but can't get round" {
     waypoints: [there_and_back.buoys[0].at],
   })
 
-  expect rows(tab) == ["Ann 0:10 0:10 –"]
+  expect rows(tab, "trips") == ["Ann 0:10 0:10 –"]
 }
 
 test "the table is there only with a route, and lists a fleet of any size" {

@@ -1,5 +1,5 @@
 import test_tabs { BrowserTab, css, open_blank_tab, open_tab }
-import ../helpers { enter, open_with }
+import ../helpers { enter, open_saved, open_with, verdict }
 import ../rules/boat { Boat }
 import ../rules/example { example }
 import ../rules/plan { plan }
@@ -24,14 +24,12 @@ test "a new setup has a limit of 15 knots" {
 }
 
 test "so has one that was saved earlier, and a change to it is saved and can be undone" {
-  tab = open_blank_tab()
-  tab.store(:local, storage_key, saved_earlier.utf8_lossy())
-  tab.visit("/")
+  tab = open_saved(saved_earlier.utf8_lossy())
   expect tab.count(css(".alert")) == 0
   enter(tab, "Wind speed knots", "15")
   expect warnings(tab).is_empty()
   enter(tab, "Wind speed knots", "16")
-  expect tab.texts(css(".verdict h2")) == ["Sail 2 laps"]
+  expect verdict(tab) == "Sail 2 laps"
   expect warnings(tab) == ["The wind is over your limit of 15 kn."]
 
   tab.click("Safety")
@@ -53,7 +51,7 @@ test "the warning doesn't spoil the click that enters the wind" {
 }
 
 test "the warning is there whatever the verdict, on screen and on paper" {
-  (boat, verdict) = each(
+  (boat, headline) = each(
     (pointing_boat, "Sail 3 laps"),
     (Boat { ..pointing_boat, limit_minutes: 11 }, "No lap count fits"),
     (Boat { ..pointing_boat, is_racing: false }, "Nobody is racing"),
@@ -63,7 +61,7 @@ test "the warning is there whatever the verdict, on screen and on paper" {
   tab = open_with(Setup { ..there_and_back, boats: [boat], weather })
   for is_printing in [false, true] {
     tab.set_printing(is_printing)
-    expect tab.texts(css(".verdict h2")) == [verdict]
+    expect verdict(tab) == headline
     expect warnings(tab) == ["The wind is over your limit of 15 kn."]
   }
 }
