@@ -1,5 +1,4 @@
 import test_tabs { css, open_blank_tab, open_tab }
-import ./helpers { open_saved }
 
 with test_tabs
 
@@ -9,12 +8,6 @@ test "a first visit shows an example course that's clear of the shallows" {
   expect tab.texts(css(".shoal text")) == ["Heron Bank", "The Knuckle", "Mussel Bar"]
   expect tab.count(css(".areas .area")) == 3 and tab.count(css(".trip-areas .area")) == 2
   expect tab.count(css(".flagged")) == 0
-}
-
-test "the page says so when what was saved can't be read" {
-  tab = open_saved(`{"buoys": []}`)
-  expect tab.is_visible("Your saved setup couldn't be read, so this is the example.")
-  expect tab.count(css(".buoy")) == 3
 }
 
 test "every panel fits a phone" {

@@ -274,7 +274,7 @@ test "every button does the same with an entry in hand as it does after Enter" {
   }
 }
 
-test "so does a field's label" {
+test "a click on a field's label takes the entry and goes to that field, though the entry moves it" {
   tab = open_on_a_laptop("Weather")
   tab.type("Wind from degrees", "270")
   click_slowly(tab, css(".number-field > span", text: "Current speed"))

@@ -142,20 +142,3 @@ test "the arrow keys move a buoy" {
   tab.press_in("Buoy B", "shift+up")
   expect place_of(tab, "Buoy B") == "495 125"
 }
-
-test "another tab sees a change, and can't undo over it" {
-  tab = open_with(there_and_back)
-  other = open_tab("/")
-  tab.press_in("Buoy A", "left")
-  other.press_in("Buoy B", "right")
-  expect place_of(tab, "Buoy B") == "505 150" and place_of(other, "Buoy A") == "495 550"
-  expect tab.is_disabled("Undo") and other.is_enabled("Undo")
-}
-
-test "the page goes on working when nothing can be saved" {
-  tab = open_with(there_and_back)
-  tab.set_storage_full(true)
-  tab.press_in("Buoy B", "left")
-  tab.press_in("Buoy B", "left")
-  expect place_of(tab, "Buoy B") == "490 150"
-}

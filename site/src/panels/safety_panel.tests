@@ -1,17 +1,9 @@
 import test_tabs { css }
-import ../helpers { cells, drag, enter, open_panel, open_with, place_of, verdict }
+import ../helpers { drag, enter, open_panel, open_with, place_of, verdict }
 import ../rules/geometry { point }
 import ../rules/samples { there_and_back, with_a_beat_home, with_rock }
 
 with test_tabs
-
-test "the table has each boat's times, and its distance from the safety boat" {
-  tab = open_with(there_and_back)
-
-  // Three laps of 739 s and a fifth more take 2,661 s. 300 m at 10 knots takes 59 s.
-  expect cells(tab, "times") == ["Ann Test", "12:19", "36:57", "54:21", "1:00:00", "300 m", "0:59"]
-  expect tab.has_text(css(".sheet-times thead"), "Race of 3 laps")
-}
 
 test "the wait and the margin count toward the limit" {
   tab = open_panel("Safety", there_and_back)

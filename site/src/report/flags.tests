@@ -56,7 +56,7 @@ test "a zigzag that leaves the chart is marked everywhere, and one that reaches 
   expect marks(open_with(beat_at(200))) == unmarked
 }
 
-test "the leg that closes the lap is marked too, with each of its hazards" {
+test "the leg that closes the lap is marked everywhere, with each of its hazards" {
   hemmed_in = with_rock(with_west_coast(beat_at(199), 10), point(100, 350))
   tab = open_with(Setup { ..hemmed_in, buoys: hemmed_in.buoys.reversed() })
   expect marks(tab) == only("A → B", "The Rock, the shore and water off the chart")
@@ -81,7 +81,7 @@ test "a trip's leg is marked everywhere for each kind of hazard, and a meter fur
   }
 }
 
-test "the badge doesn't cover the name of its leg" {
+test "a flag's badge doesn't cover the name of its leg" {
   tab = open_with(with_rock(there_and_back, point(275, 350)))
   name = tab.bounding_box(css(".sheet-legs span", text: "A → B"))
   expect not name.overlaps(tab.bounding_box(css(".sheet-legs .badge")))

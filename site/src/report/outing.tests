@@ -1,8 +1,6 @@
 // The example's whole outing, out, round and home. Lists are for Dana, Marcus, Priya and Tom.
 import test_tabs { BrowserTab, css, open_blank_tab, open_tab }
-import ../helpers {
-  column, drag, enter, flags, open_saved, place_of, rows, verdict, verdict_and_reason,
-}
+import ../helpers { column, drag, enter, flags, open_saved, place_of, rows, verdict, verdict_and_reason }
 import ../state { storage_key }
 
 with test_tabs
@@ -45,7 +43,7 @@ test "opposing streams, the replay and the laying bearings are about the race al
   expect tab.texts(parts) == with_route
 }
 
-test "a minute more costs a lap, and the slowest boat's sitting out shortens everyone's wait" {
+test "a minute more outside the race costs a lap, and the slowest boat's sitting out shortens everyone's wait" {
   tab = open_tab("/")
   tab.click("Safety")
   enter(tab, "Afloat outside the race minutes", "4")
@@ -70,7 +68,7 @@ test "in a westerly, the way home is a long beat over Mussel Bar" {
     == ["Beyond the safety boat's 400 m Tom may be 446 m off, reached in 1:13 at best."]
 }
 
-test "a second waypoint takes that beat clear" {
+test "in a westerly, a second waypoint takes the beat home clear of Mussel Bar" {
   tab = open_in_a_westerly()
   tab.click("Course")
   tab.click("Add a waypoint")
@@ -116,7 +114,7 @@ test "without buoy A, the trips lead to B" {
   expect verdict(tab) == "Sail 3 laps"
 }
 
-test "a setup that was saved earlier has its old figures, until a waypoint is added" {
+test "a setup saved without waypoints has its old figures, until one is added" {
   tab = open_saved(saved_earlier.utf8_lossy())
   expect tab.count(css(".alert, .waypoint")) == 0 and not tab.is_visible("Out and home")
   expect verdict(tab) == "Sail 2 laps" and afloat(tab) == ["48:25", "40:52", "35:23", "36:48"]

@@ -91,7 +91,7 @@ test "the printout keeps each flag, in words, in the table and on the chart" {
   expect tab.is_visible("Leg takes in shallows")
 }
 
-test "nothing that matters is cut off at the paper's edge, or by its box" {
+test "on paper, the verdict, the checks and the flags aren't cut off at the edge or by their boxes" {
   tab = open_with(hazardous)
   print(tab)
   expect not tab.overflows_horizontally(css("html, .summary, .sheet, .sheet :has(> table)"))
@@ -99,7 +99,7 @@ test "nothing that matters is cut off at the paper's edge, or by its box" {
   expect is_all_inside(tab, ".sheet-legs", ".sheet-legs .badge")
 }
 
-test "nor is the table of trips, or any leg of the longest route" {
+test "on paper, the table of trips and the legs of the longest route aren't cut off" {
   waypoints: List<Place> = [point(100, 550), point(200, 600), point(300, 550), point(400, 600)]
   tab = open_with(Setup { ..hazardous, waypoints })
   print(tab)
@@ -109,7 +109,7 @@ test "nor is the table of trips, or any leg of the longest route" {
   expect is_all_inside(tab, ".summary", ".checks h3, .checks p")
 }
 
-test "nor is any column of a pursuit's times" {
+test "on paper, no column of a pursuit's times is cut off" {
   boats = [pointing_boat, Boat { ..plain_boat, id: 2, sailor: "Bartholomew Fitzgerald" }]
   tab = open_with(Setup { ..there_and_back, boats, is_pursuit: true })
   print(tab)

@@ -1,8 +1,6 @@
 // The example as a pursuit. Lists are for Dana, Marcus, Priya and Tom.
 import test_tabs { BrowserTab, css, open_blank_tab, open_tab }
-import ../helpers {
-  column, drag, enter, open_panel, open_saved, open_with, place_of, verdict, verdict_and_reason,
-}
+import ../helpers { column, drag, enter, open_panel, open_saved, open_with, place_of, verdict, verdict_and_reason }
 import ../rules/boat { Boat }
 import ../rules/example { example }
 import ../rules/setup { Setup }
@@ -45,7 +43,7 @@ test "the example has one start, both as it first opens and as it was saved earl
   expect offsets(tab).all(((_, south)) => south < -20)
 }
 
-test "the tick is saved, and can be undone" {
+test "the tick for a pursuit is saved, and can be undone" {
   tab = open_pursuit()
   tab.reload()
   tab.click("Fleet")
@@ -91,7 +89,7 @@ test "in the replay, boats wait at the first buoy for their starts, and all fini
   expect tab.count(css(".dinghy")) == 0
 }
 
-test "with no route, the note doesn't speak of heading home" {
+test "with no route, a pursuit's note doesn't speak of heading home" {
   tab = open_with(Setup { ..example, waypoints: [], is_pursuit: true })
   expect tab.has_text(css(".pursuit-note"), "“Starts at” and the replay's clock count from it.")
 }
@@ -102,7 +100,7 @@ test "a sailor who sits out isn't chased" {
   expect verdict(tab) == "Sail 4 laps" and starts(tab) == ["0:00", "9:32", "7:04"]
 }
 
-test "the starts follow the wind and the buoys" {
+test "a pursuit's starts follow the wind and the buoys" {
   tab = open_pursuit()
   tab.click("Weather")
   enter(tab, "Wind from degrees", "270")
@@ -145,7 +143,7 @@ test "with the example's own limits, Marcus's wait for his start costs a lap" {
   expect tab.texts(css(".limits .figure"))[1] == "32 of 45 min"
 }
 
-test "the table can be put in the order of the starts, and still lists everyone once they've gone" {
+test "the times can be sorted by a pursuit's starts, and still list everyone once it's unticked" {
   tab = open_pursuit()
   tab.click(css(".sheet-times th:nth-child(2) button"))
   expect starts(tab) == ["0:00", "9:51", "15:09", "17:00"]
@@ -153,7 +151,7 @@ test "the table can be put in the order of the starts, and still lists everyone 
   expect tab.texts(css(".sheet-times tbody strong")) == ["Dana", "Marcus", "Priya", "Tom"]
 }
 
-test "every column of the times is in view on a laptop, and nothing spills off a phone" {
+test "every column of a pursuit's times is in view on a laptop, and nothing spills off a phone" {
   tab = open_pursuit()
   for width in [1280, 360] {
     tab.resize(width, 800)

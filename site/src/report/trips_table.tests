@@ -26,14 +26,14 @@ test "a boat that can't get home still holds up the start, and has no time to he
   expect rows(tab, "trips") == ["Ann 5:22 6:57 33:13", "Ben 7:02 – –"]
 }
 
-test "nor has a boat that can't get out, and nobody waits for it" {
+test "a boat that can't get out has no time to head home, and nobody waits for it" {
   ben = Boat { ..creeping_boat, id: 2, sailor: "Ben" }
   weather = Weather { ..northerly, wind_from: 180 }
   tab = open_with(Setup { ..with_a_beat_home, weather, boats: [pointing_boat, ben] })
   expect rows(tab, "trips") == ["Ann 6:57 5:22 35:13", "Ben – 5:22 –"]
 }
 
-test "nor has one that can sail both trips but can't get round" {
+test "a boat that can sail both trips but can't get round has no time to head home" {
   tab = open_with(Setup {
     ..there_and_back,
     boats: [creeping_boat],
@@ -43,7 +43,7 @@ test "nor has one that can sail both trips but can't get round" {
   expect rows(tab, "trips") == ["Ann 0:10 0:10 –"]
 }
 
-test "the table is there only with a route, and lists a fleet of any size" {
+test "the table of trips is there only with a route, and lists a fleet of any size" {
   expect not open_with(there_and_back).is_visible("Out and home")
   for size in [0, 60] {
     boats = List.filled_by(size, id => Boat { ..pointing_boat, id })

@@ -17,13 +17,13 @@ const saved_earlier: [u8] = embed "saved_without_wind_limit.json"
 
 fn warnings(tab: BrowserTab) -> List<Text> { tab.texts(css(".verdict .wind-warning")) }
 
-test "a new setup has a limit of 15 knots" {
+test "a new setup has a wind limit of 15 knots" {
   tab = open_tab("/")
   tab.click("Safety")
   expect tab.value(limit_field) == "15" and warnings(tab).is_empty()
 }
 
-test "so has one that was saved earlier, and a change to it is saved and can be undone" {
+test "a setup saved without a wind limit gets 15 knots, and a change to it is saved and can be undone" {
   tab = open_saved(saved_earlier.utf8_lossy())
   expect tab.count(css(".alert")) == 0
   enter(tab, "Wind speed knots", "15")
@@ -43,14 +43,14 @@ test "so has one that was saved earlier, and a change to it is saved and can be 
   expect warnings(tab) == ["The wind is over your limit of 12 kn."]
 }
 
-test "the warning doesn't spoil the click that enters the wind" {
+test "the warning of a strong wind doesn't spoil the click that enters the wind" {
   tab = open_tab("/")
   tab.type("Wind speed knots", "16")
   tab.click("Safety")
   expect warnings(tab).size == 1 and tab.is_visible(limit_field)
 }
 
-test "the warning is there whatever the verdict, on screen and on paper" {
+test "the warning of a strong wind is there whatever the verdict, on screen and on paper" {
   (boat, headline) = each(
     (pointing_boat, "Sail 3 laps"),
     (Boat { ..pointing_boat, limit_minutes: 11 }, "No lap count fits"),
@@ -78,6 +78,6 @@ test "any wind over any limit gets the warning, and no other does, whatever the 
   }
 }
 
-test "the limit changes no estimate" (weather: Weather, wind_limit: WindLimit) {
+test "the wind limit changes no estimate" (weather: Weather, wind_limit: WindLimit) {
   expect plan(Setup { ..example, weather, wind_limit }) == plan(Setup { ..example, weather })
 }

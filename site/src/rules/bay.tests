@@ -33,7 +33,7 @@ test "the coast bulges smoothly between the shore's points" {
   expect lake.coastline().has(point(1000, 350)) and lake.coastline().has(point(0, 350))
 }
 
-test "a line due north from a place in the water crosses the coast an odd number of times too" (
+test "a line due north from a place in the water crosses the coast an odd number of times" (
   shore: [Place; 5],
   place: Place,
 ) {

@@ -22,7 +22,7 @@ test "no count fits if one sailor can't manage a lap" {
   expect suggest([], usual) is none
 }
 
-test "the trips get the margin too, and may end just on the limit" {
+test "the trips get the margin, and may end just on the limit" {
   expect seconds_afloat(2, pace(480, 40, trips: 480), usual) == 40 * 60
   expect suggest([pace(480, 40, trips: 480)], usual) == 2
   expect suggest([pace(480, 40, trips: 481)], usual) == 1

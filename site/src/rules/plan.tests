@@ -161,7 +161,7 @@ test "a boat that sits out or can't get round has no say in the starts" {
   expect starts(Setup { ..ann_and_ben, boats: [] }).is_empty()
 }
 
-test "one that can get round but can't sail a trip is still chased" {
+test "in a pursuit, a boat that can get round but can't sail a trip is still chased" {
   boats = [pointing_boat, Boat { ..creeping_boat, id: 2 }]
   race = plan(Setup { ..with_a_beat_home, boats, is_pursuit: true })
   slow_lap = race.entries[1].lap_seconds() else panic("it can creep along both reaches")

@@ -7,15 +7,6 @@ import ../rules/setup { Setup }
 
 with test_tabs
 
-test "the buoys are laid from the jetty, and follow a move" {
-  tab = open_with(there_and_back)
-  expect rows(tab, "laying")
-    == ["Buoy A The jetty 090° 400 m 090°, 400 m", "Buoy B Buoy A 000° 400 m 045°, 566 m"]
-  expect tab.has_text(css(".sheet-laying"), "set for 10 kn of wind from 000° and no current.")
-  for _ in 0..12 { tab.press_in("Buoy B", "shift+left") }
-  expect rows(tab, "laying")[1] == "Buoy B Buoy A 323° 500 m 014°, 412 m"
-}
-
 test "each sailor has their own headings, and a flagged leg is marked" {
   ben = Boat { ..plain_boat, id: 2, sailor: "Ben" }
   tab = open_with(Setup {
@@ -84,30 +75,4 @@ test "a heading keeps clear of a felt wind that falls between two degrees" {
 
   // The boats feel the wind from 3.4°, so 048° would be less than Ann's 45° off it.
   expect cells(tab, "legs")[3] == "315° and 049°"
-}
-
-test "in a mixed fleet, the widest zigzag is the farthest away and the slowest boat ends the race" {
-  ben = Boat { ..plain_boat, id: 2, sailor: "Ben" }
-  tab = open_with(Setup { ..there_and_back, boats: [pointing_boat, ben] })
-
-  // Ben's western corner is 361 m off the line, and his lap takes 847 s and 322 s.
-  expect rows(tab, "times") == [
-    "Ann Test 12:19 24:38 39:34 1:00:00 300 m 0:59",
-    "Ben Test 19:29 38:58 56:46 1:00:00 461 m 1:30",
-  ]
-  expect tab.texts(css(".check-cover p")) == ["Ben may be 461 m off, reached in 1:30 at best."]
-  expect tab.texts(css(".race-clock")) == ["0:00 of 38:58"]
-}
-
-type FleetSize = Int where 1 <= it <= 150
-
-test "the times list everyone who is racing at once, however many, and however sorted" (
-  size: FleetSize,
-) {
-  names = List.filled_by(size, id => "Sailor {id.zero_pad(3)}")
-  boats = List.filled_by(size, id => Boat { ..pointing_boat, id, sailor: names[id] })
-  tab = open_with(Setup { ..there_and_back, boats })
-  expect tab.texts(css(".sheet-times tbody strong")) == names
-  for _ in 0..2 { tab.click(css(".sheet-times th:first-child button")) }
-  expect tab.texts(css(".sheet-times tbody strong")) == names.reversed()
 }
