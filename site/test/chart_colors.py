@@ -14,15 +14,12 @@ SHALLOWS = {"the shore's strip": SHORE_STRIP, "Heron Bank": (202, 147)}
 
 
 def lay_a_beat_past_the_knuckle(page):
-    page.type("document.querySelector('.panel input')", "0")
-    page.wait_for("localStorage['dinghy-course']")
-    setup = json.loads(page.run("localStorage['dinghy-course']"))
+    setup = page.example_setup()
     setup["weather"] = {"wind_from": 0, "wind_knots": 9, "current_toward": 180, "current_knots": 1.0}
     setup["buoys"] = [{"id": 0, "at": {"x": 500, "y": 500}}, {"id": 1, "at": {"x": 500, "y": 200}}]
     setup["waypoints"] = [{"x": 30, "y": 500}, {"x": 180, "y": 500}]
     setup["boats"] = [{**setup["boats"][0], "limit_minutes": 55}]
-    page.run(f"localStorage['dinghy-course'] = {json.dumps(json.dumps(setup))}")
-    page.open()
+    page.open_saved(json.dumps(setup))
 
 
 def chart(page):

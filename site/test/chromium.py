@@ -11,6 +11,9 @@ import tempfile
 import threading
 import time
 
+# Where the page keeps its setup. The key is `storage_key` in state.stet.
+SAVED = "localStorage['dinghy-course']"
+
 
 class Page:
     """A tab, driven through Chromium's DevTools protocol."""
@@ -53,6 +56,24 @@ class Page:
         self.run("document.body?.replaceChildren()")
         self.send("Page.navigate", url=self.address)
         self.wait_for("document.querySelector('.chart')")
+
+    def open_saved(self, text):
+        """Opens the page as if an earlier visit had saved this text."""
+        self.run(f"{SAVED} = {json.dumps(text)}")
+        self.open()
+
+    def example_setup(self):
+        """The setup of a first visit, for a script to change and then pass to `open_saved` as JSON.
+
+        The page saves nothing until something changes, so this enters a wind and undoes that.
+        """
+        self.type("document.querySelector('.panel input')", "0")
+        self.wait_for(SAVED)
+        changed = self.run(SAVED)
+        self.wait_for("document.querySelector('[aria-label=Undo]:enabled')")
+        self.run("document.querySelector('[aria-label=Undo]').click()")
+        self.wait_for(f"{SAVED} != {json.dumps(changed)}")
+        return json.loads(self.run(SAVED))
 
     def texts(self, selector):
         return self.run(f"[...document.querySelectorAll({selector!r})].map(it => it.textContent)")

@@ -33,21 +33,16 @@ def faults(page, sheets):
             yield f"sheet {number} is blank"
 
 
-def save(page, text):
-    page.run(f"localStorage['dinghy-course'] = {json.dumps(text)}")
-    page.open()
-
-
 def scenes(page):
     """Puts the page in each state that changes what's above the key, or how long the tables are."""
     yield "the example"
 
-    page.type("document.querySelector('.panel input')", "270")
-    page.wait_for("localStorage['dinghy-course']")
-    setup = json.loads(page.run("localStorage['dinghy-course']"))
+    # A westerly flags the trip home, which makes the checks longer.
+    setup = page.example_setup()
+    setup["weather"]["wind_from"] = 270
     for size in [1, 14, 27, 30, 45]:
         boats = [{**setup["boats"][0], "id": id, "sailor": f"Sailor {id + 1}"} for id in range(size)]
-        save(page, json.dumps({**setup, "boats": boats}))
+        page.open_saved(json.dumps({**setup, "boats": boats}))
         yield f"a fleet of {size}"
 
         page.run("document.querySelector('.playback input').focus()")
@@ -55,7 +50,7 @@ def scenes(page):
         page.wait_for("document.querySelector('.distances')")
         yield f"a fleet of {size} in the replay"
 
-    save(page, "{")
+    page.open_saved("{")
     page.wait_for("document.querySelector('.app > .alert')")
     yield "a setup that can't be read"
 
