@@ -1,5 +1,6 @@
 import test_tabs { BrowserTab, css }
-import ../helpers { enter, open_panel, open_with, place_of }
+import ../helpers { enter, open_panel, open_with, place_of, verdict }
+import ../rules/example { example }
 import ../rules/samples { there_and_back }
 
 with test_tabs
@@ -45,6 +46,18 @@ test "a standard course is laid square to the wind, in one step that can be undo
   tab.click("Undo")
   expect place_of(tab, "Buoy A") == "500 550"
     and place_of(tab, "Safety boat's station") == "600 350"
+}
+
+test "a standard course takes no account of the safety boat's range, and the page warns of that" {
+  tab = open_panel("Safety", example)
+  enter(tab, "Safety boat's range meters", "250")
+  tab.click("Course")
+  tab.click("Up and down")
+  expect place_of(tab, "Buoy A") == "530 560" and place_of(tab, "Buoy B") == "470 140"
+  expect place_of(tab, "Safety boat's station") == "460 410"
+  expect verdict(tab) == "Sail 2 laps" and tab.is_visible("Clear of the shallows")
+  expect tab.texts(css(".check-cover"))
+    == ["Beyond the safety boat's 250 m Dana may be 343 m off, reached in 0:56 at best."]
 }
 
 test "the course is left alone if no standard one fits" {

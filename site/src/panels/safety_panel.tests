@@ -1,7 +1,10 @@
 import test_tabs { css }
 import ../helpers { drag, enter, open_panel, open_with, place_of, verdict }
+import ../rules/bay { Bay, Place, Shoal }
+import ../rules/example { example }
 import ../rules/geometry { point }
 import ../rules/samples { there_and_back, with_a_beat_home, with_rock }
+import ../rules/setup { Setup }
 
 with test_tabs
 
@@ -46,4 +49,16 @@ test "the page warns when a boat may be out of the safety boat's range" {
 test "the page says when the safety boat is on the shallows" {
   tab = open_with(with_rock(there_and_back, point(600, 350)))
   expect tab.texts(css(".check-cover h3")) == ["The safety boat is aground"]
+}
+
+test "with shallows all over the chart, no station is found and the safety boat stays put" {
+  corners: List<Place> = [point(0, 0), point(1000, 0), point(1000, 700), point(0, 700)]
+  shoals = example.bay.shoals + [Shoal { id: 3, name: "Flats", corners, reach: 5 }]
+  tab = open_panel("Safety", Setup { ..example, bay: Bay { ..example.bay, shoals } })
+  expect tab.texts(css(".check-shallows h3")) == ["5 legs risk running aground"]
+  expect tab.texts(css(".check-cover")) == ["The safety boat is aground Drag it into deep water."]
+
+  tab.click("Find the best station")
+  expect tab.has_text(css(".toast"), "There's no deep water for the safety boat.")
+  expect place_of(tab, "Safety boat's station") == "400 400" and tab.is_disabled("Undo")
 }

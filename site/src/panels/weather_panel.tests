@@ -44,6 +44,24 @@ test "the page says what wind the boats feel in a current" {
   expect tab.has_text(css(".breeze"), "feel 10.1 kn from 351°")
 }
 
+test "the note on the wind that's felt says only as much as the current calls for" {
+  tab = open_tab("/")
+  expect tab.texts(css(".breeze")) == [
+    "On the moving water, the boats feel 9.0 kn from 352°. "
+      + "Their headings keep clear of both that and 350°.",
+  ]
+
+  // The warning of a strong wind goes by the 15 knots that were entered.
+  enter(tab, "Wind speed knots", "15")
+  enter(tab, "Current toward degrees", "350")
+  enter(tab, "Current speed knots", "2")
+  expect tab.texts(css(".breeze")) == ["On the moving water, the boats feel 17.0 kn from 350°."]
+  expect tab.count(css(".wind-warning")) == 0
+
+  enter(tab, "Current speed knots", "0")
+  expect tab.texts(css(".breeze")) == ["You can also turn the arrows on the chart's compass."]
+}
+
 test "360 is north, and an entry that's out of range changes nothing" {
   tab = open_with(there_and_back)
   enter(tab, "Wind from degrees", "360")

@@ -1,6 +1,6 @@
 // The flags that the page raises when a current could carry a turning boat onto the shallows.
 import test_tabs { BrowserTab, css, open_tab }
-import ../helpers { enter, open_with, verdict }
+import ../helpers { enter, flags, open_panel, open_with, verdict }
 import ../rules/example { example }
 import ../rules/geometry { point }
 import ../rules/setup { Buoy, Setup }
@@ -68,6 +68,26 @@ test "a drift from where a boat would tack flags its beat" {
   tab.click("Edit Tom")
   enter(tab, "Lost in each turn seconds", "90")
   expect shallows_check(tab) == ["1 leg risks running aground", "A → B takes in The Knuckle."]
+}
+
+// The example with no route, and two buoys near the chart's southern edge, which is at 700. The
+// current runs toward it, and in one turn Tom drifts 10 m.
+fn near_the_edge(south: Int) -> Setup {
+  Setup {
+    ..example,
+    weather: Weather { wind_from: 0, wind_knots: 12, current_toward: 180, current_knots: 1.0 },
+    buoys: [Buoy { id: 0, at: point(500, south) }, Buoy { id: 1, at: point(700, south) }],
+    waypoints: [],
+  }
+}
+
+test "a drift off the chart flags both legs, and one that just reaches its edge flags neither" {
+  expect shallows_check(open_with(near_the_edge(690))) == clear
+  tab = open_panel("Fleet", near_the_edge(691))
+  expect flags(tab)
+    == ["A → B takes in water off the chart.", "B → A takes in water off the chart."]
+  tab.click("Tom is racing")
+  expect shallows_check(tab) == clear
 }
 
 test "the sailing area that's drawn takes in the drift" {

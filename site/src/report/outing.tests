@@ -1,6 +1,8 @@
 // The example's whole outing, out, round and home. Lists are for Dana, Marcus, Priya and Tom.
 import test_tabs { BrowserTab, css, open_blank_tab, open_tab }
-import ../helpers { column, drag, enter, flags, open_saved, place_of, rows, verdict, verdict_and_reason }
+import ../helpers {
+  column, drag, enter, flags, open_saved, place_of, rows, verdict, verdict_and_reason,
+}
 import ../state { storage_key }
 
 with test_tabs
@@ -140,4 +142,24 @@ test "a standard course fits with the trips, and a waypoint that's ashore flags 
       .filter(flag => flag.contains("the shore"))
       .map(flag => Text(flag.cut_text(" takes").0))
     == ["1 → A", "A → 1"]
+}
+
+test "with everyone sitting out, the page gives just the legs' lengths, and has no race to play" {
+  tab = open_tab("/")
+  tab.click("Fleet")
+  for sailor in ["Dana", "Marcus", "Priya", "Tom"] { tab.click("{sailor} is racing") }
+  expect verdict_and_reason(tab)
+    == "Nobody is racing Add a boat under Fleet, or tick one that's sitting out."
+  for sheet in ["times", "trips"] {
+    expect tab.has_text(css(".sheet-{sheet}"), "Nobody is racing.")
+  }
+
+  expect rows(tab, "legs") == [
+    "1 → A – 417 m – – –",
+    "A → B – 345 m – – –",
+    "B → C – 329 m – – –",
+    "C → A – 328 m – – –",
+    "A → 1 – 417 m – – –",
+  ]
+  expect tab.count(css(".check-cover")) == 0 and tab.is_disabled("Play the race")
 }

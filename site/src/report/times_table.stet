@@ -1,6 +1,6 @@
 // Each boat's times, and how far it may get from the safety boat.
 import fields
-import extra/data_table { Query, column }
+import extra/data_table { Query }
 import ../rules/laps { seconds_afloat }
 import ../rules/plan { Entry, Plan }
 import ../rules/safety { farthest, seconds_to_cover }
@@ -50,14 +50,14 @@ pub view TimesTable() {
   live rows = state.race.entries.map(entry => times(entry, state.race, state.current))
   live allowance = state.current.allowance
   live columns = [
-    column("sailor", "Sailor"),
-    column("start", "Starts at"),
-    column("lap", "Each lap"),
-    column("race", "Race of {state.race.laps_shown().with_noun("lap", "laps")}"),
-    column("afloat", "Afloat"),
-    column("limit", "Limit"),
-    column("farthest", "From safety boat"),
-    column("rescue", "Reached in"),
+    data_table.column("sailor", "Sailor"),
+    data_table.column("start", "Starts at"),
+    data_table.column("lap", "Each lap"),
+    data_table.column("race", "Race of {state.race.laps_shown().with_noun("lap", "laps")}"),
+    data_table.column("afloat", "Afloat"),
+    data_table.column("limit", "Limit"),
+    data_table.column("farthest", "From safety boat"),
+    data_table.column("rescue", "Reached in"),
   ].filter(it => it.field != "start" or state.current.is_pursuit)
   live table =
     data_table.table(@rows, row => "{row.id}", @columns, @query, on.query: @query = value)

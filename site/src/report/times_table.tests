@@ -1,6 +1,7 @@
 import test_tabs { css }
-import ../helpers { cells, open_with, rows }
+import ../helpers { cells, column, enter, open_panel, open_with, rows }
 import ../rules/boat { Boat }
+import ../rules/example { example }
 import ../rules/samples { plain_boat, pointing_boat, there_and_back }
 
 with test_tabs
@@ -24,6 +25,26 @@ test "in a mixed fleet, the widest zigzag is the farthest away and the slowest b
   ]
   expect tab.texts(css(".check-cover p")) == ["Ben may be 461 m off, reached in 1:30 at best."]
   expect tab.texts(css(".race-clock")) == ["0:00 of 38:58"]
+}
+
+test "only a distance that's beyond the safety boat's range is marked as over" {
+  tab = open_panel("Safety", example)
+  enter(tab, "Safety boat's range meters", "325")
+  expect column(tab, "times", 6) == ["320 m", "301 m", "288 m", "349 m"]
+  expect tab.texts(css(".sheet-times .over")) == ["349 m"]
+}
+
+test "clicks on “Reached in” sort the times by it, then reverse them, then restore the fleet's order" {
+  tab = open_with(example)
+  for (sailors, reached_in) in [
+    ("Priya Marcus Dana Tom", "0:47 0:49 0:52 0:57"),
+    ("Tom Dana Marcus Priya", "0:57 0:52 0:49 0:47"),
+    ("Dana Marcus Priya Tom", "0:52 0:49 0:47 0:57"),
+  ] {
+    tab.click(css(".sheet-times th button", text: "Reached in"))
+    expect tab.texts(css(".sheet-times tbody strong")).join(" ") == sailors
+    expect column(tab, "times", 7).join(" ") == reached_in
+  }
 }
 
 type FleetSize = Int where 1 <= it <= 150
