@@ -1,8 +1,9 @@
 // The race on the chart: each leg's sailing area, and each boat's track.
-import ../rules/plan { Entry, Leg }
+import ../rules/entry { Entry }
 import ../rules/setup { Buoy }
 import ../rules/stages { Stage }
 import ../rules/streams { Meeting }
+import ../rules/survey { Leg }
 import ./shapes { outline, polyline }
 
 pub view SailingArea(leg: Leg) {

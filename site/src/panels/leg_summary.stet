@@ -1,6 +1,6 @@
 import ../report/wording { meters }
 import ../rules/compass { bearing_text }
-import ../rules/plan { Leg }
+import ../rules/survey { Leg }
 
 pub view LegSummary(leg: Leg) {
   <strong>{leg.name()}</strong>

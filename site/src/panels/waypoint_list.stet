@@ -2,8 +2,8 @@
 import icons { Icon }
 import ../controls { IconButton }
 import ../rules/edits
-import ../rules/plan { Leg }
 import ../rules/setup { most_waypoints }
+import ../rules/survey { Leg }
 import ../state
 import ./leg_summary { LegSummary }
 

@@ -1,10 +1,10 @@
 // The safety checks, which stay in sight while a buoy is dragged.
 import icons { Icon }
 import ../rules/bay { Bay }
-import ../rules/plan { Leg }
 import ../rules/safety { is_deep, seconds_to_cover }
 import ../rules/setup { SafetyBoat }
 import ../rules/streams { Meeting }
+import ../rules/survey { Leg }
 import ../state
 import ./wording { and_list, clock, meters }
 

@@ -2,8 +2,9 @@
 import fields
 import extra/data_table
 import ../rules/compass { Bearing, angle_between, bearing_text }
+import ../rules/entry { Entry }
 import ../rules/passage { Passage }
-import ../rules/plan { Entry, Leg }
+import ../rules/survey { Leg }
 import ../state
 import ./sheet { Sheet, fixed_column }
 import ./wording { clock, meters }

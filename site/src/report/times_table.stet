@@ -1,8 +1,10 @@
 // Each boat's times, and how far it may get from the safety boat.
 import fields
 import extra/data_table { Query }
+import ../rules/entry { Entry }
 import ../rules/laps { seconds_afloat }
-import ../rules/plan { Entry, Plan }
+import ../rules/plan { Plan }
+import ../rules/pursuit { starts_at }
 import ../rules/safety { farthest, seconds_to_cover }
 import ../rules/setup { Setup }
 import ../state
@@ -34,7 +36,7 @@ fn times(entry: Entry, race: Plan, setup: Setup) -> Times {
     color: entry.boat.color(),
     sailor: entry.boat.sailor,
     model: entry.boat.model,
-    start: race.starts_at(entry),
+    start: starts_at(entry, race),
     lap: entry.lap_seconds(),
     race: race.race_seconds(entry),
     afloat: seconds_afloat(race.laps_shown(), race.pace(entry), setup.allowance),

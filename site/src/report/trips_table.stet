@@ -1,8 +1,9 @@
 // Each boat's trips, and when to send it home should the wind drop.
 import fields
 import extra/data_table
+import ../rules/entry { Entry }
 import ../rules/laps { Allowance, head_home_by }
-import ../rules/plan { Entry, Plan }
+import ../rules/plan { Plan }
 import ../state
 import ./sheet { Sheet, fixed_column }
 import ./wording { clock }

@@ -1,7 +1,8 @@
 // The answer to the coach's first question: how many laps, and how close that comes to each limit.
 import icons { Icon }
+import ../rules/entry { Entry }
 import ../rules/laps { Allowance, most_laps, seconds_afloat }
-import ../rules/plan { Entry, Plan }
+import ../rules/plan { Plan }
 import ../state
 import ./wording { and_list, whole_minutes }
 

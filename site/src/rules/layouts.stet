@@ -4,9 +4,10 @@ import ./compass { turned }
 import ./geometry { Point, Vector, along, point }
 import ./hull { hull }
 import ./patch { Patch, touches }
-import ./plan { Plan, meets_shore, plan }
+import ./plan { Plan, plan }
 import ./safety { best_station }
 import ./setup { Buoy, SafetyBoat, Setup }
+import ./survey { meets_shore }
 
 // Each buoy is given as (across the wind, up the wind), for a course whose first leg is 1 long.
 pub table Layout | title: Str    | marks: List<(F64, F64)> {

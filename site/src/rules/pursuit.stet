@@ -1,48 +1,21 @@
-// What the starts are for, told from each boat's own times. Nothing here runs.
-import ./plan { plan }
-import ./replay { duration }
+// When each boat starts. In a pursuit the slowest goes first, and the others wait for as long as
+// they will gain on it. pursuit_proof.stet proves that they then finish together.
+import ./entry { Entry, StageSeconds, longest }
+import ./plan { Plan }
 import ./setup { Setup }
 
-// Every boat that gets round finishes as the replay ends, and no other has a start.
-pub proof fn a_pursuit_finishes_together(setup: Setup) {
-  require setup.is_pursuit
-
-  spec race = plan(setup)
-  claim every entry in race.entries {
-    if entry.seconds(:lap) is some(lap) {
-      race.race_seconds(entry) == lap * race.laps_shown()
-        and race.starts_at(entry) is some(start)
-        and start + lap * race.laps_shown() == duration(race)
-    } else {
-      race.starts_at(entry) is none
-    }
-  }
-
-  prove duration(race) == race.chased_lap * race.laps_shown()
+// The seconds that a lap takes the boat that starts first. With one start there's nobody to chase,
+// so it's 0, and nobody waits.
+pub fn lap_to_chase(entries: [Entry], setup: Setup) -> StageSeconds {
+  if setup.is_pursuit { longest(entries, :lap) } else { 0 }
 }
 
-// The stopwatch starts with the slowest boat, and nobody goes before it.
-pub proof fn the_slowest_starts_first(setup: Setup) {
-  spec race = plan(setup)
-  claim every entry in race.entries {
-    if entry.seconds(:lap) is some(lap) {
-      is_slowest = every other in race.entries { (other.seconds(:lap) else 0) <= lap }
-      race.starts_at(entry) is some(start) and start >= 0 and (if is_slowest { start == 0 })
-    }
-  }
+// What a boat gains in each lap on the one that it chases. It's none if the boat can't get round.
+pub fn handicap(entry: Entry, chased_lap: StageSeconds) -> StageSeconds? {
+  max(chased_lap - (try entry.lap_seconds()), 0)
 }
 
-// The wait that's held against a sailor's limit is just the one until their start.
-pub proof fn only_the_wait_is_counted(setup: Setup) {
-  spec race = plan(setup)
-  claim every entry in race.entries {
-    race.pace(entry).handicap * race.laps_shown() == (race.starts_at(entry) else 0)
-  }
-}
-
-pub proof fn with_one_start_nobody_waits(setup: Setup) {
-  require not setup.is_pursuit
-
-  spec race = plan(setup)
-  claim every entry in race.entries { (race.starts_at(entry) else 0) == 0 }
+// When a boat starts, in seconds after the first start. It's none if the boat can't get round.
+pub fn starts_at(entry: Entry, race: Plan) -> Int? {
+  (try handicap(entry, race.chased_lap)) * race.laps_shown()
 }

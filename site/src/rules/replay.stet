@@ -1,9 +1,11 @@
 // Where each boat is at a moment of the race, by the bare estimates.
 import ./compass { Bearing }
+import ./entry { Entry, longest }
 import ./geometry { Point, Vector }
 import ./helm { is_sailable }
 import ./passage { Passage }
-import ./plan { Entry, Plan, longest, plan }
+import ./plan { Plan, plan }
+import ./pursuit { starts_at }
 import ./setup { Setup }
 
 pub data Fix { at: Vector, heading: Bearing }
@@ -19,7 +21,7 @@ pub fn fix(entry: Entry, race: Plan, seconds: F64) -> Fix? {
   }
 
   lap = F64(try entry.lap_seconds())
-  sailed = max(seconds - F64(try race.starts_at(entry)), 0.0)
+  sailed = max(seconds - F64(try starts_at(entry, race)), 0.0)
   if sailed >= lap * F64(race.laps_shown()) { return none }
 
   var elapsed = sailed.floor_mod(lap)

@@ -1,12 +1,14 @@
 // How far the boats get from the safety boat, which waits at one station. It escorts the fleet out,
 // so only the race and the trip home count.
 import ./bay { Bay, Place, chart_height, chart_width }
+import ./entry { Entry }
 import ./geometry { Point, point }
 import ./hull { hull }
 import ./knots { meters_a_second_per_knot }
 import ./patch { Patch, touches }
-import ./plan { Entry, Plan, meets_shore }
+import ./plan { Plan }
 import ./setup { SafetyBoat }
+import ./survey { meets_shore }
 
 // The place on a boat's way round and home that's farthest from the station, and how far that is.
 pub data Farthest { at: Point, meters: Int }

@@ -3,7 +3,8 @@ import ./compass { Angle, Bearing, angle_between }
 import ./geometry { Vector, along }
 import ./hull { hull, overlap }
 import ./patch { Patch }
-import ./plan { Leg, Plan }
+import ./plan { Plan }
+import ./survey { Leg }
 
 // Streams oppose each other if their tracks are at least this many degrees apart.
 const head_on = 135

@@ -1,7 +1,9 @@
 // The harm that a plan is there to prevent: a sailor is still out when their time is up. It's told
 // from each boat's own times, and owes nothing to the rule for a lap count. Nothing here runs.
+import ./entry { Entry }
 import ./laps { Allowance, head_home_by }
-import ./plan { Entry, Plan, plan }
+import ./plan { Plan, plan }
+import ./pursuit { starts_at }
 import ./setup { Setup }
 
 // Whoever in the fleet a sailor has to wait for, the suggested laps get them out, round and home.
@@ -22,7 +24,7 @@ pub proof fn the_laps_get_everyone_home(setup: Setup) {
   prove every entry in race.entries {
     entry.seconds(:lap) is some(lap)
       and entry.seconds(:home) is some(home)
-      and race.starts_at(entry) is some(start)
+      and starts_at(entry, race) is some(start)
       and with_allowance(race.longest_trip_out + count * lap + home, setup.allowance) + start * 100
         <= limit(entry)
   }
@@ -38,7 +40,7 @@ spec fn is_home_in_time(
   waited_for.seconds(:out) is some(out)
     and entry.seconds(:lap) is some(lap)
     and entry.seconds(:home) is some(home)
-    and race.starts_at(entry) is some(start)
+    and starts_at(entry, race) is some(start)
     and start >= 0
     and with_allowance(out + laps * lap + home, allowance) + start * 100 <= limit(entry)
 }

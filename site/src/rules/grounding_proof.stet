@@ -5,9 +5,10 @@ import ./drift { Drift, drift_in_a_turn, drifts_to, spans_with_drift }
 import ./geometry { Point }
 import ./patch { Patch }
 import ./patch_proof { Spot, Weights, blend, covers, share_water }
-import ./plan { plan, sea_room }
+import ./plan { plan }
 import ./setup { Setup }
 import ./stages { Stage }
+import ./survey { sea_room }
 
 // A leg is flagged if a boat that sails it could drift onto a shoal, or the shore's shallows, in
 // one turn anywhere on it.

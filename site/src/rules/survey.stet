@@ -1,0 +1,92 @@
+// The water that each leg covers, and the hazards in it.
+import ./bay { Shoal, foreshore_patches, is_afloat, is_on_chart }
+import ./compass { Bearing }
+import ./drift { drift_in_a_turn, drifted, drifts_to, spans_with_drift }
+import ./entry { Entry }
+import ./geometry { Point }
+import ./patch { Patch, touches }
+import ./patch_proof { share_water }
+import ./plan_rules { flags_its_shallows, is_flagged_for_a_reason, spans, spans_no_more }
+import ./setup { Setup }
+import ./stages { Ends, Mark, Stage, leg_ends }
+import ./weather { Weather }
+
+// The meters that a leg's area allows on every side, since nobody sails an exact line.
+pub const sea_room = 15
+
+// `shoals` are the marked shallows that the leg's area includes.
+pub data Leg { from: Mark, to: Mark, area: Patch, shoals: List<Shoal>, meets_shore: Bool }
+
+pub fn Leg.name(self) -> Text { "{@from.name} → {@to.name}" }
+pub fn Leg.bearing(self) -> Bearing { @from.at.bearing_to(@to.at) }
+pub fn Leg.meters(self) -> Int { @from.at.meters_to(@to.at) }
+pub fn Leg.leaves_chart(self) -> Bool { not @area.corners.all(is_on_chart) }
+pub fn Leg.is_flagged(self) -> Bool { not @shoals.is_empty() or @meets_shore or @leaves_chart() }
+
+pub fn survey_all(stage: Stage, entries: [Entry], setup: Setup) -> List<Leg> {
+  claim every index, leg in result {
+    spans(leg, stage, index, entries, setup.weather) and flags_its_shallows(leg, setup.bay)
+  }
+
+  claim every index, leg in result {
+    spans_no_more(leg, stage, index, entries, setup.weather)
+      and is_flagged_for_a_reason(leg, setup.bay)
+  }
+
+  legs = leg_ends(setup, stage)
+  List.filled_by(legs.size, index => survey(legs[index], stage, index, entries, setup))
+}
+
+fn survey(ends: Ends, stage: Stage, index: Int, entries: [Entry], setup: Setup) -> Leg {
+  claim result.from == ends.from and result.to == ends.to
+  claim spans(result, stage, index, entries, setup.weather)
+    and flags_its_shallows(result, setup.bay)
+  claim spans_no_more(result, stage, index, entries, setup.weather)
+    and is_flagged_for_a_reason(result, setup.bay)
+
+  marks: List<Point> = [ends.from.at, ends.to.at]
+  corners = marks + entries.flat_map(entry => corners_of(entry, marks, stage, index, setup.weather))
+  area = Patch { corners, reach: sea_room }
+  Leg {
+    from: ends.from,
+    to: ends.to,
+    area,
+    shoals: setup.bay.shoals.filter(shoal => touches(area, shoal.patch())),
+    meets_shore: meets_shore(area, setup.bay.coastline()),
+  }
+}
+
+// What a boat adds to the area of the leg between `marks`: the places where it would turn, and
+// where it would drift to from those and from the marks. It adds nothing if it can't sail the leg.
+fn corners_of(
+  entry: Entry,
+  marks: [Point],
+  stage: Stage,
+  leg_index: Int,
+  weather: Weather,
+) -> List<Point> {
+  proved require every mark in marks { mark.is_in_sight() }
+  claim if entry.passages_of(stage).get(leg_index) is some(some(passage)) {
+    spans_with_drift(marks + result, marks + passage.corners, drift_in_a_turn(entry.boat, weather))
+  }
+
+  claim every corner in result {
+    entry.passages_of(stage).get(leg_index) is some(some(passage))
+      and any place in marks + passage.corners {
+        corner == place or drifts_to(place, drift_in_a_turn(entry.boat, weather), corner)
+      }
+  }
+
+  passage = entry.passages_of(stage)[leg_index] else return []
+  passage.corners + drifted(marks + passage.corners, drift_in_a_turn(entry.boat, weather))
+}
+
+// An area that doesn't touch the coast is either all afloat or all ashore.
+pub fn meets_shore(area: Patch, coastline: [Point]) -> Bool {
+  claim every strip in foreshore_patches(coastline) {
+    if share_water(area, strip) { result }
+  }
+
+  foreshore_patches(coastline).any(strip => touches(area, strip))
+    or not is_afloat(area.corners[0], coastline)
+}
