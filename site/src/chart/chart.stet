@@ -51,11 +51,11 @@ view Drawing(is_surveying: Bool) {
 
 // The shallows go over the shading, so that it can never hide them.
 view Race(race: Plan, bay: Bay) {
-  live all_legs = race.all_legs()
+  live all_legs = race.legs.in_order()
 
   <TripAreas race={race}/>
   <g class="areas">
-    for index, leg in race.legs key index { <SailingArea leg={leg}/> }
+    for index, leg in race.legs.lap key index { <SailingArea leg={leg}/> }
   </g>
   for index, meeting in state.meetings key index { <MeetingZone meeting={meeting}/> }
   for shoal in bay.shoals {
@@ -63,10 +63,10 @@ view Race(race: Plan, bay: Bay) {
   }
   <RouteLines race={race} jetty={bay.jetty}/>
   for entry in race.entries key entry.boat.id {
-    <Tracks entry={entry} stage={:lap} legs={race.legs}/>
+    <Tracks entry={entry} stage={:lap} legs={race.legs.lap}/>
   }
   <g class="legs">
-    for index, leg in race.legs key index { <LegLine leg={leg}/> }
+    for index, leg in race.legs.lap key index { <LegLine leg={leg}/> }
   </g>
 }
 

@@ -43,7 +43,7 @@ pub view LegLine(leg: Leg) {
 pub view Tracks(entry: Entry, stage: Stage, legs: [Leg]) {
   <g class="tracks boat-{entry.boat.color()}">
     for index, leg in legs key index {
-      if entry.passages_of(stage).get(index) is some(some(passage)) and passage.style != :straight {
+      if entry.passages.of(stage).get(index) is some(some(passage)) and passage.style != :straight {
         <polyline points={polyline(passage.track(leg.from.at))}/>
       }
     }

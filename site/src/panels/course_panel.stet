@@ -69,7 +69,7 @@ fn lay(layout: Layout) {
 }
 
 view BuoyRow(buoy: Buoy, can_remove: Bool) {
-  live leaving = state.race.legs.first_where(leg => leg.from == buoy_mark(buoy))
+  live leaving = state.race.legs.lap.first_where(leg => leg.from == buoy_mark(buoy))
 
   <span class="buoy-row">
     if @leaving is some(leg) { <LegSummary leg={leg}/> }

@@ -18,8 +18,8 @@ pub view WaypointList() {
     }
   </p>
   <ul class="rows" tabindex="-1" aria-label="Waypoints">
-    for index, out in state.race.out key index {
-      <WaypointRow index={index} out={out} home={state.race.home[@count - 1 - index]}/>
+    for index, out in state.race.legs.out key index {
+      <WaypointRow index={index} out={out} home={state.race.legs.home[@count - 1 - index]}/>
     }
   </ul>
   <div class="row">

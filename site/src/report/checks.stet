@@ -12,8 +12,8 @@ type Tone = success | warning | danger
 
 pub view Checks() {
   <ul class="checks" aria-label="Checks">
-    <ShallowsCheck legs={state.race.all_legs()}/>
-    <StreamsCheck meetings={state.meetings} legs={state.race.legs}/>
+    <ShallowsCheck legs={state.race.legs.in_order()}/>
+    <StreamsCheck meetings={state.meetings} legs={state.race.legs.lap}/>
     <CoverCheck boat={state.current.safety_boat} bay={state.current.bay}/>
   </ul>
 }

@@ -24,7 +24,8 @@ LegRow is fields.Fields
 fn describe(leg: Leg, index: Int, entry: Entry?, breeze_from: Bearing) -> LegRow {
   bare = LegRow { leg: leg.name(), is_flagged: leg.is_flagged(), length: meters(leg.meters()) }
   sailing = entry else return bare
-  passage = sailing.all_passages()[index] else return LegRow { ..bare, manner: "Can't be sailed" }
+  passage = sailing.passages.in_order()[index]
+    else return LegRow { ..bare, manner: "Can't be sailed" }
   headings = Set.of(passage.boards().map(board => board.heading)).keys()
   LegRow {
     ..bare,
@@ -49,7 +50,7 @@ pub view LegsTable() {
   var chosen_id = 0
   live entry =
     state.race.entries.first_where(it => it.boat.id == @chosen_id) else state.race.entries.first()
-  live legs = state.race.all_legs()
+  live legs = state.race.legs.in_order()
   live rows = List.filled_by(@legs.size, index => {
     describe(@legs[index], index, @entry, state.current.weather.breeze().from)
   })

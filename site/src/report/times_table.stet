@@ -37,7 +37,7 @@ fn times(entry: Entry, race: Plan, setup: Setup) -> Times {
     sailor: entry.boat.sailor,
     model: entry.boat.model,
     start: starts_at(entry, race),
-    lap: entry.lap_seconds(),
+    lap: entry.seconds(:lap),
     race: race.race_seconds(entry),
     afloat: seconds_afloat(race.laps_shown(), race.pace(entry), setup.allowance),
     limit: entry.boat.limit_minutes * 60,

@@ -60,8 +60,8 @@ fn reason(race: Plan, allowance: Allowance) -> Text {
     return "Add a boat under Fleet, or tick one that's sitting out."
   }
 
-  for index, leg in race.all_legs() {
-    stuck = race.entries.filter(entry => entry.all_passages()[index] is none)
+  for index, leg in race.legs.in_order() {
+    stuck = race.entries.filter(entry => entry.passages.in_order()[index] is none)
     if not stuck.is_empty() {
       return "{sailors(stuck)} can't sail {leg.name()} in this wind and current."
     }

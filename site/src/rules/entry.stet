@@ -4,20 +4,20 @@ import ./helm { Helm }
 import ./passage { Passage, longest_passage, sail }
 import ./plan_rules { is_estimated_fairly, points_no_higher_than_it_can }
 import ./setup { Setup, fewest_buoys, most_buoys, most_waypoints }
-import ./stages { Ends, Stage, leg_ends }
+import ./stages { ByStage, Ends, Stage, leg_ends }
 
 // The time for a lap or a trip.
 pub type StageSeconds = Int where 0 <= it <= most_buoys * longest_passage
 
 // One boat's outing. It has a passage for each leg, which is none if the boat can't sail that leg.
-// `passages` are a lap's, and `out` and `home` are the trips'.
-pub data Entry { boat: Boat, out: List<Passage?>, passages: List<Passage?>, home: List<Passage?> }
-  where fewest_buoys <= passages.size <= most_buoys and out.size == home.size <= most_waypoints
+pub data Entry { boat: Boat, passages: ByStage<Passage?> }
+  where fewest_buoys <= passages.lap.size <= most_buoys
+    and passages.out.size == passages.home.size <= most_waypoints
 
 pub fn enter(boat: Boat, setup: Setup) -> Entry {
   claim result.boat == boat
   claim every stage: Stage {
-    (passages, legs) = (result.passages_of(stage), leg_ends(setup, stage))
+    (passages, legs) = (result.passages.of(stage), leg_ends(setup, stage))
     passages.size == legs.size
       and points_no_higher_than_it_can(passages, boat, setup.weather)
       and every index, leg in legs {
@@ -28,9 +28,11 @@ pub fn enter(boat: Boat, setup: Setup) -> Entry {
   helm = Helm(boat, setup.weather)
   Entry {
     boat,
-    out: sail_all(helm, leg_ends(setup, :out)),
-    passages: sail_all(helm, leg_ends(setup, :lap)),
-    home: sail_all(helm, leg_ends(setup, :home)),
+    passages: ByStage {
+      out: sail_all(helm, leg_ends(setup, :out)),
+      lap: sail_all(helm, leg_ends(setup, :lap)),
+      home: sail_all(helm, leg_ends(setup, :home)),
+    },
   }
 }
 
@@ -38,20 +40,9 @@ fn sail_all(helm: Helm, legs: [Ends]) -> List<Passage?> {
   legs.map(leg => sail(helm, leg.from.at, leg.to.at))
 }
 
-pub fn Entry.passages_of(self, stage: Stage) -> [Passage?] {
-  match stage {
-    :out => @out
-    :lap => @passages
-    :home => @home
-  }
-}
-
-// These line up with a plan's `all_legs`.
-pub fn Entry.all_passages(self) -> List<Passage?> { @out + @passages + @home }
-
 // This is none if the stage has a leg that the boat can't sail. A trip with no legs takes no time.
 pub fn Entry.seconds(self, stage: Stage) -> Int? {
-  spec sailed = @passages_of(stage)
+  spec sailed = @passages.of(stage)
   claim (result is none) == (any passage in sailed { passage is none })
   claim if result is some(total) {
     total == sailed.filter_map(passage => passage?.seconds).sum(seconds => Int(seconds))
@@ -59,12 +50,10 @@ pub fn Entry.seconds(self, stage: Stage) -> Int? {
 
   claim 0 <= (result else 0) <= most_buoys * longest_passage
 
-  passages = @passages_of(stage)
+  passages = @passages.of(stage)
   if passages.any(passage => passage is none) { return none }
   passages.sum(passage => Int(passage?.seconds else 0))
 }
-
-pub fn Entry.lap_seconds(self) -> Int? { @seconds(:lap) }
 
 // The seconds that a stage takes the slowest boat that can sail it, or 0 if none can.
 pub fn longest(entries: [Entry], stage: Stage) -> StageSeconds {

@@ -18,9 +18,9 @@ pub proof fn no_boat_drifts_aground_unflagged(setup: Setup, stage: Stage, shallo
   }) or foreshore_patches(setup.bay.coastline()).has(shallows)
 
   spec race = plan(setup)
-  claim every index, leg in race.legs_of(stage) {
+  claim every index, leg in race.legs.of(stage) {
     every entry in race.entries {
-      if entry.passages_of(stage)[index] is some(passage) {
+      if entry.passages.of(stage)[index] is some(passage) {
         places = [leg.from.at, leg.to.at] + passage.corners
         if could_drift_onto(shallows, places, drift_in_a_turn(entry.boat, setup.weather)) {
           leg.is_flagged()
@@ -29,9 +29,9 @@ pub proof fn no_boat_drifts_aground_unflagged(setup: Setup, stage: Stage, shallo
     }
   }
 
-  prove every index, leg in race.legs_of(stage) {
+  prove every index, leg in race.legs.of(stage) {
     every entry in race.entries {
-      if entry.passages_of(stage)[index] is some(passage) {
+      if entry.passages.of(stage)[index] is some(passage) {
         places = [leg.from.at, leg.to.at] + passage.corners
         leg.area.reach == sea_room
           and spans_with_drift(leg.area.corners, places, drift_in_a_turn(entry.boat, setup.weather))
@@ -39,7 +39,7 @@ pub proof fn no_boat_drifts_aground_unflagged(setup: Setup, stage: Stage, shallo
     }
   }
 
-  prove every leg in race.legs_of(stage) {
+  prove every leg in race.legs.of(stage) {
     if share_water(leg.area, shallows) { leg.is_flagged() }
   }
 

@@ -26,7 +26,7 @@ pub fn lay_out(setup: Setup, layout: Layout) -> Setup? {
   claim if result is some(laid) {
     race = plan(laid)
     moves_only_the_course(laid, setup)
-      and (every leg in race.legs { not leg.is_flagged() })
+      and (every leg in race.legs.lap { not leg.is_flagged() })
       and (race.entries.is_empty() or race.laps is not none)
   }
 
@@ -59,7 +59,7 @@ fn has_time_for(race: Plan, laps: Int) -> Bool {
 
 fn is_sound(setup: Setup, laps: Int) -> Bool {
   race = plan(setup)
-  not race.legs.any(leg => leg.is_flagged()) and has_time_for(race, laps)
+  not race.legs.lap.any(leg => leg.is_flagged()) and has_time_for(race, laps)
 }
 
 fn try_size(setup: Setup, layout: Layout, first_leg: F64, laps: Int) -> Setup? {
@@ -72,7 +72,7 @@ fn try_size(setup: Setup, layout: Layout, first_leg: F64, laps: Int) -> Setup? {
   if not has_time_for(race, laps) { return none }
 
   for aim in aims(centered) {
-    center = try clear_center(race.legs.map(leg => leg.area), aim, setup)
+    center = try clear_center(race.legs.lap.map(leg => leg.area), aim, setup)
     var laid = placed(setup, layout, first_leg, center) else continue
     outing = plan(laid)
     if not has_time_for(outing, laps) { continue }

@@ -5,7 +5,7 @@ import ./weather { Weather }
 
 fn first_leg(limit_minutes: Int) -> Int? {
   setup = Setup { ..there_and_back, boats: [Boat { ..pointing_boat, limit_minutes }] }
-  plan(try lay_out(setup, :up_and_down)).legs[0].meters()
+  plan(try lay_out(setup, :up_and_down)).legs.lap[0].meters()
 }
 
 test "a course is as large as the limit allows for two laps, or else for one" {
@@ -19,8 +19,8 @@ test "every layout can be laid in the example bay, square to the wind" {
   layout = each(Layout.up_and_down, Layout.triangle, Layout.box, Layout.reaches)
   weather = Weather { ..northerly, wind_from: 120 }
   race = plan(lay_out(Setup { ..example, weather }, layout) else panic("it wasn't laid"))
-  expect race.legs[0].bearing() == (if layout == :reaches { 30 } else { 120 })
-  expect (race.laps else 0) >= 2 and not race.legs.any(leg => leg.is_flagged())
+  expect race.legs.lap[0].bearing() == (if layout == :reaches { 30 } else { 120 })
+  expect (race.laps else 0) >= 2 and not race.legs.lap.any(leg => leg.is_flagged())
 }
 
 fn with_route(limit_minutes: Int, waypoints: List<bay.Place>) -> Setup {
@@ -44,7 +44,7 @@ test "a course is laid near the route if the trips to the middle would take too 
 
 test "a flag on a trip doesn't stop a course being offered" {
   race = plan(laid_out(with_rock(with_route(60, [point(100, 550)]), point(100, 550))))
-  expect race.all_legs().map(leg => leg.is_flagged()) == [true, false, false, true]
+  expect race.legs.in_order().map(leg => leg.is_flagged()) == [true, false, false, true]
 }
 
 test "no course is offered if the trips leave no time for one" {

@@ -8,15 +8,12 @@ import ./plan_rules {
 }
 import ./pursuit { handicap, lap_to_chase }
 import ./setup { Setup }
-import ./stages { Stage, buoy_mark }
+import ./stages { ByStage, Stage, buoy_mark }
 import ./survey { Leg, survey_all }
 
-// `legs` are a lap's, and `out` and `home` are the trips'.
 pub data Plan {
   entries: List<Entry>,
-  out: List<Leg> = [],
-  legs: List<Leg>,
-  home: List<Leg> = [],
+  legs: ByStage<Leg>,
   // In seconds. Everyone is charged this, since the fleet waits for its slowest boat.
   longest_trip_out: StageSeconds = 0,
   // In a pursuit, the seconds that a lap takes the boat that starts first. It's 0 with one start.
@@ -30,16 +27,16 @@ pub fn plan(setup: Setup) -> Plan {
   claim terminates
 
   // A lap goes round the buoys.
-  claim result.legs.size == setup.buoys.size
-  claim every index, leg in result.legs {
+  claim result.legs.lap.size == setup.buoys.size
+  claim every index, leg in result.legs.lap {
     leg.from == buoy_mark(setup.buoys[index])
       and leg.to == buoy_mark(setup.buoys[(index + 1) % setup.buoys.size])
   }
 
   // The trip out goes through the waypoints to the first buoy, and the trip home is its reverse.
-  claim result.out.size == result.home.size == setup.waypoints.size
-  claim every index, leg in result.out {
-    back = result.home[result.home.size - 1 - index]
+  claim result.legs.out.size == result.legs.home.size == setup.waypoints.size
+  claim every index, leg in result.legs.out {
+    back = result.legs.home[result.legs.home.size - 1 - index]
     leg.from.at == setup.waypoints[index]
       and leg.to.at == (setup.waypoints.get(index + 1) else setup.buoys[0].at)
       and back.from == leg.to
@@ -49,13 +46,13 @@ pub fn plan(setup: Setup) -> Plan {
   // Every boat that's racing has an estimate for every leg.
   claim result.entries.map(entry => entry.boat) == setup.boats.filter(boat => boat.is_racing)
   claim every stage: Stage {
-    every entry in result.entries { entry.passages_of(stage).size == result.legs_of(stage).size }
+    every entry in result.entries { entry.passages.of(stage).size == result.legs.of(stage).size }
   }
 
   // No estimate has a boat sailing closer to the wind than it can.
   claim every stage: Stage {
     every entry in result.entries {
-      points_no_higher_than_it_can(entry.passages_of(stage), entry.boat, setup.weather)
+      points_no_higher_than_it_can(entry.passages.of(stage), entry.boat, setup.weather)
     }
   }
 
@@ -64,8 +61,8 @@ pub fn plan(setup: Setup) -> Plan {
   claim every stage: Stage {
     every entry in result.entries {
       helm = Helm(entry.boat, setup.weather)
-      every index, leg in result.legs_of(stage) {
-        is_estimated_fairly(entry.passages_of(stage)[index], helm, leg.from.at, leg.to.at)
+      every index, leg in result.legs.of(stage) {
+        is_estimated_fairly(entry.passages.of(stage)[index], helm, leg.from.at, leg.to.at)
       }
     }
   }
@@ -105,14 +102,14 @@ pub fn plan(setup: Setup) -> Plan {
   // A leg's area spans every boat's zigzag and its drift, and any marked shallows in it are
   // flagged.
   claim every stage: Stage {
-    every index, leg in result.legs_of(stage) {
+    every index, leg in result.legs.of(stage) {
       spans(leg, stage, index, result.entries, setup.weather) and flags_its_shallows(leg, setup.bay)
     }
   }
 
   // A flag means something: the area is no larger than that, and a hazard is at least close to it.
   claim every stage: Stage {
-    every index, leg in result.legs_of(stage) {
+    every index, leg in result.legs.of(stage) {
       spans_no_more(leg, stage, index, result.entries, setup.weather)
         and is_flagged_for_a_reason(leg, setup.bay)
     }
@@ -129,33 +126,20 @@ pub fn plan(setup: Setup) -> Plan {
     }
   }
 
-  Plan {
-    entries,
+  legs = ByStage {
     out: survey_all(:out, entries, setup),
-    legs: survey_all(:lap, entries, setup),
+    lap: survey_all(:lap, entries, setup),
     home: survey_all(:home, entries, setup),
-    longest_trip_out,
-    chased_lap,
-    laps,
   }
+
+  Plan { entries, legs, longest_trip_out, chased_lap, laps }
 }
 
 // The laps that times are given for. If no count fits, the page shows what one lap would take.
 pub fn Plan.laps_shown(self) -> Int { @laps else 1 }
 
-pub fn Plan.legs_of(self, stage: Stage) -> [Leg] {
-  match stage {
-    :out => @out
-    :lap => @legs
-    :home => @home
-  }
-}
-
-// In the order that they're sailed.
-pub fn Plan.all_legs(self) -> List<Leg> { @out + @legs + @home }
-
 // A boat's own time round the laps that are shown, which is none if it can't get round.
-pub fn Plan.race_seconds(self, entry: Entry) -> Int? { (try entry.lap_seconds()) * @laps_shown() }
+pub fn Plan.race_seconds(self, entry: Entry) -> Int? { (try entry.seconds(:lap)) * @laps_shown() }
 
 pub fn Plan.pace(self, entry: Entry) -> Pace { pace_of(entry, @longest_trip_out, @chased_lap) }
 
@@ -170,7 +154,7 @@ fn pace_of(entry: Entry, longest_trip_out: StageSeconds, chased_lap: StageSecond
 
   way_home = if entry.seconds(:out) is none { none } else { entry.seconds(:home) }
   Pace {
-    lap_seconds: entry.lap_seconds(),
+    lap_seconds: entry.seconds(:lap),
     trip_seconds: way_home.map(home => longest_trip_out + home),
     limit_minutes: entry.boat.limit_minutes,
     handicap: handicap(entry, chased_lap) else 0,

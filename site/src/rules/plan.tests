@@ -15,8 +15,8 @@ import ./weather { Weather }
 
 test "a lap is the sum of its legs, and the laps fit the limit" {
   made = plan(there_and_back)
-  expect made.legs.map(leg => leg.name()) == ["A → B", "B → A"]
-  expect made.entries[0].lap_seconds() == 417 + 322
+  expect made.legs.lap.map(leg => leg.name()) == ["A → B", "B → A"]
+  expect made.entries[0].seconds(:lap) == 417 + 322
 
   // With the margin a lap takes 886.8 s, and there are 3,000 to spare after the wait.
   expect made.laps == 3
@@ -30,7 +30,7 @@ test "a boat that's sitting out has no say" {
 test "a boat that can't sail a leg leaves no lap count" {
   ebb = Weather { ..northerly, current_toward: 180, current_knots: 2.5 }
   made = plan(Setup { ..there_and_back, weather: ebb })
-  expect made.entries[0].lap_seconds() is none and made.laps is none
+  expect made.entries[0].seconds(:lap) is none and made.laps is none
 }
 
 test "any setup can be planned, and a replayed boat stays in a leg's area" (
@@ -52,7 +52,7 @@ test "any setup can be planned, and a replayed boat stays in a leg's area" (
   expect laying.drops(setup).size == 3 and streams.meetings(race).size <= 3
   for entry in race.entries {
     at = replay.fix(entry, race, F64(moment))?.at.point() else continue
-    expect race.legs.any(leg => touches(leg.area, Patch { corners: [at], reach: 0 }))
+    expect race.legs.lap.any(leg => touches(leg.area, Patch { corners: [at], reach: 0 }))
     station = setup.safety_boat.station
     expect station.meters_to(at) <= (safety.farthest(entry, race, station)?.meters else 0) + 2
   }
@@ -61,9 +61,9 @@ test "any setup can be planned, and a replayed boat stays in a leg's area" (
 test "the trips go through the waypoints to whichever buoy is first, and home in reverse" {
   waypoints: List<bay.Place> = [point(100, 550), point(200, 600), point(300, 550)]
   made = plan(Setup { ..there_and_back, buoys: there_and_back.buoys.reversed(), waypoints })
-  expect made.all_legs().map(leg => leg.name())
+  expect made.legs.in_order().map(leg => leg.name())
     == ["1 → 2", "2 → 3", "3 → B", "B → A", "A → B", "B → 3", "3 → 2", "2 → 1"]
-  expect plan(there_and_back).all_legs().map(leg => leg.name()) == ["A → B", "B → A"]
+  expect plan(there_and_back).legs.in_order().map(leg => leg.name()) == ["A → B", "B → A"]
 }
 
 test "a trip's leg is sailed and flagged just as a race leg between the same places is" (
@@ -81,10 +81,10 @@ test "a trip's leg is sailed and flagged just as a race leg between the same pla
   order = [0, 1, 2, 1]
   race = plan(Setup { ..day, buoys: List.filled_by(4, id => Buoy { id, at: places[order[id]] }) })
   for index, entry in outing.entries {
-    expect entry.out + entry.home == race.entries[index].passages
+    expect entry.passages.out + entry.passages.home == race.entries[index].passages.lap
   }
 
-  for index, leg in outing.out + outing.home {
-    expect Leg { ..race.legs[index], from: leg.from, to: leg.to } == leg
+  for index, leg in outing.legs.out + outing.legs.home {
+    expect Leg { ..race.legs.lap[index], from: leg.from, to: leg.to } == leg
   }
 }

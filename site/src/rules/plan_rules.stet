@@ -37,7 +37,7 @@ pub spec fn spans(leg: Leg, stage: Stage, index: Int, entries: [Entry], weather:
   opaque
 
   leg.area.corners.has(leg.from.at) and leg.area.corners.has(leg.to.at) and every entry in entries {
-    if entry.passages_of(stage).get(index) is some(some(passage)) {
+    if entry.passages.of(stage).get(index) is some(some(passage)) {
       drift = drift_in_a_turn(entry.boat, weather)
       spans_with_drift(leg.area.corners, [leg.from.at, leg.to.at] + passage.corners, drift)
     }
@@ -55,7 +55,7 @@ pub spec fn spans_no_more(
 
   leg.area.reach == sea_room and every corner in leg.area.corners {
     corner == leg.from.at or corner == leg.to.at or any entry in entries {
-      entry.passages_of(stage).get(index) is some(some(passage))
+      entry.passages.of(stage).get(index) is some(some(passage))
         and any place in [leg.from.at, leg.to.at] + passage.corners {
           corner == place or drifts_to(place, drift_in_a_turn(entry.boat, weather), corner)
         }

@@ -12,7 +12,7 @@ pub fn lap_to_chase(entries: [Entry], setup: Setup) -> StageSeconds {
 
 // What a boat gains in each lap on the one that it chases. It's none if the boat can't get round.
 pub fn handicap(entry: Entry, chased_lap: StageSeconds) -> StageSeconds? {
-  max(chased_lap - (try entry.lap_seconds()), 0)
+  max(chased_lap - (try entry.seconds(:lap)), 0)
 }
 
 // When a boat starts, in seconds after the first start. It's none if the boat can't get round.

@@ -34,7 +34,7 @@ test "a boat that sits out or can't get round has no say in the starts" {
 test "in a pursuit, a boat that can get round but can't sail a trip is still chased" {
   boats = [pointing_boat, Boat { ..creeping_boat, id: 2 }]
   race = plan(Setup { ..with_a_beat_home, boats, is_pursuit: true })
-  slow_lap = race.entries[1].lap_seconds() else panic("it can creep along both reaches")
+  slow_lap = race.entries[1].seconds(:lap) else panic("it can creep along both reaches")
   expect race.entries[1].seconds(:home) is none and race.laps is none
   expect starts_at(race.entries[0], race) == slow_lap - 216
     and starts_at(race.entries[1], race) == 0
@@ -52,7 +52,7 @@ test "waiting for a start can cost a lap, or leave no count that fits" {
 // allows. Times are in hundredths of a second.
 fn is_everyone_back_in_time(race: Plan, laps: Int, setup: Setup) -> Bool {
   slow = 100 + setup.allowance.margin_percent
-  races = race.entries.filter_map(entry => (try entry.lap_seconds()) * laps)
+  races = race.entries.filter_map(entry => (try entry.seconds(:lap)) * laps)
   trips_out = race.entries.filter_map(entry => entry.seconds(:out))
   if races.size < race.entries.size or trips_out.size < race.entries.size { return false }
 
@@ -79,7 +79,7 @@ test "a pursuit has the most laps that get everyone back, and changes no boat's 
   expect not is_everyone_back_in_time(race, laps + 1, setup)
 
   together = plan(setup)
-  expect race.entries == together.entries and race.all_legs() == together.all_legs()
+  expect race.entries == together.entries and race.legs.in_order() == together.legs.in_order()
 }
 
 test "a standard course is made smaller, to leave time for the waits" {

@@ -17,16 +17,16 @@ pub fn duration(race: Plan) -> Int { longest(race.entries, :lap) * race.laps_sho
 // that it will leave on. This is none for a boat that has finished, or that can't get round.
 pub fn fix(entry: Entry, race: Plan, seconds: F64) -> Fix? {
   claim if result is some(found) {
-    any way in entry.passages { way is some(passage) and passage.steers(found.heading) }
+    any way in entry.passages.lap { way is some(passage) and passage.steers(found.heading) }
   }
 
-  lap = F64(try entry.lap_seconds())
+  lap = F64(try entry.seconds(:lap))
   sailed = max(seconds - F64(try starts_at(entry, race)), 0.0)
   if sailed >= lap * F64(race.laps_shown()) { return none }
 
   var elapsed = sailed.floor_mod(lap)
-  for index, leg in race.legs {
-    passage = try entry.passages[index]
+  for index, leg in race.legs.lap {
+    passage = try entry.passages.lap[index]
     if elapsed < F64(passage.seconds) { return fix_on(passage, leg.from.at, elapsed) }
     elapsed -= F64(passage.seconds)
   }

@@ -54,7 +54,7 @@ test "in any pursuit, those that get round wait at the first buoy and leave the 
 
   end = F64(duration(race))
   for entry in race.entries {
-    expect (fix(entry, race, end - 0.5) is none) == (entry.lap_seconds() is none)
+    expect (fix(entry, race, end - 0.5) is none) == (entry.seconds(:lap) is none)
     expect fix(entry, race, end) is none
     start = starts_at(entry, race) else continue
     expect fix(entry, race, F64(start / 2))?.at.point() == places[0]

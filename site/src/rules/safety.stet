@@ -16,10 +16,10 @@ pub data Farthest { at: Point, meters: Int }
 // A boat may tack anywhere between its corners, so this is the worst case. It's none if the boat
 // can't get round.
 pub fn farthest(entry: Entry, race: Plan, station: Point) -> Farthest? {
-  if entry.lap_seconds() is none { return none }
-  marks =
-    race.legs.map(leg => Point { ..leg.from.at }) + race.home.map(leg => Point { ..leg.to.at })
-  corners = (entry.passages + entry.home).flat_map(passage => passage?.corners else [])
+  if entry.seconds(:lap) is none { return none }
+  marks = race.legs.lap.map(leg => Point { ..leg.from.at })
+    + race.legs.home.map(leg => Point { ..leg.to.at })
+  corners = (entry.passages.lap + entry.passages.home).flat_map(passage => passage?.corners else [])
   farthest_of(marks + corners, station)
 }
 
@@ -48,11 +48,13 @@ pub fn is_deep(place: Point, bay: Bay, coastline: [Point]) -> Bool {
 // The place in deep water, to the nearest 10 m, from which the farthest boat is nearest. It keeps
 // away from the buoys, where it would be in the way.
 pub fn best_station(race: Plan, bay: Bay) -> Place? {
-  outline = hull((race.legs + race.home).flat_map(leg => leg.area.corners))
+  outline = hull((race.legs.lap + race.legs.home).flat_map(leg => leg.area.corners))
   var places = List<Place>()
   for x in 10..chart_width by 10 {
     for y in 10..chart_height by 10 {
-      if race.legs.all(leg => leg.from.at.meters_to(point(x, y)) >= 40) { places.push(point(x, y)) }
+      if race.legs.lap.all(leg => leg.from.at.meters_to(point(x, y)) >= 40) {
+        places.push(point(x, y))
+      }
     }
   }
 

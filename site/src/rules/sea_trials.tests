@@ -328,15 +328,15 @@ test "a rock is flagged wherever a boat could drift in one turn, on the race or 
   water = toward(current_toward, knots_of(weather.current_knots) * 1852.0 / 3600.0)
 
   race = plan(setup)
-  for index, leg in race.all_legs() {
-    passage = race.entries[1].all_passages()[index] else continue
+  for index, leg in race.legs.in_order() {
+    passage = race.entries[1].passages.in_order()[index] else continue
     turns = passage.corners.map(corner => corner.vector()) + passage.track(leg.from.at)
     for turn in turns[..min(turns.size, 4)] {
       for seconds in [F64(turn_seconds), F64(turn_seconds * into_the_turn) / 100.0] {
         there = Motion { east: turn.x, north: -turn.y }.then(water, seconds)
         rock = Vector { x: there.east, y: -there.north }.point() else continue
         if not is_on_chart(rock) { continue }
-        expect plan(with_rock(setup, rock)).all_legs()[index].shoals.size == 1
+        expect plan(with_rock(setup, rock)).legs.in_order()[index].shoals.size == 1
       }
     }
   }

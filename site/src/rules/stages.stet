@@ -6,6 +6,19 @@ import ./setup { Buoy, Setup }
 // In the order that they're sailed.
 pub type Stage = out | lap | home
 
+// Something for each leg of an outing.
+pub data ByStage<T: Copy + Owned> { out: List<T>, lap: List<T>, home: List<T> }
+
+pub fn ByStage.of(self, stage: Stage) -> [T] {
+  match stage {
+    :out => @out
+    :lap => @lap
+    :home => @home
+  }
+}
+
+pub fn ByStage.in_order(self) -> List<T> { @out + @lap + @home }
+
 // A buoy, named by its letter, or a waypoint, named by its number.
 pub data Mark { name: Text, at: Place }
 

@@ -21,8 +21,8 @@ pub data Meeting { first: Leg, second: Leg, zone: List<Vector> }
 
 pub fn meetings(race: Plan) -> List<Meeting> {
   var found = List<Meeting>()
-  for first in 0..race.legs.size {
-    for second in first + 1..race.legs.size {
+  for first in 0..race.legs.lap.size {
+    for second in first + 1..race.legs.lap.size {
       if meeting(race, first, second) is some(met) { found.push(met) }
     }
   }
@@ -31,7 +31,7 @@ pub fn meetings(race: Plan) -> List<Meeting> {
 }
 
 fn meeting(race: Plan, first_index: Int, second_index: Int) -> Meeting? {
-  (first, second) = (race.legs[first_index], race.legs[second_index])
+  (first, second) = (race.legs.lap[first_index], race.legs.lap[second_index])
   shared_buoys = [first.from, first.to].filter(buoy => buoy == second.from or buoy == second.to)
   angle = widest_angle(directions(race, first_index), directions(race, second_index))
   if angle < (if shared_buoys.is_empty() { crossing } else { head_on }) { return none }
@@ -47,9 +47,9 @@ fn meeting(race: Plan, first_index: Int, second_index: Int) -> Meeting? {
 
 // The direction of a leg, and of every track over the ground that's sailed on it.
 fn directions(race: Plan, index: Int) -> List<Bearing> {
-  var found: List<Bearing> = [race.legs[index].bearing()]
+  var found: List<Bearing> = [race.legs.lap[index].bearing()]
   for entry in race.entries {
-    passage = entry.passages[index] else continue
+    passage = entry.passages.lap[index] else continue
     for board in passage.boards() {
       if board.run.length() >= 1.0 { found.push(board.run.bearing()) }
     }

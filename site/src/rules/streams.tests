@@ -4,7 +4,7 @@ import ./geometry { Point, point }
 import ./patch
 import ./samples { northerly, there_and_back }
 import ./setup { Buoy, Setup }
-import ./stages { buoy_mark }
+import ./stages { ByStage, buoy_mark }
 import ./weather { Weather }
 
 fn course(places: [Point], wind_from: Bearing) -> Setup {
@@ -67,8 +67,9 @@ fn bare_leg(from: Buoy, to: Buoy, corners: List<Point>, reach: patch.Reach) -> L
 fn meets(from: Buoy, bearing: Bearing, corners: List<Point>, reach: patch.Reach) -> Bool {
   south = Buoy { id: 0, at: point(500, 600) }
   to = Buoy { id: 3, at: bay.nearest_place(from.at.vector().plus(along(bearing, 250.0))) }
-  legs = [bare_leg(south, mark, [south.at, mark.at], 15), bare_leg(from, to, corners, reach)]
-  not meetings(Plan { entries: [], legs, laps: none }).is_empty()
+  lap = [bare_leg(south, mark, [south.at, mark.at], 15), bare_leg(from, to, corners, reach)]
+  not meetings(Plan { entries: [], legs: ByStage { out: [], lap, home: [] }, laps: none })
+    .is_empty()
 }
 
 test "legs that share a buoy oppose from 135° apart, and others from 45°" {

@@ -66,18 +66,18 @@ fn corners_of(
   weather: Weather,
 ) -> List<Point> {
   proved require every mark in marks { mark.is_in_sight() }
-  claim if entry.passages_of(stage).get(leg_index) is some(some(passage)) {
+  claim if entry.passages.of(stage).get(leg_index) is some(some(passage)) {
     spans_with_drift(marks + result, marks + passage.corners, drift_in_a_turn(entry.boat, weather))
   }
 
   claim every corner in result {
-    entry.passages_of(stage).get(leg_index) is some(some(passage))
+    entry.passages.of(stage).get(leg_index) is some(some(passage))
       and any place in marks + passage.corners {
         corner == place or drifts_to(place, drift_in_a_turn(entry.boat, weather), corner)
       }
   }
 
-  passage = entry.passages_of(stage)[leg_index] else return []
+  passage = entry.passages.of(stage)[leg_index] else return []
   passage.corners + drifted(marks + passage.corners, drift_in_a_turn(entry.boat, weather))
 }
 

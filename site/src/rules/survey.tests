@@ -7,7 +7,7 @@ import ./samples {
 }
 import ./setup { Buoy }
 
-fn flags(setup: Setup) -> List<Bool> { plan(setup).legs.map(leg => leg.is_flagged()) }
+fn flags(setup: Setup) -> List<Bool> { plan(setup).legs.lap.map(leg => leg.is_flagged()) }
 
 test "shallows far from the straight line are flagged if the zigzag can reach them" {
   // The beat's western corner is at 300, and the sea room and the rock's own reach add 25 m.
@@ -34,7 +34,7 @@ test "a leg is flagged if it meets the shore, lies ashore or leaves the chart" {
   expect flags(Setup { ..there_and_back, bay: Bay { ..open_water, shore: pond } }) == [true, true]
 
   buoys = [Buoy { id: 0, at: point(150, 550) }, Buoy { id: 1, at: point(150, 150) }]
-  expect plan(Setup { ..there_and_back, buoys }).legs.map(leg => leg.leaves_chart())
+  expect plan(Setup { ..there_and_back, buoys }).legs.lap.map(leg => leg.leaves_chart())
     == [true, false]
 }
 
@@ -47,13 +47,13 @@ test "a rock anywhere on a boat's drawn track is flagged" (
   buoys = [Buoy { id: 0, at: from }, Buoy { id: 1, at: to }]
   racing = Boat { ..boat, is_racing: true }
   race = Setup { ..there_and_back, weather, buoys, boats: [racing] }
-  passage = plan(race).entries[0].passages[0] else return
+  passage = plan(race).entries[0].passages.lap[0] else return
   for place in passage.track(from).filter_map(turn => turn.point()).filter(is_on_chart) {
-    expect plan(with_rock(race, place)).legs[0].shoals.size == 1
+    expect plan(with_rock(race, place)).legs.lap[0].shoals.size == 1
   }
 }
 
 test "each trip has its own area, so the beat home can be flagged when the run out isn't" {
   made = plan(with_rock(with_a_beat_home, point(275, 350)))
-  expect made.all_legs().map(leg => leg.is_flagged()) == [false, false, false, true]
+  expect made.legs.in_order().map(leg => leg.is_flagged()) == [false, false, false, true]
 }
