@@ -59,7 +59,7 @@ view Race(race: Plan, bay: Bay) {
   </g>
   for index, meeting in state.meetings key index { <MeetingZone meeting={meeting}/> }
   for shoal in bay.shoals {
-    <ShoalShape shoal={shoal} is_flagged={@all_legs.any(leg => leg.shoals.has(shoal))}/>
+    <ShoalShape shoal={shoal} is_flagged={@all_legs.any(leg => leg.hazards.shoals.has(shoal))}/>
   }
   <RouteLines race={race} jetty={bay.jetty}/>
   for entry in race.entries key entry.boat.id {

@@ -1,6 +1,7 @@
 // The safety checks, which stay in sight while a buoy is dragged.
 import icons { Icon }
 import ../rules/bay { Bay }
+import ../rules/hazards { Hazards, Waters }
 import ../rules/safety { is_deep, seconds_to_cover }
 import ../rules/setup { SafetyBoat }
 import ../rules/streams { Meeting }
@@ -32,7 +33,7 @@ view ShallowsCheck(legs: [Leg]) {
       title="{@flagged.size.with_noun("leg risks", "legs risk")} running aground"
     >
       for leg in @flagged key leg.name() {
-        <p>"{leg.name()} takes in {and_list(hazards(leg))}."</p>
+        <p>"{leg.name()} takes in {and_list(names_of(leg.hazards))}."</p>
       }
     </Check>
   }
@@ -58,7 +59,7 @@ view StreamsCheck(meetings: [Meeting], legs: [Leg]) {
 }
 
 view CoverCheck(boat: SafetyBoat, bay: Bay) {
-  if not is_deep(boat.station, bay, bay.coastline()) {
+  if not is_deep(boat.station, Waters(bay)) {
     <Check topic="cover" tone={:danger} title="The safety boat is aground">
       <p>"Drag it into deep water."</p>
     </Check>
@@ -77,10 +78,10 @@ view CoverCheck(boat: SafetyBoat, bay: Bay) {
   }
 }
 
-pub fn hazards(leg: Leg) -> List<Text> {
-  var names = leg.shoals.map(shoal => shoal.title())
-  if leg.meets_shore { names.push("the shore") }
-  if leg.leaves_chart() { names.push("water off the chart") }
+fn names_of(hazards: Hazards) -> List<Text> {
+  var names = hazards.shoals.map(shoal => shoal.title())
+  if hazards.meets_shore { names.push("the shore") }
+  if hazards.leaves_chart { names.push("water off the chart") }
   names
 }
 

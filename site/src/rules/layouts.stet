@@ -2,12 +2,12 @@
 import ./bay { chart_height, chart_width, is_afloat, is_on_chart }
 import ./compass { turned }
 import ./geometry { Point, Vector, along, point }
+import ./hazards { Waters }
 import ./hull { hull }
 import ./patch { Patch, touches }
 import ./plan { Plan, plan }
 import ./safety { best_station }
 import ./setup { Buoy, SafetyBoat, Setup }
-import ./survey { meets_shore }
 
 // Each buoy is given as (across the wind, up the wind), for a course whose first leg is 1 long.
 pub table Layout | title: Str    | marks: List<(F64, F64)> {
@@ -114,18 +114,17 @@ fn clear_center(areas: [Patch], aim: Point, setup: Setup) -> Point? {
   }
 
   outlines = areas.map(area => Patch { corners: hull(area.corners), reach: area.reach })
-  coastline = setup.bay.coastline()
+  waters = Waters(setup.bay)
   centers.sorted_by(center => aim.meters_to(center)).first_where(center => {
-    outlines.all(area => is_clear(area, chart_center.to(center), setup, coastline))
+    outlines.all(
+      area => shifted(area, chart_center.to(center)) is some(moved) and waters.is_clear(moved)
+    )
   })
 }
 
-// The quickest tests come first.
-fn is_clear(area: Patch, shift: Vector, setup: Setup, coastline: [Point]) -> Bool {
+// This is none if a corner would be over the horizon.
+fn shifted(area: Patch, shift: Vector) -> Patch? {
   corners = area.corners.filter_map(corner => corner.vector().plus(shift).point())
-  if corners.size < area.corners.size or not corners.all(is_on_chart) { return false }
-  moved = Patch { corners, reach: area.reach }
-  not setup.bay.shoals.any(shoal => touches(moved, shoal.patch()))
-    and corners.all(corner => is_afloat(corner, coastline))
-    and not meets_shore(moved, coastline)
+  if corners.size < area.corners.size { return none }
+  Patch { corners, reach: area.reach }
 }

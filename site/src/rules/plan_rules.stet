@@ -66,12 +66,12 @@ pub spec fn spans_no_more(
 pub spec fn flags_its_shallows(leg: Leg, bay: Bay) -> Bool {
   flags_shoals = every shoal in bay.shoals {
     if share_water(leg.area, Patch { corners: shoal.corners, reach: shoal.reach }) {
-      leg.is_flagged() and leg.shoals.has(shoal)
+      leg.is_flagged() and leg.hazards.shoals.has(shoal)
     }
   }
 
   flags_shore = every strip in foreshore_patches(bay.coastline()) {
-    if share_water(leg.area, strip) { leg.is_flagged() and leg.meets_shore }
+    if share_water(leg.area, strip) { leg.is_flagged() and leg.hazards.meets_shore }
   }
 
   flags_shoals and flags_shore and (if is_out_of_bounds(leg, bay) { leg.is_flagged() })
@@ -83,7 +83,7 @@ spec fn is_out_of_bounds(leg: Leg, bay: Bay) -> Bool {
 }
 
 pub spec fn is_flagged_for_a_reason(leg: Leg, bay: Bay) -> Bool {
-  names_only_near_shoals = every shoal in leg.shoals {
+  names_only_near_shoals = every shoal in leg.hazards.shoals {
     bay.shoals.has(shoal)
       and not lie_apart(leg.area, Patch { corners: shoal.corners, reach: shoal.reach })
   }
@@ -92,6 +92,7 @@ pub spec fn is_flagged_for_a_reason(leg: Leg, bay: Bay) -> Bool {
     not lie_apart(leg.area, strip)
   }
 
-  has_a_reason = not leg.shoals.is_empty() or is_near_the_shore or is_out_of_bounds(leg, bay)
+  has_a_reason =
+    not leg.hazards.shoals.is_empty() or is_near_the_shore or is_out_of_bounds(leg, bay)
   names_only_near_shoals and (has_a_reason or not leg.is_flagged())
 }

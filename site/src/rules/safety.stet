@@ -3,12 +3,12 @@
 import ./bay { Bay, Place, chart_height, chart_width }
 import ./entry { Entry }
 import ./geometry { Point, point }
+import ./hazards { Waters }
 import ./hull { hull }
 import ./knots { meters_a_second_per_knot }
 import ./patch { Patch, touches }
 import ./plan { Plan }
 import ./setup { SafetyBoat }
-import ./survey { meets_shore }
 
 // The place on a boat's way round and home that's farthest from the station, and how far that is.
 pub data Farthest { at: Point, meters: Int }
@@ -40,9 +40,8 @@ pub fn seconds_to_cover(meters: Int, boat: SafetyBoat) -> Int {
   (F64(meters) / (F64(boat.knots) * meters_a_second_per_knot)).ceil().to_int_clamped()
 }
 
-pub fn is_deep(place: Point, bay: Bay, coastline: [Point]) -> Bool {
-  spot = Patch { corners: [place], reach: 10 }
-  not bay.shoals.any(shoal => touches(spot, shoal.patch())) and not meets_shore(spot, coastline)
+pub fn is_deep(place: Place, waters: Waters) -> Bool {
+  waters.is_clear(Patch { corners: [place], reach: 10 })
 }
 
 // The place in deep water, to the nearest 10 m, from which the farthest boat is nearest. It keeps
@@ -58,7 +57,7 @@ pub fn best_station(race: Plan, bay: Bay) -> Place? {
     }
   }
 
-  coastline = bay.coastline()
+  waters = Waters(bay)
   ranked = places.map(place => (farthest_of(outline, place)?.meters else 0, place))
-  ranked.sorted_by(it => it.0).first_where(it => is_deep(it.1, bay, coastline))?.1
+  ranked.sorted_by(it => it.0).first_where(it => is_deep(it.1, waters))?.1
 }

@@ -25,9 +25,8 @@ test "a distance is rounded up, so that a boat that's out of range never seems w
 }
 
 test "a station needs 10 m of deep water round it, off the shore as well" {
-  coastal = with_west_coast(there_and_back, 200).bay
-  expect [100, 230, 231].map(x => is_deep(point(x, 350), coastal, coastal.coastline()))
-    == [false, false, true]
+  coastal = Waters(with_west_coast(there_and_back, 200).bay)
+  expect [100, 230, 231].map(x => is_deep(point(x, 350), coastal)) == [false, false, true]
 }
 
 // The beat is then the trip out, and the run is the trip home.

@@ -336,7 +336,7 @@ test "a rock is flagged wherever a boat could drift in one turn, on the race or 
         there = Motion { east: turn.x, north: -turn.y }.then(water, seconds)
         rock = Vector { x: there.east, y: -there.north }.point() else continue
         if not is_on_chart(rock) { continue }
-        expect plan(with_rock(setup, rock)).legs.in_order()[index].shoals.size == 1
+        expect plan(with_rock(setup, rock)).legs.in_order()[index].hazards.shoals.size == 1
       }
     }
   }

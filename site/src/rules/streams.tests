@@ -1,6 +1,7 @@
 import ./bay
 import ./example
 import ./geometry { Point, point }
+import ./hazards { Hazards }
 import ./patch
 import ./samples { northerly, there_and_back }
 import ./setup { Buoy, Setup }
@@ -57,8 +58,7 @@ fn bare_leg(from: Buoy, to: Buoy, corners: List<Point>, reach: patch.Reach) -> L
     from: buoy_mark(from),
     to: buoy_mark(to),
     area: Patch { corners, reach },
-    shoals: [],
-    meets_shore: false,
+    hazards: Hazards { shoals: [], meets_shore: false, leaves_chart: false },
   }
 }
 

@@ -4,7 +4,8 @@ import ./compass { Bearing }
 import ./drift { drift_in_a_turn, drifted, drifts_to, spans_with_drift }
 import ./entry { Entry }
 import ./geometry { Point }
-import ./patch { Patch, touches }
+import ./hazards { Hazards, Waters }
+import ./patch { Patch }
 import ./patch_proof { share_water }
 import ./plan_rules { flags_its_shallows, is_flagged_for_a_reason, spans, spans_no_more }
 import ./setup { Setup }
@@ -14,14 +15,12 @@ import ./weather { Weather }
 // The meters that a leg's area allows on every side, since nobody sails an exact line.
 pub const sea_room = 15
 
-// `shoals` are the marked shallows that the leg's area includes.
-pub data Leg { from: Mark, to: Mark, area: Patch, shoals: List<Shoal>, meets_shore: Bool }
+pub data Leg { from: Mark, to: Mark, area: Patch, hazards: Hazards }
 
 pub fn Leg.name(self) -> Text { "{@from.name} → {@to.name}" }
 pub fn Leg.bearing(self) -> Bearing { @from.at.bearing_to(@to.at) }
 pub fn Leg.meters(self) -> Int { @from.at.meters_to(@to.at) }
-pub fn Leg.leaves_chart(self) -> Bool { not @area.corners.all(is_on_chart) }
-pub fn Leg.is_flagged(self) -> Bool { not @shoals.is_empty() or @meets_shore or @leaves_chart() }
+pub fn Leg.is_flagged(self) -> Bool { not @hazards.is_empty() }
 
 pub fn survey_all(stage: Stage, entries: [Entry], setup: Setup) -> List<Leg> {
   claim every index, leg in result {
@@ -47,13 +46,7 @@ fn survey(ends: Ends, stage: Stage, index: Int, entries: [Entry], setup: Setup) 
   marks: List<Point> = [ends.from.at, ends.to.at]
   corners = marks + entries.flat_map(entry => corners_of(entry, marks, stage, index, setup.weather))
   area = Patch { corners, reach: sea_room }
-  Leg {
-    from: ends.from,
-    to: ends.to,
-    area,
-    shoals: setup.bay.shoals.filter(shoal => touches(area, shoal.patch())),
-    meets_shore: meets_shore(area, setup.bay.coastline()),
-  }
+  Leg { from: ends.from, to: ends.to, area, hazards: Waters(setup.bay).hazards_in(area) }
 }
 
 // What a boat adds to the area of the leg between `marks`: the places where it would turn, and
@@ -79,14 +72,4 @@ fn corners_of(
 
   passage = entry.passages.of(stage)[leg_index] else return []
   passage.corners + drifted(marks + passage.corners, drift_in_a_turn(entry.boat, weather))
-}
-
-// An area that doesn't touch the coast is either all afloat or all ashore.
-pub fn meets_shore(area: Patch, coastline: [Point]) -> Bool {
-  claim every strip in foreshore_patches(coastline) {
-    if share_water(area, strip) { result }
-  }
-
-  foreshore_patches(coastline).any(strip => touches(area, strip))
-    or not is_afloat(area.corners[0], coastline)
 }

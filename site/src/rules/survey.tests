@@ -34,7 +34,7 @@ test "a leg is flagged if it meets the shore, lies ashore or leaves the chart" {
   expect flags(Setup { ..there_and_back, bay: Bay { ..open_water, shore: pond } }) == [true, true]
 
   buoys = [Buoy { id: 0, at: point(150, 550) }, Buoy { id: 1, at: point(150, 150) }]
-  expect plan(Setup { ..there_and_back, buoys }).legs.lap.map(leg => leg.leaves_chart())
+  expect plan(Setup { ..there_and_back, buoys }).legs.lap.map(leg => leg.hazards.leaves_chart)
     == [true, false]
 }
 
@@ -49,7 +49,7 @@ test "a rock anywhere on a boat's drawn track is flagged" (
   race = Setup { ..there_and_back, weather, buoys, boats: [racing] }
   passage = plan(race).entries[0].passages.lap[0] else return
   for place in passage.track(from).filter_map(turn => turn.point()).filter(is_on_chart) {
-    expect plan(with_rock(race, place)).legs.lap[0].shoals.size == 1
+    expect plan(with_rock(race, place)).legs.lap[0].hazards.shoals.size == 1
   }
 }
 
