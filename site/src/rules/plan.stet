@@ -1,10 +1,10 @@
 // What follows from a setup: each racing boat's entry, the survey of each leg, and the laps.
 import ./entry { Entry, StageSeconds, enter, longest }
-import ./helm { Helm }
 import ./laps { LapCount, Pace, fits, suggest }
 import ./plan_rules {
-  flags_its_shallows, is_estimated_fairly, is_flagged_for_a_reason, points_no_higher_than_it_can,
-  spans, spans_no_more,
+  estimates_every_boat_fairly, flags_every_leg_over_shallows, flags_only_for_a_reason,
+  follows_the_route, goes_round_the_buoys, keeps_every_boat_off_the_wind,
+  suggests_the_most_laps_that_fit, waits_for_the_slowest,
 }
 import ./pursuit { handicap, lap_to_chase }
 import ./setup { Setup }
@@ -22,98 +22,21 @@ pub data Plan {
 }
 
 pub fn plan(setup: Setup) -> Plan {
+  // These are the page's three rules, which plan_rules.stet spells out.
+  claim keeps_every_boat_off_the_wind(result, setup)
+  claim suggests_the_most_laps_that_fit(result, setup)
+  claim flags_every_leg_over_shallows(result, setup)
+
+  // These stop a plan from meeting them the easy way, as by leaving out a boat or flagging it all.
+  claim goes_round_the_buoys(result, setup)
+  claim follows_the_route(result, setup)
+  claim estimates_every_boat_fairly(result, setup)
+  claim waits_for_the_slowest(result, setup)
+  claim flags_only_for_a_reason(result, setup)
+
   // There's an answer for every setup.
   claim never panics
   claim terminates
-
-  // A lap goes round the buoys.
-  claim result.legs.lap.size == setup.buoys.size
-  claim every index, leg in result.legs.lap {
-    leg.from == buoy_mark(setup.buoys[index])
-      and leg.to == buoy_mark(setup.buoys[(index + 1) % setup.buoys.size])
-  }
-
-  // The trip out goes through the waypoints to the first buoy, and the trip home is its reverse.
-  claim result.legs.out.size == result.legs.home.size == setup.waypoints.size
-  claim every index, leg in result.legs.out {
-    back = result.legs.home[result.legs.home.size - 1 - index]
-    leg.from.at == setup.waypoints[index]
-      and leg.to.at == (setup.waypoints.get(index + 1) else setup.buoys[0].at)
-      and back.from == leg.to
-      and back.to == leg.from
-  }
-
-  // Every boat that's racing has an estimate for every leg.
-  claim result.entries.map(entry => entry.boat) == setup.boats.filter(boat => boat.is_racing)
-  claim every stage: Stage {
-    every entry in result.entries { entry.passages.of(stage).size == result.legs.of(stage).size }
-  }
-
-  // No estimate has a boat sailing closer to the wind than it can.
-  claim every stage: Stage {
-    every entry in result.entries {
-      points_no_higher_than_it_can(entry.passages.of(stage), entry.boat, setup.weather)
-    }
-  }
-
-  // Each estimate takes its boat to the leg's end, at that boat's speeds and in the time it gives,
-  // with its drift won back. A boat is refused a leg only if it has no way to do that.
-  claim every stage: Stage {
-    every entry in result.entries {
-      helm = Helm(entry.boat, setup.weather)
-      every index, leg in result.legs.of(stage) {
-        is_estimated_fairly(entry.passages.of(stage)[index], helm, leg.from.at, leg.to.at)
-      }
-    }
-  }
-
-  // The longest trip out is that of a racing boat that can sail it, if any can.
-  claim every entry in result.entries { (entry.seconds(:out) else 0) <= result.longest_trip_out }
-  claim result.longest_trip_out == 0
-    or any entry in result.entries { entry.seconds(:out) == result.longest_trip_out }
-
-  // A pursuit chases the slowest racing boat that can get round, if any can.
-  claim if setup.is_pursuit {
-    every entry in result.entries { (entry.seconds(:lap) else 0) <= result.chased_lap }
-  }
-
-  claim result.chased_lap == 0
-    or (setup.is_pursuit
-      and any entry in result.entries { entry.seconds(:lap) == result.chased_lap })
-
-  // The suggested laps fit every sailor's limit, and there's no suggestion only if none would.
-  claim if result.laps is some(count) {
-    count >= 1
-      and every entry in result.entries { fits(count, result.pace(entry), setup.allowance) }
-  }
-
-  claim if result.laps is some(count) {
-    any entry in result.entries { not fits(count + 1, result.pace(entry), setup.allowance) }
-  }
-
-  claim if result.laps is none and not result.entries.is_empty() {
-    any entry in result.entries {
-      every count: Int {
-        count < 1 or not fits(count, result.pace(entry), setup.allowance)
-      }
-    }
-  }
-
-  // A leg's area spans every boat's zigzag and its drift, and any marked shallows in it are
-  // flagged.
-  claim every stage: Stage {
-    every index, leg in result.legs.of(stage) {
-      spans(leg, stage, index, result.entries, setup.weather) and flags_its_shallows(leg, setup.bay)
-    }
-  }
-
-  // A flag means something: the area is no larger than that, and a hazard is at least close to it.
-  claim every stage: Stage {
-    every index, leg in result.legs.of(stage) {
-      spans_no_more(leg, stage, index, result.entries, setup.weather)
-        and is_flagged_for_a_reason(leg, setup.bay)
-    }
-  }
 
   entries = setup.boats.filter(boat => boat.is_racing).map(boat => enter(boat, setup))
   longest_trip_out = longest(entries, :out)
