@@ -1,5 +1,5 @@
 import browser
-import ./rules/knots { Knots }
+import fields
 
 // A label and a unit round a field for a number, which is its child.
 pub view Field(label: Str, unit: Str, allowed: Str, children: view()) {
@@ -26,12 +26,13 @@ pub view InputBox(allowed: Str, children: view()) {
   </span>
 }
 
-pub fn whole_numbers(least: Int, most: Int) -> Text {
-  "Enter a whole number from {least} to {most}."
-}
-
-pub fn tenths(least: Knots, most: Knots) -> Text {
-  "Enter a number from {least} to {most} in tenths.".replace(".0 ", " ")
+// What a field for a T says when it refuses an entry. The range comes from T's own `where`, so the
+// two can't disagree.
+pub const range_of<T: fields.Fields>: Text = match fields.shape<T>() {
+  :checked(:int, some(rule)) => "Enter a whole number from {rule.bounds}."
+  :checked(:decimal(1), some(rule)) =>
+    "Enter a number from {rule.bounds} in tenths.".replace(".0 ", " ")
+  else => panic("a field takes a range of whole numbers or of tenths")
 }
 
 // A button whose only child is an icon.

@@ -1,7 +1,7 @@
 import icons { Icon }
 import widgets/dialog
-import ../controls { IconButton, InputBox, whole_numbers }
-import ../rules/bay { Shoal }
+import ../controls { IconButton, InputBox, range_of }
+import ../rules/bay { Shoal, ShoalReach }
 import ../rules/edits
 import ../rules/example { example }
 import ../state
@@ -32,7 +32,7 @@ view ShoalRow(shoal: Shoal) {
         it => it.bay.change_shoal(shoal.id, changed => changed.name = value.trim())
       )}
     />
-    <InputBox allowed={whole_numbers(5, 150)}>
+    <InputBox allowed={range_of<ShoalReach>}>
       <input
         inputmode="numeric"
         aria-label="Spread of {shoal.title()} in meters"

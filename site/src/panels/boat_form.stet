@@ -2,12 +2,10 @@
 import widgets/dialog
 import ../rules/boat { Boat, BoatSpeed, ClosestAngle, Polar, TimeLimit, TurnSeconds }
 import ../rules/example { Model }
-import ../controls { Field, InputBox, tenths, whole_numbers }
+import ../controls { Field, InputBox, range_of }
 import ./polar_plot { PolarPlot }
 
 type SailorName = Text where not it.is_blank()
-
-const speeds_allowed = tenths(0.1, 20.0)
 
 // A polar whose fields may be blank for now.
 data Speeds {
@@ -66,11 +64,11 @@ pub view BoatForm(title: Str, boat: Boat, on.save: Boat, on.close) {
             <input required autofocus maxlength="30" value={edit @sailor}/>
           </InputBox>
         </label>
-        <Field label="Time limit afloat" unit="minutes" allowed={whole_numbers(1, 480)}>
+        <Field label="Time limit afloat" unit="minutes" allowed={range_of<TimeLimit>}>
           <input required inputmode="numeric" value={edit @limit}/>
         </Field>
         <label>"Boat" <input maxlength="30" value={edit @model}/></label>
-        <Field label="Lost in each turn" unit="seconds" allowed={whole_numbers(0, 120)}>
+        <Field label="Lost in each turn" unit="seconds" allowed={range_of<TurnSeconds>}>
           <input required inputmode="numeric" value={edit @turn}/>
         </Field>
       </div>
@@ -93,19 +91,19 @@ view SpeedFields(edit speeds: Speeds) {
   <h3>"Speeds in a 10-knot wind"</h3>
   <div class="speed-fields">
     <div class="pairs">
-      <Field label="Closest to the wind" unit="degrees" allowed={whole_numbers(25, 85)}>
+      <Field label="Closest to the wind" unit="degrees" allowed={range_of<ClosestAngle>}>
         <input required inputmode="numeric" value={edit @speeds.closest_angle}/>
       </Field>
-      <Field label="At that angle" unit="knots" allowed={speeds_allowed}>
+      <Field label="At that angle" unit="knots" allowed={range_of<BoatSpeed>}>
         <input required inputmode="decimal" value={edit @speeds.close_hauled}/>
       </Field>
-      <Field label="Beam reach, 90°" unit="knots" allowed={speeds_allowed}>
+      <Field label="Beam reach, 90°" unit="knots" allowed={range_of<BoatSpeed>}>
         <input required inputmode="decimal" value={edit @speeds.beam_reach}/>
       </Field>
-      <Field label="Broad reach, 135°" unit="knots" allowed={speeds_allowed}>
+      <Field label="Broad reach, 135°" unit="knots" allowed={range_of<BoatSpeed>}>
         <input required inputmode="decimal" value={edit @speeds.broad_reach}/>
       </Field>
-      <Field label="Run, 180°" unit="knots" allowed={speeds_allowed}>
+      <Field label="Run, 180°" unit="knots" allowed={range_of<BoatSpeed>}>
         <input required inputmode="decimal" value={edit @speeds.run}/>
       </Field>
     </div>

@@ -1,42 +1,44 @@
 import icons { Icon }
 import widgets/toasts
-import ../controls { Field, whole_numbers }
+import ../controls { Field, range_of }
+import ../rules/laps { MarginPercent, WaitingMinutes }
 import ../rules/safety { best_station }
+import ../rules/setup { SafetyRange, SafetySpeed, WindLimit }
 import ../state
 
 pub view SafetyPanel() {
   live (allowance, boat) = (state.current.allowance, state.current.safety_boat)
 
   <div class="pairs">
-    <Field label="Afloat outside the race" unit="minutes" allowed={whole_numbers(0, 120)}>
+    <Field label="Afloat outside the race" unit="minutes" allowed={range_of<WaitingMinutes>}>
       <input
         inputmode="numeric"
         value={@allowance.waiting_minutes}
         on.change={state.change(it => it.allowance.waiting_minutes = value)}
       />
     </Field>
-    <Field label="Margin on estimates" unit="percent" allowed={whole_numbers(0, 100)}>
+    <Field label="Margin on estimates" unit="percent" allowed={range_of<MarginPercent>}>
       <input
         inputmode="numeric"
         value={@allowance.margin_percent}
         on.change={state.change(it => it.allowance.margin_percent = value)}
       />
     </Field>
-    <Field label="Safety boat's range" unit="meters" allowed={whole_numbers(50, 2000)}>
+    <Field label="Safety boat's range" unit="meters" allowed={range_of<SafetyRange>}>
       <input
         inputmode="numeric"
         value={@boat.range}
         on.change={state.change(it => it.safety_boat.range = value)}
       />
     </Field>
-    <Field label="Safety boat's speed" unit="knots" allowed={whole_numbers(1, 40)}>
+    <Field label="Safety boat's speed" unit="knots" allowed={range_of<SafetySpeed>}>
       <input
         inputmode="numeric"
         value={@boat.knots}
         on.change={state.change(it => it.safety_boat.knots = value)}
       />
     </Field>
-    <Field label="Strongest wind for racing" unit="knots" allowed={whole_numbers(1, 40)}>
+    <Field label="Strongest wind for racing" unit="knots" allowed={range_of<WindLimit>}>
       <input
         inputmode="numeric"
         value={state.current.wind_limit}

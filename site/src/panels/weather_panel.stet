@@ -1,7 +1,7 @@
 import ../rules/compass { Bearing, angle_between, bearing_text }
-import ../rules/weather { Weather }
+import ../rules/weather { CurrentSpeed, Weather, WindSpeed }
 import ../state
-import ../controls { Field, tenths, whole_numbers }
+import ../controls { Field, range_of }
 
 // Sailors write north as 360 as often as 000.
 type Degrees = Int where 0 <= it <= 360
@@ -15,7 +15,7 @@ pub view WeatherPanel() {
       bearing={@weather.wind_from}
       on.change={state.change(it => it.weather.wind_from = value)}
     />
-    <Field label="Wind speed" unit="knots" allowed={whole_numbers(0, 40)}>
+    <Field label="Wind speed" unit="knots" allowed={range_of<WindSpeed>}>
       <input
         inputmode="decimal"
         value={@weather.wind_knots}
@@ -27,7 +27,7 @@ pub view WeatherPanel() {
       bearing={@weather.current_toward}
       on.change={state.change(it => it.weather.current_toward = value)}
     />
-    <Field label="Current speed" unit="knots" allowed={tenths(0.0, 6.0)}>
+    <Field label="Current speed" unit="knots" allowed={range_of<CurrentSpeed>}>
       <input
         inputmode="decimal"
         value={@weather.current_knots}
@@ -41,7 +41,7 @@ pub view WeatherPanel() {
 view DirectionField(label: Str, bearing: Bearing, on.change: Bearing) {
   live degrees: Degrees = bearing
 
-  <Field label={label} unit="degrees" allowed={whole_numbers(0, 360)}>
+  <Field label={label} unit="degrees" allowed={range_of<Degrees>}>
     <input inputmode="decimal" value={@degrees} on.change={on.change(value % 360)}/>
   </Field>
 }
