@@ -10,8 +10,11 @@ import ./rules/streams
 
 pub const storage_key = "dinghy-course"
 
+// How many changes Undo can go back through.
+const undo_depth = 200
+
 live saved = storage.slot(storage_key, example, on.outside_change: forget_history())
-var history = History<Setup>.new(200)
+var history = History<Setup>.new(undo_depth)
 
 // What a drag has made of the setup so far. It isn't saved until the drag ends.
 var draft: Setup? = none

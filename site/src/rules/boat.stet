@@ -3,10 +3,14 @@ import json { Json }
 import ./compass { Angle }
 import ./knots { Knots, to_float }
 
+pub const slowest_turn_seconds = 120
+pub const longest_limit_minutes = 8 * 60
+pub const longest_limit_seconds = longest_limit_minutes * 60
+
 pub type BoatSpeed = Knots where 0.1 <= it <= 20.0
 pub type ClosestAngle = Int where 25 <= it <= 85
-pub type TurnSeconds = Int where 0 <= it <= 120
-pub type TimeLimit = Int where 1 <= it <= 480
+pub type TurnSeconds = Int where 0 <= it <= slowest_turn_seconds
+pub type TimeLimit = Int where 1 <= it <= longest_limit_minutes
 
 // The wind that a boat's speeds are given for.
 pub const reference_wind = 10.0

@@ -1,11 +1,13 @@
 // Where the current carries a boat while it's stopped in a turn.
-import ./boat { Boat }
+import ./boat { Boat, slowest_turn_seconds }
 import ./geometry { Point, Vector, point }
-import ./knots { meters_a_second_per_knot }
-import ./weather { Weather }
+import ./knots { meters_a_second_per_knot, to_float }
+import ./weather { Weather, strongest_current }
 
-// The strongest current runs no farther than this, in meters, in the slowest turn.
-pub const longest_drift = 371
+const fastest_drift = to_float(strongest_current) * meters_a_second_per_knot
+
+// The meters that the strongest current runs in the slowest turn, rounded up.
+const longest_drift = (fastest_drift * F64(slowest_turn_seconds)).ceil().to_int_clamped()
 
 // Meters to the east and to the south.
 pub type Drift = Point
@@ -22,7 +24,7 @@ pub fn drift_in_a_turn(boat: Boat, weather: Weather) -> Drift {
 }
 
 fn nearest_drift(run: Vector) -> Drift {
-  proved require run.is_within(370.5)
+  proved require run.is_within(F64(longest_drift))
   claim never panics
   claim result.is_nearest_to(run)
 

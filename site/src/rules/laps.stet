@@ -1,12 +1,12 @@
 // How many laps a fleet has time for.
 import json { Json }
-import ./boat { TimeLimit }
+import ./boat { TimeLimit, longest_limit_seconds }
 
 pub type WaitingMinutes = Int where 0 <= it <= 120
 pub type MarginPercent = Int where 0 <= it <= 100
 
-// A lap takes at least a second, and no sailor's limit is over eight hours.
-pub type LapCount = Int where 1 <= it <= 8 * 60 * 60
+// A lap takes at least a second.
+pub type LapCount = Int where 1 <= it <= longest_limit_seconds
 
 // What's added to the bare estimates before they're held against a sailor's limit.
 pub data Allowance {

@@ -19,6 +19,15 @@ pub table Layout | title: Str    | marks: List<(F64, F64)> {
 
 const chart_center = point(chart_width / 2, chart_height / 2)
 
+// The lengths that are tried for a course's first leg, in meters.
+const longest_first_leg = 450
+const shortest_first_leg = 75
+const first_leg_step = 25
+
+// The places that are tried for a course's middle are this many meters apart, on a grid that has
+// the chart's own middle.
+const center_spacing = 40
+
 // The largest course of this layout that's square to the wind, clear of the shallows and short
 // enough for two laps, or else for one. The trips count toward the time, but their flags don't stop
 // it. The safety boat is moved to suit it.
@@ -31,8 +40,8 @@ pub fn lay_out(setup: Setup, layout: Layout) -> Setup? {
   }
 
   for laps in [2, 1] {
-    for steps in reverse 3..=18 {
-      if try_size(setup, layout, F64(steps * 25), laps) is some(laid) { return laid }
+    for first_leg in reverse shortest_first_leg..=longest_first_leg by first_leg_step {
+      if try_size(setup, layout, F64(first_leg), laps) is some(laid) { return laid }
     }
   }
 
@@ -109,8 +118,10 @@ fn placed(setup: Setup, layout: Layout, first_leg: F64, center: Point) -> Setup?
 // to be in deep water.
 fn clear_center(areas: [Patch], aim: Point, setup: Setup) -> Point? {
   var centers = List<Point>()
-  for x in 20..chart_width by 40 {
-    for y in 30..chart_height by 40 { centers.push(point(x, y)) }
+  for x in chart_center.x % center_spacing..chart_width by center_spacing {
+    for y in chart_center.y % center_spacing..chart_height by center_spacing {
+      centers.push(point(x, y))
+    }
   }
 
   outlines = areas.map(area => Patch { corners: hull(area.corners), reach: area.reach })

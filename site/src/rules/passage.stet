@@ -1,11 +1,10 @@
 // How one boat gets from one buoy to the next.
-import ./boat { TurnSeconds }
+import ./boat { TurnSeconds, longest_limit_seconds }
 import ./compass { Bearing, angle_between, turned }
 import ./geometry { Point, Vector }
 import ./helm { Helm }
 import ./passage_rules {
-  adds_up, adds_up_without_drift, eight_hours, has_a_way, is_out_of_reach, is_rounded_up,
-  leads_there,
+  adds_up, adds_up_without_drift, has_a_way, is_out_of_reach, is_rounded_up, leads_there,
 }
 
 // A leg that would take more than a day counts as one that can't be sailed.
@@ -82,13 +81,13 @@ fn quickest(helm: Helm, turn_seconds: TurnSeconds, from: Point, to: Point) -> Pa
     keeps_to(way, helm) and adds_up_without_drift(way, helm, turn_seconds, from, to)
   }
 
-  claim every seconds in 1..=eight_hours {
+  claim every seconds in 1..=longest_limit_seconds {
     if has_a_way(helm, from, to, seconds) { sails_within(result, seconds, turn_seconds) }
   }
 
   var best: Passage? = none
   for heading in 0..360 {
-    invariant every seconds in 1..=eight_hours {
+    invariant every seconds in 1..=longest_limit_seconds {
       sails_within(best, seconds, turn_seconds) or every tried in 0..heading {
         not leads_there(helm, tried, turned(tried, 1), from, to, seconds)
       }
@@ -136,7 +135,7 @@ fn mix(
     keeps_to(way, helm) and adds_up_without_drift(way, helm, turn_seconds, from, to)
   }
 
-  claim every seconds in 1..=eight_hours {
+  claim every seconds in 1..=longest_limit_seconds {
     if leads_there(helm, one, other, from, to, seconds) {
       sails_within(result, seconds, turn_seconds)
     }

@@ -1,5 +1,5 @@
 // What has to be true of an estimate for one leg. Nothing in this file runs.
-import ./boat { TurnSeconds }
+import ./boat { TurnSeconds, longest_limit_seconds }
 import ./compass { Bearing, angle_between, turned }
 import ./geometry { Point, Vector }
 import ./helm { Helm }
@@ -59,7 +59,7 @@ spec fn is_timed_in_full(passage: Passage, helm: Helm, from: Point, to: Point) -
   sailing = passage.seconds - turning(passage, helm.turn_seconds)
   is_all_needed = up_current(passage, helm, to).point() is some(place)
     and place != to
-    and every seconds in 1..=eight_hours {
+    and every seconds in 1..=longest_limit_seconds {
       if has_a_way(helm, from, place, seconds) { sailing <= seconds + 1 }
     }
 
@@ -93,14 +93,13 @@ spec fn has_its_corners(passage: Passage, from: Point) -> Bool {
   }
 }
 
-// No sailor's limit is longer than this.
-pub const eight_hours = 8 * 3600
-
 // The boat has no way to the buoy, or none that wins back the drift of the way that it would take.
+// A way that's longer than any sailor's limit is as good as none.
 pub spec fn is_out_of_reach(helm: Helm, from: Point, to: Point) -> Bool {
-  way = without_drift(helm, from, to) else return not has_a_way(helm, from, to, eight_hours)
+  way = without_drift(helm, from, to)
+    else return not has_a_way(helm, from, to, longest_limit_seconds)
   place = up_current(way, helm, to).point() else return true
-  place != to and not has_a_way(helm, from, place, eight_hours)
+  place != to and not has_a_way(helm, from, place, longest_limit_seconds)
 }
 
 // Whether the boat can sail there in this time by holding a line, or on its best tacks or gybes.

@@ -10,6 +10,15 @@ import ./patch { Patch, touches }
 import ./plan { Plan }
 import ./setup { SafetyBoat }
 
+// A station needs this many meters of deep water all round it.
+const swinging_room = 10
+
+// The best station is at least this many meters from each buoy, where it would be in the way.
+const buoy_clearance = 40
+
+// The search for it tries places that are this many meters apart.
+const station_spacing = 10
+
 // The place on a boat's way round and home that's farthest from the station, and how far that is.
 pub data Farthest { at: Point, meters: Int }
 
@@ -41,17 +50,16 @@ pub fn seconds_to_cover(meters: Int, boat: SafetyBoat) -> Int {
 }
 
 pub fn is_deep(place: Place, waters: Waters) -> Bool {
-  waters.is_clear(Patch { corners: [place], reach: 10 })
+  waters.is_clear(Patch { corners: [place], reach: swinging_room })
 }
 
-// The place in deep water, to the nearest 10 m, from which the farthest boat is nearest. It keeps
-// away from the buoys, where it would be in the way.
+// The place in deep water, and clear of the buoys, from which the farthest boat is nearest.
 pub fn best_station(race: Plan, bay: Bay) -> Place? {
   outline = hull((race.legs.lap + race.legs.home).flat_map(leg => leg.area.corners))
   var places = List<Place>()
-  for x in 10..chart_width by 10 {
-    for y in 10..chart_height by 10 {
-      if race.legs.lap.all(leg => leg.from.at.meters_to(point(x, y)) >= 40) {
+  for x in station_spacing..chart_width by station_spacing {
+    for y in station_spacing..chart_height by station_spacing {
+      if race.legs.lap.all(leg => leg.from.at.meters_to(point(x, y)) >= buoy_clearance) {
         places.push(point(x, y))
       }
     }

@@ -4,8 +4,10 @@ import ./compass { Bearing, turned }
 import ./geometry { Vector, along }
 import ./knots { Knots, to_float }
 
+pub const strongest_current: Knots = 6.0
+
 pub type WindSpeed = Int where 0 <= it <= 40
-pub type CurrentSpeed = Knots where 0.0 <= it <= 6.0
+pub type CurrentSpeed = Knots where 0.0 <= it <= strongest_current
 
 // As sailors do, this names a wind for where it comes from and a current for where it goes. The
 // wind is as it's measured from the shore or at anchor.
@@ -24,11 +26,13 @@ pub data Breeze { from: Bearing, next_nearest: Bearing, knots: F64 }
 
 // The current's velocity, in knots.
 pub fn Weather.current(self) -> Vector {
-  claim result.is_within(6.0)
+  claim result.is_within(to_float(strongest_current))
 
   // The prover can't follow a sine, but it can try every current.
   prove every bearing in 0..360 {
-    every tenths in 0..=60 { along(bearing, F64(tenths) / 10.0).is_within(6.0) }
+    every tenths in 0..=strongest_current.units {
+      along(bearing, F64(tenths) / 10.0).is_within(to_float(strongest_current))
+    }
   }
 
   along(@current_toward, to_float(@current_knots))
