@@ -1,6 +1,5 @@
 import icons { Icon }
 import widgets/dialog { ConfirmDialog }
-import widgets/shortcuts { Command }
 import widgets/toasts { ToastList }
 import widgets/tooltips { Tooltips }
 import ./chart/chart { Chart }
@@ -9,6 +8,7 @@ import ./chart/frame
 import ./chart/legend { Legend }
 import ./chart/playback { Distances, PlaybackBar }
 import ./controls { IconButton }
+import ./lost_clicks
 import ./panels/panels { Panels }
 import ./report/checks { Checks }
 import ./report/laying_table { LayingTable }
@@ -18,32 +18,24 @@ import ./report/trips_table { TripsTable }
 import ./report/verdict { Verdict }
 import ./state
 import ./typing
+import ./undo_keys
 
-type Shortcut = undo | redo
+fn listen() {
+  typing.listen()
+  undo_keys.listen()
+  lost_clicks.listen()
+}
 
-const commands = [
-  Command { id: Shortcut.undo, label: "Undo", keys: "mod+z" },
-  Command { id: Shortcut.redo, label: "Redo", keys: "mod+shift+z" },
-]
+fn press_key(event: KeyEvent) {
+  match event.key {
+    "Escape" => dragging.cancel()
+    "Tab" => frame.note_tab()
+    else => undo_keys.press(event)
+  }
+}
 
 view Page() {
-  var listener = shortcuts.Listener()
-
-  fn press_key(event: KeyEvent) {
-    if event.key == "Escape" { dragging.cancel() }
-    if event.key == "Tab" { frame.note_tab() }
-
-    // A field keeps these keys only while it has some typing for them to work on.
-    in_text_field = event.in_text_field and typing.has_history(event.shift)
-    shortcut = @listener.press(KeyEvent { ..event, in_text_field }, commands) else return
-    typing.forget()
-    match shortcut {
-      :undo => state.undo()
-      :redo => state.redo()
-    }
-  }
-
-  <div class="app" on.mount={typing.listen()} on.keydown={press_key(event)}>
+  <div class="app" on.mount={listen()} on.keydown={press_key(event)}>
     <Masthead/>
     if state.is_unreadable {
       <p class="alert warning" role="alert">

@@ -39,9 +39,3 @@ pub const range_of<T: fields.Fields>: Text = match fields.shape<T>() {
 pub view IconButton(label: Str, children: view(), ...button) {
   <button class="ghost icon" aria-label={label} data-tip={label} ...>children()</button>
 }
-
-// What's typed in a field is taken when the focus leaves it. A mouse moves the focus as it presses,
-// but a finger or a pen that drags doesn't.
-pub fn finish_typing(press: PointerEvent) {
-  if press.touch or press.pen { document.query_selector(".panels input:focus")?.blur() }
-}

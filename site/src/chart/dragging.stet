@@ -1,10 +1,10 @@
 // Moves pieces with a pointer or the arrow keys. A piece hears the press, and the chart hears the
 // rest, since only it can tell where the pointer is in meters.
-import ../controls { finish_typing }
 import ../rules/bay { chart_width }
 import ../rules/geometry { Vector, along }
 import ../rules/pieces { Piece }
 import ../state
+import ../typing
 import ./frame
 
 // `offset` leads from the pointer to the piece, so that the piece doesn't jump when it's picked up.
@@ -42,7 +42,7 @@ pub fn begin(event: PointerEvent) {
   if held.pointer != event.id { return }
   from = pieces.position(state.current, held.piece) else return cancel()
   @grip = Grip { ..held, offset: from.minus(pointer_position(event)) }
-  finish_typing(event)
+  typing.finish_for(event)
 }
 
 pub fn follow(event: PointerEvent) {

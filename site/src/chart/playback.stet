@@ -1,11 +1,11 @@
 // Plays the race on the chart, at a minute a second.
 import icons { Icon }
-import ../controls { finish_typing }
 import ../report/wording { clock, meters }
 import ../rules/boat { Boat }
 import ../rules/compass { turned }
 import ../rules/replay { Fix }
 import ../state
+import ../typing
 
 const speed_up = 60.0
 
@@ -61,7 +61,7 @@ pub view PlaybackBar() {
       min="0"
       max={@duration}
       value={@whole_seconds}
-      on.pointerdown={finish_typing(event)}
+      on.pointerdown={typing.finish_for(event)}
       on.input={(@is_playing, @clock_seconds) = (false, F64(value))}
     />
     <span class="race-clock">"{clock(@whole_seconds)} of {clock(@duration)}"</span>
