@@ -4,7 +4,6 @@
   display: flex;
   align-items: center;
   gap: 0.25rem;
-  grid-template-rows: auto 1fr;
   padding: 0.5rem 1.25rem;
   background: var(--navy);
   color: white;

@@ -20,7 +20,7 @@
   .distances { order: 1 }
 
   /* Where headings wrap, a sorting arrow would take a line of its own. */
-  .sheet-times:has(.pursuit-note) th svg { display: none }
+  .sheet-times.with-starts th svg { display: none }
 
   /* A grid, or the padding at the end of a long box, could run onto a sheet with nothing else on it. */
   .app > main, .side, .sheets { display: block }

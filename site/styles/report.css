@@ -84,7 +84,7 @@
 .sheet .over { color: var(--hazard); font-weight: 700 }
 
 /* A pursuit's starts need the room that the headings would take on one line. */
-.sheet-times:has(.pursuit-note) th button { line-height: 1.2; text-align: inherit; white-space: normal }
+.sheet-times.with-starts th button { line-height: 1.2; text-align: inherit; white-space: normal }
 
 .sheet-legs { position: relative }
 .sheet-legs > h2 { min-height: 2rem }

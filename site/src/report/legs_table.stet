@@ -7,16 +7,16 @@ import ../rules/passage { Passage }
 import ../rules/survey { Leg }
 import ../state
 import ./sheet { Sheet, fixed_column }
-import ./wording { clock, meters }
+import ./wording { clock, dash, meters }
 
 data LegRow {
   leg: Text,
   is_flagged: Bool,
   length: Text,
-  manner: Text = "–",
-  steer: Text = "–",
-  off_wind: Text = "–",
-  time: Text = "–",
+  manner: Text = dash,
+  steer: Text = dash,
+  off_wind: Text = dash,
+  time: Text = dash,
 }
 
 LegRow is fields.Fields

@@ -8,8 +8,9 @@ pub view Sheet<T: fields.Fields + Owned + Copy>(
   table: data_table.table<T>,
   cell: view(T, Text),
   children: view(),
+  ...section,
 ) {
-  <section class="sheet sheet-{name}">
+  <section class="sheet sheet-{name}" ...>
     <h2>{title}</h2>
     children()
     <data_table.Table table={table} label={title} empty="Nobody is racing." cell={cell}/>

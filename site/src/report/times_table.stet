@@ -9,7 +9,7 @@ import ../rules/safety { farthest, seconds_to_cover }
 import ../rules/setup { Setup }
 import ../state
 import ./sheet { Sheet }
-import ./wording { clock, meters }
+import ./wording { clock, clock_or_dash, dash, meters }
 
 // Times are in seconds. The figures are none for a boat that can't get round, and `afloat` is
 // none too for one that can't sail a trip.
@@ -28,6 +28,20 @@ data Times {
 }
 
 Times is fields.Fields
+
+// From left to right. Each is named for the field of Times that it sorts by.
+type TimesColumn = sailor | start | lap | race | afloat | limit | farthest | rescue
+
+table heading(shown: TimesColumn, laps: Int) -> Text {
+  :sailor   | _ => "Sailor"
+  :start    | _ => "Starts at"
+  :lap      | _ => "Each lap"
+  :race     | _ => "Race of {laps.with_noun("lap", "laps")}"
+  :afloat   | _ => "Afloat"
+  :limit    | _ => "Limit"
+  :farthest | _ => "From safety boat"
+  :rescue   | _ => "Reached in"
+}
 
 fn times(entry: Entry, race: Plan, setup: Setup) -> Times {
   distance = farthest(entry, race, setup.safety_boat.station)?.meters
@@ -51,20 +65,18 @@ pub view TimesTable() {
   var query = Query { page_size: 1_000_000 }
   live rows = state.race.entries.map(entry => times(entry, state.race, state.current))
   live allowance = state.current.allowance
-  live columns = [
-    data_table.column("sailor", "Sailor"),
-    data_table.column("start", "Starts at"),
-    data_table.column("lap", "Each lap"),
-    data_table.column("race", "Race of {state.race.laps_shown().with_noun("lap", "laps")}"),
-    data_table.column("afloat", "Afloat"),
-    data_table.column("limit", "Limit"),
-    data_table.column("farthest", "From safety boat"),
-    data_table.column("rescue", "Reached in"),
-  ].filter(it => it.field != "start" or state.current.is_pursuit)
+  live columns = TimesColumn.all
+    .filter(shown => shown != :start or state.current.is_pursuit)
+    .map(shown => data_table.column(shown.name, heading(shown, state.race.laps_shown())))
   live table =
     data_table.table(@rows, row => "{row.id}", @columns, @query, on.query: @query = value)
 
-  <Sheet name="times" title="Estimated times" table={@table}>
+  <Sheet
+    name="times"
+    title="Estimated times"
+    table={@table}
+    class.with-starts={state.current.is_pursuit}
+  >
     <p class="hint">
       if state.current.has_route() {
         "Time afloat is the longest trip out, the race and the sailor's own trip home, with a margin "
@@ -78,7 +90,12 @@ pub view TimesTable() {
       "land, shallows, current or getting going."
     </p>
     if state.current.is_pursuit { <PursuitNote/> }
-    view cell(row, field) { <Cell row={row} field={field}/> }
+    view cell(row, field) {
+      <Cell
+        row={row}
+        shown={TimesColumn.from_name(field) else panic("the table has no other columns")}
+      />
+    }
   </Sheet>
 }
 
@@ -91,21 +108,17 @@ view PursuitNote() {
   </p>
 }
 
-view Cell(row: Times, field: Str) {
-  match field {
-    "sailor" => <span class="boat-{row.color}"><strong>{row.sailor}</strong>" {row.model}"</span>
-    "start" => <Time seconds={row.start}/>
-    "lap" => <Time seconds={row.lap}/>
-    "race" => <Time seconds={row.race}/>
-    "afloat" => <span class.over={(row.afloat else 0) > row.limit}>
-      <Time seconds={row.afloat}/>
+view Cell(row: Times, shown: TimesColumn) {
+  match shown {
+    :sailor => <span class="boat-{row.color}"><strong>{row.sailor}</strong>" {row.model}"</span>
+    :start => "{clock_or_dash(row.start)}"
+    :lap => "{clock_or_dash(row.lap)}"
+    :race => "{clock_or_dash(row.race)}"
+    :afloat => <span class.over={(row.afloat else 0) > row.limit}>{clock_or_dash(row.afloat)}</span>
+    :limit => "{clock(row.limit)}"
+    :farthest => <span class.over={(row.farthest else 0) > state.current.safety_boat.range}>
+      {row.farthest.map(meters) else dash}
     </span>
-    "limit" => <Time seconds={row.limit}/>
-    "farthest" => <span class.over={(row.farthest else 0) > state.current.safety_boat.range}>
-      {row.farthest.map(meters) else "–"}
-    </span>
-    else => <Time seconds={row.rescue}/>
+    :rescue => "{clock_or_dash(row.rescue)}"
   }
 }
-
-view Time(seconds: Int?) { {seconds.map(clock) else "–"} }

@@ -6,7 +6,7 @@ import ../rules/laps { Allowance, head_home_by }
 import ../rules/plan { Plan }
 import ../state
 import ./sheet { Sheet, fixed_column }
-import ./wording { clock }
+import ./wording { clock_or_dash }
 
 data TripRow { id: Int, color: Int, sailor: Text, out: Text, home: Text, head_home_by: Text }
 TripRow is fields.Fields
@@ -16,9 +16,9 @@ fn describe(entry: Entry, race: Plan, allowance: Allowance) -> TripRow {
     id: entry.boat.id,
     color: entry.boat.color(),
     sailor: entry.boat.sailor,
-    out: entry.seconds(:out).map(clock) else "–",
-    home: entry.seconds(:home).map(clock) else "–",
-    head_home_by: head_home_by(race.pace(entry), allowance).map(clock) else "–",
+    out: clock_or_dash(entry.seconds(:out)),
+    home: clock_or_dash(entry.seconds(:home)),
+    head_home_by: clock_or_dash(head_home_by(race.pace(entry), allowance)),
   }
 }
 

@@ -1,5 +1,8 @@
 // How figures are written.
 
+// What a table shows in place of a figure that there isn't.
+pub const dash = "–"
+
 // A length of time as on a stopwatch, such as 12:05 or 1:02:05.
 pub fn clock(seconds: Int) -> Text {
   (minutes, rest) = (seconds / 60, (seconds % 60).zero_pad(2))
@@ -9,6 +12,8 @@ pub fn clock(seconds: Int) -> Text {
     "{minutes / 60}:{(minutes % 60).zero_pad(2)}:{rest}"
   }
 }
+
+pub fn clock_or_dash(seconds: Int?) -> Text { seconds.map(clock) else dash }
 
 // This rounds up, so that a time that's over a limit never looks as if it's within it.
 pub fn whole_minutes(seconds: Int) -> Int { seconds.ceil_div(60) }
