@@ -28,13 +28,19 @@ pub fn Waters.hazards_in(self, area: Patch) -> Hazards {
   }
 }
 
-// This stops at the first hazard, and tries the quickest tests first.
+// This stops at the first hazard, and tries the quickest tests first. An area with a corner ashore
+// meets the shore too, but that's much slower to find.
 pub fn Waters.is_clear(self, area: Patch) -> Bool {
-  claim result == @hazards_in(area).is_empty()
+  claim result == (@hazards_in(area).is_empty() and @has_corners_afloat(area))
 
   not leaves_chart(area)
     and not @shoals.any(shoal => touches(area, shoal.patch()))
+    and @has_corners_afloat(area)
     and not @meets_shore(area)
+}
+
+fn Waters.has_corners_afloat(self, area: Patch) -> Bool {
+  area.corners.all(corner => is_afloat(corner, @coastline))
 }
 
 // An area that doesn't touch the coast is either all afloat or all ashore.
@@ -43,7 +49,7 @@ fn Waters.meets_shore(self, area: Patch) -> Bool {
     if share_water(area, strip) { result }
   }
 
-  not is_afloat(area.corners[0], @coastline) or @foreshore.any(strip => touches(area, strip))
+  @foreshore.any(strip => touches(area, strip)) or not is_afloat(area.corners[0], @coastline)
 }
 
 fn leaves_chart(area: Patch) -> Bool { not area.corners.all(is_on_chart) }
