@@ -1,4 +1,4 @@
-import test_tabs { css, open_tab }
+import test_tabs { css }
 import ../helpers { drag, enter, hold, open_panel, open_with, place_of, slide, verdict }
 import ../rules/bay { Bay, Shoal }
 import ../rules/geometry { point }

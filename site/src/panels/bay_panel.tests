@@ -1,4 +1,4 @@
-import test_tabs { BrowserTab, css, open_tab }
+import test_tabs { css, open_tab }
 import ../helpers { drag, enter, flags, open_panel, open_with, place_of, rows }
 import ../rules/geometry { point }
 import ../rules/samples { there_and_back, with_rock }

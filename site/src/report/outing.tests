@@ -1,9 +1,8 @@
 // The example's whole outing, out, round and home. Lists are for Dana, Marcus, Priya and Tom.
-import test_tabs { BrowserTab, css, open_blank_tab, open_tab }
+import test_tabs { BrowserTab, css, open_tab }
 import ../helpers {
   column, drag, enter, flags, open_saved, place_of, rows, verdict, verdict_and_reason,
 }
-import ../state { storage_key }
 
 with test_tabs
 

@@ -1,12 +1,11 @@
 // The example as a pursuit. Lists are for Dana, Marcus, Priya and Tom.
-import test_tabs { BrowserTab, css, open_blank_tab, open_tab }
+import test_tabs { BrowserTab, css, open_tab }
 import ../helpers {
   column, drag, enter, open_panel, open_saved, open_with, place_of, verdict, verdict_and_reason,
 }
 import ../rules/boat { Boat }
 import ../rules/example { example }
 import ../rules/setup { Setup }
-import ../state { storage_key }
 
 with test_tabs
 

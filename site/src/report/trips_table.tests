@@ -1,4 +1,4 @@
-import test_tabs { BrowserTab, css }
+import test_tabs { css }
 import ../helpers { open_with, rows }
 import ../rules/boat { Boat }
 import ../rules/samples {

@@ -1,4 +1,4 @@
-import test_tabs { BrowserTab, css, open_blank_tab, open_tab }
+import test_tabs { BrowserTab, css, open_tab }
 import ../helpers { enter, open_saved, open_with, verdict }
 import ../rules/boat { Boat }
 import ../rules/example { example }
@@ -6,7 +6,6 @@ import ../rules/plan { plan }
 import ../rules/samples { pointing_boat, there_and_back }
 import ../rules/setup { Setup, WindLimit }
 import ../rules/weather { Weather }
-import ../state { storage_key }
 
 with test_tabs
 

@@ -1,10 +1,10 @@
 // Standard courses, and a search for a place and a size at which one suits the day.
-import ./bay { chart_height, chart_width, is_afloat, is_on_chart }
+import ./bay { chart_height, chart_width, is_on_chart }
 import ./compass { turned }
 import ./geometry { Point, Vector, along, point }
 import ./hazards { Waters }
 import ./hull { hull }
-import ./patch { Patch, touches }
+import ./patch { Patch }
 import ./plan { Plan, plan }
 import ./safety { best_station }
 import ./setup { Buoy, SafetyBoat, Setup }

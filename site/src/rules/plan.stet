@@ -8,7 +8,7 @@ import ./plan_rules {
 }
 import ./pursuit { handicap, lap_to_chase }
 import ./setup { Setup }
-import ./stages { ByStage, Stage, buoy_mark }
+import ./stages { ByStage }
 import ./survey { Leg, survey_all }
 
 pub data Plan {

@@ -6,10 +6,7 @@ import ./patch { Patch, touches }
 import ./replay
 import ./safety
 import ./streams
-import ./samples {
-  creeping_boat, northerly, open_water, plain_boat, pointing_boat, there_and_back, with_a_beat_home,
-  with_rock,
-}
+import ./samples { northerly, open_water, plain_boat, pointing_boat, there_and_back, with_rock }
 import ./setup { Buoy }
 import ./weather { Weather }
 

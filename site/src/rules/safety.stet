@@ -6,7 +6,7 @@ import ./geometry { Point, point }
 import ./hazards { Waters }
 import ./hull { hull }
 import ./knots { meters_a_second_per_knot }
-import ./patch { Patch, touches }
+import ./patch { Patch }
 import ./plan { Plan }
 import ./setup { SafetyBoat }
 

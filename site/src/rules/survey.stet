@@ -1,12 +1,10 @@
 // The water that each leg covers, and the hazards in it.
-import ./bay { Shoal, foreshore_patches, is_afloat, is_on_chart }
 import ./compass { Bearing }
 import ./drift { drift_in_a_turn, drifted, drifts_to, spans_with_drift }
 import ./entry { Entry }
 import ./geometry { Point }
 import ./hazards { Hazards, Waters }
 import ./patch { Patch }
-import ./patch_proof { share_water }
 import ./plan_rules { flags_its_shallows, is_flagged_for_a_reason, spans, spans_no_more }
 import ./setup { Setup }
 import ./stages { Ends, Mark, Stage, leg_ends }

@@ -1,4 +1,4 @@
-import ./bay { Bay, Place }
+import ./bay { Bay, Place, is_on_chart }
 import ./boat { Boat }
 import ./geometry { point }
 import ./plan { plan }
